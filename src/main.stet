@@ -1,0 +1,51 @@
+// The command line. It exits with 1 if a shrunk file is refused, and with 2 for wrong arguments or
+// a file that can't be read or written.
+
+import cli
+import io
+import system
+import ./archive
+
+// Shrinks numeric dumps by regrouping them into byte and bit planes. Use - for standard input or
+// output.
+type Command =
+  | shrink(input: cli.FileOrDash, output: cli.FileOrDash)   // write a smaller copy of a dump
+  | restore(input: cli.FileOrDash, output: cli.FileOrDash)  // get the original back
+
+Command is cli.Cli
+
+type OutputIsInput {}
+
+fn open_input(input: cli.FileOrDash, output: cli.FileOrDash) -> io.Reader {
+  if input.path() is some(from) and output.path() is some(to) and io.is_same_file(from, to) {
+    fail OutputIsInput {}
+  }
+
+  io.reader_or_stdin(input.path())
+}
+
+fn run(command: Command) {
+  match command {
+    :shrink(input, output) => {
+      var reader = open_input(input, output)
+      io.save_or_print(output.path(), write => archive.shrink(edit reader, write))
+    }
+    :restore(input, output) => {
+      var reader = open_input(input, output)
+      io.save_or_print(output.path(), write => archive.restore(edit reader, write))
+    }
+  }
+}
+
+fn main() -> u8 {
+  command = cli.read<Command>("planes") catch e { return cli.report(e) }
+  run(command) catch failure {
+    return match failure {
+      archive.Refusal(refusal) => io.report(1, "planes: {system.unquoted_line(refusal.text())}")
+      OutputIsInput(_) => io.report(2, "planes: the output would overwrite the input")
+      io.Error(error) => io.report(2, "planes: {error}")
+    }
+  }
+
+  0
+}

@@ -1,0 +1,115 @@
+// These tests run the real main on a simulated machine.
+import random
+import server/scenarios {
+  CommandResult, check_all_or_nothing, read_file, read_file_bytes, run_command, write_file,
+}
+import ./block { block_size, header_size }
+
+fn with_tool(scene: fn()) { scenarios.run(main, autostart: false, scene) }
+
+fn noise(size: Size) -> List<u8> {
+  var rng = random.new(1)
+  List.filled_by(size, _ => u8(rng.below(256)))
+}
+
+fn contents(name: Str) -> List<u8> { read_file_bytes(name) else panic("{name} is missing") }
+
+fn shrunk(original: [u8]) -> List<u8> {
+  write_file("dump", original)
+  expect run_command("shrink dump dump.bps") == CommandResult {}
+  contents("dump.bps")
+}
+
+fn restored(file: [u8]) -> List<u8> {
+  write_file("in.bps", file)
+  expect run_command("restore in.bps out") == CommandResult {}
+  contents("out")
+}
+
+// Expects the file to be refused, with the old output left alone, and returns the message.
+fn refusal(file: [u8]) -> Text {
+  write_file("in.bps", file)
+  write_file("out", "precious")
+  outcome = run_command("restore in.bps out")
+  expect outcome.exit_code == 1 and outcome.stdout == ""
+  expect read_file("out") == "precious"
+  outcome.stderr
+}
+
+test "the file's format, worked by hand" with scenarios {
+  with_tool(() => {
+    expect shrunk([]) == concat(["BPS", [1], [0, 0, 0, 0, 0, 0, 0, 0, 0]])
+
+    // 0xe3069283 is the published CRC-32C of these digits.
+    expect shrunk("123456789")
+      == concat(["BPS", [1], [0, 9, 0, 9, 0, 0x83, 0x92, 0x06, 0xe3], "123456789"])
+  })
+}
+
+test "any file comes back exactly" (original: List<u8>) with scenarios {
+  with_tool(() => { expect restored(shrunk(original)) == original })
+}
+
+test "noise costs only its headers, at the edges of a block" with scenarios {
+  original = noise(each(block_size - 1, block_size, block_size + 1))
+  with_tool(() => {
+    file = shrunk(original)
+    expect file.size == 4 + original.size + header_size * (original.size / block_size + 1)
+    expect restored(file) == original
+  })
+}
+
+test "a refusal says what's wrong and where" with scenarios {
+  with_tool(() => {
+    file = shrunk("123456789")
+    expect refusal("123456789") == "planes: this isn't a file that planes shrank\n"
+    expect refusal(file[..15]) == "planes: the file is cut short, in the block at byte 4\n"
+    expect refusal(concat([file, "x"]))
+      == "planes: there's more data after the last block, at byte 22\n"
+    expect refusal(concat([file[..21], "x"]))
+      == "planes: the block at byte 4 doesn't match its checksum\n"
+    expect refusal(concat([file[..4], [5], file[5..]]))
+      == "planes: the block at byte 4 has an impossible header\n"
+  })
+}
+
+test "blocks that are missing, repeated or swapped are refused" with scenarios {
+  with_tool(() => {
+    file = shrunk(noise(2 * block_size))
+    size = header_size + block_size
+    (start, end) = (file[..4], file[4 + 2 * size..])
+    (first, second) = (file[4..4 + size], file[4 + size..4 + 2 * size])
+    expect refusal(concat([start, first, second])).contains("cut short")
+    expect refusal(concat([start, first, end])).contains("checksum")
+    expect refusal(concat([start, first, first, second, end])).contains("checksum")
+    expect refusal(concat([start, second, first, end])).contains("checksum")
+  })
+}
+
+test "a dash is standard input or output" with scenarios {
+  with_tool(() => {
+    expect run_command("shrink - piped.bps", input: "hello").exit_code == 0
+    expect run_command("restore - -", input: contents("piped.bps"))
+      == CommandResult { stdout: "hello" }
+  })
+}
+
+test "wrong arguments change nothing" with scenarios {
+  with_tool(() => {
+    write_file("dump", "precious")
+    expect run_command("{each("shrink", "restore")} dump ./dump")
+      == CommandResult { exit_code: 2, stderr: "planes: the output would overwrite the input\n" }
+    expect run_command("shrink missing dump")
+      == CommandResult { exit_code: 2, stderr: "planes: \"missing\": no such file or folder\n" }
+    expect run_command("shrink dump").exit_code == 2
+    expect read_file("dump") == "precious"
+  })
+}
+
+test "whatever fails, the output is the old file or the whole new one" with scenarios {
+  with_tool(() => {
+    _ = shrunk(List.filled(100, u8(7)))
+    write_file("out", "old")
+    check_all_or_nothing(each("shrink dump out", "restore dump.bps out"))
+  })
+}
