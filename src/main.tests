@@ -1,16 +1,11 @@
 // These tests run the real main on a simulated machine.
-import random
 import server/scenarios {
   CommandResult, check_all_or_nothing, read_file, read_file_bytes, run_command, write_file,
 }
 import ./block { block_size, header_size }
+import ./samples { noise }
 
 fn with_tool(scene: fn()) { scenarios.run(main, autostart: false, scene) }
-
-fn noise(size: Size) -> List<u8> {
-  var rng = random.new(1)
-  List.filled_by(size, _ => u8(rng.below(256)))
-}
 
 fn contents(name: Str) -> List<u8> { read_file_bytes(name) else panic("{name} is missing") }
 
