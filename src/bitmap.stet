@@ -13,6 +13,12 @@ pub fn Bitmap.filled(size: Size, is_set: Bool) -> Bitmap {
   trimmed(size, List.filled((size + 63) / 64, if is_set { ~u64(0) } else { 0 }))
 }
 
+pub fn Bitmap.set(edit self, element: Int) {
+  require 0 <= element < @size
+
+  @words[element / 64] |= u64(1) << (element % 64)
+}
+
 // Reads `size` bits, starting from the lowest of the first byte.
 pub fn Bitmap.from_bytes(bytes: [u8], size: Size) -> Bitmap {
   require bytes.size == (size + 7) / 8

@@ -5,3 +5,28 @@ pub fn noise(size: Size, seed: u64 = 1) -> List<u8> {
   var rng = random.new(seed)
   List.filled_by(size, _ => u8(rng.below(256)))
 }
+
+// How the bytes at one position of the elements behave. Between them, they need every kind of
+// plane.
+pub type Habit = constant | steps | spikes | low_noise | counter | flags | noise
+
+// Returns `size` bytes, of elements that have a byte for each habit.
+pub fn dump(habits: [Habit], size: Size, seed: u64 = 1) -> List<u8> {
+  var rng = random.new(seed), bytes = List<u8>()
+  for at in 0..size {
+    fresh = u8(rng.below(256))
+    is_rare = rng.below(40) == 0
+    before = if at < habits.size { fresh } else { bytes[at - habits.size] }
+    bytes.push(match habits[at % habits.size] {
+      :constant => before
+      :steps => if is_rare { fresh } else { before }
+      :spikes => if is_rare { fresh } else { 0 }
+      :low_noise => 0xa0 | (fresh & 7)
+      :counter => before +% 1
+      :flags => (before & 0xfe) ^ (fresh & if is_rare { 0xc1 } else { 1 })
+      :noise => fresh
+    })
+  }
+
+  bytes
+}

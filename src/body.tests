@@ -1,0 +1,75 @@
+import ./samples { Habit, dump }
+
+fn restored(bytes: [u8], width: Width, original_size: u16) -> List<u8> {
+  read(bytes, width, original_size).restore()
+}
+
+// Each element's first byte is constant, its second steps from 1 to 254, and its third is noise. In
+// its fourth, bit 0 alternates, bit 1 turns on at element 50, and bit 7 is always set.
+const by_hand = concat([
+  List.filled_by(64, i => i).flat_map(i => [
+    u8(9),
+    if i < 40 { 1 } else { 254 },
+    u8.wrap(i * i * i * 37 + i * 91),
+    u8(0x80 + Int(i >= 50) * 2 + i % 2),
+  ]),
+  "xy",
+])
+
+test "a body with every kind of plane, worked by hand" {
+  expected = concat([
+    [constant_tag, 9],
+    [changes_tag, 1, 1, 0, 40, 0b1, 254],
+    [raw_tag],
+    List.filled_by(64, i => by_hand[i * 4 + 2]),
+    [split_tag],
+    [raw_tag, 0xaa, 0xaa, 0xaa, 0xaa, 0xaa, 0xaa, 0xaa, 0xaa],
+    [changes_tag, 0, 1, 0, 50, 0b1],
+    [constant_tag, 0, constant_tag, 0, constant_tag, 0, constant_tag, 0, constant_tag, 0],
+    [constant_tag, 1],
+    "xy",
+  ])
+
+  expect write(by_hand, plan.arrange(by_hand, :four)) == expected
+  expect restored(expected, :four, u16(by_hand.size)) == by_hand
+}
+
+test "any dump comes back from any width" (
+  first: Habit,
+  others: List<Habit>,
+  width: Width,
+  size: u16,
+  seed: u64,
+) {
+  original = dump([first] + others, size % 3000, seed)
+  bytes = write(original, plan.arrange(original, width))
+  expect restored(bytes, width, u16(original.size)) == original
+}
+
+test "every habit comes back at every width, with trailing bytes" {
+  width = each(Width.all)
+  habits = List.filled_by(width.bytes, i => Habit.all[(i + 1) % Habit.all.size])
+  original = dump(habits, 301 * width.bytes - 1)
+  bytes = write(original, plan.arrange(original, width))
+  expect restored(bytes, width, u16(original.size)) == original
+}
+
+test "a body that's too short or too long is refused" {
+  bytes = write(by_hand, plan.arrange(by_hand, :four))
+  size = u16(by_hand.size)
+  for end in 0..bytes.size {
+    expect restored(bytes[..end], :four, size) fails BadPlanes {}
+  }
+
+  expect restored(concat([bytes, "z"]), :four, size) fails BadPlanes {}
+}
+
+test "an impossible plane is refused" {
+  expect restored([4, 0], :one, 8) fails BadPlanes {}
+  expect restored([changes_tag, 0, 1, 0, 8, 0b1, 5], :one, 8) fails BadPlanes {}
+
+  seven_bits = List.filled_by(14, i => if i % 2 == 0 { u8(constant_tag) } else { 0 })
+  expect restored(concat([[split_tag, constant_tag, 1], seven_bits]), :one, 2) == [1, 1]
+  expect restored(concat([[split_tag, constant_tag, 2], seven_bits]), :one, 2) fails BadPlanes {}
+  expect restored(concat([[split_tag, split_tag, 0], seven_bits]), :one, 2) fails BadPlanes {}
+}
