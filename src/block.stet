@@ -1,8 +1,18 @@
-// Turns one block of the input into a header and a body, and back.
+// Turns one block of the input into a header and a body, and back. The header's numbers are
+// little-endian:
+//
+//   1 byte   the width of an element, or 0 if the body is the block as it was
+//   2 bytes  the size of the block as it was
+//   2 bytes  the size of the body
+//   4 bytes  the checksum
 
 import crc
+import ./body
+import ./plan
+import ./regroup { Width }
 
-// Every block has this many bytes of the input, apart from the last, which has fewer.
+// Every block has this many bytes of the input, apart from the last, which has fewer. Every width
+// divides it, so elements keep their alignment from block to block.
 pub const block_size = 48 * 1024
 pub const header_size = 9
 
@@ -10,19 +20,23 @@ pub type BlockSize = Int where 0 <= it <= block_size
 
 pub table Damage | message: Str {
   bad_header     | "has an impossible header"
+  bad_planes     | "has impossible planes"
   bad_checksum   | "doesn't match its checksum"
 }
 
-// `checksum` is the CRC-32C of the input from its start to the end of this block, so a block that's
-// missing, repeated or out of order is noticed too.
-pub data Header { original_size: BlockSize, body_size: BlockSize, checksum: u32 }
+// `width` is none for a block that's stored unchanged. `checksum` is the CRC-32C of the input from
+// its start to the end of this block, so a block that's missing, repeated or out of order is
+// noticed too.
+pub data Header { width: Width?, original_size: BlockSize, body_size: BlockSize, checksum: u32 }
 
 pub data Block { header: Header, body: List<u8> }
 
 pub fn Header.is_last(self) -> Bool { @original_size < block_size }
 
 pub fn Header.encode(self) -> List<u8> {
-  var bytes: List<u8> = [0]
+  claim result.size == header_size
+
+  var bytes: List<u8> = [u8(@width?.bytes else 0)]
   bytes.put_le16(u16(@original_size))
   bytes.put_le16(u16(@body_size))
   bytes.put_le32(@checksum)
@@ -32,22 +46,60 @@ pub fn Header.encode(self) -> List<u8> {
 pub fn decode_header(bytes: [u8]) -> Header {
   require bytes.size == header_size
 
+  width = Width.of_bytes(bytes[0])
   original_size = BlockSize.of(bytes.load_le16(1)) else fail Damage.bad_header
   body_size = BlockSize.of(bytes.load_le16(3)) else fail Damage.bad_header
-  if bytes[0] != 0 or body_size != original_size { fail Damage.bad_header }
-  Header { original_size, body_size, checksum: bytes.load_le32(5) }
+  is_stored = bytes[0] == 0 and body_size == original_size
+  is_shrunk = width is not none and body_size < original_size
+  if not (is_stored or is_shrunk) { fail Damage.bad_header }
+  Header { width, original_size, body_size, checksum: bytes.load_le32(5) }
 }
 
 pub fn shrink(original: [u8], checksum: u32) -> Block {
   require original.size <= block_size
 
-  header = Header { original_size: original.size, body_size: original.size, checksum }
-  Block { header, body: original }
+  // A block never grows, and one that isn't made smaller is unchanged.
+  claim match result.header.width {
+    some(_) => result.body.size < original.size
+    none => result.body == original
+  }
+
+  claim every width: Width { result.body.size <= plan.arrange(original, width).size }
+  claim result.header.original_size == original.size and result.header.body_size == result.body.size
+
+  chosen = plan.choose(original)
+  bytes = if chosen is some(arrangement) {
+    body.write(original, arrangement)
+  } else {
+    copy original
+  }
+
+  header = Header {
+    width: chosen?.width,
+    original_size: original.size,
+    body_size: bytes.size,
+    checksum,
+  }
+
+  Block { header, body: bytes }
 }
 
 // `previous_checksum` is the one in the block before, or 0 for the first block.
 pub fn Block.restore(self, previous_checksum: u32) -> List<u8> {
-  original = @body
+  claim if succeeds { crc.crc32c(previous_checksum, result) == @header.checksum }
+
+  original = if @planes() is some(planes) {
+    planes.restore() catch _ { fail Damage.bad_planes }
+  } else {
+    @body
+  }
+
   if crc.crc32c(previous_checksum, original) != @header.checksum { fail Damage.bad_checksum }
   original
+}
+
+// Returns none for a block that's stored unchanged.
+pub fn Block.planes(self) -> body.Body? {
+  width = try @header.width
+  body.read(@body, width, u16(@header.original_size)) catch _ { fail Damage.bad_planes }
 }

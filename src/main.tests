@@ -3,7 +3,7 @@ import server/scenarios {
   CommandResult, check_all_or_nothing, read_file, read_file_bytes, run_command, write_file,
 }
 import ./block { block_size, header_size }
-import ./samples { noise }
+import ./samples { dump, noise }
 
 fn with_tool(scene: fn()) { scenarios.run(main, autostart: false, scene) }
 
@@ -38,6 +38,10 @@ test "the file's format, worked by hand" with scenarios {
     // 0xe3069283 is the published CRC-32C of these digits.
     expect shrunk("123456789")
       == concat(["BPS", [1], [0, 9, 0, 9, 0, 0x83, 0x92, 0x06, 0xe3], "123456789"])
+
+    // 0x8a9136aa is the published CRC-32C of 32 zeros, which are one constant plane.
+    expect shrunk(List.filled(32, u8(0)))
+      == concat(["BPS", [1], [1, 32, 0, 2, 0, 0xaa, 0x36, 0x91, 0x8a], [1, 0]])
   })
 }
 
@@ -50,6 +54,22 @@ test "noise costs only its headers, at the edges of a block" with scenarios {
   with_tool(() => {
     file = shrunk(original)
     expect file.size == 4 + original.size + header_size * (original.size / block_size + 1)
+    expect restored(file) == original
+  })
+}
+
+test "each block gets its own arrangement" with scenarios {
+  original = concat([
+    dump([:noise, :low_noise, :steps, :constant], block_size),
+    noise(block_size),
+    dump([:counter, :spikes, :flags], 1001),
+  ])
+
+  with_tool(() => {
+    file = shrunk(original)
+    second = 4 + header_size + Int(file.load_le16(4 + 3))
+    third = second + header_size + block_size
+    expect (file[4], file[second], file[third]) == (4, 0, 3)
     expect restored(file) == original
   })
 }

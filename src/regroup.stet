@@ -15,6 +15,8 @@ pub table Width | bytes: Int | streams: Int {
   twenty_four   | 24         | 4
 }
 
+pub fn Width.of_bytes(bytes: Int) -> Width? { Width.all.first_where(width => width.bytes == bytes) }
+
 // The planes of `count` elements, one after another in the order that the passes leave them.
 pub type Planes { width: Width, count: Size, bytes: List<u8> }
 
