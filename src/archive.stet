@@ -3,10 +3,15 @@
 
 import crc
 import io
+import parallel
 import ./block { Block, Damage, block_size, header_size }
 
 // The last byte is the format's version.
 pub const signature: [u8] = ['B', 'P', 'S', 1]
+
+// The cores share this many blocks at a time, which also bounds the memory that a file of any size
+// takes.
+pub const batch_blocks = 32
 
 // Each case's number is the offset of the problem in the shrunk file.
 pub type Refusal = not_shrunk | cut_short(Int) | damaged(Int, Damage) | extra_data(Int)
@@ -22,35 +27,60 @@ Refusal is Shown {
   }
 }
 
+// A block with what's needed to restore it apart from the others, and to say where it's damaged.
+data Located { block: Block, offset: Int, previous_checksum: u32 }
+
 pub fn shrink(edit input: io.Reader, write: fn([u8]) fails io.Error) {
   write(signature)
   var checksum: u32 = 0
   loop {
-    size = min(input.fill(block_size), block_size)
-    original = input.buffered()[..size]
-    checksum = crc.crc32c(checksum, original)
-    shrunk = block.shrink(original, checksum)
-    write(shrunk.header.encode())
-    write(shrunk.body)
+    size = min(input.fill(batch_blocks * block_size), batch_blocks * block_size)
+    batch = input.buffered()[..size]
+    var originals = List<([u8], u32)>()
+    for i in 0..min(size / block_size + 1, batch_blocks) {
+      original = batch[i * block_size..].first_items(block_size)
+      checksum = crc.crc32c(checksum, original)
+      originals.push((original, checksum))
+    }
+
+    for shrunk in parallel.map(originals, ((original, sum)) => block.shrink(original, sum)) {
+      write(shrunk.header.encode())
+      write(shrunk.body)
+      if shrunk.header.is_last() { return }
+    }
+
     input.skip(size)
-    if shrunk.header.is_last() { return }
   }
 }
 
 // Writes a block only once it has matched its checksum.
 pub fn restore(edit input: io.Reader, write: fn([u8]) fails io.Error) {
   read_signature(edit input)
-  var checksum: u32 = 0
-  loop {
-    offset = input.position()
-    shrunk = read_block(edit input)
-    original = shrunk.restore(checksum) catch damage { fail Refusal.damaged(offset, damage) }
-    write(original)
-    checksum = shrunk.header.checksum
-    if shrunk.header.is_last() { break }
+  var checksum: u32 = 0, is_done = false
+  while not is_done {
+    // If a block can't be read, the ones before it are still checked, to report the first problem.
+    var batch = List<Located>(), unreadable: Refusal? = none
+    while batch.size < batch_blocks and not is_done {
+      offset = input.position()
+      shrunk = read_block(edit input) catch Refusal(refusal) {
+        unreadable = refusal
+        break
+      }
+
+      header = shrunk.header
+      batch.push(Located { block: shrunk, offset, previous_checksum: checksum })
+      (checksum, is_done) = (header.checksum, header.is_last())
+    }
+
+    for original in parallel.map(batch, located => located.restore()) { write(original) }
+    if unreadable is some(refusal) { fail refusal }
   }
 
   if input.fill(1) > 0 { fail Refusal.extra_data(input.position()) }
+}
+
+fn Located.restore(self) -> List<u8> {
+  @block.restore(@previous_checksum) catch damage { fail Refusal.damaged(@offset, damage) }
 }
 
 fn read_signature(edit input: io.Reader) {

@@ -74,6 +74,22 @@ test "each block gets its own arrangement" with scenarios {
   })
 }
 
+test "files come back at the edges of a batch" with scenarios {
+  set_time_limit(120s)
+  size = archive.batch_blocks * block_size + each(-1, 0, 1)
+  original = List.filled_by(size, at => u8.wrap(at / 10_000))
+  with_tool(() => { expect restored(shrunk(original)) == original })
+}
+
+test "the first of two problems is the one that's reported" with scenarios {
+  with_tool(() => {
+    var file = shrunk(noise(block_size + 10))
+    file[100] ^= 1
+    expect refusal(file[..file.size - 1])
+      == "planes: the block at byte 4 doesn't match its checksum\n"
+  })
+}
+
 test "a refusal says what's wrong and where" with scenarios {
   with_tool(() => {
     file = shrunk("123456789")
