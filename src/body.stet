@@ -156,12 +156,24 @@ fn restore_byte_plane(plane: Plane, edit bytes: [u8]) {
     :changes(list) => {
       var start = 0, value = list.first
       positions.read(list.positions, u16(bytes.size), list.count, (index, position) => {
-        bytes[start..position].fill(value)
+        fill_run(edit bytes, start, position, value)
         (start, value) = (position, list.values[index])
       })
 
       bytes[start..].fill(value)
     }
+  }
+}
+
+// Fills from `start` to `end`, and maybe a little further, where a later run will overwrite it. For
+// a short run, one vector store is several times quicker than an exact fill.
+inline fn fill_run(edit bytes: [u8], start: Int, end: Int, value: u8) {
+  require 0 <= start <= end <= bytes.size
+
+  if end - start <= 16 and start + 16 <= bytes.size {
+    bytes[start..start + 16].copy_from([value; 16])
+  } else {
+    bytes[start..end].fill(value)
   }
 }
 

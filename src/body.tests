@@ -54,6 +54,13 @@ test "every habit comes back at every width, with trailing bytes" {
   expect restored(bytes, width, u16(original.size)) == original
 }
 
+test "runs of any length come back, up to the end of the plane" {
+  run = each(3, 15, 16, 17, 40)
+  original = List.filled_by(200, i => u8.wrap(i / run * 0x5b + i / run % 2 * 0x80))
+  bytes = write(original, plan.arrange(original, :one))
+  expect bytes[0] == changes_tag and restored(bytes, :one, 200) == original
+}
+
 test "a body that's too short or too long is refused" {
   bytes = write(by_hand, plan.arrange(by_hand, :four))
   size = u16(by_hand.size)
