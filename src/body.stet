@@ -26,6 +26,15 @@ pub type Position = whole(Plane) | split(List<Plane>)
 
 pub data Body { width: Width, elements: u16, positions: List<Position>, trailing: [u8] }
 
+// The bytes that it takes in the body, with its tag.
+pub fn Plane.size(self) -> Int {
+  match self {
+    :raw(values) => 1 + values.size
+    :constant(_) => 2
+    :changes(list) => 4 + list.positions.size + list.values.size
+  }
+}
+
 pub fn write(original: [u8], arrangement: Arrangement) -> List<u8> {
   require original.size <= u16.max_value()
 

@@ -1,27 +1,15 @@
-import ./samples { Habit, dump }
+import ./samples { Habit, dump, every_kind }
 
 fn restored(bytes: [u8], width: Width, original_size: u16) -> List<u8> {
   read(bytes, width, original_size).restore()
 }
-
-// Each element's first byte is constant, its second steps from 1 to 254, and its third is noise. In
-// its fourth, bit 0 alternates, bit 1 turns on at element 50, and bit 7 is always set.
-const by_hand = concat([
-  List.filled_by(64, i => i).flat_map(i => [
-    u8(9),
-    if i < 40 { 1 } else { 254 },
-    u8.wrap(i * i * i * 37 + i * 91),
-    u8(0x80 + Int(i >= 50) * 2 + i % 2),
-  ]),
-  "xy",
-])
 
 test "a body with every kind of plane, worked by hand" {
   expected = concat([
     [constant_tag, 9],
     [changes_tag, 1, 1, 0, 40, 0b1, 254],
     [raw_tag],
-    List.filled_by(64, i => by_hand[i * 4 + 2]),
+    List.filled_by(64, i => every_kind[i * 4 + 2]),
     [split_tag],
     [raw_tag, 0xaa, 0xaa, 0xaa, 0xaa, 0xaa, 0xaa, 0xaa, 0xaa],
     [changes_tag, 0, 1, 0, 50, 0b1],
@@ -30,8 +18,8 @@ test "a body with every kind of plane, worked by hand" {
     "xy",
   ])
 
-  expect write(by_hand, plan.arrange(by_hand, :four)) == expected
-  expect restored(expected, :four, u16(by_hand.size)) == by_hand
+  expect write(every_kind, plan.arrange(every_kind, :four)) == expected
+  expect restored(expected, :four, u16(every_kind.size)) == every_kind
 }
 
 test "any dump comes back from any width" (
@@ -62,8 +50,8 @@ test "runs of any length come back, up to the end of the plane" {
 }
 
 test "a body that's too short or too long is refused" {
-  bytes = write(by_hand, plan.arrange(by_hand, :four))
-  size = u16(by_hand.size)
+  bytes = write(every_kind, plan.arrange(every_kind, :four))
+  size = u16(every_kind.size)
   for end in 0..bytes.size {
     expect restored(bytes[..end], :four, size) fails BadPlanes {}
   }

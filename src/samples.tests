@@ -30,3 +30,15 @@ pub fn dump(habits: [Habit], size: Size, seed: u64 = 1) -> List<u8> {
 
   bytes
 }
+
+// Each element's first byte is constant, its second steps from 1 to 254, and its third is noise. In
+// its fourth, bit 0 alternates, bit 1 turns on at element 50, and bit 7 is always set.
+pub const every_kind = concat([
+  List.filled_by(64, i => i).flat_map(i => [
+    u8(9),
+    if i < 40 { 1 } else { 254 },
+    u8.wrap(i * i * i * 37 + i * 91),
+    u8(0x80 + Int(i >= 50) * 2 + i % 2),
+  ]),
+  "xy",
+])

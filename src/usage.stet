@@ -1,0 +1,81 @@
+// Adds up what the bytes of a shrunk file were spent on.
+
+import ./block { Block, header_size }
+import ./body { Plane }
+import ./plan { Unit }
+import ./regroup { Width }
+
+pub table Kind | label: Str {
+  raw_bytes    | "raw byte planes"
+  raw_bits     | "raw bit planes"
+  byte_changes | "byte change lists"
+  bit_changes  | "bit change lists"
+  constants    | "constant planes"
+  stored       | "stored blocks"
+  trailing     | "trailing bytes"
+  headers      | "headers"
+}
+
+// `shrunk` bytes of the file stand for `original_bits` of the dump.
+pub data Spent { original_bits: Int = 0, shrunk: Int = 0 }
+
+// The blocks that chose one width. `bit_costs[position][bit]` is how many bits of the file went to
+// that bit of the elements. A byte plane's cost is shared evenly among its eight bits.
+pub data WidthUsage { blocks: Int = 0, elements: Int = 0, bit_costs: List<[Int; 8]> }
+
+pub type Usage {
+  pub readonly by_kind: Map<Kind, Spent>,
+  pub readonly by_width: Map<Width, WidthUsage>,
+}
+
+pub fn Usage.new(signature_size: Size) -> Usage {
+  var usage = Usage { by_kind: Map(), by_width: Map() }
+  usage.spend(:headers, 0, signature_size)
+  usage
+}
+
+pub fn Usage.original_size(self) -> Int { @by_kind.values().sum(spent => spent.original_bits) / 8 }
+
+pub fn Usage.shrunk_size(self) -> Int { @by_kind.values().sum(spent => spent.shrunk) }
+
+pub fn Usage.add(edit self, shrunk: Block) {
+  @spend(:headers, 0, header_size)
+  planes = shrunk.planes() else return @spend(:stored, shrunk.body.size * 8, shrunk.body.size)
+  @spend(:trailing, planes.trailing.size * 8, planes.trailing.size)
+
+  no_costs = List.filled(planes.width.bytes, [0; 8])
+  var width = @by_width.get(planes.width) else WidthUsage { bit_costs: no_costs }
+  width.blocks += 1
+  width.elements += planes.elements
+  for index, position in planes.positions {
+    match position {
+      :whole(plane) => {
+        @spend(kind_of(:byte, plane), Int(planes.elements) * 8, plane.size())
+        for edit cost in width.bit_costs[index] { cost += plane.size() }
+      }
+      :split(bits) => {
+        @spend(:headers, 0, 1)  // This is the tag that says it's split.
+        for bit, plane in bits {
+          @spend(kind_of(:bit, plane), planes.elements, plane.size())
+          width.bit_costs[index][bit] += plane.size() * 8
+        }
+      }
+    }
+  }
+
+  @by_width[planes.width] = width
+}
+
+fn Usage.spend(edit self, kind: Kind, original_bits: Int, shrunk: Int) {
+  edit spent = @by_kind.get_or_insert(kind, Spent {})
+  spent.original_bits += original_bits
+  spent.shrunk += shrunk
+}
+
+table kind_of(unit: Unit, plane: Plane) -> Kind {
+  :byte | :raw(_)      => :raw_bytes
+  :bit  | :raw(_)      => :raw_bits
+  :byte | :changes(_)  => :byte_changes
+  :bit  | :changes(_)  => :bit_changes
+  _     | :constant(_) => :constants
+}

@@ -1,0 +1,35 @@
+import ./samples { Habit, dump, every_kind, noise }
+
+test "each plane is counted under its kind, worked by hand" {
+  planes = body.write(every_kind, plan.arrange(every_kind, :four))
+  header = block.Header { width: :four, original_size: 258, body_size: planes.size, checksum: 0 }
+  var usage = Usage.new(4)
+  usage.add(Block { header, body: planes })
+  usage.add(block.shrink(noise(100), 0))
+  expect usage.by_kind == Map.of_pairs([
+    (Kind.raw_bytes, Spent { original_bits: 64 * 8, shrunk: 65 }),
+    (:raw_bits, Spent { original_bits: 64, shrunk: 9 }),
+    (:byte_changes, Spent { original_bits: 64 * 8, shrunk: 7 }),
+    (:bit_changes, Spent { original_bits: 64, shrunk: 6 }),
+    (:constants, Spent { original_bits: 64 * 8 + 64 * 6, shrunk: 2 + 2 * 6 }),
+    (:stored, Spent { original_bits: 800, shrunk: 100 }),
+    (:trailing, Spent { original_bits: 16, shrunk: 2 }),
+    (:headers, Spent { shrunk: 4 + 2 * 9 + 1 }),
+  ])
+
+  bit_costs: List<[Int; 8]> = [[2; 8], [7; 8], [65; 8], [72, 48, 16, 16, 16, 16, 16, 16]]
+  expect usage.by_width.values() == [WidthUsage { blocks: 1, elements: 64, bit_costs }]
+}
+
+test "every byte is accounted for" (dumps: List<(Habit, List<Habit>, u16)>) {
+  var usage = Usage.new(4), original_size = 0, shrunk_size = 4
+  for (first, others, size) in dumps {
+    original = dump([first] + others, size % 1000)
+    shrunk = block.shrink(original, 0)
+    usage.add(shrunk)
+    original_size += original.size
+    shrunk_size += shrunk.header.encode().size + shrunk.body.size
+  }
+
+  expect usage.original_size() == original_size and usage.shrunk_size() == shrunk_size
+}
