@@ -5,6 +5,7 @@ import crc
 import io
 import parallel
 import ./block { Block, Damage, block_size, header_size }
+import ./usage { Usage }
 
 // The last byte is the format's version.
 pub const signature: [u8] = ['B', 'P', 'S', 1]
@@ -53,8 +54,24 @@ pub fn shrink(edit input: io.Reader, write: fn([u8]) fails io.Error) {
   }
 }
 
-// Writes a block only once it has matched its checksum.
 pub fn restore(edit input: io.Reader, write: fn([u8]) fails io.Error) {
+  each_block(edit input, (_, original) => write(original))
+}
+
+// Refuses the same files as `restore` does.
+pub fn measure(edit input: io.Reader) -> Usage {
+  var usage = Usage.new(signature.size)
+  each_block(edit input, (shrunk, _) => {
+    usage.add(shrunk) catch _ {
+      panic("a block that was restored has planes that can be read")
+    }
+  })
+
+  usage
+}
+
+// Passes each block to `visit` with its original bytes, once those have matched their checksum.
+fn each_block(edit input: io.Reader, visit: fn(Block, [u8]) fails io.Error) {
   read_signature(edit input)
   var checksum: u32 = 0, is_done = false
   while not is_done {
@@ -72,7 +89,8 @@ pub fn restore(edit input: io.Reader, write: fn([u8]) fails io.Error) {
       (checksum, is_done) = (header.checksum, header.is_last())
     }
 
-    for original in parallel.map(batch, located => located.restore()) { write(original) }
+    originals = parallel.map(batch, located => located.restore())
+    for i, original in originals { visit(batch[i].block, original) }
     if unreadable is some(refusal) { fail refusal }
   }
 

@@ -5,12 +5,14 @@ import cli
 import io
 import system
 import ./archive
+import ./chart
 
 // Shrinks numeric dumps by regrouping them into byte and bit planes. Use - for standard input or
 // output.
 type Command =
   | shrink(input: cli.FileOrDash, output: cli.FileOrDash)   // write a smaller copy of a dump
   | restore(input: cli.FileOrDash, output: cli.FileOrDash)  // get the original back
+  | chart(input: cli.FileOrDash)                            // show where a shrunk file's space went
 
 Command is cli.Cli
 
@@ -33,6 +35,10 @@ fn run(command: Command) {
     :restore(input, output) => {
       var reader = open_input(input, output)
       io.save_or_print(output.path(), write => archive.restore(edit reader, write))
+    }
+    :chart(input) => {
+      var reader = io.reader_or_stdin(input.path())
+      io.write_stdout(chart.draw(archive.measure(edit reader)))
     }
   }
 }

@@ -21,13 +21,15 @@ fn restored(file: [u8]) -> List<u8> {
   contents("out")
 }
 
-// Expects the file to be refused, with the old output left alone, and returns the message.
+// Expects both commands to refuse the file, with the old output left alone, and returns the
+// message.
 fn refusal(file: [u8]) -> Text {
   write_file("in.bps", file)
   write_file("out", "precious")
   outcome = run_command("restore in.bps out")
   expect outcome.exit_code == 1 and outcome.stdout == ""
   expect read_file("out") == "precious"
+  expect run_command("chart in.bps") == outcome
   outcome.stderr
 }
 
@@ -114,6 +116,54 @@ test "blocks that are missing, repeated or swapped are refused" with scenarios {
     expect refusal(concat([start, first, end])).contains("checksum")
     expect refusal(concat([start, first, first, second, end])).contains("checksum")
     expect refusal(concat([start, second, first, end])).contains("checksum")
+  })
+}
+
+test "the chart of a dump" with scenarios {
+  with_tool(() => {
+    file = shrunk(concat([noise(block_size), dump([:noise, :flags, :steps, :constant], 8003)]))
+    expected = """
+      57,155 bytes are kept in 51,616 (90.3%)
+
+      kept as            original  shrunk  share
+      raw byte planes       2,000   2,001   3.9%  ▉
+      raw bit planes          250     251   0.5%  ▏
+      byte change lists     2,000     112   0.2%
+      bit change lists        500      62   0.1%
+      constant planes       3,250      12   0.0%
+      stored blocks        49,152  49,152  95.2%  ██████████████████████▉
+      trailing bytes            3       3   0.0%
+      headers                   0      23   0.0%
+
+      element  blocks
+      4 bytes       1  ████████████████████████
+
+      Inside the 4-byte elements
+      byte  bits 7-0  shrunk    kept
+         0  ████████   2,001  100.0%  ████████████████████████
+         1  ▁▁·····█     323   16.2%  ███▉
+         2  ········     112    5.6%  █▍
+         3  ········       2    0.1%
+
+      Each bit is drawn by how much of it is kept, from · (almost none) to █ (all).
+
+      """
+    expect run_command("chart dump.bps") == CommandResult { stdout: expected }
+    expect expected.contains("kept in {file.size.with_commas()} ")
+  })
+}
+
+test "the chart of an empty file" with scenarios {
+  with_tool(() => {
+    _ = shrunk([])
+    expected = """
+      0 bytes are kept in 13
+
+      kept as  original  shrunk   share
+      headers         0      13  100.0%  ████████████████████████
+
+      """
+    expect run_command("chart dump.bps") == CommandResult { stdout: expected }
   })
 }
 

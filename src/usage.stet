@@ -1,7 +1,7 @@
 // Adds up what the bytes of a shrunk file were spent on.
 
 import ./block { Block, header_size }
-import ./body { Plane }
+import ./body { Body, Plane }
 import ./plan { Unit }
 import ./regroup { Width }
 
@@ -43,27 +43,31 @@ pub fn Usage.add(edit self, shrunk: Block) {
   planes = shrunk.planes() else return @spend(:stored, shrunk.body.size * 8, shrunk.body.size)
   @spend(:trailing, planes.trailing.size * 8, planes.trailing.size)
 
-  no_costs = List.filled(planes.width.bytes, [0; 8])
-  var width = @by_width.get(planes.width) else WidthUsage { bit_costs: no_costs }
-  width.blocks += 1
-  width.elements += planes.elements
-  for index, position in planes.positions {
+  for position in planes.positions {
     match position {
-      :whole(plane) => {
-        @spend(kind_of(:byte, plane), Int(planes.elements) * 8, plane.size())
-        for edit cost in width.bit_costs[index] { cost += plane.size() }
-      }
+      :whole(plane) => @spend(kind_of(:byte, plane), Int(planes.elements) * 8, plane.size())
       :split(bits) => {
         @spend(:headers, 0, 1)  // This is the tag that says it's split.
-        for bit, plane in bits {
-          @spend(kind_of(:bit, plane), planes.elements, plane.size())
-          width.bit_costs[index][bit] += plane.size() * 8
-        }
+        for plane in bits { @spend(kind_of(:bit, plane), planes.elements, plane.size()) }
       }
     }
   }
 
-  @by_width[planes.width] = width
+  unused = WidthUsage { bit_costs: List.filled(planes.width.bytes, [0; 8]) }
+  @by_width.get_or_insert(planes.width, unused).add(planes)
+}
+
+fn WidthUsage.add(edit self, planes: Body) {
+  @blocks += 1
+  @elements += planes.elements
+  for index, position in planes.positions {
+    for bit in 0..8 {
+      @bit_costs[index][bit] += match position {
+        :whole(plane) => plane.size()
+        :split(bits) => bits[bit].size() * 8
+      }
+    }
+  }
 }
 
 fn Usage.spend(edit self, kind: Kind, original_bits: Int, shrunk: Int) {
