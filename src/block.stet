@@ -46,6 +46,8 @@ pub fn Header.encode(self) -> List<u8> {
 pub fn decode_header(bytes: [u8]) -> Header {
   require bytes.size == header_size
 
+  claim never panics
+
   width = Width.of_bytes(bytes[0])
   original_size = BlockSize.of(bytes.load_le16(1)) else fail Damage.bad_header
   body_size = BlockSize.of(bytes.load_le16(3)) else fail Damage.bad_header
@@ -53,6 +55,17 @@ pub fn decode_header(bytes: [u8]) -> Header {
   is_shrunk = width is not none and body_size < original_size
   if not (is_stored or is_shrunk) { fail Damage.bad_header }
   Header { width, original_size, body_size, checksum: bytes.load_le32(5) }
+}
+
+// Every header that `shrink` can make reads back the same.
+pub proof fn header_reads_back(header: Header) {
+  require if header.width is none {
+    header.body_size == header.original_size
+  } else {
+    header.body_size < header.original_size
+  }
+
+  claim decode_header(header.encode()) == header
 }
 
 pub fn shrink(original: [u8], checksum: u32) -> Block {
@@ -86,6 +99,7 @@ pub fn shrink(original: [u8], checksum: u32) -> Block {
 
 // `previous_checksum` is the one in the block before, or 0 for the first block.
 pub fn Block.restore(self, previous_checksum: u32) -> List<u8> {
+  claim never panics
   claim if succeeds { crc.crc32c(previous_checksum, result) == @header.checksum }
 
   original = if @planes() is some(planes) {

@@ -24,7 +24,31 @@ pub data ChangeList { first: u8, count: u16, positions: [u8], values: [u8] }
 // The planes for one byte position.
 pub type Position = whole(Plane) | split(List<Plane>)
 
-pub data Body { width: Width, elements: u16, positions: List<Position>, trailing: [u8] }
+pub type Body {
+  pub readonly width: Width,
+  pub readonly elements: u16,
+  pub readonly positions: List<Position>,
+  pub readonly trailing: [u8],
+}
+  claim @positions.size == @width.bytes and @trailing.size < @width.bytes
+  claim every position in @positions { position_fits(position, @elements) }
+
+// Whether the planes have the right sizes for that many elements.
+spec fn position_fits(position: Position, elements: u16) -> Bool {
+  match position {
+    :whole(plane) => plane_fits(plane, :byte, elements)
+    :split(bits) => bits.size == 8 and every plane in bits { plane_fits(plane, :bit, elements) }
+  }
+}
+
+spec fn plane_fits(plane: Plane, unit: Unit, elements: u16) -> Bool {
+  match plane {
+    :raw(values) => values.size == if unit is :byte { elements } else { (elements + 7) / 8 }
+    :constant(_) => true
+    :changes(list) => list.positions.size == positions.list_size(elements, list.count)
+      and (unit is :bit or list.values.size == list.count)
+  }
+}
 
 // The bytes that it takes in the body, with its tag.
 pub fn Plane.size(self) -> Int {
@@ -107,6 +131,8 @@ pub fn read(bytes: [u8], width: Width, original_size: u16) -> Body {
 }
 
 fn read_position(edit input: Cursor, elements: u16) -> Position {
+  claim if succeeds { position_fits(result, elements) }
+
   tag = input.u8()
   if tag != split_tag { return :whole(read_plane(edit input, tag, :byte, elements)) }
 
@@ -120,6 +146,8 @@ fn read_position(edit input: Cursor, elements: u16) -> Position {
 }
 
 fn read_plane(edit input: Cursor, tag: u8, unit: Unit, elements: u16) -> Plane {
+  claim if succeeds { plane_fits(result, unit, elements) }
+
   if tag == raw_tag {
     return :raw(input.bytes(if unit is :byte { elements } else { (Int(elements) + 7) / 8 }))
   }
@@ -150,6 +178,8 @@ pub fn Body.restore(self) -> List<u8> {
 
 // `bytes` starts as zeros.
 fn restore_position(position: Position, edit bytes: [u8]) {
+  proved require bytes.size <= u16.max_value() and position_fits(position, u16(bytes.size))
+
   match position {
     :whole(plane) => restore_byte_plane(plane, edit bytes)
     :split(planes) => for bit, plane in planes {
@@ -159,6 +189,8 @@ fn restore_position(position: Position, edit bytes: [u8]) {
 }
 
 fn restore_byte_plane(plane: Plane, edit bytes: [u8]) {
+  proved require bytes.size <= u16.max_value() and plane_fits(plane, :byte, u16(bytes.size))
+
   match plane {
     :raw(values) => bytes.copy_from(values)
     :constant(value) => bytes.fill(value)
@@ -187,6 +219,9 @@ inline fn fill_run(edit bytes: [u8], start: Int, end: Int, value: u8) {
 }
 
 fn restore_bit_plane(plane: Plane, elements: u16) -> Bitmap {
+  proved require plane_fits(plane, :bit, elements)
+  claim if succeeds { result.size == elements }
+
   match plane {
     :raw(bits) => Bitmap.from_bytes(bits, elements)
     :constant(value) => Bitmap.filled(elements, value == 1)

@@ -18,7 +18,8 @@ pub table Width | bytes: Int | streams: Int {
 pub fn Width.of_bytes(bytes: Int) -> Width? { Width.all.first_where(width => width.bytes == bytes) }
 
 // The planes of `count` elements, one after another in the order that the passes leave them.
-pub type Planes { width: Width, count: Size, bytes: List<u8> }
+pub type Planes { pub readonly width: Width, pub readonly count: Size, bytes: List<u8> }
+  where bytes.size == count * width.bytes
 
 pub fn Planes.zeros(width: Width, count: Size) -> Planes {
   Planes { width, count, bytes: List.filled(count * width.bytes, u8(0)) }
