@@ -1,0 +1,76 @@
+#!/usr/bin/env python3
+# Runs about 100 MB through the built program, $PROGRAM. The other tests run vector code a lane at a
+# time, so this is what tries the real instructions, at every width and with every kind of plane.
+import os
+import random
+import subprocess
+
+BLOCK_SIZE = 48 * 1024
+HEADER_SIZE = 9
+WIDTHS = [1, 2, 3, 4, 6, 8, 12, 16, 24]
+BLOCKS_PER_WIDTH = 230
+
+rng = random.Random(1)
+
+
+def run(*arguments, data=b""):
+    command = [os.environ["PROGRAM"], *arguments]
+    return subprocess.run(command, input=data, stdout=subprocess.PIPE, check=True).stdout
+
+
+def masked_noise(size, mask):
+    return rng.randbytes(size).translate(bytes(byte & mask for byte in range(256)))
+
+
+def steps(size, mask, longest_run):
+    plane = bytearray()
+    while len(plane) < size:
+        plane += bytes([rng.randrange(256) & mask]) * rng.randint(1, longest_run)
+    return plane[:size]
+
+
+def either(first, second):
+    bits = int.from_bytes(first, "little") | int.from_bytes(second, "little")
+    return bits.to_bytes(len(first), "little")
+
+
+PLANES = [
+    lambda size: either(masked_noise(size, 0x03), steps(size, 0x90, 300)),
+    lambda size: steps(size, 0xFF, 40),
+    lambda size: bytes([rng.randrange(256)]) * size,
+    lambda size: masked_noise(size, 0xFF),
+    lambda size: steps(size, 0xFF, 2000),
+]
+
+
+def numeric_block(width, size):
+    block = bytearray(size)
+    for position in range(width):
+        count = len(range(position, size, width))
+        block[position::width] = PLANES[position % len(PLANES)](count)
+    return bytes(block)
+
+
+def chosen_widths(shrunk):
+    widths, at = [], 4
+    while at < len(shrunk):
+        widths.append(shrunk[at])
+        at += HEADER_SIZE + int.from_bytes(shrunk[at + 3 : at + 5], "little")
+    return widths
+
+
+blocks = [numeric_block(width, BLOCK_SIZE) for width in WIDTHS for _ in range(BLOCKS_PER_WIDTH)]
+original = b"".join(blocks) + rng.randbytes(BLOCK_SIZE) + numeric_block(8, 8005)
+shrunk = run("shrink", "-", "-", data=original)
+assert run("restore", "-", "-", data=shrunk) == original
+assert len(shrunk) < len(original) / 2
+assert chosen_widths(shrunk) == [w for w in WIDTHS for _ in range(BLOCKS_PER_WIDTH)] + [0, 8]
+
+chart = run("chart", "-", data=shrunk).decode()
+assert chart.startswith(f"{len(original):,} bytes are kept in {len(shrunk):,} ")
+
+# A short last block ends partway through a vector.
+for width in WIDTHS:
+    for _ in range(20):
+        original = numeric_block(width, rng.randrange(BLOCK_SIZE))
+        assert run("restore", "-", "-", data=run("shrink", "-", "-", data=original)) == original
