@@ -16,3 +16,15 @@
    the program.
 5. A run that fails leaves my files as they were.
 6. The chart accounts for every byte of the shrunk file.
+
+## Other rules that a user would notice
+- `shrink` and `restore` print nothing when they succeed.
+- `shrink` always writes its output, even if the headers make it larger than the input.
+- If the input is a file that's still growing, only what it held at the start is shrunk.
+- The original's name, times and permissions aren't kept.
+- When arrangements tie, the narrowest width wins, and a block that's no smaller is stored unchanged.
+- When `restore` writes to standard output or a pipe, it may have written some good blocks before it
+  finds damage. Its exit code tells.
+- Data after the last block is refused, so shrunk files can't be joined with `cat`.
+- `chart` takes a shrunk file, and refuses the same ones as `restore`. It lists every width that was
+  chosen, and draws the planes of the two commonest.
