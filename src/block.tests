@@ -1,48 +1,17 @@
+import ./plain
 import ./samples { Habit, dump, noise }
 
 fn shrunk(original: [u8]) -> Block { shrink(original, crc.crc32c(0, original)) }
 
-// A model of the format's sizes, which regroups and counts one element at a time.
-fn plain_size(original: [u8], width: Int) -> Int {
-  elements = original.size / width
-  var size = original.size % width
-  for position in 0..width {
-    bytes = List.filled_by(elements, i => original[i * width + position])
-    var as_bits = 1
-    for bit in 0..8 {
-      as_bits += plain_plane_size(bytes.map(byte => (byte >> bit) & 1), 1)
-    }
-
-    size += min(plain_plane_size(bytes, 8), as_bits)
-  }
-
-  size
-}
-
-fn plain_plane_size(values: [u8], bits_each: Int) -> Int {
-  var changes = 0
-  for i in 1..values.size {
-    if values[i] != values[i - 1] { changes += 1 }
-  }
-
-  raw = (values.size * bits_each).ceil_div(8)
-  new_values = if bits_each == 8 { changes } else { 0 }
-  listed = 3 + changes + (changes + values.size / 256).ceil_div(8) + new_values
-  1 + min(raw, if changes == 0 { 1 } else { listed })
-}
-
-test "a block is as small as the model's best, and comes back" (
+test "a block is the plain version's, byte for byte, and comes back" (
   first: Habit,
   others: List<Habit>,
   size: u16,
   seed: u64,
 ) {
-  original = dump([first] + others.first_items(23), size % 1500, seed)
-  var best = original.size
-  for width in [1, 2, 3, 4, 6, 8, 12, 16, 24] { best = min(best, plain_size(original, width)) }
-
+  original = dump([first] + others.first_items(23), size % 4000, seed)
   block = shrunk(original)
-  expect block.body.size == best
+  expect (block.header.width?.bytes else 0, block.body) == plain.shrink(original)
   expect decode_header(block.header.encode()) == block.header
   expect block.restore(0) == original
 }

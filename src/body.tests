@@ -1,3 +1,4 @@
+import ./plain
 import ./samples { Habit, dump, every_kind }
 
 fn restored(bytes: [u8], width: Width, original_size: u16) -> List<u8> {
@@ -31,6 +32,7 @@ test "any dump comes back from any width" (
 ) {
   original = dump([first] + others, size % 3000, seed)
   bytes = write(original, plan.arrange(original, width))
+  expect bytes == plain.write(original, width.bytes)
   expect restored(bytes, width, u16(original.size)) == original
 }
 
@@ -67,4 +69,40 @@ test "an impossible plane is refused" {
   expect restored(concat([[split_tag, constant_tag, 1], seven_bits]), :one, 2) == [1, 1]
   expect restored(concat([[split_tag, constant_tag, 2], seven_bits]), :one, 2) fails BadPlanes {}
   expect restored(concat([[split_tag, split_tag, 0], seven_bits]), :one, 2) fails BadPlanes {}
+}
+
+fn reads_like_plain(bytes: [u8], width: Width, size: u16) -> Bool {
+  fast: List<u8>? = restored(bytes, width, size) catch _ { none }
+  slow: List<u8>? = plain.restore(bytes, width.bytes, size) catch _ { none }
+  fast == slow
+}
+
+test "a damaged body is read or refused as the plain version does" (
+  first: Habit,
+  others: List<Habit>,
+  size: u16,
+  seed: u64,
+  damage: List<(u16, u8)>,
+) {
+  habits = [first] + others.first_items(3)
+  width = Width.all[habits.size - 1]
+  original = dump(habits, size % 3000, seed)
+  var bytes = plain.write(original, width.bytes)
+  for (at, flipped) in damage {
+    bytes[at % bytes.size] ^= flipped
+    expect reads_like_plain(bytes, width, u16(original.size))
+    bytes[at % bytes.size] ^= flipped
+  }
+}
+
+test "every flipped bit in a list of changes is read or refused as the plain version does" {
+  mask: u8 = each(0xff, 0x01)
+  original = dump([:steps], 600).map(byte => byte & mask)
+  bit = each(0..8)
+  var bytes = plain.write(original, 1)
+  for at in 0..bytes.size {
+    bytes[at] ^= u8(1) << bit
+    expect reads_like_plain(bytes, :one, 600)
+    bytes[at] ^= u8(1) << bit
+  }
 }

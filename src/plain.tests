@@ -1,0 +1,119 @@
+// The body of a block, written and read one element at a time, straight from the format. The fast
+// code is compared with this, so it shares nothing with that code.
+
+const widths = [1, 2, 3, 4, 6, 8, 12, 16, 24]
+
+pub type Refused {}
+
+// Returns the best width and its body, or 0 and the block if none is smaller.
+pub fn shrink(original: [u8]) -> (Int, List<u8>) {
+  var best = (0, copy original)
+  for width in widths {
+    tried = write(original, width)
+    if tried.size < best.1.size { best = (width, tried) }
+  }
+
+  best
+}
+
+pub fn write(original: [u8], width: Int) -> List<u8> {
+  elements = original.size / width
+  var out = List<u8>()
+  for position in 0..width {
+    bytes = List.filled_by(elements, i => original[i * width + position])
+    whole = write_plane(bytes, 8)
+    var split: List<u8> = [3]
+    for bit in 0..8 {
+      split.extend(write_plane(bytes.map(byte => (byte >> bit) & 1), 1))
+    }
+
+    out.extend(if split.size < whole.size { split } else { whole })
+  }
+
+  out.extend(original[elements * width..])
+  out
+}
+
+fn write_plane(values: [u8], bits_each: Int) -> List<u8> {
+  var raw = List.filled(1 + (values.size * bits_each).ceil_div(8), u8(0)), changes = List<Int>()
+  for i, value in values {
+    raw[1 + i * bits_each / 8] |= value << (i * bits_each % 8)
+    if i > 0 and value != values[i - 1] { changes.push(i) }
+  }
+
+  if changes.is_empty() {
+    return if raw.size > 2 { [1, values[0]] } else { raw }
+  }
+
+  var listed: List<u8> = [2, values[0]]
+  listed.put_le16(u16(changes.size))
+  var page_bits = List.filled((changes.size + values.size / 256).ceil_div(8), u8(0))
+  for index, position in changes {
+    listed.push(u8(position % 256))
+    page_bit = index + position / 256
+    page_bits[page_bit / 8] |= u8(1) << (page_bit % 8)
+  }
+
+  listed.extend(page_bits)
+  if bits_each == 8 { listed.extend(changes.map(position => values[position])) }
+  if listed.size < raw.size { listed } else { raw }
+}
+
+pub fn restore(body: [u8], width: Int, original_size: Int) -> List<u8> {
+  elements = original_size / width
+  var original = List.filled(elements * width, u8(0)), rest = Rest { bytes: body }
+  for position in 0..width {
+    is_split = rest.bytes.first() == 3
+    if is_split { _ = rest.next(1) }
+    for bit in 0..(if is_split { 8 } else { 1 }) {
+      for i, value in read_plane(edit rest, elements, if is_split { 1 } else { 8 }) {
+        original[i * width + position] |= value << bit
+      }
+    }
+  }
+
+  if rest.bytes.size != original_size % width { fail Refused {} }
+  original.extend(rest.bytes)
+  original
+}
+
+type Rest { bytes: [u8] }
+
+fn Rest.next(edit self, size: Int) -> List<u8> {
+  if size > @bytes.size { fail Refused {} }
+  taken = copy @bytes[..size]
+  @bytes = @bytes[size..]
+  taken
+}
+
+fn read_plane(edit rest: Rest, elements: Int, bits_each: Int) -> List<u8> {
+  tag = rest.next(1)[0]
+  if tag == 0 {
+    raw = rest.next((elements * bits_each).ceil_div(8))
+    if bits_each == 8 { return raw }
+    return List.filled_by(elements, i => (raw[i / 8] >> (i % 8)) & 1)
+  }
+
+  first = rest.next(1)[0]
+  if tag > 2 or (bits_each == 1 and first > 1) { fail Refused {} }
+  if tag == 1 { return List.filled(elements, first) }
+
+  count = Int(rest.next(2).load_le16(0))
+  low_bytes = rest.next(count)
+  page_bits = rest.next((count + elements / 256).ceil_div(8))
+  new_values = rest.next(if bits_each == 8 { count } else { 0 })
+  var values = List<u8>(), value = first, index = 0
+  for page_bit in 0..page_bits.size * 8 {
+    if (page_bits[page_bit / 8] >> (page_bit % 8)) & 1 == 0 { continue }
+    if index == count { fail Refused {} }
+    position = (page_bit - index) * 256 + low_bytes[index]
+    if position <= values.size or position >= elements { fail Refused {} }
+    values.grow_to(position, value)
+    value = if bits_each == 8 { new_values[index] } else { value ^ 1 }
+    index += 1
+  }
+
+  if index != count { fail Refused {} }
+  values.grow_to(elements, value)
+  values
+}
