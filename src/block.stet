@@ -8,12 +8,13 @@
 
 import crc
 import ./body
+import ./census
 import ./plan
 import ./regroup { Width }
 
 // Every block has this many bytes of the input, apart from the last, which has fewer. Every width
 // divides it, so elements keep their alignment from block to block.
-pub const block_size = 48 * 1024
+pub const block_size = census.max_size
 pub const header_size = 9
 
 pub type BlockSize = Int where 0 <= it <= block_size
@@ -72,15 +73,16 @@ pub fn shrink(original: [u8], checksum: u32) -> Block {
   require original.size <= block_size
 
   // A block never grows, and one that isn't made smaller is unchanged.
-  claim match result.header.width {
+  tested claim match result.header.width {
     some(_) => result.body.size < original.size
     none => result.body == original
   }
 
-  claim every width: Width { result.body.size <= plan.arrange(original, width).size }
+  tested claim every width: Width { result.body.size <= plan.arrange(original, width).size }
   claim result.header.original_size == original.size and result.header.body_size == result.body.size
 
-  chosen = plan.choose(original)
+  var slices = census.Slices.new()
+  chosen = plan.choose(original, edit slices)
   bytes = if chosen is some(arrangement) {
     body.write(original, arrangement)
   } else {

@@ -1,77 +1,224 @@
 // Counts how often each byte plane and bit plane of a block changes, without regrouping the block.
 // A plane changes wherever a byte differs from the one that's an element's width before it.
+//
+// The block is first cut into 16 segments, and *sliced*: for each bit, there's a list of words that
+// hold that bit of the same byte of all 16 segments. Counting a width's changes then takes an
+// exclusive or and a population count for each 512 bits. That's done in stages, so that a width can
+// be given up early.
 
 import ./regroup { Width }
 
 // The changes at one byte position of the elements: in the whole byte, and in each of its bits.
 pub data Changes { whole: u16, bits: [u16; 8] }
 
-// A row is three vectors. Every width divides it, so each of its columns stays in one plane.
-const lanes = 32
-const row_size = 3 * lanes
+pub const max_size = 48 * 1024
+pub const lanes = 32
 
-// Bits are first counted in nibbles, which hold no more than this.
-const rows_per_batch = 15
+// A group is three vectors. Every width divides it, so each of its columns stays in one plane.
+const group_size = 3 * lanes
+const segments = 16
+const max_groups = max_size / (segments * group_size)
+const groups_per_stage = 8
 
-// For each column, rows 0 to 7 count the changes in those bits, and row 8 those in the whole byte.
-type Tally = [[u16; row_size]; 9]
+type Groups = Int where 0 <= it <= max_groups
+type Row = [u16; lanes]
 
-// Returns the changes at each byte position.
+// Lane p counts the changes at byte position p. Rows 0 to 7 are for those bits, and `whole_row` is
+// for the whole byte. Lanes from the width on mean nothing.
+pub data Tally { rows: [Row; 9] = [[0; lanes]; 9] }
+pub const whole_row = 8
+
+// Each bit's words begin with a row for the bytes that come before the segments.
+pub type Slices { groups: Groups = 0, words: [[u16; lanes + max_groups * group_size]; 8] }
+
+pub fn Slices.new() -> Slices { Slices { words: [[0; lanes + max_groups * group_size]; 8] } }
+
+// Returns the changes at each byte position, in the plain way. It defines what the stages add up
+// to.
 pub fn count(elements: [u8], width: Width) -> List<Changes> {
   require elements.size % width.bytes == 0, elements.size <= u16.max_value()
 
-  size = max(elements.size - width.bytes, 0)
-  (before, after) = (elements.first_items(size), elements.last_items(size))
-  in_rows = size / row_size * row_size
-  var tally: Tally = [[0; row_size]; 9]
-  tally_rows(before[..in_rows], after[..in_rows], edit tally)
-  tally_rows(padded_row(before[in_rows..]), padded_row(after[in_rows..]), edit tally)
-
-  List.filled_by(width.bytes, position => {
-    var sums = [u16(0); 9]
-    for column in position..row_size by width.bytes {
-      for kind in 0..9 { sums[kind] += tally[kind][column] }
+  var changes = List.filled(width.bytes, Changes { whole: 0, bits: [0; 8] })
+  for at in width.bytes..elements.size {
+    (before, after) = (elements[at - width.bytes], elements[at])
+    edit plane = changes[at % width.bytes]
+    if before != after { plane.whole += 1 }
+    for bit in 0..8 {
+      if (before >> bit) & 1 != (after >> bit) & 1 { plane.bits[bit] += 1 }
     }
+  }
 
+  changes
+}
+
+pub fn Tally.changes(self, width: Width) -> List<Changes> {
+  List.filled_by(width.bytes, position => {
     var bits = [u16(0); 8]
-    bits[..].copy_from(sums[..8])
-    Changes { whole: sums[8], bits }
+    for bit in 0..8 { bits[bit] = @rows[bit][position] }
+    Changes { whole: @rows[whole_row][position], bits }
   })
 }
 
-fn padded_row(bytes: [u8]) -> [u8; row_size] {
-  require bytes.size <= row_size
+// Slices as much of the block as makes whole groups, which is all of a full one.
+pub simd fn Slices.load(edit self, block: [u8]) {
+  require block.size <= max_size
 
-  var row = [u8(0); row_size]
-  row[..bytes.size].copy_from(bytes)
+  @groups = block.size / (segments * group_size)
+  size = @groups * group_size
+  for at in 0..size by lanes {
+    var rows = [[u16(0); lanes]; 8]
+    for j in 0..8 {
+      for k in 0..lanes {
+        rows[j][k] = u16(block[j * size + at + k]) | (u16(block[(j + 8) * size + at + k]) << 8)
+      }
+    }
+
+    // This transposes the 8 by 8 bits in each byte of a lane.
+    for j in 0..4 { exchange(edit rows, j, 4, 0x0f0f) }
+    for j in 0..4 { exchange(edit rows, j / 2 * 4 + j % 2, 2, 0x3333) }
+    for j in 0..4 { exchange(edit rows, j * 2, 1, 0x5555) }
+    for bit in 0..8 {
+      for k in 0..lanes { @words[bit][lanes + at + k] = rows[bit][k] }
+    }
+  }
+}
+
+// Swaps the bits of one row that are outside `mask` with those inside it in a later row.
+inline fn exchange(edit rows: [Row; 8], first: Int, distance: Int, mask: u16) {
+  (low, high) = (rows[first], rows[first + distance])
+  for k in 0..lanes {
+    rows[first][k] = (low[k] & mask) | ((high[k] <<% distance) & ~mask)
+  }
+
+  for k in 0..lanes {
+    rows[first + distance][k] = ((low[k] >> distance) & mask) | (high[k] & ~mask)
+  }
+}
+
+pub fn Slices.stages(self) -> Int { max(@groups.ceil_div(groups_per_stage), 1) }
+
+// Adds one stage's changes to the tally. `block` is the one that was loaded.
+pub fn Slices.count_stage(edit self, block: [u8], width: Width, stage: Int, edit tally: Tally) {
+  require 0 <= stage < @stages()
+
+  first = stage * groups_per_stage
+  end = min(first + groups_per_stage, @groups)
+  match width {
+    :one => count_groups<1>(edit self, first, end, edit tally)
+    :two => count_groups<2>(edit self, first, end, edit tally)
+    :three => count_groups<3>(edit self, first, end, edit tally)
+    :four => count_groups<4>(edit self, first, end, edit tally)
+    :six => count_groups<6>(edit self, first, end, edit tally)
+    :eight => count_groups<8>(edit self, first, end, edit tally)
+    :twelve => count_groups<12>(edit self, first, end, edit tally)
+    :sixteen => count_groups<16>(edit self, first, end, edit tally)
+    :twenty_four => count_groups<24>(edit self, first, end, edit tally)
+  }
+
+  sliced = @groups * segments * group_size
+  if stage == 0 and sliced < block.size { count_rest(block, sliced, width, edit tally) }
+}
+
+// Counts the end of a short block, which wasn't sliced.
+fn count_rest(block: [u8], sliced: Size, width: Width, edit tally: Tally) {
+  for element in max(sliced / width.bytes, 1)..block.size / width.bytes {
+    for position in 0..width.bytes {
+      at = element * width.bytes + position
+      flipped = block[at] ^ block[at - width.bytes]
+      for bit in 0..8 { tally.rows[bit][position] += (flipped >> bit) & 1 }
+      tally.rows[whole_row][position] += min(flipped, 1)
+    }
+  }
+}
+
+simd fn count_groups<width>(edit slices: Slices, first: Groups, end: Groups, edit tally: Tally) {
+  require first <= end <= first + groups_per_stage
+
+  if first == 0 { link_segments<width>(edit slices) }
+  left = count_third<width>(slices, first, end, 0)
+  middle = count_third<width>(slices, first, end, 1)
+  right = count_third<width>(slices, first, end, 2)
+  for kind in 0..9 {
+    if lanes % width == 0 {
+      var sums = [u16(0); lanes]
+      for k in 0..lanes { sums[k] = left[kind][k] + middle[kind][k] + right[kind][k] }
+      add_folded<width, lanes>(sums, edit tally.rows[kind])
+    } else {
+      add_folded<width, 24>(
+        fold_to_24(left[kind], middle[kind], right[kind]),
+        edit tally.rows[kind],
+      )
+    }
+  }
+}
+
+// Each segment comes after the end of the one before. The first has nothing before it, so it's
+// compared with itself.
+inline fn link_segments<width>(edit slices: Slices) {
+  size = slices.groups * group_size
+  for bit in 0..8 {
+    var before = [u16(0); lanes]
+    for k in 0..lanes {
+      before[k] = (slices.words[bit][size + k] <<% 1) | (slices.words[bit][width + k] & 1)
+    }
+
+    for k in 0..lanes { slices.words[bit][k] = before[k] }
+  }
+}
+
+// Counts the changes in one of the three rows of each group.
+inline fn count_third<width>(slices: Slices, first: Groups, end: Groups, third: Int) -> [Row; 9] {
+  var counts = [[u16(0); lanes]; 9]
+  for group in first..end {
+    at = lanes + group * group_size + third * lanes
+    var any = [u16(0); lanes]
+    for bit in 0..8 {
+      words = slices.words[bit]
+      var flipped = [u16(0); lanes]
+      for k in 0..lanes { flipped[k] = words[at + k] ^ words[at + k - width] }
+      for k in 0..lanes { counts[bit][k] += u16(flipped[k].count_ones()) }
+      for k in 0..lanes { any[k] |= flipped[k] }
+    }
+
+    for k in 0..lanes { counts[whole_row][k] += u16(any[k].count_ones()) }
+  }
+
+  counts
+}
+
+// Adds up the columns of a group that are 24 apart, in the first 24 lanes.
+inline fn fold_to_24(left: Row, middle: Row, right: Row) -> Row {
+  (second, third, fourth) =
+    (window(left, middle, 24), window(middle, right, 16), window(right, right, 8))
+  var sums = [u16(0); lanes]
+  for k in 0..lanes { sums[k] = left[k] + second[k] + third[k] + fourth[k] }
+  sums
+}
+
+// The row that begins at lane `start` of one row, and runs on into the next.
+inline fn window(first: Row, next: Row, start: Int) -> Row {
+  var both = [u16(0); 2 * lanes], row = [u16(0); lanes]
+  for k in 0..lanes { both[k] = first[k] }
+  for k in 0..lanes { both[lanes + k] = next[k] }
+  for k in 0..lanes { row[k] = both[start + k] }
   row
 }
 
-// No sum here really wraps, since a column has fewer than 700 rows. Guards would slow the loop.
-simd fn tally_rows(before: [u8], after: [u8], edit tally: Tally) {
-  require before.size == after.size, before.size <= u16.max_value()
+// Adds up the first `columns` counts by their byte position.
+inline fn add_folded<width, columns>(counts: Row, edit total: Row) {
+  halves = fold<width>(counts, columns / 2)
+  quarters = fold<width>(halves, columns / 4)
+  eighths = fold<width>(quarters, columns / 8)
+  sums = fold<width>(fold<width>(eighths, columns / 16), columns / 32)
+  for k in 0..lanes { total[k] += sums[k] }
+}
 
-  rows = before.size / row_size
-  for first in 0..rows by rows_per_batch {
-    for column in 0..row_size by lanes {
-      // The low nibbles of `nibbles[bit]` count that bit, and the high ones count bit + 4.
-      var nibbles = [[u8(0); lanes]; 4], whole = [u8(0); lanes]
-      for row in first..min(first + rows_per_batch, rows) {
-        at = row * row_size + column
-        var flipped = [u8(0); lanes]
-        for k in 0..lanes { flipped[k] = before[at + k] ^ after[at + k] }
-        for k in 0..lanes { whole[k] +%= min(flipped[k], 1) }
-        for bit in 0..4 {
-          for k in 0..lanes { nibbles[bit][k] +%= (flipped[k] >> bit) & 0x11 }
-        }
-      }
+// Adds the columns from `half` on to those before it, unless they're at different positions.
+inline fn fold<width>(counts: Row, half: Int) -> Row {
+  if half < width { return counts }
 
-      for bit in 0..4 {
-        for k in 0..lanes { tally[bit][column + k] +%= u16(nibbles[bit][k] & 0xf) }
-        for k in 0..lanes { tally[bit + 4][column + k] +%= u16(nibbles[bit][k] >> 4) }
-      }
-
-      for k in 0..lanes { tally[8][column + k] +%= u16(whole[k]) }
-    }
-  }
+  other = window(counts, counts, half)
+  var sums = [u16(0); lanes]
+  for k in 0..lanes { sums[k] = counts[k] + other[k] }
+  sums
 }

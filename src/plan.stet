@@ -1,6 +1,6 @@
 // Works out the exact size of every arrangement of a block, and picks the smallest.
 
-import ./census { Changes }
+import ./census { Changes, Slices, Tally, lanes, whole_row }
 import ./positions
 import ./regroup { Width }
 
@@ -19,28 +19,81 @@ pub type Form = raw | constant | changes
 // position.
 pub data Arrangement { width: Width, changes: List<Changes>, size: Int }
 
-// Returns the smallest arrangement of the block, or none if it's no larger as it is.
-pub fn choose(original: [u8]) -> Arrangement? {
-  require original.size <= u16.max_value()
+// One width's progress. Its arrangement takes at least `size` bytes, and exactly that many once
+// every stage has been counted.
+data Trial { stages: Int = 0, size: Int }
 
-  claim if result is some(chosen) {
+// Returns the smallest arrangement of the block, or none if it's no larger as it is.
+//
+// More changes never make a plane smaller. So this always counts another stage of the width that's
+// smallest so far, and when that width has none left, no other can beat it.
+pub fn choose(original: [u8], edit slices: Slices) -> Arrangement? {
+  require original.size <= census.max_size
+
+  tested claim if result is some(chosen) {
     chosen.size < original.size and chosen == arrange(original, chosen.width)
   }
 
-  claim every width: Width {
+  tested claim every width: Width {
     (result?.size else original.size) <= arrange(original, width).size
   }
 
-  var best: Arrangement? = none
-  for width in Width.all {
-    tried = arrange(original, width)
-    if tried.size < (best?.size else original.size) { best = tried }
-  }
+  slices.load(original)
+  var tallies = [Tally {}; 9], trials = [Trial { size: 0 }; 9]
+  for width in Width.all { trials[Int(width)].size = width.bytes }
+  loop {
+    // A tie goes to the narrowest.
+    var least = Int.max_value()
+    for index in 0..9 { least = min(least, trials[index].size * 16 + index) }
+    index = least % 16
+    width = Width.all[index]
+    edit trial = trials[index]
+    if trial.size >= original.size { return none }
+    if trial.stages == slices.stages() {
+      return Arrangement { width, changes: tallies[index].changes(width), size: trial.size }
+    }
 
-  best
+    slices.count_stage(original, width, trial.stages, edit tallies[index])
+    trial.stages += 1
+    elements = original.size / width.bytes
+    trial.size = planes_size(tallies[index], width, elements) + original.size % width.bytes
+  }
 }
 
-// Bytes that don't make a whole element follow the planes as they are.
+// Adds up `position_size` for all the positions at once, one in each lane.
+simd fn planes_size(tally: Tally, width: Width, elements: Int) -> Int {
+  require 0 <= elements <= census.max_size
+
+  (raw_byte, raw_bit) = (u16(1 + elements), u16(1 + (elements + 7) / 8))
+  pages = u16(elements / 256)
+  var split = [u16(1); lanes], whole = [u16(0); lanes]
+  for bit in 0..8 {
+    for k in 0..lanes {
+      split[k] += min(listed_size(tally.rows[bit][k], pages, 1), raw_bit)
+    }
+  }
+
+  for k in 0..lanes {
+    whole[k] = min(listed_size(tally.rows[whole_row][k], pages, 2), raw_byte)
+  }
+
+  var size: u32 = 0, positions = u16(width.bytes)
+  for k in 0..lanes {
+    size += if u16(k) < positions { u32(min(split[k], whole[k])) } else { 0 }
+  }
+
+  size
+}
+
+// The size of a plane that isn't raw. A list of more changes than half a block is larger than any
+// raw plane, so it needn't be priced exactly, and every size fits in 16 bits.
+inline fn listed_size(changes: u16, pages: u16, bytes_each: u16) -> u16 {
+  count = min(changes, census.max_size / 2)
+  if changes == 0 { 2 } else { 4 + count * bytes_each + (count + (pages + 7)) / 8 }
+}
+
+// Prices one width in the plain way, which is what `choose` is held to. Bytes that don't make a
+// whole element follow the planes as they are.
 pub fn arrange(original: [u8], width: Width) -> Arrangement {
   require original.size <= u16.max_value()
 

@@ -1,4 +1,9 @@
-import ./samples { noise }
+import ./samples { Habit, dump, noise }
+
+fn chosen_for(original: [u8]) -> Arrangement? {
+  var slices = Slices.new()
+  choose(original, edit slices)
+}
 
 test "a plane's form follows how often it changes" {
   expect smallest_form(:byte, 1000, 0) == :constant and smallest_form(:bit, 1000, 0) == :constant
@@ -24,7 +29,7 @@ test "it finds the width of the elements" {
     original[at] = if position == 0 { original[at] & 0xf } else { u8(position * 10) }
   }
 
-  chosen = choose(original) else panic("it should shrink")
+  chosen = chosen_for(original) else panic("it should shrink")
   bit_planes = 1 + 4 * (1 + (4800 / width.bytes).ceil_div(8)) + 4 * 2
   constant_planes = 2 * (width.bytes - 1)
   expect chosen.width == width
@@ -32,7 +37,43 @@ test "it finds the width of the elements" {
 }
 
 test "a block that can't be made smaller has no arrangement" {
-  expect choose([]) is none and choose([7]) is none and choose([7, 7]) is none
-  expect choose(noise(2000)) is none
-  expect choose([7, 7, 7])?.size == 2
+  expect chosen_for([]) is none and chosen_for([7]) is none and chosen_for([7, 7]) is none
+  expect chosen_for(noise(2000)) is none
+  expect chosen_for([7, 7, 7])?.size == 2
+}
+
+test "the vector sizes match the plain ones" (counts: List<u16>, size: u16, width: Width) {
+  elements = Int(size) % (census.max_size / width.bytes + 1)
+  var tally = Tally {}
+  for i, count in counts {
+    tally.rows[i % 9][i / 9 % lanes] = u16((Int(count) >> (i % 5)) % max(elements, 1))
+  }
+
+  expected = tally.changes(width).sum(changes => position_size(u16(elements), changes))
+  expect planes_size(tally, width, elements) == expected
+}
+
+test "a full block in which everything changes is priced as raw" {
+  tally = Tally { rows: [[census.max_size - 1; lanes]; 9] }
+  expect planes_size(tally, :one, census.max_size) == 1 + census.max_size
+}
+
+test "a width that only loses in the last stage isn't chosen" {
+  // Each segment's first three quarters repeat every 2 bytes, and all of it repeats every 6.
+  original = List.filled_by(census.max_size, at => {
+    u8(if at % 3072 < 2400 { at % 2 } else { at % 6 * 40 })
+  })
+
+  expect chosen_for(original) == arrange(original, :six)
+}
+
+test "it chooses the first of the smallest, over several stages" (
+  first: Habit,
+  others: List<Habit>,
+  size: u16,
+  seed: u64,
+) {
+  original = dump([first] + others.first_items(7), 12_000 + Int(size) % 4000, seed)
+  best = Width.all.map(width => arrange(original, width)).min_by(tried => tried.size) else never
+  expect chosen_for(original) == if best.size < original.size { some(best) } else { none }
 }
