@@ -14,7 +14,7 @@ import ./regroup { Width }
 
 // Every block has this many bytes of the input, apart from the last, which has fewer. Every width
 // divides it, so elements keep their alignment from block to block.
-pub const block_size = census.max_size
+pub const block_size = regroup.max_size
 pub const header_size = 9
 
 pub type BlockSize = Int where 0 <= it <= block_size

@@ -60,15 +60,16 @@ pub fn Plane.size(self) -> Int {
 }
 
 pub fn write(original: [u8], arrangement: Arrangement) -> List<u8> {
-  require original.size <= u16.max_value()
+  require original.size <= regroup.max_size
 
   elements = u16(original.size / arrangement.width.bytes)
   end = Int(elements) * arrangement.width.bytes
-  planes = regroup.split(original[..end], arrangement.width)
+  var planes = Planes.new()
+  planes.split(original, arrangement.width)
   var out = List<u8>()
   out.reserve(arrangement.size)
   for position, changes in arrangement.changes {
-    bytes = planes.plane(position)
+    bytes = planes.plane(arrangement.width, position, elements)[..elements]
     if plan.splits_into_bits(elements, changes) {
       out.push(split_tag)
       for bit in 0..8 { write_bit_plane(bytes, bit, changes.bits[bit], edit out) }
@@ -164,14 +165,16 @@ fn read_plane(edit input: Cursor, tag: u8, unit: Unit, elements: u16) -> Plane {
 }
 
 pub fn Body.restore(self) -> List<u8> {
-  var planes = Planes.zeros(@width, @elements)
+  var planes = Planes.new()
   for index, position in @positions {
-    restore_position(position, edit planes.plane(index)) catch _ { fail BadPlanes {} }
+    restore_position(position, edit planes.plane(@width, index, @elements)[..@elements]) catch _ {
+      fail BadPlanes {}
+    }
   }
 
   end = Int(@elements) * @width.bytes
   var original = List.filled(end + @trailing.size, u8(0))
-  planes.join(edit original[..end])
+  planes.join(@width, edit original[..end])
   original[end..].copy_from(@trailing)
   original
 }

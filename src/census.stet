@@ -6,12 +6,11 @@
 // exclusive or and a population count for each 512 bits. That's done in stages, so that a width can
 // be given up early.
 
-import ./regroup { Width }
+import ./regroup { Width, max_size }
 
 // The changes at one byte position of the elements: in the whole byte, and in each of its bits.
 pub data Changes { whole: u16, bits: [u16; 8] }
 
-pub const max_size = 48 * 1024
 pub const lanes = 32
 
 // A group is three vectors. Every width divides it, so each of its columns stays in one plane.

@@ -28,7 +28,7 @@ data Trial { stages: Int = 0, size: Int }
 // More changes never make a plane smaller. So this always counts another stage of the width that's
 // smallest so far, and when that width has none left, no other can beat it.
 pub fn choose(original: [u8], edit slices: Slices) -> Arrangement? {
-  require original.size <= census.max_size
+  require original.size <= regroup.max_size
 
   tested claim if result is some(chosen) {
     chosen.size < original.size and chosen == arrange(original, chosen.width)
@@ -62,7 +62,7 @@ pub fn choose(original: [u8], edit slices: Slices) -> Arrangement? {
 
 // Adds up `position_size` for all the positions at once, one in each lane.
 simd fn planes_size(tally: Tally, width: Width, elements: Int) -> Int {
-  require 0 <= elements <= census.max_size
+  require 0 <= elements <= regroup.max_size
 
   (raw_byte, raw_bit) = (u16(1 + elements), u16(1 + (elements + 7) / 8))
   pages = u16(elements / 256)
@@ -88,7 +88,7 @@ simd fn planes_size(tally: Tally, width: Width, elements: Int) -> Int {
 // The size of a plane that isn't raw. A list of more changes than half a block is larger than any
 // raw plane, so it needn't be priced exactly, and every size fits in 16 bits.
 inline fn listed_size(changes: u16, pages: u16, bytes_each: u16) -> u16 {
-  count = min(changes, census.max_size / 2)
+  count = min(changes, regroup.max_size / 2)
   if changes == 0 { 2 } else { 4 + count * bytes_each + (count + (pages + 7)) / 8 }
 }
 

@@ -43,7 +43,7 @@ test "a block that can't be made smaller has no arrangement" {
 }
 
 test "the vector sizes match the plain ones" (counts: List<u16>, size: u16, width: Width) {
-  elements = Int(size) % (census.max_size / width.bytes + 1)
+  elements = Int(size) % (regroup.max_size / width.bytes + 1)
   var tally = Tally {}
   for i, count in counts {
     tally.rows[i % 9][i / 9 % lanes] = u16((Int(count) >> (i % 5)) % max(elements, 1))
@@ -54,13 +54,13 @@ test "the vector sizes match the plain ones" (counts: List<u16>, size: u16, widt
 }
 
 test "a full block in which everything changes is priced as raw" {
-  tally = Tally { rows: [[census.max_size - 1; lanes]; 9] }
-  expect planes_size(tally, :one, census.max_size) == 1 + census.max_size
+  tally = Tally { rows: [[regroup.max_size - 1; lanes]; 9] }
+  expect planes_size(tally, :one, regroup.max_size) == 1 + regroup.max_size
 }
 
 test "a width that only loses in the last stage isn't chosen" {
   // Each segment's first three quarters repeat every 2 bytes, and all of it repeats every 6.
-  original = List.filled_by(census.max_size, at => {
+  original = List.filled_by(regroup.max_size, at => {
     u8(if at % 3072 < 2400 { at % 2 } else { at % 6 * 40 })
   })
 

@@ -1,116 +1,181 @@
 // Regroups elements into byte planes and back. Plane p holds byte p of every element.
 
-// The compiler makes vector shuffles of a stride of up to 8 bytes, and is ten times slower on a
-// longer one. So a wider element takes two passes: the first deals its bytes into `streams`, and
-// the second deals each of those into planes.
-pub table Width | bytes: Int | streams: Int {
-  one           | 1          | 1
-  two           | 2          | 1
-  three         | 3          | 1
-  four          | 4          | 1
-  six           | 6          | 1
-  eight         | 8          | 1
-  twelve        | 12         | 4
-  sixteen       | 16         | 4
-  twenty_four   | 24         | 4
+import ./rows { Row, row_size }
+
+pub const max_size = 48 * 1024
+
+pub table Width | bytes: Int {
+  one           | 1
+  two           | 2
+  three         | 3
+  four          | 4
+  six           | 6
+  eight         | 8
+  twelve        | 12
+  sixteen       | 16
+  twenty_four   | 24
 }
 
 pub fn Width.of_bytes(bytes: Int) -> Width? { Width.all.first_where(width => width.bytes == bytes) }
 
-// The planes of `count` elements, one after another in the order that the passes leave them.
-pub type Planes { pub readonly width: Width, pub readonly count: Size, bytes: List<u8> }
-  where bytes.size == count * width.bytes
+// Room for the planes of one block, which is used again for the next.
+pub type Planes { bytes: [u8; max_size + 24 * row_size] }
 
-pub fn Planes.zeros(width: Width, count: Size) -> Planes {
-  Planes { width, count, bytes: List.filled(count * width.bytes, u8(0)) }
+pub fn Planes.new() -> Planes { Planes { bytes: [0; max_size + 24 * row_size] } }
+
+// The spare row keeps the planes from all competing for the same few lines of the cache.
+inline fn plane_start(width: Int, position: Int) -> Int { position * (max_size / width + row_size) }
+
+// Returns a plane of `count` elements, rounded up to whole rows. The bytes that are added may hold
+// anything.
+pub inline fn Planes.plane(self, width: Width, position: Int, count: Size) -> edit [u8] {
+  require 0 <= position < width.bytes, count * width.bytes <= max_size
+
+  start = plane_start(width.bytes, position)
+  @bytes[start..start + (count + row_size - 1) / row_size * row_size]
 }
 
-pub fn Planes.plane(self, position: Int) -> edit [u8] {
-  require 0 <= position < @width.bytes
+// Bytes that don't make a whole element are left out.
+//
+// Shuffles are only quick for a few small strides, so there are two rounds. The first deals pieces
+// of each element into streams, and the second deals each stream's bytes into planes.
+pub fn Planes.split(edit self, elements: [u8], width: Width) {
+  require elements.size <= max_size
 
-  planes_per_stream = @width.bytes / @width.streams
-  start = (position % @width.streams * planes_per_stream + position / @width.streams) * @count
-  @bytes[start..start + @count]
-}
-
-pub fn split(elements: [u8], width: Width) -> Planes {
-  require elements.size % width.bytes == 0
-
-  var planes = Planes.zeros(width, elements.size / width.bytes)
-  if width.streams == 1 {
-    deal(elements, width.bytes, edit planes.bytes)
-    return planes
+  match width {
+    :one => split_by<1, 1>(elements, edit self)
+    :two => split_by<1, 2>(elements, edit self)
+    :three => split_by<3, 1>(elements, edit self)
+    :four => split_by<1, 4>(elements, edit self)
+    :six => split_by<3, 2>(elements, edit self)
+    :eight => split_by<1, 8>(elements, edit self)
+    :twelve => split_by<3, 4>(elements, edit self)
+    :sixteen => split_by<4, 4>(elements, edit self)
+    :twenty_four => split_by<3, 8>(elements, edit self)
   }
-
-  var streams = List.filled(elements.size, u8(0))
-  deal(elements, width.streams, edit streams)
-  size = elements.size / width.streams
-  for stream in 0..width.streams {
-    (start, end) = (stream * size, (stream + 1) * size)
-    deal(streams[start..end], width.bytes / width.streams, edit planes.bytes[start..end])
-  }
-
-  planes
 }
 
 // Undoes `split`.
-pub fn Planes.join(self, edit elements: [u8]) {
-  require elements.size == @bytes.size
+pub fn Planes.join(self, width: Width, edit elements: [u8]) {
+  require elements.size <= max_size
 
-  if @width.streams == 1 {
-    interleave(@bytes, @width.bytes, edit elements)
-    return
-  }
-
-  var streams = List.filled(elements.size, u8(0))
-  size = elements.size / @width.streams
-  for stream in 0..@width.streams {
-    (start, end) = (stream * size, (stream + 1) * size)
-    interleave(@bytes[start..end], @width.bytes / @width.streams, edit streams[start..end])
-  }
-
-  interleave(streams, @width.streams, edit elements)
-}
-
-// A loop only gets shuffles if its stride is a constant, so there's a copy for each.
-fn deal(mixed: [u8], stride: Int, edit dealt: [u8]) {
-  match stride {
-    1 => dealt.copy_from(mixed)
-    2 => deal_by<2>(mixed, edit dealt)
-    3 => deal_by<3>(mixed, edit dealt)
-    4 => deal_by<4>(mixed, edit dealt)
-    6 => deal_by<6>(mixed, edit dealt)
-    8 => deal_by<8>(mixed, edit dealt)
-    else => panic("no width has this stride")
+  match width {
+    :one => join_by<1, 1>(self, edit elements)
+    :two => join_by<1, 2>(self, edit elements)
+    :three => join_by<3, 1>(self, edit elements)
+    :four => join_by<1, 4>(self, edit elements)
+    :six => join_by<3, 2>(self, edit elements)
+    :eight => join_by<1, 8>(self, edit elements)
+    :twelve => join_by<3, 4>(self, edit elements)
+    :sixteen => join_by<4, 4>(self, edit elements)
+    :twenty_four => join_by<3, 8>(self, edit elements)
   }
 }
 
-fn interleave(dealt: [u8], stride: Int, edit mixed: [u8]) {
-  match stride {
-    1 => mixed.copy_from(dealt)
-    2 => interleave_by<2>(dealt, edit mixed)
-    3 => interleave_by<3>(dealt, edit mixed)
-    4 => interleave_by<4>(dealt, edit mixed)
-    6 => interleave_by<6>(dealt, edit mixed)
-    8 => interleave_by<8>(dealt, edit mixed)
-    else => panic("no width has this stride")
+// The rows go through `halfway`, since those of a wide element don't fit in AVX2's registers.
+simd fn split_by<streams, parts>(elements: [u8], edit planes: Planes) {
+  require elements.size <= max_size
+
+  width = streams * parts
+  count = elements.size / width
+  var halfway = [u8(0); 24 * row_size]
+  for i in 0..count / row_size {
+    for part in 0..parts {
+      var mixed = [[u8(0); row_size]; streams]
+      for j in 0..streams {
+        mixed[j] = rows.load(elements, (i * width + part * streams + j) * row_size)
+      }
+
+      for stream in 0..streams {
+        rows.store(
+          edit halfway,
+          (stream * parts + part) * row_size,
+          dealt<streams, parts>(mixed, stream),
+        )
+      }
+    }
+
+    for stream in 0..streams {
+      var mixed = [[u8(0); row_size]; parts]
+      for part in 0..parts {
+        mixed[part] = rows.load(halfway, (stream * parts + part) * row_size)
+      }
+
+      for part in 0..parts {
+        at = plane_start(width, stream * parts + part) + i * row_size
+        rows.store(edit planes.bytes, at, dealt<parts, 1>(mixed, part))
+      }
+    }
+  }
+
+  for i in count / row_size * row_size..count {
+    for position in 0..width {
+      planes.bytes[plane_start(width, position) + i] = elements[i * width + position]
+    }
   }
 }
 
-simd fn deal_by<stride>(mixed: [u8], edit dealt: [u8]) {
-  require mixed.size == dealt.size
+simd fn join_by<streams, parts>(planes: Planes, edit elements: [u8]) {
+  require elements.size <= max_size
 
-  count = mixed.size / stride
-  for i in 0..count {
-    for part in 0..stride { dealt[part * count + i] = mixed[i * stride + part] }
+  width = streams * parts
+  count = elements.size / width
+  var halfway = [u8(0); 24 * row_size]
+  for i in 0..count / row_size {
+    for stream in 0..streams {
+      var apart = [[u8(0); row_size]; parts]
+      for part in 0..parts {
+        at = plane_start(width, stream * parts + part) + i * row_size
+        apart[part] = rows.load(planes.bytes, at)
+      }
+
+      for part in 0..parts {
+        rows.store(
+          edit halfway,
+          (stream * parts + part) * row_size,
+          interleaved<parts, 1>(apart, part),
+        )
+      }
+    }
+
+    for part in 0..parts {
+      var apart = [[u8(0); row_size]; streams]
+      for stream in 0..streams {
+        apart[stream] = rows.load(halfway, (stream * parts + part) * row_size)
+      }
+
+      for j in 0..streams {
+        at = (i * width + part * streams + j) * row_size
+        rows.store(edit elements, at, interleaved<streams, parts>(apart, j))
+      }
+    }
+  }
+
+  for i in count / row_size * row_size..count {
+    for position in 0..width {
+      elements[i * width + position] = planes.bytes[plane_start(width, position) + i]
+    }
   }
 }
 
-simd fn interleave_by<stride>(dealt: [u8], edit mixed: [u8]) {
-  require mixed.size == dealt.size
-
-  count = mixed.size / stride
-  for i in 0..count {
-    for part in 0..stride { mixed[i * stride + part] = dealt[part * count + i] }
+// Returns every n-th piece of the rows, from piece `first` on.
+inline fn dealt<n, piece_size>(mixed: [Row; n], first: Int) -> Row {
+  var row = [u8(0); row_size]
+  for k in 0..row_size {
+    at = (k / piece_size * n + first) * piece_size + k % piece_size
+    row[k] = mixed[at / row_size][at % row_size]
   }
+
+  row
+}
+
+// Takes a piece from each row in turn, and returns one row of the result.
+inline fn interleaved<n, piece_size>(apart: [Row; n], index: Int) -> Row {
+  var row = [u8(0); row_size]
+  for k in 0..row_size {
+    piece = (index * row_size + k) / piece_size
+    row[k] = apart[piece % n][piece / n * piece_size + k % piece_size]
+  }
+
+  row
 }

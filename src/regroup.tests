@@ -1,21 +1,24 @@
 import ./samples { noise }
 
 test "planes, worked by hand" {
-  planes = split("aAbBcC", :two)
-  expect planes.plane(0) == "abc".bytes and planes.plane(1) == "ABC".bytes
+  var planes = Planes.new()
+  planes.split("aAbBcC", :two)
+  expect planes.plane(:two, 0, 3)[..3] == "abc".bytes
+    and planes.plane(:two, 1, 3)[..3] == "ABC".bytes
 }
 
 test "each plane holds the same byte of every element, and joining undoes that" {
   width = each(Width.all)
-  count = each(0, 1, 31, 32, 33, 200)
+  count = min(each(0, 1, 31, 32, 33, 63, 64, 65, 200, max_size), max_size / width.bytes)
   elements = noise(count * width.bytes)
-  planes = split(elements, width)
+  var planes = Planes.new()
+  planes.split(elements, width)
   for position in 0..width.bytes {
-    expect planes.plane(position)
+    expect planes.plane(width, position, count)[..count]
       == List.filled_by(count, i => elements[i * width.bytes + position])
   }
 
   var joined = List.filled(elements.size, u8(0))
-  planes.join(edit joined)
+  planes.join(width, edit joined)
   expect joined == elements
 }

@@ -1,0 +1,18 @@
+// A row is 64 bytes, which vector code keeps in one register, or in two without AVX-512.
+
+pub const row_size = 64
+pub type Row = [u8; row_size]
+
+pub inline fn load(bytes: [u8], at: Int) -> Row {
+  require 0 <= at <= bytes.size - row_size
+
+  var row = [u8(0); row_size]
+  for k in 0..row_size { row[k] = bytes[at + k] }
+  row
+}
+
+pub inline fn store(edit bytes: [u8], at: Int, row: Row) {
+  require 0 <= at <= bytes.size - row_size
+
+  for k in 0..row_size { bytes[at + k] = row[k] }
+}
