@@ -5,6 +5,7 @@ import crc
 import io
 import parallel
 import ./block { Block, Damage, block_size, header_size }
+import ./positions
 import ./usage { Usage }
 
 // The last byte is the format's version.
@@ -31,9 +32,17 @@ Refusal is Shown {
 // A block with what's needed to restore it apart from the others, and to say where it's damaged.
 data Located { block: Block, offset: Int, previous_checksum: u32 }
 
+// Shrinks eight blocks of each batch.
+data Shrinker {
+  blocks: block.Shrinker = block.Shrinker.new(),
+  body: List<u8> = List.filled(block_size + positions.overrun, u8(0)),
+  out: List<u8> = [],
+}
+
 pub fn shrink(edit input: io.Reader, write: fn([u8]) fails io.Error) {
   write(signature)
   var checksum: u32 = 0
+  var shrinkers = List.filled_by(batch_blocks / 8, _ => Shrinker {})
   loop {
     size = min(input.fill(batch_blocks * block_size), batch_blocks * block_size)
     batch = input.buffered()[..size]
@@ -44,12 +53,17 @@ pub fn shrink(edit input: io.Reader, write: fn([u8]) fails io.Error) {
       originals.push((original, checksum))
     }
 
-    for shrunk in parallel.map(originals, ((original, sum)) => block.shrink(original, sum)) {
-      write(shrunk.header.encode())
-      write(shrunk.body)
-      if shrunk.header.is_last() { return }
-    }
+    shrinkers.parallel_each((i, edit shrinker) => {
+      shrinker.out.clear()
+      for (original, sum) in originals[min(i * 8, originals.size)..].first_items(8) {
+        header = shrinker.blocks.shrink(original, sum, edit shrinker.body)
+        shrinker.out.extend(header.encode())
+        shrinker.out.extend(shrinker.body[..header.body_size])
+      }
+    })
 
+    for shrinker in shrinkers { write(shrinker.out) }
+    if size < batch_blocks * block_size { return }
     input.skip(size)
   }
 }

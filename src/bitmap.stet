@@ -1,8 +1,6 @@
 // A bit for each element of a block. That's either a bit plane, or marks that say where a plane
 // changes.
 
-import masks
-
 // Element i is bit i % 64 of word i / 64. The last word's spare bits are zero.
 pub type Bitmap { pub readonly size: Size, pub readonly words: List<u64> }
   where words.size == (size + 63) / 64
@@ -29,31 +27,7 @@ pub fn Bitmap.from_bytes(bytes: [u8], size: Size) -> Bitmap {
   trimmed(size, words)
 }
 
-// Appends the bytes that `from_bytes` reads.
-pub fn Bitmap.write(self, edit out: List<u8>) {
-  start = out.size
-  out.grow_by(@words.size * 8, 0)
-  for i, word in @words { out.store_le64(start + i * 8, word) }
-  out.truncate(start + (@size + 7) / 8)
-}
-
-// Returns one bit of each byte.
-pub simd fn bit_plane(bytes: [u8], bit: Bit) -> Bitmap {
-  var words = List.filled((bytes.size + 63) / 64, u64(0))
-  mask = u8(1) << bit
-  for i in 0..bytes.size / 64 {
-    row = bytes[i * 64..i * 64 + 64]
-    words[i] = masks.bitmask_x64(k => row[k] & mask != 0)
-  }
-
-  for at in bytes.size / 64 * 64..bytes.size {
-    words[at / 64] |= u64((bytes[at] >> bit) & 1) << (at % 64)
-  }
-
-  Bitmap { size: bytes.size, words }
-}
-
-// Sets one bit in each byte whose element is set here. On zeros, that undoes `bit_plane`.
+// Sets one bit in each byte whose element is set here.
 pub simd fn Bitmap.merge_into(self, edit bytes: [u8], bit: Bit) {
   require bytes.size == @size
 
@@ -74,38 +48,7 @@ pub simd fn Bitmap.merge_into(self, edit bytes: [u8], bit: Bit) {
   }
 }
 
-// Marks each byte that differs from the one before it.
-pub simd fn byte_changes(bytes: [u8]) -> Bitmap {
-  var words = List.filled((bytes.size + 63) / 64, u64(0))
-  for i in 1..bytes.size / 64 {
-    (before, row) = (bytes[i * 64 - 1..i * 64 + 63], bytes[i * 64..i * 64 + 64])
-    words[i] = masks.bitmask_x64(k => row[k] != before[k])
-  }
-
-  // The first word has no byte before it, and the last may be partly filled.
-  for (start, end) in [(1, min(64, bytes.size)), (max(64, bytes.size / 64 * 64), bytes.size)] {
-    for at in start..end {
-      if bytes[at] != bytes[at - 1] { words[at / 64] |= u64(1) << (at % 64) }
-    }
-  }
-
-  Bitmap { size: bytes.size, words }
-}
-
-// Marks each bit that differs from the one before it.
-pub fn Bitmap.changes(self) -> Bitmap {
-  var words = copy @words
-  var previous = if words.is_empty() { u64(0) } else { words[0] & 1 }
-  for edit word in words {
-    last = word >> 63
-    word ^= (word <<% 1) | previous
-    previous = last
-  }
-
-  trimmed(@size, words)
-}
-
-// Undoes `changes`, given the first bit.
+// Returns the bits that flip at each mark, given the first bit.
 pub fn Bitmap.from_changes(take marks: Bitmap, starts_set: Bool) -> Bitmap {
   Bitmap { size, words: changes } = take marks
   var words = changes, previous = if starts_set { ~u64(0) } else { 0 }

@@ -10,6 +10,7 @@ import crc
 import ./body
 import ./census
 import ./plan
+import ./positions { overrun }
 import ./regroup { Width }
 
 // Every block has this many bytes of the input, apart from the last, which has fewer. Every width
@@ -69,34 +70,39 @@ pub proof fn header_reads_back(header: Header) {
   claim decode_header(header.encode()) == header
 }
 
-pub fn shrink(original: [u8], checksum: u32) -> Block {
-  require original.size <= block_size
+// Room to shrink a block, which is made once and used for many.
+pub type Shrinker { slices: census.Slices, work: body.Workspace }
+
+pub fn Shrinker.new() -> Shrinker {
+  Shrinker { slices: census.Slices.new(), work: body.Workspace.new() }
+}
+
+// Writes the block's body at the start of `out`, and may overwrite the few bytes after it.
+pub fn Shrinker.shrink(edit self, original: [u8], checksum: u32, edit out: [u8]) -> Header {
+  require original.size <= block_size, out.size >= original.size + overrun
 
   // A block never grows, and one that isn't made smaller is unchanged.
-  tested claim match result.header.width {
-    some(_) => result.body.size < original.size
-    none => result.body == original
+  tested claim match result.width {
+    some(_) => result.body_size < original.size
+    none => out[..result.body_size] == original
   }
 
-  tested claim every width: Width { result.body.size <= plan.arrange(original, width).size }
-  claim result.header.original_size == original.size and result.header.body_size == result.body.size
+  tested claim every width: Width { result.body_size <= plan.arrange(original, width).size }
+  claim result.original_size == original.size
 
-  var slices = census.Slices.new()
-  chosen = plan.choose(original, edit slices)
-  bytes = if chosen is some(arrangement) {
-    body.write(original, arrangement)
+  chosen = plan.choose(original, edit @slices)
+  if chosen is some(arrangement) {
+    body.write(original, arrangement, edit @work, edit out)
   } else {
-    copy original
+    out[..original.size].copy_from(original)
   }
 
-  header = Header {
+  Header {
     width: chosen?.width,
     original_size: original.size,
-    body_size: bytes.size,
+    body_size: chosen?.size else original.size,
     checksum,
   }
-
-  Block { header, body: bytes }
 }
 
 // `previous_checksum` is the one in the block before, or 0 for the first block.

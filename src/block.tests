@@ -1,7 +1,6 @@
+import ./helpers { shrunk }
 import ./plain
 import ./samples { Habit, dump, noise }
-
-fn shrunk(original: [u8]) -> Block { shrink(original, crc.crc32c(0, original)) }
 
 test "a block is the plain version's, byte for byte, and comes back" (
   first: Habit,

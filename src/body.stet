@@ -6,8 +6,10 @@
 
 import cursor { Cursor }
 import ./bitmap { Bitmap }
+import ./bits { Bit }
+import ./marks { Marks }
 import ./plan { Arrangement, Unit }
-import ./positions
+import ./positions { overrun }
 import ./regroup { Planes, Width }
 
 const raw_tag = 0
@@ -37,7 +39,8 @@ pub type Body {
 spec fn position_fits(position: Position, elements: u16) -> Bool {
   match position {
     :whole(plane) => plane_fits(plane, :byte, elements)
-    :split(bits) => bits.size == 8 and every plane in bits { plane_fits(plane, :bit, elements) }
+    :split(planes) => planes.size == 8
+      and every plane in planes { plane_fits(plane, :bit, elements) }
   }
 }
 
@@ -59,63 +62,110 @@ pub fn Plane.size(self) -> Int {
   }
 }
 
-pub fn write(original: [u8], arrangement: Arrangement) -> List<u8> {
-  require original.size <= regroup.max_size
+// Room to work on a block, which is made once and used for many.
+pub type Workspace { planes: Planes, marks: Marks }
 
-  elements = u16(original.size / arrangement.width.bytes)
-  end = Int(elements) * arrangement.width.bytes
-  var planes = Planes.new()
-  planes.split(original, arrangement.width)
-  var out = List<u8>()
-  out.reserve(arrangement.size)
+pub fn Workspace.new() -> Workspace { Workspace { planes: Planes.new(), marks: Marks.new() } }
+
+// Writes the body at the start of `out`, and may overwrite the few bytes after it.
+pub fn write(original: [u8], arrangement: Arrangement, edit work: Workspace, edit out: [u8]) {
+  require original.size <= regroup.max_size, out.size >= arrangement.size + overrun
+
+  width = arrangement.width
+  elements = u16(original.size / width.bytes)
+  work.planes.split(original, width)
+  var at = 0
   for position, changes in arrangement.changes {
-    bytes = planes.plane(arrangement.width, position, elements)[..elements]
+    plane = work.planes.plane(width, position, elements)
     if plan.splits_into_bits(elements, changes) {
-      out.push(split_tag)
-      for bit in 0..8 { write_bit_plane(bytes, bit, changes.bits[bit], edit out) }
+      out[at] = split_tag
+      at += 1
+      for bit in 0..8 {
+        at += write_bit_plane(
+          plane,
+          elements,
+          bit,
+          changes.bits[bit],
+          edit work.marks,
+          edit out[at..],
+        )
+      }
     } else {
-      write_byte_plane(bytes, changes.whole, edit out)
+      at += write_byte_plane(plane, elements, changes.whole, edit work.marks, edit out[at..])
     }
   }
 
-  out.extend(original[end..])
-  if out.size != arrangement.size { panic("a block isn't the size that was planned") }
-  out
+  trailing = original[Int(elements) * width.bytes..]
+  if at + trailing.size != arrangement.size { panic("a block isn't the size that was planned") }
+  out[at..arrangement.size].copy_from(trailing)
 }
 
-fn write_byte_plane(bytes: [u8], changes: u16, edit out: List<u8>) {
-  match plan.smallest_form(:byte, u16(bytes.size), changes) {
+// Like `write_bit_plane`, it returns how many bytes it wrote.
+fn write_byte_plane(
+  plane: [u8],
+  elements: u16,
+  changes: u16,
+  edit found: Marks,
+  edit out: [u8],
+) -> Int {
+  match plan.smallest_form(:byte, elements, changes) {
     :raw => {
-      out.push(raw_tag)
-      out.extend(bytes)
+      out[0] = raw_tag
+      out[1..1 + Int(elements)].copy_from(plane[..elements])
+      1 + Int(elements)
     }
-    :constant => out.extend([constant_tag, bytes[0]])
+    :constant => write_constant(plane[0], edit out)
     :changes => {
-      out.extend([changes_tag, bytes[0]])
-      out.put_le16(changes)
-      var values = List.filled(changes, u8(0))
-      positions.write(bitmap.byte_changes(bytes), changes, edit out, (index, position) => {
-        values[index] = bytes[position]
-      })
-
-      out.extend(values)
+      found.find(plane, elements, 0xff)
+      size = write_changes(plane[0], found, changes, edit out)
+      write_values(plane, elements, out[4..size], edit out[size..size + changes])
+      size + changes
     }
   }
 }
 
-fn write_bit_plane(bytes: [u8], bit: bitmap.Bit, changes: u16, edit out: List<u8>) {
-  first = (bytes[0] >> bit) & 1
-  match plan.smallest_form(:bit, u16(bytes.size), changes) {
+fn write_bit_plane(
+  plane: [u8],
+  elements: u16,
+  bit: Bit,
+  changes: u16,
+  edit found: Marks,
+  edit out: [u8],
+) -> Int {
+  first = (plane[0] >> bit) & 1
+  match plan.smallest_form(:bit, elements, changes) {
     :raw => {
-      out.push(raw_tag)
-      bitmap.bit_plane(bytes, bit).write(edit out)
+      out[0] = raw_tag
+      bits.pack(plane, elements, bit, edit out[1..])
+      1 + (Int(elements) + 7) / 8
     }
-    :constant => out.extend([constant_tag, first])
+    :constant => write_constant(first, edit out)
     :changes => {
-      out.extend([changes_tag, first])
-      out.put_le16(changes)
-      positions.write(bitmap.bit_plane(bytes, bit).changes(), changes, edit out, (_, _) => {})
+      found.find(plane, elements, u8(1) << bit)
+      write_changes(first, found, changes, edit out)
     }
+  }
+}
+
+fn write_constant(value: u8, edit out: [u8]) -> Int {
+  out[..2].copy_from([constant_tag, value])
+  2
+}
+
+fn write_changes(first: u8, found: Marks, count: u16, edit out: [u8]) -> Int {
+  out[..2].copy_from([changes_tag, first])
+  out.store_le16(2, count)
+  size = 4 + positions.list_size(u16(found.elements), count)
+  positions.write(found, count, edit out[4..size + overrun])
+  size
+}
+
+// Writes the plane's byte at each position in the list.
+simd fn write_values(plane: [u8], elements: u16, list: [u8], edit values: [u8]) {
+  positions.read(list, elements, u16(values.size), (index, position) => {
+    values[index] = plane[position]
+  }) catch _ {
+    panic("a list that was just written reads back")
   }
 }
 
@@ -137,13 +187,13 @@ fn read_position(edit input: Cursor, elements: u16) -> Position {
   tag = input.u8()
   if tag != split_tag { return :whole(read_plane(edit input, tag, :byte, elements)) }
 
-  var bits = List<Plane>()
+  var planes = List<Plane>()
   for _ in 0..8 {
     bit_tag = input.u8()
-    bits.push(read_plane(edit input, bit_tag, :bit, elements))
+    planes.push(read_plane(edit input, bit_tag, :bit, elements))
   }
 
-  :split(bits)
+  :split(planes)
 }
 
 fn read_plane(edit input: Cursor, tag: u8, unit: Unit, elements: u16) -> Plane {
@@ -226,12 +276,12 @@ fn restore_bit_plane(plane: Plane, elements: u16) -> Bitmap {
   claim if succeeds { result.size == elements }
 
   match plane {
-    :raw(bits) => Bitmap.from_bytes(bits, elements)
+    :raw(packed) => Bitmap.from_bytes(packed, elements)
     :constant(value) => Bitmap.filled(elements, value == 1)
     :changes(list) => {
-      var marks = Bitmap.filled(elements, false)
-      positions.read(list.positions, elements, list.count, (_, position) => marks.set(position))
-      Bitmap.from_changes(marks, list.first == 1)
+      var flips = Bitmap.filled(elements, false)
+      positions.read(list.positions, elements, list.count, (_, position) => flips.set(position))
+      Bitmap.from_changes(flips, list.first == 1)
     }
   }
 }

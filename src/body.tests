@@ -1,3 +1,4 @@
+import ./helpers { written }
 import ./plain
 import ./samples { Habit, dump, every_kind }
 
@@ -19,7 +20,7 @@ test "a body with every kind of plane, worked by hand" {
     "xy",
   ])
 
-  expect write(every_kind, plan.arrange(every_kind, :four)) == expected
+  expect written(every_kind, :four) == expected
   expect restored(expected, :four, u16(every_kind.size)) == every_kind
 }
 
@@ -31,7 +32,7 @@ test "any dump comes back from any width" (
   seed: u64,
 ) {
   original = dump([first] + others, size % 3000, seed)
-  bytes = write(original, plan.arrange(original, width))
+  bytes = written(original, width)
   expect bytes == plain.write(original, width.bytes)
   expect restored(bytes, width, u16(original.size)) == original
 }
@@ -40,19 +41,19 @@ test "every habit comes back at every width, with trailing bytes" {
   width = each(Width.all)
   habits = List.filled_by(width.bytes, i => Habit.all[(i + 1) % Habit.all.size])
   original = dump(habits, 301 * width.bytes - 1)
-  bytes = write(original, plan.arrange(original, width))
+  bytes = written(original, width)
   expect restored(bytes, width, u16(original.size)) == original
 }
 
 test "runs of any length come back, up to the end of the plane" {
   run = each(3, 15, 16, 17, 40)
   original = List.filled_by(200, i => u8.wrap(i / run * 0x5b + i / run % 2 * 0x80))
-  bytes = write(original, plan.arrange(original, :one))
+  bytes = written(original, :one)
   expect bytes[0] == changes_tag and restored(bytes, :one, 200) == original
 }
 
 test "a body that's too short or too long is refused" {
-  bytes = write(every_kind, plan.arrange(every_kind, :four))
+  bytes = written(every_kind, :four)
   size = u16(every_kind.size)
   for end in 0..bytes.size {
     expect restored(bytes[..end], :four, size) fails BadPlanes {}

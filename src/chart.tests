@@ -1,4 +1,4 @@
-import ./block
+import ./helpers
 import ./samples { Habit, dump }
 
 test "shares are rounded, and a bar never runs over" {
@@ -11,7 +11,7 @@ test "every width is listed, commonest first, and the first two are drawn in ful
   var usage = Usage.new(4)
   for width in [3, 2, 8, 8] {
     habits = List.filled_by(width, i => if i == 0 { Habit.noise } else { :constant })
-    usage.add(block.shrink(dump(habits, 480), 0))
+    usage.add(helpers.shrunk(dump(habits, 480)))
   }
 
   lines = draw(usage).lines().map(line => "{line}")

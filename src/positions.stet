@@ -8,6 +8,8 @@
 
 import masks
 import ./bitmap { Bitmap }
+import ./marks { Marks }
+import ./rows { row_size }
 
 const page_size = 256
 
@@ -18,27 +20,54 @@ pub fn list_size(elements: u16, count: u16) -> Size {
   Int(count) + (Int(count) + Int(elements) / page_size + 7) / 8
 }
 
-// Appends the positions of the `count` bits that are set, and passes each to `visit` with its
-// index.
-pub inline fn write(marks: Bitmap, count: u16, edit out: List<u8>, visit: fn(Int, Int)) {
-  start = out.size
-  out.grow_by(list_size(u16(marks.size), count), 0)
-  edit list = out[start..]
+// Writers store whole words, so they may overwrite this many bytes after their end.
+pub const overrun = 8
+
+// For each byte, the numbers of its set bits, as the bytes of a word.
+const set_bits: List<u64> = List.filled_by(256, byte => {
+  var numbers: u64 = 0
+  for bit in reverse 0..8 {
+    if (byte >> bit) & 1 == 1 { numbers = (numbers <<% 8) | u64(bit) }
+  }
+
+  numbers
+})
+
+// Writes the positions of the `count` marks.
+pub simd fn write(found: Marks, count: u16, edit list: [u8]) {
+  require list.size == list_size(u16(found.elements), count) + overrun
+
+  // Marks often come in bursts, so this takes a step for each byte that has any.
   var index = 0
-  for word_index, word in marks.words {
-    var left = word
+  for row_index in 0..found.rows() {
+    row = found.bytes[row_index * row_size..(row_index + 1) * row_size]
+    var left = masks.bitmask_x64(k => row[k] != 0)
     while left != 0 {
-      position = word_index * 64 + masks.first_set_bit(left)
-      page_bit = index + position / page_size
-      list[index] = u8.wrap(position)
-      list[count + page_bit / 8] |= u8(1) << (page_bit % 8)
-      visit(index, position)
-      index += 1
+      k = masks.first_set_bit(left)
+      list.store_le64(index, set_bits[row[k]] | (u64(k % 32) * 0x0808_0808_0808_0808))
+      index += row[k].count_ones()
       left = masks.clear_first_set_bit(left)
     }
   }
 
   if index != count { panic("the changes were miscounted") }
+  write_page_bits(found, count, edit list[count..])
+}
+
+// The page bits are a run of ones for each page's positions, with a zero after each full page.
+inline fn write_page_bits(found: Marks, count: u16, edit page_bits: [u8]) {
+  pages = found.elements / page_size
+  size = count + pages
+  page_bits[..size / 8].fill(0xff)
+  page_bits[size / 8] = (u8(1) << (size % 8)) - 1
+  var so_far = 0
+  for page in 0..pages {
+    for word in 0..4 {
+      so_far += found.bytes.load_le64(page * 32 + word * 8).count_ones()
+    }
+
+    page_bits[(so_far + page) / 8] ^= u8(1) << ((so_far + page) % 8)
+  }
 }
 
 // Passes each position to `visit` with its index. Fails unless there are `count` of them, which

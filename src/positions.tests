@@ -1,14 +1,17 @@
 fn written(elements: u16, positions: [Int]) -> List<u8> {
-  var bytes = List.filled(elements, u8(0))
-  for position in positions { bytes[position] = 1 }
+  var plane = List<u8>(), value: u8 = 0
+  for position in positions {
+    plane.grow_to(position, value)
+    value ^= 1
+  }
 
-  var out = List<u8>(), visited = List<Int>()
-  write(bitmap.bit_plane(bytes, 0), u16(positions.size), edit out, (index, position) => {
-    visited.insert(index, position)
-  })
-
-  expect visited == positions
-  out
+  plane.grow_to(rows.rounded_up(elements), value)
+  var found = Marks.new()
+  found.find(plane, elements, 1)
+  size = list_size(elements, u16(positions.size))
+  var list = List.filled(size + overrun, u8(0x5a))
+  write(found, u16(positions.size), edit list)
+  list[..size]
 }
 
 fn listed(list: [u8], elements: u16, count: u16) -> List<Int> {

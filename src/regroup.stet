@@ -32,7 +32,7 @@ pub inline fn Planes.plane(self, width: Width, position: Int, count: Size) -> ed
   require 0 <= position < width.bytes, count * width.bytes <= max_size
 
   start = plane_start(width.bytes, position)
-  @bytes[start..start + (count + row_size - 1) / row_size * row_size]
+  @bytes[start..start + rows.rounded_up(count)]
 }
 
 // Bytes that don't make a whole element are left out.

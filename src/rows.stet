@@ -3,6 +3,8 @@
 pub const row_size = 64
 pub type Row = [u8; row_size]
 
+pub fn rounded_up(size: Size) -> Int { (size + row_size - 1) / row_size * row_size }
+
 pub inline fn load(bytes: [u8], at: Int) -> Row {
   require 0 <= at <= bytes.size - row_size
 

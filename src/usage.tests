@@ -1,11 +1,12 @@
+import ./helpers { written }
 import ./samples { Habit, dump, every_kind, noise }
 
 test "each plane is counted under its kind, worked by hand" {
-  planes = body.write(every_kind, plan.arrange(every_kind, :four))
+  planes = written(every_kind, :four)
   header = block.Header { width: :four, original_size: 258, body_size: planes.size, checksum: 0 }
   var usage = Usage.new(4)
   usage.add(Block { header, body: planes })
-  usage.add(block.shrink(noise(100), 0))
+  usage.add(helpers.shrunk(noise(100)))
   expect usage.by_kind == Map.of_pairs([
     (Kind.raw_bytes, Spent { original_bits: 64 * 8, shrunk: 65 }),
     (:raw_bits, Spent { original_bits: 64, shrunk: 9 }),
@@ -25,7 +26,7 @@ test "every byte is accounted for" (dumps: List<(Habit, List<Habit>, u16)>) {
   var usage = Usage.new(4), original_size = 0, shrunk_size = 4
   for (first, others, size) in dumps {
     original = dump([first] + others, size % 1000)
-    shrunk = block.shrink(original, 0)
+    shrunk = helpers.shrunk(original)
     usage.add(shrunk)
     original_size += original.size
     shrunk_size += shrunk.header.encode().size + shrunk.body.size

@@ -1,0 +1,21 @@
+// Calls the code that works in room of its caller's, for tests that only want the answer. The room
+// starts out dirty, and is no larger than it has to be.
+import crc
+import ./block { Block, Shrinker }
+import ./body { Workspace }
+import ./plan
+import ./positions { overrun }
+import ./regroup { Width }
+
+pub fn shrunk(original: [u8]) -> Block {
+  var shrinker = Shrinker.new(), out = List.filled(original.size + overrun, u8(0x5a))
+  header = shrinker.shrink(original, crc.crc32c(0, original), edit out)
+  Block { header, body: out[..header.body_size] }
+}
+
+pub fn written(original: [u8], width: Width) -> List<u8> {
+  arrangement = plan.arrange(original, width)
+  var work = Workspace.new(), out = List.filled(arrangement.size + overrun, u8(0x5a))
+  body.write(original, arrangement, edit work, edit out)
+  out[..arrangement.size]
+}
