@@ -3,9 +3,9 @@
 
 import crc
 import io
-import parallel
 import ./block { Block, Damage, block_size, header_size }
 import ./positions
+import ./regroup { Planes }
 import ./usage { Usage }
 
 // The last byte is the format's version.
@@ -68,6 +68,9 @@ pub fn shrink(edit input: io.Reader, write: fn([u8]) fails io.Error) {
   }
 }
 
+// Restores eight blocks of each batch.
+data Restorer { room: Planes = Planes.new(), out: List<u8> = List.filled(8 * block_size, u8(0)) }
+
 pub fn restore(edit input: io.Reader, write: fn([u8]) fails io.Error) {
   each_block(edit input, (_, original) => write(original))
 }
@@ -88,6 +91,7 @@ pub fn measure(edit input: io.Reader) -> Usage {
 fn each_block(edit input: io.Reader, visit: fn(Block, [u8]) fails io.Error) {
   read_signature(edit input)
   var checksum: u32 = 0, is_done = false
+  var restorers = List.filled_by(batch_blocks / 8, _ => Restorer {})
   while not is_done {
     // If a block can't be read, the ones before it are still checked, to report the first problem.
     var batch = List<Located>(), unreadable: Refusal? = none
@@ -103,16 +107,28 @@ fn each_block(edit input: io.Reader, visit: fn(Block, [u8]) fails io.Error) {
       (checksum, is_done) = (header.checksum, header.is_last())
     }
 
-    originals = parallel.map(batch, located => located.restore())
-    for i, original in originals { visit(batch[i].block, original) }
+    restorers.parallel_each((i, edit restorer) => {
+      for k, located in batch[min(i * 8, batch.size)..].first_items(8) {
+        edit original = restorer.out[k * block_size..][..located.block.header.original_size]
+        located.restore(edit restorer.room, edit original)
+      }
+    })
+
+    for i, located in batch {
+      size = located.block.header.original_size
+      visit(located.block, restorers[i / 8].out[i % 8 * block_size..][..size])
+    }
+
     if unreadable is some(refusal) { fail refusal }
   }
 
   if input.fill(1) > 0 { fail Refusal.extra_data(input.position()) }
 }
 
-fn Located.restore(self) -> List<u8> {
-  @block.restore(@previous_checksum) catch damage { fail Refusal.damaged(@offset, damage) }
+fn Located.restore(self, edit room: Planes, edit original: [u8]) {
+  @block.restore(@previous_checksum, edit room, edit original) catch damage {
+    fail Refusal.damaged(@offset, damage)
+  }
 }
 
 fn read_signature(edit input: io.Reader) {

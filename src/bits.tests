@@ -22,3 +22,14 @@ test "a bit plane has one bit of each byte, and its spare bits are zero" {
     expect (out[i / 8] >> (i % 8)) & 1 == if i < elements { (plane[i] >> bit) & 1 } else { 0 }
   }
 }
+
+test "the eight bit planes merge back" {
+  elements = each(sizes)
+  plane = noise(rows.rounded_up(elements))
+  var merged = List.filled(plane.size, u8(0))
+  for bit in 0..8 {
+    merge(packed(plane, elements, bit)[..(elements + 7) / 8], bit, edit merged)
+  }
+
+  expect merged[..elements] == plane[..elements]
+}

@@ -11,7 +11,7 @@ import ./body
 import ./census
 import ./plan
 import ./positions { overrun }
-import ./regroup { Width }
+import ./regroup { Planes, Width }
 
 // Every block has this many bytes of the input, apart from the last, which has fewer. Every width
 // divides it, so elements keep their alignment from block to block.
@@ -106,18 +106,20 @@ pub fn Shrinker.shrink(edit self, original: [u8], checksum: u32, edit out: [u8])
 }
 
 // `previous_checksum` is the one in the block before, or 0 for the first block.
-pub fn Block.restore(self, previous_checksum: u32) -> List<u8> {
-  claim never panics
-  claim if succeeds { crc.crc32c(previous_checksum, result) == @header.checksum }
+pub fn Block.restore(self, previous_checksum: u32, edit room: Planes, edit original: [u8]) {
+  require original.size == @header.original_size
 
-  original = if @planes() is some(planes) {
-    planes.restore() catch _ { fail Damage.bad_planes }
+  tested claim never panics
+  claim if succeeds { crc.crc32c(previous_checksum, original) == @header.checksum }
+
+  if @planes() is some(planes) {
+    planes.restore(edit room, edit original) catch _ { fail Damage.bad_planes }
   } else {
-    @body
+    if @body.size != original.size { fail Damage.bad_header }
+    original.copy_from(@body)
   }
 
   if crc.crc32c(previous_checksum, original) != @header.checksum { fail Damage.bad_checksum }
-  original
 }
 
 // Returns none for a block that's stored unchanged.

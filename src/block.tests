@@ -1,4 +1,4 @@
-import ./helpers { shrunk }
+import ./helpers { original_of, shrunk }
 import ./plain
 import ./samples { Habit, dump, noise }
 
@@ -12,7 +12,7 @@ test "a block is the plain version's, byte for byte, and comes back" (
   block = shrunk(original)
   expect (block.header.width?.bytes else 0, block.body) == plain.shrink(original)
   expect decode_header(block.header.encode()) == block.header
-  expect block.restore(0) == original
+  expect original_of(block) == original
 }
 
 test "a full block comes back" {
@@ -25,7 +25,7 @@ test "a full block comes back" {
   original = dump(habits, block_size)
   block = shrunk(original)
   expect block.header.width?.bytes == habits.size
-  expect block.restore(0) == original
+  expect original_of(block) == original
 }
 
 test "unusual floats and trailing bytes come back exactly" {
@@ -44,7 +44,7 @@ test "unusual floats and trailing bytes come back exactly" {
   original.extend(noise(each(0..8)))
   block = shrunk(original)
   expect block.header.width == :eight
-  expect block.restore(0) == original
+  expect original_of(block) == original
 }
 
 test "noise is stored unchanged" {
@@ -55,7 +55,7 @@ test "noise is stored unchanged" {
 fn restored(bytes: [u8]) -> List<u8> {
   header = decode_header(bytes[..header_size])
   if header.body_size != bytes.size - header_size { fail Damage.bad_header }
-  Block { header, body: bytes[header_size..] }.restore(0)
+  original_of(Block { header, body: bytes[header_size..] })
 }
 
 // Flipping a bit that's only padding does no harm.

@@ -5,12 +5,12 @@
 // come any trailing bytes that don't make a whole element.
 
 import cursor { Cursor }
-import ./bitmap { Bitmap }
 import ./bits { Bit }
 import ./marks { Marks }
 import ./plan { Arrangement, Unit }
 import ./positions { overrun }
 import ./regroup { Planes, Width }
+import ./rows
 
 const raw_tag = 0
 const constant_tag = 1
@@ -214,74 +214,75 @@ fn read_plane(edit input: Cursor, tag: u8, unit: Unit, elements: u16) -> Plane {
   :changes(ChangeList { first, count, positions: list, values })
 }
 
-pub fn Body.restore(self) -> List<u8> {
-  var planes = Planes.new()
+pub fn Body.original_size(self) -> Int { Int(@elements) * @width.bytes + @trailing.size }
+
+// `room` is for the planes, and what it held doesn't matter.
+pub fn Body.restore(self, edit room: Planes, edit original: [u8]) {
+  require original.size == @original_size(), original.size <= regroup.max_size
+
   for index, position in @positions {
-    restore_position(position, edit planes.plane(@width, index, @elements)[..@elements]) catch _ {
+    edit plane = room.plane(@width, index, @elements)
+    {
+      match position {
+        :whole(whole) => restore_byte_plane(whole, @elements, edit plane)
+        :split(planes) => restore_bit_planes(planes, @elements, edit plane)
+      }
+    } catch _ {
       fail BadPlanes {}
     }
   }
 
-  end = Int(@elements) * @width.bytes
-  var original = List.filled(end + @trailing.size, u8(0))
-  planes.join(@width, edit original[..end])
-  original[end..].copy_from(@trailing)
-  original
+  room.join(@width, edit original)
+  original[original.size - @trailing.size..].copy_from(@trailing)
 }
 
-// `bytes` starts as zeros.
-fn restore_position(position: Position, edit bytes: [u8]) {
-  proved require bytes.size <= u16.max_value() and position_fits(position, u16(bytes.size))
+simd fn restore_byte_plane(whole: Plane, elements: u16, edit plane: [u8]) {
+  require plane.size == rows.rounded_up(elements)
+  proved require plane_fits(whole, :byte, elements)
 
-  match position {
-    :whole(plane) => restore_byte_plane(plane, edit bytes)
-    :split(planes) => for bit, plane in planes {
-      restore_bit_plane(plane, u16(bytes.size)).merge_into(edit bytes, bit)
-    }
-  }
-}
-
-fn restore_byte_plane(plane: Plane, edit bytes: [u8]) {
-  proved require bytes.size <= u16.max_value() and plane_fits(plane, :byte, u16(bytes.size))
-
-  match plane {
-    :raw(values) => bytes.copy_from(values)
-    :constant(value) => bytes.fill(value)
+  match whole {
+    :raw(values) => plane[..elements].copy_from(values)
+    :constant(value) => plane.fill(value)
     :changes(list) => {
-      var start = 0, value = list.first
-      positions.read(list.positions, u16(bytes.size), list.count, (index, position) => {
-        fill_run(edit bytes, start, position, value)
-        (start, value) = (position, list.values[index])
+      plane.fill(0)
+      var value = list.first
+      positions.read(list.positions, elements, list.count, (index, position) => {
+        plane[position] = value ^ list.values[index]
+        value = list.values[index]
       })
 
-      bytes[start..].fill(value)
+      marks.apply_flips(edit plane, list.first)
     }
   }
 }
 
-// Fills from `start` to `end`, and maybe a little further, where a later run will overwrite it. For
-// a short run, one vector store is several times quicker than an exact fill.
-inline fn fill_run(edit bytes: [u8], start: Int, end: Int, value: u8) {
-  require 0 <= start <= end <= bytes.size
+// All the lists of changes are applied together, and then the raw bits are added.
+simd fn restore_bit_planes(planes: [Plane], elements: u16, edit plane: [u8]) {
+  require plane.size == rows.rounded_up(elements), planes.size == 8
+  proved require every written in planes { plane_fits(written, :bit, elements) }
 
-  if end - start <= 16 and start + 16 <= bytes.size {
-    bytes[start..start + 16].copy_from([value; 16])
-  } else {
-    bytes[start..end].fill(value)
+  var first: u8 = 0, has_flips = false
+  for bit, written in planes {
+    match written {
+      :raw(_) => {}
+      :constant(value) => first |= u8(value != 0) << bit
+      :changes(list) => {
+        if not has_flips { plane.fill(0) }
+        has_flips = true
+        first |= u8(list.first != 0) << bit
+        flip_at(list, elements, u8(1) << bit, edit plane)
+      }
+    }
+  }
+
+  if has_flips { marks.apply_flips(edit plane, first) } else { plane.fill(first) }
+  for bit, written in planes {
+    if written is :raw(packed) { bits.merge(packed, bit, edit plane) }
   }
 }
 
-fn restore_bit_plane(plane: Plane, elements: u16) -> Bitmap {
-  proved require plane_fits(plane, :bit, elements)
-  claim if succeeds { result.size == elements }
+simd fn flip_at(list: ChangeList, elements: u16, mask: u8, edit plane: [u8]) {
+  require plane.size >= elements, list.positions.size == positions.list_size(elements, list.count)
 
-  match plane {
-    :raw(packed) => Bitmap.from_bytes(packed, elements)
-    :constant(value) => Bitmap.filled(elements, value == 1)
-    :changes(list) => {
-      var flips = Bitmap.filled(elements, false)
-      positions.read(list.positions, elements, list.count, (_, position) => flips.set(position))
-      Bitmap.from_changes(flips, list.first == 1)
-    }
-  }
+  positions.read(list.positions, elements, list.count, (_, position) => { plane[position] |= mask })
 }

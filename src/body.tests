@@ -3,7 +3,9 @@ import ./plain
 import ./samples { Habit, dump, every_kind }
 
 fn restored(bytes: [u8], width: Width, original_size: u16) -> List<u8> {
-  read(bytes, width, original_size).restore()
+  var room = helpers.dirty_room(), original = List.filled(original_size, u8(0x5a))
+  read(bytes, width, original_size).restore(edit room, edit original)
+  original
 }
 
 test "a body with every kind of plane, worked by hand" {

@@ -5,7 +5,7 @@ import ./block { Block, Shrinker }
 import ./body { Workspace }
 import ./plan
 import ./positions { overrun }
-import ./regroup { Width }
+import ./regroup { Planes, Width }
 
 pub fn shrunk(original: [u8]) -> Block {
   var shrinker = Shrinker.new(), out = List.filled(original.size + overrun, u8(0x5a))
@@ -18,4 +18,16 @@ pub fn written(original: [u8], width: Width) -> List<u8> {
   var work = Workspace.new(), out = List.filled(arrangement.size + overrun, u8(0x5a))
   body.write(original, arrangement, edit work, edit out)
   out[..arrangement.size]
+}
+
+pub fn dirty_room() -> Planes {
+  var room = Planes.new()
+  room.plane(:one, 0, regroup.max_size).fill(0x5a)
+  room
+}
+
+pub fn original_of(first: Block) -> List<u8> {
+  var room = dirty_room(), original = List.filled(first.header.original_size, u8(0x5a))
+  first.restore(0, edit room, edit original)
+  original
 }

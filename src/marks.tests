@@ -13,3 +13,10 @@ test "a byte is marked if it differs from the one before in the mask's bits" {
     expect ((marks.bytes[i / 8] >> (i % 8)) & 1 == 1) == changes
   }
 }
+
+test "the flips give the plane back" {
+  plane = noise(each(1, 2, 5) * row_size)
+  var flips = List.filled_by(plane.size, i => plane[i] ^ plane[max(i - 1, 0)])
+  apply_flips(edit flips, plane[0])
+  expect flips == plane
+}

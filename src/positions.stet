@@ -7,7 +7,6 @@
 // block's arrangements be priced exactly without writing any of them.
 
 import masks
-import ./bitmap { Bitmap }
 import ./marks { Marks }
 import ./rows { row_size }
 
@@ -75,14 +74,14 @@ inline fn write_page_bits(found: Marks, count: u16, edit page_bits: [u8]) {
 pub inline fn read(list: [u8], elements: u16, count: u16, visit: fn(Int, Int)) {
   require list.size == list_size(elements, count)
 
-  page_bits = Bitmap.from_bytes(list[count..], (list.size - count) * 8)
-  var index = 0, previous = 0
-  for word_index, word in page_bits.words {
-    var left = word
+  (low_bytes, page_bits) = (list[..count], list[count..])
+  var index: Size = 0, previous = 0
+  for word_index in 0..(page_bits.size + 7) / 8 {
+    var left = first_word(page_bits[word_index * 8..])
     while left != 0 {
-      if index == count { fail BadPositions {} }
+      if index >= low_bytes.size { fail BadPositions {} }
       page = word_index * 64 + masks.first_set_bit(left) - index
-      position = page * page_size + list[index]
+      position = page * page_size + low_bytes[index]
       if not (previous < position < elements) { fail BadPositions {} }
       visit(index, position)
       previous = position
@@ -92,4 +91,13 @@ pub inline fn read(list: [u8], elements: u16, count: u16, visit: fn(Int, Int)) {
   }
 
   if index != count { fail BadPositions {} }
+}
+
+// Reads up to eight bytes, lowest first.
+inline fn first_word(bytes: [u8]) -> u64 {
+  if bytes.size >= 8 { return bytes.load_le64(0) }
+
+  var word: u64 = 0
+  for byte in reverse bytes { word = (word <<% 8) | byte }
+  word
 }
