@@ -1,19 +1,32 @@
 // Writes and reads a shrunk file, which is a signature and then blocks. The last block is the only
 // short one, even if that makes it empty, so a file that was cut off never looks complete.
+//
+// Each core takes the next *piece*, which is a few blocks, and reads it, works on it and writes it
+// while it's still in that core's cache.
 
+import cores
 import crc
-import io
-import ./block { Block, Damage, block_size, header_size }
-import ./positions
+import ./block { Block, Damage, Header, Shrinker, block_size, header_size }
+import ./checksum { Shift }
+import ./positions { overrun }
 import ./regroup { Planes }
+import ./sink { Sink }
+import ./source { Source }
+import ./turns
 import ./usage { Usage }
 
 // The last byte is the format's version.
 pub const signature: [u8] = ['B', 'P', 'S', 1]
 
-// The cores share this many blocks at a time, which also bounds the memory that a file of any size
-// takes.
-pub const batch_blocks = 32
+// Each core holds one piece, which bounds the memory that a file of any size takes.
+pub const piece_blocks = 4
+const piece_size = piece_blocks * block_size
+
+// This has room for the signature, and for one more header or a writer's overrun.
+const shrunk_piece_size = 4 + piece_size + piece_blocks * header_size + max(header_size, overrun)
+
+// More cores than this would only wait for their turns.
+const max_cores = 16
 
 // Each case's number is the offset of the problem in the shrunk file.
 pub type Refusal = not_shrunk | cut_short(Int) | damaged(Int, Damage) | extra_data(Int)
@@ -29,124 +42,240 @@ Refusal is Shown {
   }
 }
 
-// A block with what's needed to restore it apart from the others, and to say where it's damaged.
-data Located { block: Block, offset: Int, previous_checksum: u32 }
+// A place between two blocks of the shrunk file, with the checksum of all that comes before it.
+data Boundary { offset: Size = 0, checksum: u32 = 0 }
 
-// Shrinks eight blocks of each batch.
-data Shrinker {
-  blocks: block.Shrinker = block.Shrinker.new(),
-  body: List<u8> = List.filled(block_size + positions.overrun, u8(0)),
-  out: List<u8> = [],
+locked port Finished = turns.Order
+
+// Starting a core takes longer than a small file does.
+fn core_count(input: Source, bytes_each: Int) -> Int {
+  most = min(cores.count(), max_cores)
+  size = input.size else return most
+  min(most, 1 + size / bytes_each)
 }
 
-pub fn shrink(edit input: io.Reader, write: fn([u8]) fails io.Error) {
-  write(signature)
-  var checksum: u32 = 0
-  var shrinkers = List.filled_by(batch_blocks / 8, _ => Shrinker {})
-  loop {
-    size = min(input.fill(batch_blocks * block_size), batch_blocks * block_size)
-    batch = input.buffered()[..size]
-    var originals = List<([u8], u32)>()
-    for i in 0..min(size / block_size + 1, batch_blocks) {
-      original = batch[i * block_size..].first_items(block_size)
-      checksum = crc.crc32c(checksum, original)
-      originals.push((original, checksum))
+// The number of the next piece to shrink.
+locked port NextOriginal = turns.Baton<Size>
+
+// Where the next piece goes.
+locked port NextOutput = turns.Baton<Boundary>
+
+const over_block = Shift.over(block_size)
+
+pub fn shrink(input: Source, output: Path?) {
+  count = core_count(input, 4 * piece_size)
+  with NextOriginal = turns.baton<Size>(0),
+      NextOutput = turns.baton(Boundary {}),
+      Finished = turns.order() {
+    with sink.Helper = sink.new_helper() {
+      sink.fill(
+        output,
+        count,
+        input.size is not none and count == 1,
+        out => shrink_pieces(input, out),
+      )
     }
-
-    shrinkers.parallel_each((i, edit shrinker) => {
-      shrinker.out.clear()
-      for (original, sum) in originals[min(i * 8, originals.size)..].first_items(8) {
-        header = shrinker.blocks.shrink(original, sum, edit shrinker.body)
-        shrinker.out.extend(header.encode())
-        shrinker.out.extend(shrinker.body[..header.body_size])
-      }
-    })
-
-    for shrinker in shrinkers { write(shrinker.out) }
-    if size < batch_blocks * block_size { return }
-    input.skip(size)
   }
 }
 
-// Restores eight blocks of each batch.
-data Restorer { room: Planes = Planes.new(), out: List<u8> = List.filled(8 * block_size, u8(0)) }
+fn shrink_pieces(input: Source, out: Sink) {
+  var shrinker = Shrinker.new(), headers = List<Header>()
+  var original = List.filled(piece_size, u8(0)), shrunk = List.filled(shrunk_piece_size, u8(0))
+  while turns.take_baton(NextOriginal) is some(piece) {
+    // A file is read after the turn, so that the cores read it side by side.
+    at = piece * piece_size
+    size = input.available(at, piece_size) else input.read(at, edit original)
+    if size < piece_size { NextOriginal.retire() } else { NextOriginal.give_back(piece + 1) }
+    if input.size is not none { _ = input.read(at, edit original) }
 
-pub fn restore(edit input: io.Reader, write: fn([u8]) fails io.Error) {
-  each_block(edit input, (_, original) => write(original))
+    var end = 0
+    if piece == 0 {
+      shrunk[..signature.size].copy_from(signature)
+      end = signature.size
+    }
+
+    start = end
+    headers.clear()
+    for i in 0..min(size / block_size + 1, piece_blocks) {
+      bytes = original[i * block_size..size].first_items(block_size)
+      header = shrinker.shrink(bytes, crc.crc32c(0, bytes), edit shrunk[end + header_size..])
+      headers.push(header)
+      end += header_size + header.body_size
+    }
+
+    turns.wait_for_earlier(Finished, piece)
+    before = turns.take_baton(NextOutput) else panic("the output's baton is never retired")
+    sum = write_headers(headers, before.checksum, edit shrunk[start..])
+    NextOutput.give_back(Boundary { offset: before.offset + end, checksum: sum })
+    if not out.is_ordered() { Finished.finish(piece) }
+    out.write(before.offset, shrunk[..end])
+    if out.is_ordered() { Finished.finish(piece) }
+    if size < piece_size { out.end() }
+  }
+}
+
+// Each header comes with the checksum of its own block, and is written with that of the input so
+// far. Returns the last of those.
+fn write_headers(headers: [Header], previous_checksum: u32, edit blocks: [u8]) -> u32 {
+  var sum = previous_checksum, at = 0
+  for header in headers {
+    shift = if header.is_last() { Shift.over(header.original_size) } else { over_block }
+    sum = shift.join(sum, header.checksum)
+    blocks[at..at + header_size].copy_from(Header { ..header, checksum: sum }.encode())
+    at += header_size + header.body_size
+  }
+
+  sum
+}
+
+// The next piece to restore. Its first header has been read, or as much of it as there is.
+data Ahead { piece: Size = 0, start: Boundary, header: List<u8> }
+
+locked port NextShrunk = turns.Baton<Ahead>
+
+// `problem` is what's wrong with the file after the blocks that have `headers`.
+data Piece { number: Size, start: Boundary, headers: List<Header> = [], problem: Refusal? = none }
+
+fn Piece.is_last(self) -> Bool {
+  @problem is not none or @headers.any(header => header.is_last())
+}
+
+pub fn restore(input: Source, output: Path?) {
+  count = core_count(input, piece_size)
+  with NextShrunk = turns.baton(read_start(input)), Finished = turns.order() {
+    with sink.Helper = sink.new_helper() {
+      sink.fill(
+        output,
+        count,
+        input.size is not none and count == 1,
+        out => restore_pieces(input, out),
+      )
+    }
+  }
+}
+
+fn restore_pieces(input: Source, out: Sink) {
+  var room = Planes.new()
+  var shrunk = List.filled(shrunk_piece_size, u8(0)), original = List.filled(piece_size, u8(0))
+  while read_piece(input, edit shrunk) is some(piece) {
+    var size = 0
+    each_block(piece, shrunk, (shrunk_block, previous_checksum) => {
+      end = size + shrunk_block.header.original_size
+      shrunk_block.restore(previous_checksum, edit room, edit original[size..end])
+      size = end
+    })
+
+    if out.is_ordered() { turns.wait_for_earlier(Finished, piece.number) }
+    out.write(piece.number * piece_size, original[..size])
+    Finished.finish(piece.number)
+    if piece.is_last() { out.end() }
+  }
 }
 
 // Refuses the same files as `restore` does.
-pub fn measure(edit input: io.Reader) -> Usage {
-  var usage = Usage.new(signature.size)
-  each_block(edit input, (shrunk, _) => {
-    usage.add(shrunk) catch _ {
-      panic("a block that was restored has planes that can be read")
-    }
-  })
+pub fn measure(input: Source) -> Usage {
+  workers = List.filled_by(core_count(input, piece_size), core => core)
+  var total = Usage.new(signature.size)
+  with NextShrunk = turns.baton(read_start(input)), Finished = turns.order() {
+    for part in cores.map(workers, _ => measure_pieces(input)) { total.add_all(part) }
+  }
+
+  total
+}
+
+fn measure_pieces(input: Source) -> Usage {
+  var usage = Usage.new(0), room = Planes.new()
+  var shrunk = List.filled(shrunk_piece_size, u8(0)), original = List.filled(block_size, u8(0))
+  while read_piece(input, edit shrunk) is some(piece) {
+    each_block(piece, shrunk, (shrunk_block, previous_checksum) => {
+      size = shrunk_block.header.original_size
+      shrunk_block.restore(previous_checksum, edit room, edit original[..size])
+      usage.add(shrunk_block)
+    })
+
+    Finished.finish(piece.number)
+  }
 
   usage
 }
 
-// Passes each block to `visit` with its original bytes, once those have matched their checksum.
-fn each_block(edit input: io.Reader, visit: fn(Block, [u8]) fails io.Error) {
-  read_signature(edit input)
-  var checksum: u32 = 0, is_done = false
-  var restorers = List.filled_by(batch_blocks / 8, _ => Restorer {})
-  while not is_done {
-    // If a block can't be read, the ones before it are still checked, to report the first problem.
-    var batch = List<Located>(), unreadable: Refusal? = none
-    while batch.size < batch_blocks and not is_done {
-      offset = input.position()
-      shrunk = read_block(edit input) catch Refusal(refusal) {
-        unreadable = refusal
-        break
-      }
-
-      header = shrunk.header
-      batch.push(Located { block: shrunk, offset, previous_checksum: checksum })
-      (checksum, is_done) = (header.checksum, header.is_last())
+// Passes each block to `visit`, with the checksum before it.
+fn each_block(piece: Piece, bytes: [u8], visit: fn(Block, u32) fails Damage) {
+  var at = 0, sum = piece.start.checksum
+  for header in piece.headers {
+    end = at + header_size + header.body_size
+    visit(Block { header, body: bytes[at + header_size..end] }, sum) catch damage {
+      refuse(piece, :damaged(piece.start.offset + at, damage))
     }
 
-    restorers.parallel_each((i, edit restorer) => {
-      for k, located in batch[min(i * 8, batch.size)..].first_items(8) {
-        edit original = restorer.out[k * block_size..][..located.block.header.original_size]
-        located.restore(edit restorer.room, edit original)
+    (at, sum) = (end, header.checksum)
+  }
+
+  if piece.problem is some(refusal) { refuse(piece, refusal) }
+}
+
+// The file's first problem is the one to report, so this waits until the earlier pieces have
+// passed.
+fn refuse(piece: Piece, refusal: Refusal) {
+  NextShrunk.retire()
+  turns.wait_for_earlier(Finished, piece.number)
+  fail refusal
+}
+
+fn read_start(input: Source) -> Ahead {
+  var bytes = [u8(0); 4 + header_size]
+  size = input.read(0, edit bytes)
+  if not bytes[..size].starts_with(signature) { fail Refusal.not_shrunk }
+  Ahead { start: Boundary { offset: signature.size }, header: bytes[signature.size..size] }
+}
+
+// Reads the next piece's blocks into the start of `bytes`, or returns none after the last.
+fn read_piece(input: Source, edit bytes: [u8]) -> Piece? {
+  ahead = try turns.take_baton(NextShrunk)
+  offset = ahead.start.offset
+  var piece = Piece { number: ahead.piece, start: ahead.start }
+  bytes[..ahead.header.size].copy_from(ahead.header)
+
+  // The blocks so far take `size` bytes, and the `extra` ones after them have been read too.
+  var size = 0, extra = ahead.header.size
+  {
+    while piece.headers.size < piece_blocks and not piece.is_last() {
+      if extra < header_size { fail Refusal.cut_short(offset + size) }
+      header = block.decode_header(bytes[size..size + header_size]) catch damage {
+        fail Refusal.damaged(offset + size, damage)
       }
+
+      (start, end) = (size + header_size, size + header_size + header.body_size)
+      found = pass_body(input, offset + start, edit bytes[start..end + header_size])
+      if found < header.body_size { fail Refusal.cut_short(offset + size) }
+      piece.headers.push(header)
+      (size, extra) = (end, found - header.body_size)
+      if header.is_last() and extra > 0 { fail Refusal.extra_data(offset + size) }
+    }
+  } catch Refusal(refusal) {
+    piece.problem = refusal
+  }
+
+  if piece.is_last() {
+    NextShrunk.retire()
+  } else {
+    next = Boundary { offset: offset + size, checksum: piece.headers[piece_blocks - 1].checksum }
+    NextShrunk.give_back(Ahead {
+      piece: piece.number + 1,
+      start: next,
+      header: bytes[size..size + extra],
     })
-
-    for i, located in batch {
-      size = located.block.header.original_size
-      visit(located.block, restorers[i / 8].out[i % 8 * block_size..][..size])
-    }
-
-    if unreadable is some(refusal) { fail refusal }
   }
 
-  if input.fill(1) > 0 { fail Refusal.extra_data(input.position()) }
+  if input.size is not none { _ = input.read(offset, edit bytes[..size]) }
+  piece
 }
 
-fn Located.restore(self, edit room: Planes, edit original: [u8]) {
-  @block.restore(@previous_checksum, edit room, edit original) catch damage {
-    fail Refusal.damaged(@offset, damage)
-  }
-}
-
-fn read_signature(edit input: io.Reader) {
-  _ = input.fill(signature.size)
-  if not input.buffered().starts_with(signature) { fail Refusal.not_shrunk }
-  input.skip(signature.size)
-}
-
-fn read_block(edit input: io.Reader) -> Block {
-  offset = input.position()
-  if input.fill(header_size) < header_size { fail Refusal.cut_short(offset) }
-  header = block.decode_header(input.buffered()[..header_size]) catch damage {
-    fail Refusal.damaged(offset, damage)
-  }
-
-  size = header_size + header.body_size
-  if input.fill(size) < size { fail Refusal.cut_short(offset) }
-  body = copy input.buffered()[header_size..size]
-  input.skip(size)
-  Block { header, body }
+// Goes past a body and reads the header after it, and returns how many of their bytes there are. In
+// a file the body is left for after the turn, so that the cores read it side by side.
+fn pass_body(input: Source, at: Size, edit body_and_header: [u8]) -> Size {
+  found = input.available(at, body_and_header.size) else return input.read(at, edit body_and_header)
+  body_size = body_and_header.size - header_size
+  _ = input.read(at + body_size, edit body_and_header[body_size..])
+  found
 }

@@ -31,7 +31,7 @@ pub table Damage | message: Str {
 // noticed too.
 pub data Header { width: Width?, original_size: BlockSize, body_size: BlockSize, checksum: u32 }
 
-pub data Block { header: Header, body: List<u8> }
+pub data Block { header: Header, body: [u8] }
 
 pub fn Header.is_last(self) -> Bool { @original_size < block_size }
 

@@ -12,7 +12,7 @@ test "a block is the plain version's, byte for byte, and comes back" (
   block = shrunk(original)
   expect (block.header.width?.bytes else 0, block.body) == plain.shrink(original)
   expect decode_header(block.header.encode()) == block.header
-  expect original_of(block) == original
+  expect original_of(block.block()) == original
 }
 
 test "a full block comes back" {
@@ -25,7 +25,7 @@ test "a full block comes back" {
   original = dump(habits, block_size)
   block = shrunk(original)
   expect block.header.width?.bytes == habits.size
-  expect original_of(block) == original
+  expect original_of(block.block()) == original
 }
 
 test "unusual floats and trailing bytes come back exactly" {
@@ -44,7 +44,7 @@ test "unusual floats and trailing bytes come back exactly" {
   original.extend(noise(each(0..8)))
   block = shrunk(original)
   expect block.header.width == :eight
-  expect original_of(block) == original
+  expect original_of(block.block()) == original
 }
 
 test "noise is stored unchanged" {

@@ -11,7 +11,7 @@ test "every width is listed, commonest first, and the first two are drawn in ful
   var usage = Usage.new(4)
   for width in [3, 2, 8, 8] {
     habits = List.filled_by(width, i => if i == 0 { Habit.noise } else { :constant })
-    usage.add(helpers.shrunk(dump(habits, 480)))
+    usage.add(helpers.shrunk(dump(habits, 480)).block())
   }
 
   lines = draw(usage).lines().map(line => "{line}")

@@ -1,16 +1,21 @@
 // Calls the code that works in room of its caller's, for tests that only want the answer. The room
 // starts out dirty, and is no larger than it has to be.
 import crc
-import ./block { Block, Shrinker }
+import ./block { Block, Header, Shrinker }
 import ./body { Workspace }
 import ./plan
 import ./positions { overrun }
 import ./regroup { Planes, Width }
 
-pub fn shrunk(original: [u8]) -> Block {
+// A block that owns its body.
+pub data Shrunk { header: Header, body: List<u8> }
+
+pub fn Shrunk.block(self) -> Block { Block { header: @header, body: @body } }
+
+pub fn shrunk(original: [u8]) -> Shrunk {
   var shrinker = Shrinker.new(), out = List.filled(original.size + overrun, u8(0x5a))
   header = shrinker.shrink(original, crc.crc32c(0, original), edit out)
-  Block { header, body: out[..header.body_size] }
+  Shrunk { header, body: out[..header.body_size] }
 }
 
 pub fn written(original: [u8], width: Width) -> List<u8> {

@@ -6,6 +6,8 @@ import io
 import system
 import ./archive
 import ./chart
+import ./source { Source }
+import ./turns
 
 // Shrinks numeric dumps by regrouping them into byte and bit planes. Use - for standard input or
 // output.
@@ -18,28 +20,19 @@ Command is cli.Cli
 
 type OutputIsInput {}
 
-fn open_input(input: cli.FileOrDash, output: cli.FileOrDash) -> io.Reader {
+fn open_input(input: cli.FileOrDash, output: cli.FileOrDash) -> Source {
   if input.path() is some(from) and output.path() is some(to) and io.is_same_file(from, to) {
     fail OutputIsInput {}
   }
 
-  io.reader_or_stdin(input.path())
+  source.open(input.path())
 }
 
 fn run(command: Command) {
   match command {
-    :shrink(input, output) => {
-      var reader = open_input(input, output)
-      io.save_or_print(output.path(), write => archive.shrink(edit reader, write))
-    }
-    :restore(input, output) => {
-      var reader = open_input(input, output)
-      io.save_or_print(output.path(), write => archive.restore(edit reader, write))
-    }
-    :chart(input) => {
-      var reader = io.reader_or_stdin(input.path())
-      io.write_stdout(chart.draw(archive.measure(edit reader)))
-    }
+    :shrink(input, output) => archive.shrink(open_input(input, output), output.path())
+    :restore(input, output) => archive.restore(open_input(input, output), output.path())
+    :chart(input) => io.write_stdout(chart.draw(archive.measure(source.open(input.path()))))
   }
 }
 
@@ -50,6 +43,7 @@ fn main() -> u8 {
       archive.Refusal(refusal) => io.report(1, "planes: {system.unquoted_line(refusal.text())}")
       OutputIsInput(_) => io.report(2, "planes: the output would overwrite the input")
       io.Error(error) => io.report(2, "planes: {error}")
+      turns.Stopped(_) => io.report(2, "planes: the work was interrupted")
     }
   }
 

@@ -1,11 +1,18 @@
 // These tests run the real main on a simulated machine.
+import crc
+import file_details
 import server/scenarios {
-  CommandResult, check_all_or_nothing, read_file, read_file_bytes, run_command, write_file,
+  CommandResult, check_all_or_nothing, main_host, read_file, read_file_bytes, run_command,
+  write_file,
 }
 import ./block { block_size, header_size }
 import ./samples { dump, noise }
 
-fn with_tool(scene: fn()) { scenarios.run(main, autostart: false, scene) }
+const piece_size = archive.piece_blocks * block_size
+
+fn with_tool(scene: fn()) {
+  scenarios.run(main, autostart: false, settings: ["STET_CORES=3"], scene)
+}
 
 fn contents(name: Str) -> List<u8> { read_file_bytes(name) else panic("{name} is missing") }
 
@@ -76,9 +83,9 @@ test "each block gets its own arrangement" with scenarios {
   })
 }
 
-test "files come back at the edges of a batch" with scenarios {
+test "files come back at the edges of a piece" with scenarios {
   set_time_limit(120s)
-  size = archive.batch_blocks * block_size + each(-1, 0, 1)
+  size = each(1, 8) * piece_size + each(-1, 0, 1)
   original = List.filled_by(size, at => u8.wrap(at / 10_000))
   with_tool(() => { expect restored(shrunk(original)) == original })
 }
@@ -192,5 +199,59 @@ test "whatever fails, the output is the old file or the whole new one" with scen
     _ = shrunk(List.filled(100, u8(7)))
     write_file("out", "old")
     check_all_or_nothing(each("shrink dump out", "restore dump.bps out"))
+  })
+}
+
+// Its pieces alternate between slow and quick ones, so that cores finish them out of order.
+fn uneven_dump(pieces: Int) -> List<u8> {
+  (slow, quick) = (noise(block_size), List.filled(block_size, u8(7)))
+  blocks = List.filled_by(pieces * archive.piece_blocks, i => i / archive.piece_blocks % 2)
+  concat([blocks.flat_map(kind => copy if kind == 0 { slow } else { quick }), "end"])
+}
+
+test "several cores give the same file, from a file or a pipe and to any output" with scenarios {
+  set_time_limit(120s)
+  original = uneven_dump(5)
+  with_tool(() => {
+    file = shrunk(original)
+    expect file.load_le32(file.size - 3 - 4) == crc.crc32c(0, original)
+    expect restored(file) == original
+
+    main_host()
+      .run_function(() => file_details.make_symlink("linked", "link") catch _ { panic("no link") })
+    expect run_command("shrink - link", input: original) == CommandResult {}
+    expect contents("linked") == file
+    expect run_command("restore - link", input: file) == CommandResult {}
+    expect contents("linked") == original
+    expect run_command("chart -", input: file) == run_command("chart dump.bps")
+
+    // A file that's damaged at its very end still leaves the output alone.
+    expect run_command("restore - link", input: concat([file, "x"])).exit_code == 1
+    expect contents("linked") == original
+  })
+}
+
+test "of problems in several pieces, the first is the one that's reported" with scenarios {
+  set_time_limit(120s)
+  with_tool(() => {
+    var file = shrunk(noise(3 * piece_size))
+    size = header_size + block_size
+    for index in [archive.piece_blocks - 1, archive.piece_blocks] {
+      file[4 + index * size + 100] ^= 1
+    }
+
+    file[4 + 2 * archive.piece_blocks * size] = 5
+    offset = 4 + (archive.piece_blocks - 1) * size
+    expect refusal(file) == "planes: the block at byte {offset} doesn't match its checksum\n"
+  })
+}
+
+test "whatever fails on several cores, the output is the old file or the whole new one"
+    with scenarios {
+  set_time_limit(120s)
+  with_tool(() => {
+    file = shrunk(List.filled(piece_size + 10, u8(7)))
+    write_file("out", "old")
+    check_all_or_nothing("restore - out", input: file)
   })
 }

@@ -53,8 +53,24 @@ pub fn Usage.add(edit self, shrunk: Block) {
     }
   }
 
-  unused = WidthUsage { bit_costs: List.filled(planes.width.bytes, [0; 8]) }
-  @by_width.get_or_insert(planes.width, unused).add(planes)
+  @by_width.get_or_insert_by(planes.width, () => WidthUsage.new(planes.width)).add(planes)
+}
+
+// Adds what was counted for other blocks of the file.
+pub fn Usage.add_all(edit self, other: Usage) {
+  for kind, spent in other.by_kind { @spend(kind, spent.original_bits, spent.shrunk) }
+  for width, used in other.by_width {
+    edit total = @by_width.get_or_insert_by(width, () => WidthUsage.new(width))
+    total.blocks += used.blocks
+    total.elements += used.elements
+    for position, costs in used.bit_costs {
+      for bit in 0..8 { total.bit_costs[position][bit] += costs[bit] }
+    }
+  }
+}
+
+fn WidthUsage.new(width: Width) -> WidthUsage {
+  WidthUsage { bit_costs: List.filled(width.bytes, [0; 8]) }
 }
 
 fn WidthUsage.add(edit self, planes: Body) {

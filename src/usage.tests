@@ -6,7 +6,7 @@ test "each plane is counted under its kind, worked by hand" {
   header = block.Header { width: :four, original_size: 258, body_size: planes.size, checksum: 0 }
   var usage = Usage.new(4)
   usage.add(Block { header, body: planes })
-  usage.add(helpers.shrunk(noise(100)))
+  usage.add(helpers.shrunk(noise(100)).block())
   expect usage.by_kind == Map.of_pairs([
     (Kind.raw_bytes, Spent { original_bits: 64 * 8, shrunk: 65 }),
     (:raw_bits, Spent { original_bits: 64, shrunk: 9 }),
@@ -27,10 +27,24 @@ test "every byte is accounted for" (dumps: List<(Habit, List<Habit>, u16)>) {
   for (first, others, size) in dumps {
     original = dump([first] + others, size % 1000)
     shrunk = helpers.shrunk(original)
-    usage.add(shrunk)
+    usage.add(shrunk.block())
     original_size += original.size
     shrunk_size += shrunk.header.encode().size + shrunk.body.size
   }
 
   expect usage.original_size() == original_size and usage.shrunk_size() == shrunk_size
+}
+
+test "blocks add up to the same, however they're shared out" (dumps: List<(Habit, Habit, Bool)>) {
+  var together = Usage.new(4), parts = [Usage.new(4), Usage.new(0)]
+  for (first, second, is_second_part) in dumps {
+    shrunk = helpers.shrunk(dump([first, second], 401))
+    together.add(shrunk.block())
+    parts[Int(is_second_part)].add(shrunk.block())
+  }
+
+  [joined, second] = parts
+  var total = copy joined
+  total.add_all(second)
+  expect total == together
 }

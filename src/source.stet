@@ -1,0 +1,47 @@
+// Reads the input straight into its caller's buffer, from any core.
+
+import io
+import system { Stdin }
+
+// `file` is none for standard input, unless that's redirected from a file. `size` is what a regular
+// file held when it was opened. Any other input has none, and has to be read in order.
+pub type Source { file: io.File?, pub readonly size: Size? }
+
+// Opens standard input if there's no path.
+pub fn open(path: Path?) -> Source {
+  file = if path is some(named) { some(io.open(named)) } else { io.open_stdin() }
+  some(opened) = file else return Source { file: none, size: none }
+
+  // The files in /proc claim to be empty, so an empty file is read to its end.
+  stat = opened.stat()
+  Source { file, size: if stat.kind is :file and stat.size > 0 { stat.size } else { none } }
+}
+
+// Fills `into` from offset `at`, and returns how many bytes that took. It's fewer only at the end.
+pub fn Source.read(self, at: Size, edit into: [u8]) -> Size {
+  file = @file else return read_standard_input(edit into)
+  wanted = @available(at, into.size) else return file.read_at(at, edit into)
+  if file.read_at(at, edit into[..wanted]) < wanted { fail file.error(:busy) }
+  wanted
+}
+
+// How many of the `wanted` bytes at `at` there are, if that's known without reading them.
+pub fn Source.available(self, at: Size, wanted: Size) -> Size? {
+  ((try @size) - at).clamp(0, wanted)
+}
+
+fn read_standard_input(edit into: [u8]) -> Size {
+  var size: Size = 0
+  while size < into.size {
+    match Stdin.read_into(edit into[size..]) {
+      :ok(count) => size += count
+      :closed => break
+      :failed(reason) => fail io.Error { path: "standard input", reason }
+      :timed_out => fail io.Error { path: "standard input", reason: :busy }
+      :canceled => fail io.Error { path: "standard input", reason: :canceled }
+      :malformed => fail io.Error { path: "standard input", reason: :other }
+    }
+  }
+
+  size
+}
