@@ -27,10 +27,13 @@ type Row = [u16; lanes]
 pub data Tally { rows: [Row; 9] = [[0; lanes]; 9] }
 pub const whole_row = 8
 
-// Each bit's words begin with a row for the bytes that come before the segments.
-pub type Slices { groups: Groups = 0, words: [[u16; lanes + max_groups * group_size]; 8] }
+// A slice begins with a row for the bytes that come before the segments.
+const slice_size = lanes + max_groups * group_size
 
-pub fn Slices.new() -> Slices { Slices { words: [[0; lanes + max_groups * group_size]; 8] } }
+// `words` has a slice for each bit.
+pub type Slices { groups: Groups = 0, words: List<u16> } where words.size == 8 * slice_size
+
+pub fn Slices.new() -> Slices { Slices { words: List.filled(8 * slice_size, u16(0)) } }
 
 // Returns the changes at each byte position, in the plain way. It defines what the stages add up
 // to.
@@ -77,7 +80,7 @@ pub simd fn Slices.load(edit self, block: [u8]) {
     for j in 0..4 { exchange(edit rows, j / 2 * 4 + j % 2, 2, 0x3333) }
     for j in 0..4 { exchange(edit rows, j * 2, 1, 0x5555) }
     for bit in 0..8 {
-      for k in 0..lanes { @words[bit][lanes + at + k] = rows[bit][k] }
+      for k in 0..lanes { @words[bit * slice_size + lanes + at + k] = rows[bit][k] }
     }
   }
 }
@@ -158,10 +161,11 @@ inline fn link_segments<width>(edit slices: Slices) {
   for bit in 0..8 {
     var before = [u16(0); lanes]
     for k in 0..lanes {
-      before[k] = (slices.words[bit][size + k] <<% 1) | (slices.words[bit][width + k] & 1)
+      before[k] = (slices.words[bit * slice_size + size + k] <<% 1)
+        | (slices.words[bit * slice_size + width + k] & 1)
     }
 
-    for k in 0..lanes { slices.words[bit][k] = before[k] }
+    for k in 0..lanes { slices.words[bit * slice_size + k] = before[k] }
   }
 }
 
@@ -172,7 +176,7 @@ inline fn count_third<width>(slices: Slices, first: Groups, end: Groups, third: 
     at = lanes + group * group_size + third * lanes
     var any = [u16(0); lanes]
     for bit in 0..8 {
-      words = slices.words[bit]
+      words = slices.words[bit * slice_size..(bit + 1) * slice_size]
       var flipped = [u16(0); lanes]
       for k in 0..lanes { flipped[k] = words[at + k] ^ words[at + k - width] }
       for k in 0..lanes { counts[bit][k] += u16(flipped[k].count_ones()) }

@@ -3,7 +3,7 @@ import ./samples { noise }
 
 fn staged_count(block: [u8], width: Width) -> List<Changes> {
   // What an earlier block left behind mustn't matter.
-  var slices = Slices { words: [[0x5a5b; lanes + max_groups * group_size]; 8] }, tally = Tally {}
+  var slices = Slices { words: List.filled(8 * slice_size, u16(0x5a5b)) }, tally = Tally {}
   slices.load(block)
   for stage in 0..slices.stages() { slices.count_stage(block, width, stage, edit tally) }
   tally.changes(width)

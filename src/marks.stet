@@ -6,10 +6,10 @@ import ./regroup { max_size }
 import ./rows { Row, row_size }
 
 // Element i is bit i % 8 of byte i / 8. It's room that each plane uses again.
-pub type Marks { pub readonly elements: Size = 0, pub readonly bytes: [u8; max_size / 8] }
-  where elements <= max_size
+pub type Marks { pub readonly elements: Size = 0, pub readonly bytes: List<u8> }
+  where elements <= max_size and bytes.size == max_size / 8
 
-pub fn Marks.new() -> Marks { Marks { bytes: [0; max_size / 8] } }
+pub fn Marks.new() -> Marks { Marks { bytes: List.filled(max_size / 8, u8(0)) } }
 
 // How many rows of `bytes` are in use. The last one's spare bits are zero.
 pub fn Marks.rows(self) -> Int { (@elements + 8 * row_size - 1) / (8 * row_size) }

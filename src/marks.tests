@@ -6,7 +6,7 @@ test "a byte is marked if it differs from the one before in the mask's bits" {
   plane = noise(rows.rounded_up(elements)).map(byte => byte & 0x81)
 
   // What an earlier plane left behind mustn't matter.
-  var marks = Marks { bytes: [0xff; max_size / 8] }
+  var marks = Marks { bytes: List.filled(max_size / 8, u8(0xff)) }
   marks.find(plane, elements, mask)
   for i in 0..marks.rows() * row_size * 8 {
     changes = 0 < i < elements and (plane[i] ^ plane[i - 1]) & mask != 0

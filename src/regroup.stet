@@ -18,10 +18,13 @@ pub table Width | bytes: Int {
 
 pub fn Width.of_bytes(bytes: Int) -> Width? { Width.all.first_where(width => width.bytes == bytes) }
 
-// Room for the planes of one block, which is used again for the next.
-pub type Planes { bytes: [u8; max_size + 24 * row_size] }
+const room_size = max_size + 24 * row_size
 
-pub fn Planes.new() -> Planes { Planes { bytes: [0; max_size + 24 * row_size] } }
+// Room for the planes of one block, which is used again for the next. It's a list because that
+// starts on a line of the cache, and an array in a record doesn't.
+pub type Planes { bytes: List<u8> } where bytes.size == room_size
+
+pub fn Planes.new() -> Planes { Planes { bytes: List.filled(room_size, u8(0)) } }
 
 // The spare row keeps the planes from all competing for the same few lines of the cache.
 inline fn plane_start(width: Int, position: Int) -> Int { position * (max_size / width + row_size) }

@@ -6,7 +6,7 @@ import tasks
 pub data Stopped {}
 
 // A turn often comes within microseconds, which is far less than it takes to sleep and be woken.
-const tries_before_sleep = 1000
+const tries_before_sleep = 200
 
 // A value that one core at a time may hold, even while it waits for input.
 pub port type Baton<T: Owned> { value: T?, is_retired: Bool = false, returned: tasks.Notify }
