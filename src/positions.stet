@@ -8,6 +8,7 @@
 
 import masks
 import ./marks { Marks }
+import ./regroup { max_size }
 import ./rows { row_size }
 
 const page_size = 256
@@ -69,35 +70,47 @@ inline fn write_page_bits(found: Marks, count: u16, edit page_bits: [u8]) {
   }
 }
 
+// For each byte, how many zeros come before each of its set bits, as the bytes of a word.
+const zeros_before: List<u64> = List.filled_by(256, byte => {
+  var counts: u64 = 0
+  for bit in reverse 0..8 {
+    zeros = (~byte & ((1 << bit) - 1)).count_ones()
+    if (byte >> bit) & 1 == 1 { counts = (counts <<% 8) | u64(zeros) }
+  }
+
+  counts
+})
+
+// This many bytes of page bits are turned into pages at a time.
+const batch_size = 128
+
 // Passes each position to `visit` with its index. Fails unless there are `count` of them, which
 // rise from at least 1 to less than `elements`.
 pub inline fn read(list: [u8], elements: u16, count: u16, visit: fn(Int, Int)) {
-  require list.size == list_size(elements, count)
+  require list.size == list_size(elements, count), elements <= max_size
 
   (low_bytes, page_bits) = (list[..count], list[count..])
-  var index: Size = 0, previous = 0
-  for word_index in 0..(page_bits.size + 7) / 8 {
-    var left = first_word(page_bits[word_index * 8..])
-    while left != 0 {
-      if index >= low_bytes.size { fail BadPositions {} }
-      page = word_index * 64 + masks.first_set_bit(left) - index
-      position = page * page_size + low_bytes[index]
-      if not (previous < position < elements) { fail BadPositions {} }
-      visit(index, position)
-      previous = position
-      index += 1
-      left = masks.clear_first_set_bit(left)
+  var pages = [u8(0); batch_size * 8], page: Size = 0, index: Size = 0, previous = 0
+  for start in 0..page_bits.size by batch_size {
+    // A position's page is the number of zeros before its page bit.
+    var found = 0
+    for byte in page_bits[start..].first_items(batch_size) {
+      if page >= max_size / page_size + 8 { fail BadPositions {} }
+      pages.store_le64(found, zeros_before[byte] + u64(page) * 0x0101_0101_0101_0101)
+      found += byte.count_ones()
+      page += 8 - byte.count_ones()
     }
+
+    if found > count - index { fail BadPositions {} }
+    for k, low_byte in low_bytes[index..index + found] {
+      position = Int(pages[k]) * page_size + low_byte
+      if not (previous < position < elements) { fail BadPositions {} }
+      visit(index + k, position)
+      previous = position
+    }
+
+    index += found
   }
 
   if index != count { fail BadPositions {} }
-}
-
-// Reads up to eight bytes, lowest first.
-inline fn first_word(bytes: [u8]) -> u64 {
-  if bytes.size >= 8 { return bytes.load_le64(0) }
-
-  var word: u64 = 0
-  for byte in reverse bytes { word = (word <<% 8) | byte }
-  word
 }

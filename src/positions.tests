@@ -33,7 +33,7 @@ test "any positions read back" (numbers: List<u16>, spare: u8) {
 }
 
 test "a list of every position, and one of just the last" {
-  elements = each(2, 256, 257, 1024)
+  elements = each(2, 256, 257, 1024, 1025, max_size)
   for positions in [List.filled_by(elements - 1, i => i + 1), List.filled(1, elements - 1)] {
     list = written(u16(elements), positions)
     expect listed(list, u16(elements), u16(positions.size)) == positions
@@ -46,4 +46,11 @@ test "an impossible list is refused" {
   expect listed([5, 5, 0b11], 10, 2) fails BadPositions {}   // It doesn't rise.
   expect listed([5, 6, 0b1], 10, 2) fails BadPositions {}    // A page bit is missing.
   expect listed([5, 6, 0b111], 10, 2) fails BadPositions {}  // There's one too many.
+}
+
+test "page bits that go on past any block's last page are refused" {
+  count: u16 = 300
+  var list = List.filled(list_size(max_size, count), u8(0))
+  list[list.size - 1] = 0x80
+  expect listed(list, max_size, count) fails BadPositions {}
 }
