@@ -25,9 +25,6 @@ const piece_size = piece_blocks * block_size
 // This has room for the signature, and for one more header or a writer's overrun.
 const shrunk_piece_size = 4 + piece_size + piece_blocks * header_size + max(header_size, overrun)
 
-// More cores than this would only wait for their turns.
-const max_cores = 16
-
 // Each case's number is the offset of the problem in the shrunk file.
 pub type Refusal = not_shrunk | cut_short(Int) | damaged(Int, Damage) | extra_data(Int)
 
@@ -47,13 +44,6 @@ data Boundary { offset: Size = 0, checksum: u32 = 0 }
 
 locked port Finished = turns.Order
 
-// Starting a core takes longer than a small file does.
-fn core_count(input: Source, bytes_each: Int) -> Int {
-  most = min(cores.count(), max_cores)
-  size = input.size else return most
-  min(most, 1 + size / bytes_each)
-}
-
 // The number of the next piece to shrink.
 locked port NextOriginal = turns.Baton<Size>
 
@@ -63,18 +53,12 @@ locked port NextOutput = turns.Baton<Boundary>
 const over_block = Shift.over(block_size)
 
 pub fn shrink(input: Source, output: Path?) {
-  count = core_count(input, 4 * piece_size)
+  is_small = input.size is some(size) and size < 4 * piece_size
   with NextOriginal = turns.baton<Size>(0),
       NextOutput = turns.baton(Boundary {}),
-      Finished = turns.order() {
-    with sink.Helper = sink.new_helper() {
-      sink.fill(
-        output,
-        count,
-        input.size is not none and count == 1,
-        out => shrink_pieces(input, out),
-      )
-    }
+      Finished = turns.order(),
+      sink.Helper = sink.new_helper() {
+    sink.fill(output, is_small, out => shrink_pieces(input, out))
   }
 }
 
@@ -128,8 +112,9 @@ fn write_headers(headers: [Header], previous_checksum: u32, edit blocks: [u8]) -
   sum
 }
 
-// The next piece to restore. Its first header has been read, or as much of it as there is.
-data Ahead { piece: Size = 0, start: Boundary, header: List<u8> }
+// The next piece to restore. Unless it's the first, its first header has been read, or as much of
+// it as there is.
+data Ahead { piece: Size = 0, start: Boundary = Boundary {}, header: List<u8> = [] }
 
 locked port NextShrunk = turns.Baton<Ahead>
 
@@ -141,17 +126,20 @@ fn Piece.is_last(self) -> Bool {
 }
 
 pub fn restore(input: Source, output: Path?) {
-  count = core_count(input, piece_size)
-  with NextShrunk = turns.baton(read_start(input)), Finished = turns.order() {
-    with sink.Helper = sink.new_helper() {
-      sink.fill(
-        output,
-        count,
-        input.size is not none and count == 1,
-        out => restore_pieces(input, out),
-      )
-    }
+  with NextShrunk = turns.baton(Ahead {}),
+      Finished = turns.order(),
+      sink.Helper = sink.new_helper() {
+    sink.fill(output, is_one_block(input), out => restore_pieces(input, out))
   }
+}
+
+// A shrunk file's size doesn't say how much work it is, but its first header may.
+fn is_one_block(input: Source) -> Bool {
+  if input.size is none { return false }
+
+  var bytes = [u8(0); header_size]
+  _ = input.read(signature.size, edit bytes)
+  block.decode_header(bytes).is_last() catch _ { true }
 }
 
 fn restore_pieces(input: Source, out: Sink) {
@@ -174,9 +162,9 @@ fn restore_pieces(input: Source, out: Sink) {
 
 // Refuses the same files as `restore` does.
 pub fn measure(input: Source) -> Usage {
-  workers = List.filled_by(core_count(input, piece_size), core => core)
+  workers = List.filled_by(turns.core_count(is_one_block(input)), core => core)
   var total = Usage.new(signature.size)
-  with NextShrunk = turns.baton(read_start(input)), Finished = turns.order() {
+  with NextShrunk = turns.baton(Ahead {}), Finished = turns.order() {
     for part in cores.map(workers, _ => measure_pieces(input)) { total.add_all(part) }
   }
 
@@ -231,7 +219,8 @@ fn read_start(input: Source) -> Ahead {
 
 // Reads the next piece's blocks into the start of `bytes`, or returns none after the last.
 fn read_piece(input: Source, edit bytes: [u8]) -> Piece? {
-  ahead = try turns.take_baton(NextShrunk)
+  taken = try turns.take_baton(NextShrunk)
+  ahead = if taken.piece == 0 { read_start(input) } else { taken }
   offset = ahead.start.offset
   var piece = Piece { number: ahead.piece, start: ahead.start }
   bytes[..ahead.header.size].copy_from(ahead.header)

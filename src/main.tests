@@ -190,6 +190,11 @@ test "wrong arguments change nothing" with scenarios {
     expect run_command("shrink missing dump")
       == CommandResult { exit_code: 2, stderr: "planes: \"missing\": no such file or folder\n" }
     expect run_command("shrink dump").exit_code == 2
+    expect run_command("shrink dump new/").exit_code == 2 and read_file("new") is none
+
+    // An output that can't be written is reported before any damage in the input.
+    expect run_command("restore dump nowhere/out")
+      == CommandResult { exit_code: 2, stderr: "planes: \"nowhere/out\": no such file or folder\n" }
     expect read_file("dump") == "precious"
   })
 }

@@ -7,7 +7,7 @@
 import cores
 import io
 import queue
-import system { Disk, FileId, FsError }
+import system { Disk, FileId }
 import ./turns { Stopped }
 
 // The disk is set to work each time that this much has been written.
@@ -22,6 +22,9 @@ pub type Message = bytes(List<u8>) | sync | end
 
 pub locked port Helper = queue.Queue<Message> { handle }
 
+// Its one step is opening the output that's forwarded to, which comes before any input is read.
+locked port Opening = turns.Order
+
 // Provide this around `fill`.
 pub fn new_helper() -> queue.Queue<Message> { queue.Queue<Message>.new(2) }
 
@@ -29,23 +32,24 @@ fn helper(take request: queue.Request<Message>) -> queue.Response<Message> {
   Helper.handle(request)
 }
 
-// Calls `work` on `count` cores. If they all succeed, what they wrote becomes the file, or has been
-// printed if there's no path. `size` is the most that they'll write, if that's known.
-pub fn fill<E: Copy>(
-  path: Path?,
-  count: Int,
-  is_small: Bool,
-  work: concurrent fn(Sink) fails E | io.Error,
-) {
+// Calls `work` on every core, or on one if the job `is_small`. If they all succeed, what they wrote
+// becomes the file, or has been printed if there's no path.
+pub fn fill<E: Copy>(path: Path?, is_small: Bool, work: concurrent fn(Sink) fails E | io.Error) {
+  count = turns.core_count(is_small)
   some(named) = path else return cores.each(count, _ => work(:printed))
   if named.display() == "/dev/null" { return cores.each(count, _ => work(:discarded)) }
 
-  some((_folder, draft)) = open_draft(named)
-    else return cores.each(count + 1, core => if core == 0 {
-      forward_to(named)
-    } else {
-      work(:forwarded)
-    })
+  some((_folder, draft)) = open_draft(named) else {
+    with Opening = turns.order() {
+      cores.each(count + 1, core => {
+        if core == 0 { return forward_to(named) }
+        turns.wait_for_earlier(Opening, 1)
+        work(:forwarded)
+      })
+    }
+
+    return
+  }
 
   id = draft.id()
   {
@@ -80,7 +84,8 @@ pub fn Sink.write(self, at: Size, bytes: [u8]) {
 
 // Call this once, after the write that ends the output.
 pub fn Sink.end(self) {
-  if not queue.put(helper, :end) { fail Stopped {} }
+  if self is :forwarded and not queue.put(helper, :end) { fail Stopped {} }
+  queue.close(helper)
 }
 
 // Returns the draft and its folder, or none if the path isn't a plain file's or a new one's, or
@@ -92,6 +97,8 @@ fn open_draft(path: Path) -> (system.OpenFile, system.OpenFile)? {
   if stat is some(old_file) and old_file.kind is not :file { return none }
 
   name = try path.name()
+  if not text.ends_with(name.bytes) { return none }
+
   :ok(folder) = Disk.open_to_change(:path(path)) else return none
   :ok(draft) = Disk.draft(folder, name.bytes, :writable, none) else return none
   (folder, draft)
@@ -113,14 +120,14 @@ fn publish(draft: FileId, path: Path) {
 }
 
 fn forward_to(path: Path) {
-  io.save_or_print(
-    path,
-    write => loop {
+  io.save_or_print(path, write => {
+    Opening.finish(0)
+    loop {
       match queue.pop(helper) {
         :ok(:bytes(bytes)) => write(bytes)
         :ok(:end) => return
         else => fail io.error(path, :canceled)
       }
-    },
-  )
+    }
+  })
 }

@@ -12,9 +12,18 @@ pub fn open(path: Path?) -> Source {
   file = if path is some(named) { some(io.open(named)) } else { io.open_stdin() }
   some(opened) = file else return Source { file: none, size: none }
 
-  // The files in /proc claim to be empty, so an empty file is read to its end.
-  stat = opened.stat()
-  Source { file, size: if stat.kind is :file and stat.size > 0 { stat.size } else { none } }
+  size = true_size(opened)
+  Source { file, size }
+}
+
+// The files in /proc claim to be empty, and those in /sys claim to be longer than they are. Like a
+// pipe, they have to be read to their end.
+fn true_size(file: io.File) -> Size? {
+  stat = file.stat()
+  if stat.kind is not :file or stat.size <= 0 { return none }
+
+  var last = [u8(0)]
+  if (file.read_at(stat.size - 1, edit last) catch _ { 0 }) == 1 { stat.size } else { none }
 }
 
 // Fills `into` from offset `at`, and returns how many bytes that took. It's fewer only at the end.

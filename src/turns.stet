@@ -1,5 +1,6 @@
 // Lets cores that each work on a piece of the input take turns at what has to be done in order.
 
+import cores
 import tasks
 
 // A wait ended because another core failed.
@@ -7,6 +8,14 @@ pub data Stopped {}
 
 // A turn often comes within microseconds, which is far less than it takes to sleep and be woken.
 const tries_before_sleep = 200
+
+// More cores than this would only wait for their turns.
+const max_cores = 16
+
+// Starting a core takes longer than a small job does.
+pub fn core_count(is_small: Bool) -> Int {
+  if is_small { 1 } else { min(cores.count(), max_cores) }
+}
 
 // A value that one core at a time may hold, even while it waits for input.
 pub port type Baton<T: Owned> { value: T?, is_retired: Bool = false, returned: tasks.Notify }
@@ -17,7 +26,7 @@ pub fn Baton.is_held<T: Owned>(self) -> Bool { @value is none and not @is_retire
 
 pub fn Baton.signal<T: Owned>(self) -> tasks.Notify { @returned }
 
-// Returns none while another core holds it, and `some(none)` once it's retired.
+// Returns `:not_yet` while another core holds it, and `:done` once it's retired.
 pub fn Baton.try_take<T: Owned>(edit self) -> tasks.Next<T> {
   if @is_retired { return :done }
   if @value.take() is some(value) { :ok(value) } else { :not_yet }

@@ -66,8 +66,16 @@ assert run("restore", "-", "-", data=shrunk) == original
 assert len(shrunk) < len(original) / 2
 assert chosen_widths(shrunk) == [w for w in WIDTHS for _ in range(BLOCKS_PER_WIDTH)] + [0, 8]
 
+# Files are read and written out of order, and pipes in order.
+with open("dump", "wb") as file:
+    file.write(original)
+run("shrink", "dump", "dump.bps")
+run("restore", "dump.bps", "restored")
+assert open("dump.bps", "rb").read() == shrunk and open("restored", "rb").read() == original
+
 chart = run("chart", "-", data=shrunk).decode()
 assert chart.startswith(f"{len(original):,} bytes are kept in {len(shrunk):,} ")
+assert run("chart", "dump.bps").decode() == chart
 
 # A short last block ends partway through a vector.
 for width in WIDTHS:

@@ -18,3 +18,35 @@ head -c 100000 noise.bps | "$PROGRAM" restore - partial 2> message || code=$?
 test "$code" -eq 1
 grep -q 'cut short' message
 test ! -e partial
+test -z "$(ls -A | grep partial)"
+
+# A long file is synced as it's written, on any number of cores, however small it shrank.
+head -c 40000000 /dev/zero > zeros
+for cores in 1 2 7; do
+  STET_CORES=$cores "$PROGRAM" shrink zeros zeros.bps
+  STET_CORES=$cores "$PROGRAM" restore zeros.bps restored
+  cmp zeros restored
+done
+
+# A file that's replaced keeps its mode, and a link to it stays a link.
+chmod 604 restored
+ln -s restored link
+"$PROGRAM" restore zeros.bps restored
+"$PROGRAM" restore noise.bps link
+test -L link
+cmp noise restored
+ls -l restored | grep -q '^-rw----r--'
+
+mkfifo from to
+cat zeros.bps > from &
+"$PROGRAM" restore from to &
+cmp to zeros
+wait $!
+
+# These files aren't the size that they claim to be.
+for odd in /proc/version /sys/devices/system/cpu/online; do
+  if [ -r "$odd" ]; then
+    cat "$odd" > copied
+    "$PROGRAM" shrink "$odd" - | "$PROGRAM" restore - - | cmp - copied
+  fi
+done
