@@ -82,7 +82,7 @@ pub fn Shrinker.shrink(edit self, original: [u8], checksum: u32, edit out: [u8])
   require original.size <= block_size, out.size >= original.size + overrun
 
   // A block never grows, and one that isn't made smaller is unchanged.
-  tested claim match result.width {
+  claim match result.width {
     some(_) => result.body_size < original.size
     none => out[..result.body_size] == original
   }
@@ -109,7 +109,7 @@ pub fn Shrinker.shrink(edit self, original: [u8], checksum: u32, edit out: [u8])
 pub fn Block.restore(self, previous_checksum: u32, edit room: Planes, edit original: [u8]) {
   require original.size == @header.original_size
 
-  tested claim never panics
+  claim never panics
   claim if succeeds { crc.crc32c(previous_checksum, original) == @header.checksum }
 
   if @planes() is some(planes) {

@@ -15,7 +15,8 @@ test "a block is the plain version's, byte for byte, and comes back" (
   expect original_of(block.block()) == original
 }
 
-test "a full block comes back" {
+test "a full block is the plain version's, and comes back" {
+  set_time_limit(120s)
   habits: List<Habit> = match each(1, 2, 12) {
     1 => [:steps]
     2 => [:flags, :spikes]
@@ -25,6 +26,7 @@ test "a full block comes back" {
   original = dump(habits, block_size)
   block = shrunk(original)
   expect block.header.width?.bytes == habits.size
+  expect (habits.size, block.body) == plain.shrink(original)
   expect original_of(block.block()) == original
 }
 

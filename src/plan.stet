@@ -30,10 +30,8 @@ data Trial { stages: Int = 0, size: Int }
 pub fn choose(original: [u8], edit slices: Slices) -> Arrangement? {
   require original.size <= regroup.max_size
 
-  tested claim if result is some(chosen) {
-    chosen.size < original.size and chosen == arrange(original, chosen.width)
-  }
-
+  claim if result is some(chosen) { chosen.size < original.size }
+  tested claim if result is some(chosen) { chosen == arrange(original, chosen.width) }
   tested claim every width: Width {
     (result?.size else original.size) <= arrange(original, width).size
   }
