@@ -42,8 +42,20 @@ The chart shows where the space went:
 A `-` is standard input or output. The exit code is 1 if a shrunk file is damaged or isn't one, and
 2 for wrong arguments or a file that can't be read or written.
 
-On four cores with AVX2, and not counting the disk, it shrinks about 1.5 GB a second and restores 2
-to 5. It took under 20 MB of memory for a stream of 10 GB.
+## Speed
+`python3 bench/load.py FOLDER` writes a day's dumps of 1 GB. These times are for those, in memory at
+the start, on four shared cores with AVX-512. They were up to twice as fast when the machine was
+quiet.
+
+| | File to file, synced | Pipe to pipe | Output discarded |
+|-|-|-|-|
+| shrink | 0.47 s | 0.72 s | 0.22 s |
+| restore | 0.69 s | 0.70 s | 0.11 s |
+| chart | 0.10 s | 0.36 s | |
+
+The disk or the pipe takes most of that. With only AVX2, shrinking takes twice the processor time.
+It took under 6 MB of memory for a stream of 10 GB, and each further core adds about 0.5 MB, up to
+16 cores. `STET_CORES` sets how many it uses.
 
 ## The format
 Each layer is described at the top of its file in src/: the file in archive.stet, a block's header
@@ -51,12 +63,12 @@ in block.stet, its planes in body.stet and plan.stet, and a list of changes in p
 
 ## How far to trust it
 **Proved**
-- Of the sizes that are worked out for a block's widths, the smallest is chosen, and likewise for
-  each plane's forms. Counting the changes, and the formulas for those sizes, are only tested.
+- Given how often a plane changes, it's written in the form whose size works out smallest. Counting
+  the changes, the formulas for those sizes and the choice of a block's width are only tested.
 - A block is either made smaller or stored unchanged, and its header is 9 bytes, which read back as
   they were written.
 - No header or body, however damaged, can crash the code that decodes a block. Cutting a file into
-  its blocks, and charting them, are only tested.
+  its blocks, sharing those among cores, and charting them, are only tested.
 
 **Checked on every run**
 - A block is written in exactly the size that was worked out for it, or the program stops. The
@@ -68,7 +80,9 @@ in block.stet, its planes in body.stet and plan.stet, and a list of changes in p
 - Restoring gives back the original, at every width and with every kind of plane, including
   trailing bytes and unusual floats. The vector code is compared with plain versions, and a script
   runs 100 MB through the built program.
-- A block's size equals the best that a slow, plain model finds.
+- Each block keeps the smallest arrangement: its bytes equal the best that a slow, plain version
+  finds (src/plain.tests). A damaged body is refused exactly when that version refuses it.
+- Several cores write the same file, from a file or a pipe, and report a file's first problem.
 - Files that are cut short, extended or reordered are refused, and no flipped bit in a sample block
   gives other data.
 - After a kill, a power loss or a failing disk, an output file is the old one or the whole new one.
