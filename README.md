@@ -63,8 +63,9 @@ in block.stet, its planes in body.stet and plan.stet, and a list of changes in p
 
 ## How far to trust it
 **Proved**
-- Given how often a plane changes, it's written in the form whose size works out smallest. Counting
-  the changes, the formulas for those sizes and the choice of a block's width are only tested.
+- Given how often a plane changes, the form that's chosen for it is the one whose size works out
+  smallest. Counting the changes, the formulas for those sizes and the choice of a block's width
+  are only tested.
 - A block is either made smaller or stored unchanged, and its header is 9 bytes, which read back as
   they were written.
 - No header or body, however damaged, can crash the code that decodes a block. Cutting a file into
