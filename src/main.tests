@@ -1,12 +1,16 @@
 // These tests run the real main on a simulated machine.
+import codec
 import crc
 import file_details
 import server/scenarios {
   CommandResult, check_all_or_nothing, main_host, read_file, read_file_bytes, run_command,
   write_file,
 }
+import sha256
 import ./block { block_size, header_size }
+import ./regroup
 import ./samples { dump, noise }
+import ./usage
 
 const piece_size = archive.piece_blocks * block_size
 
@@ -51,6 +55,27 @@ test "the file's format, worked by hand" with scenarios {
     // 0x8a9136aa is the published CRC-32C of 32 zeros, which are one constant plane.
     expect shrunk(List.filled(32, u8(0)))
       == concat(["BPS", [1], [1, 32, 0, 2, 0, 0xaa, 0x36, 0x91, 0x8a], [1, 0]])
+  })
+}
+
+const version1: [u8] = embed "../saved/version1.bps"
+
+test "a file that the first version saved is restored" with scenarios {
+  with_tool(() => {
+    expect codec.hex(sha256.sha256(restored(version1)))
+      == "0dadbb363ffcad09159e13d205381e4d9365e6e33940902c4c639e52b23dd556"
+  })
+}
+
+test "that file has every width and every kind of plane" with scenarios {
+  with_tool(() => {
+    write_file("in.bps", version1)
+    lines = run_command("chart in.bps").stdout.lines().map(line => "{line.trim()}")
+    expect lines[0] == "499,525 bytes are kept in 57,018 (11.4%)"
+    for kind in usage.Kind.all { expect lines.any(line => line.starts_with(kind.label)) }
+    for width in regroup.Width.all {
+      expect lines.any(line => line.starts_with("{width.bytes} byte"))
+    }
   })
 }
 

@@ -1,0 +1,15 @@
+#!/bin/sh
+# The built program, $PROGRAM, restores the files in saved/ with its real vector instructions.
+set -eu
+
+saved="$(dirname "$0")/../saved/version1.bps"
+digest=0dadbb363ffcad09159e13d205381e4d9365e6e33940902c4c639e52b23dd556
+
+for cores in 1 3; do
+  STET_CORES=$cores "$PROGRAM" restore "$saved" original
+  test "$(sha256sum < original)" = "$digest  -"
+  cat "$saved" | STET_CORES=$cores "$PROGRAM" restore - - | cmp - original
+
+  # Unlike the checks above, this one may change with a new version of the format.
+  STET_CORES=$cores "$PROGRAM" shrink original - | cmp - "$saved"
+done
