@@ -30,6 +30,54 @@ test "a full block is the plain version's, and comes back" {
   expect original_of(block.block()) == original
 }
 
+// All that a core keeps from one block to the next.
+type Core { shrinker: Shrinker, out: List<u8>, room: Planes, restored: List<u8> }
+
+fn Core.new() -> Core {
+  Core {
+    shrinker: Shrinker.new(),
+    out: List.filled(block_size + overrun, u8(0)),
+    room: Planes.new(),
+    restored: List.filled(block_size, u8(0)),
+  }
+}
+
+// Expects the block to come back, and returns its width and body as `plain.shrink` does.
+fn Core.round_trip(edit self, original: [u8]) -> (Int, List<u8>) {
+  header = @shrinker.shrink(original, crc.crc32c(0, original), edit @out)
+  block = Block { header, body: @out[..header.body_size] }
+  block.restore(0, edit @room, edit @restored[..original.size])
+  expect @restored[..original.size] == original
+  (header.width?.bytes else 0, copy block.body)
+}
+
+type Dumps = List<(Habit, List<Habit>, u16)> where it.size <= 4
+
+test "a block's bytes don't depend on the blocks before it" (dumps: Dumps, seed: u64) {
+  var core = Core.new()
+  for (first, others, size) in dumps {
+    original = dump([first] + others.first_items(23), size % 4000, seed)
+    expect core.round_trip(original) == plain.shrink(original)
+  }
+}
+
+test "short blocks are the plain version's after a full one" {
+  set_time_limit(120s)
+  full = dump([Habit.flags, :noise, :spikes].last_items(each(1, 3)), block_size, 2)
+  var after_full = Core.new()
+  _ = after_full.round_trip(full)
+
+  // These end inside a byte of marks, a row, a row of marks, a page and a group of slices.
+  for elements in [0, 1, 9, 63, 65, 255, 513, 1537] {
+    for width in [1, 3] {
+      habits = [Habit.flags, :constant, :steps].last_items(width)
+      original = dump(habits, (elements + 1) * width - 1)
+      var core = copy after_full
+      expect core.round_trip(original) == plain.shrink(original)
+    }
+  }
+}
+
 test "unusual floats and trailing bytes come back exactly" {
   // These are both zeros and infinities, quiet and signaling NaNs with payloads, and subnormals.
   unusual: List<u64> = [

@@ -8,6 +8,7 @@ import server/scenarios {
 }
 import sha256
 import ./block { block_size, header_size }
+import ./plain
 import ./regroup
 import ./samples { dump, noise }
 import ./usage
@@ -80,7 +81,11 @@ test "that file has every width and every kind of plane" with scenarios {
 }
 
 test "any file comes back exactly" (original: List<u8>) with scenarios {
-  with_tool(() => { expect restored(shrunk(original)) == original })
+  with_tool(() => {
+    file = shrunk(original)
+    expect file == plain.file(original)
+    expect restored(file) == original
+  })
 }
 
 test "noise costs only its headers, at the edges of a block" with scenarios {
@@ -105,6 +110,22 @@ test "each block gets its own arrangement" with scenarios {
     third = second + header_size + block_size
     expect (file[4], file[second], file[third]) == (4, 0, 3)
     expect restored(file) == original
+  })
+}
+
+test "a file of two pieces is the plain version's, byte for byte" with scenarios {
+  set_time_limit(120s)
+  original = concat([
+    dump([:flags, :noise, :steps], 2 * block_size),
+    noise(block_size),
+    dump([:spikes], 2 * block_size + 1700),
+  ])
+
+  expected = plain.file(original)
+  with_tool(() => {
+    expect shrunk(original) == expected
+    expect run_command("shrink - piped.bps", input: original) == CommandResult {}
+    expect contents("piped.bps") == expected
   })
 }
 

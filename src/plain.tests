@@ -1,9 +1,25 @@
-// The body of a block, written and read one element at a time, straight from the format. The fast
-// code is compared with this, so it shares nothing with that code.
+// A shrunk file, written and read one element at a time, straight from the format. The fast code is
+// compared with this, so it shares nothing with that code.
+import crc
 
 const widths = [1, 2, 3, 4, 6, 8, 12, 16, 24]
 
 pub type Refused {}
+
+pub fn file(original: [u8]) -> List<u8> {
+  var out: List<u8> = ['B', 'P', 'S', 1]
+  for start in 0..=original.size by 49_152 {
+    block = original[start..].first_items(49_152)
+    (width, body) = shrink(block)
+    out.push(u8(width))
+    out.put_le16(u16(block.size))
+    out.put_le16(u16(body.size))
+    out.put_le32(crc.crc32c(0, original[..start + block.size]))
+    out.extend(body)
+  }
+
+  out
+}
 
 // Returns the best width and its body, or 0 and the block if none is smaller.
 pub fn shrink(original: [u8]) -> (Int, List<u8>) {
