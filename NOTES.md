@@ -6,6 +6,9 @@
   spike costs two entries.
 - **Which widths are "several"?** 1, 2, 3, 4, 6, 8, 12, 16 and 24 bytes, which covers the usual
   integers and floats, alone, in pairs and in threes.
+- **What if the disk fails just after the output has taken its name?** The old file can't be brought
+  back by then, so this is the one exception to rule 5. The output is whole, the exit code is 2, and
+  for a plain file the message says that it was written.
 - **May an output replace a file that exists?** It does, as with `cp`, unless that file is the input.
 
 ## Rules that must always hold

@@ -11,6 +11,7 @@ import ./block { block_size, header_size }
 import ./plain
 import ./regroup
 import ./samples { dump, noise }
+import ./sink
 import ./usage
 
 const piece_size = archive.piece_blocks * block_size
@@ -304,5 +305,75 @@ test "whatever fails on several cores, the output is the old file or the whole n
     file = shrunk(List.filled(piece_size + 10, u8(7)))
     write_file("out", "old")
     check_all_or_nothing("restore - out", input: file)
+  })
+}
+
+test "that holds for shrinking a pipe, and for restoring a file" with scenarios {
+  set_time_limit(120s)
+  original = List.filled(piece_size + 10, u8(7))
+  with_tool(() => {
+    _ = shrunk(original)
+    write_file("out", "old")
+    if each(true, false) {
+      check_all_or_nothing("shrink - out", input: original)
+    } else {
+      check_all_or_nothing("restore dump.bps out")
+    }
+  })
+}
+
+fn file_names() -> List<Text> {
+  main_host().run_function(() => io.list_names(".") catch _ { panic("the folder can be listed") })
+}
+
+// Runs the command with each of its calls to the disk failing in turn, until it makes no more.
+fn fail_each_call(command: Str, expected: [u8]) {
+  var calls = 0
+  loop {
+    write_file("out", "old")
+    names = file_names()
+    main_host().edit_disk(disk => { disk.failing_calls = [calls] })
+    outcome = run_command(command)
+    has_failed = main_host().edit_disk(disk => replace(edit disk.failing_calls, []).is_empty())
+    expect file_names() == names
+    if outcome.exit_code == 0 {
+      expect contents("out") == expected
+    } else {
+      is_written = outcome.stderr.contains("(written, but a power loss could undo that)")
+      expect has_failed and outcome.exit_code == 2
+      expect contents("out") == if is_written { expected } else { "old".bytes }
+    }
+
+    if not has_failed { return }
+    calls += 1
+  }
+}
+
+test "a failed read or write on any core leaves the old output, and no other file" with scenarios {
+  set_time_limit(120s)
+  original = List.filled(4 * piece_size + 10, u8(7))
+  with_tool(() => {
+    file = shrunk(original)
+    fail_each_call("shrink dump out", file)
+    fail_each_call("restore dump.bps out", original)
+  })
+}
+
+// A disk reports lost writes only once, so the last sync would succeed.
+test "a sync that fails while a long file is being written fails the run" with scenarios {
+  set_time_limit(120s)
+  original = List.filled(sink.sync_size + piece_size, u8(7))
+  with_tool(() => {
+    _ = shrunk(original)
+    write_file("out", "old")
+    names = file_names()
+    main_host().edit_disk(disk => { disk.failing_syncs = 1 })
+    expect run_command("restore dump.bps out")
+      == CommandResult { exit_code: 2, stderr: "planes: \"out\": the system reported an error\n" }
+    expect read_file("out") == "old" and file_names() == names
+
+    expect run_command("restore dump.bps out") == CommandResult {}
+    scenarios.power_loss()
+    expect contents("out") == original
   })
 }

@@ -11,7 +11,7 @@ import system { Disk, FileId }
 import ./turns { Stopped }
 
 // The disk is set to work each time that this much has been written.
-const sync_size = 8 << 20
+pub const sync_size = 8 << 20
 
 // A `draft` is a hidden file that takes the output's name once it's complete. What's `forwarded`
 // goes to `io.save_or_print`, on a core of its own.
@@ -63,21 +63,24 @@ pub fn fill<E: Copy>(path: Path?, is_small: Bool, work: concurrent fn(Sink) fail
     fail failure
   }
 
-  io.sync_parent(named)
+  // The old file is gone by now, so this failure mustn't look like one that changed nothing.
+  io.sync_parent(named) catch error {
+    fail io.Error { ..error, path: "{error.path} (written, but a power loss could undo that)" }
+  }
 }
 
 // Whether the pieces have to be written in order, one at a time.
 pub fn Sink.is_ordered(self) -> Bool { self is :printed | :forwarded }
 
-// `at` is the bytes' offset in the output.
-pub fn Sink.write(self, at: Size, bytes: [u8]) {
+// `at` is the bytes' offset in the output. Only tests choose `sync_every`.
+pub fn Sink.write(self, at: Size, bytes: [u8], sync_every: Size = sync_size) {
   match self {
     :printed => io.with_stdout(add => add(bytes))
     :discarded => {}
     :forwarded => if not queue.put(helper, :bytes(copy bytes)) { fail Stopped {} }
     :draft(file, path) => {
       if Disk.write_at(file, at, bytes) is :failed(reason) { fail io.error(path, reason) }
-      if at / sync_size != (at + bytes.size) / sync_size { _ = queue.try_put(helper, :sync) }
+      if at / sync_every != (at + bytes.size) / sync_every { _ = queue.try_put(helper, :sync) }
     }
   }
 }

@@ -50,3 +50,26 @@ for odd in /proc/version /sys/devices/system/cpu/online; do
     "$PROGRAM" shrink "$odd" - | "$PROGRAM" restore - - | cmp - copied
   fi
 done
+
+# A run that's killed or refused after the syncs have begun leaves the old output alone.
+kill_partway() {
+  STET_CORES=3 "$PROGRAM" "$1" - kept < from &
+  exec 3> from
+  cat "$2" >&3
+  kill -9 $!
+  wait $! 2> /dev/null || true
+  exec 3>&-
+  test "$(cat kept)" = precious
+}
+
+echo precious > kept
+head -c 30000000 /dev/urandom > long
+"$PROGRAM" shrink long long.bps
+head -c 29000000 long.bps > cut.bps
+kill_partway shrink long
+kill_partway restore cut.bps
+
+code=0
+STET_CORES=3 "$PROGRAM" restore cut.bps kept 2> message || code=$?
+test "$code" -eq 1
+test "$(cat kept)" = precious
