@@ -21,11 +21,13 @@ Command is cli.Cli
 type OutputIsInput {}
 
 fn open_input(input: cli.FileOrDash, output: cli.FileOrDash) -> Source {
-  if input.path() is some(from) and output.path() is some(to) and io.is_same_file(from, to) {
-    fail OutputIsInput {}
-  }
+  to = output.path() else return source.open(input.path())
+  if input.path() is some(from) and io.is_same_file(from, to) { fail OutputIsInput {} }
 
-  source.open(input.path())
+  // Standard input may be redirected from the output.
+  opened = source.open(input.path())
+  if input.path() is none and opened.is_file_at(to) { fail OutputIsInput {} }
+  opened
 }
 
 fn run(command: Command) {

@@ -26,6 +26,12 @@ fn true_size(file: io.File) -> Size? {
   if (file.read_at(stat.size - 1, edit last) catch _ { 0 }) == 1 { stat.size } else { none }
 }
 
+pub fn Source.is_file_at(self, path: Path) -> Bool {
+  file = @file else return false
+  stat = file.stat()
+  stat.kind is :file and io.stat(path) is some(other) and stat.is_same_file(other)
+}
+
 // Fills `into` from offset `at`, and returns how many bytes that took. It's fewer only at the end.
 pub fn Source.read(self, at: Size, edit into: [u8]) -> Size {
   file = @file else return read_standard_input(edit into)

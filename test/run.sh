@@ -20,6 +20,14 @@ grep -q 'cut short' message
 test ! -e partial
 test -z "$(ls -A | grep partial)"
 
+# The input isn't replaced, even when it comes as standard input.
+code=0
+"$PROGRAM" shrink - noise < noise 2> message || code=$?
+test "$code" -eq 2
+grep -q 'would overwrite the input' message
+cmp noise restored
+"$PROGRAM" shrink - noise.bps < noise
+
 # A long file is synced as it's written, on any number of cores, however small it shrank.
 head -c 40000000 /dev/zero > zeros
 for cores in 1 2 7; do
