@@ -8,6 +8,8 @@ pub fn rounded_up(size: Size) -> Int { (size + row_size - 1) / row_size * row_si
 pub inline fn load(bytes: [u8], at: Int) -> Row {
   require 0 <= at <= bytes.size - row_size
 
+  claim every k in 0..row_size { result[k] == bytes[at + k] }
+
   var row = [u8(0); row_size]
   for k in 0..row_size { row[k] = bytes[at + k] }
   row
@@ -15,6 +17,10 @@ pub inline fn load(bytes: [u8], at: Int) -> Row {
 
 pub inline fn store(edit bytes: [u8], at: Int, row: Row) {
   require 0 <= at <= bytes.size - row_size
+
+  claim every i in 0..bytes.size {
+    bytes[i] == if at <= i < at + row_size { row[i - at] } else { (old bytes)[i] }
+  }
 
   for k in 0..row_size { bytes[at + k] = row[k] }
 }
