@@ -78,3 +78,15 @@ pub proof fn word_has_bits(bytes: [u8], at: Int) {
     prove bytes[at + k / 8] == u8.wrap(bytes.load_le64(at) >> (8 * (k / 8))) by { cases k / 8 }
   }
 }
+
+// Flags each byte that differs from the one before it in a bit of `mask`.
+pub spec fn flips(plane: [u8], mask: u8) -> [Bool] {
+  opaque
+
+  claim result.size == plane.size
+  claim every i in 0..plane.size {
+    result[i] == (i > 0 and (plane[i] ^ plane[i - 1]) & mask != 0)
+  }
+
+  range_list(0, plane.size).map(i => i > 0 and (plane[i] ^ plane[i - 1]) & mask != 0)
+}

@@ -2,6 +2,7 @@
 
 import masks
 import ./bits
+import ./flags { bit_at, is_set }
 import ./regroup { max_size }
 import ./rows { Row, row_size }
 
@@ -14,19 +15,34 @@ pub fn Marks.new() -> Marks { Marks { bytes: List.filled(max_size / 8, u8(0)) } 
 // How many rows of `bytes` are in use. The last one's spare bits are zero.
 pub fn Marks.rows(self) -> Int { (@elements + 8 * row_size - 1) / (8 * row_size) }
 
+pub spec fn Marks.holds(self, marked: [Bool]) -> Bool {
+  @elements == marked.size
+    and every i in 0..@rows() * 8 * row_size { bit_at(@bytes, i) == is_set(marked, i) }
+}
+
 // Marks each of the plane's bytes that differs from the one before it in a bit of `mask`.
 pub simd fn Marks.find(edit self, plane: [u8], elements: Size, mask: u8) {
   require 0 < elements <= max_size, plane.size == rows.rounded_up(elements)
 
+  claim @holds(flags.flips(plane[..elements], mask))
+
+  spec marked = flags.flips(plane, mask)
   @elements = elements
   rows.store(edit @bytes, (@rows() - 1) * row_size, [0; row_size])
 
   // Nothing comes before the first element, so it's compared with itself.
   first = rows.load(plane, 0)
-  @bytes.store_le64(0, masks.bitmask_x64(k => (first[k] ^ first[max(k - 1, 0)]) & mask != 0))
+  bits.store_word(
+    edit @bytes,
+    0,
+    masks.bitmask_x64(k => (first[k] ^ first[max(k - 1, 0)]) & mask != 0),
+  )
   for i in 1..plane.size / row_size {
+    invariant every j in 0..i * row_size { bit_at(@bytes, j) == marked[j] }
+    invariant every j in plane.size..@rows() * 8 * row_size { not bit_at(@bytes, j) }
+
     (before, row) = (rows.load(plane, i * row_size - 1), rows.load(plane, i * row_size))
-    @bytes.store_le64(i * 8, masks.bitmask_x64(k => (row[k] ^ before[k]) & mask != 0))
+    bits.store_word(edit @bytes, i * 8, masks.bitmask_x64(k => (row[k] ^ before[k]) & mask != 0))
   }
 
   bits.clear_spare_bits(edit @bytes, elements)
@@ -35,23 +51,81 @@ pub simd fn Marks.find(edit self, plane: [u8], elements: Size, mask: u8) {
 // Takes whole rows in which each byte holds the bits that flip at that element, and turns them into
 // the plane that starts from `first`. That's a running exclusive or.
 pub simd fn apply_flips(edit plane: [u8], first: u8) {
+  claim every i in 0..plane.size / row_size * row_size { plane[i] == first ^ running(old plane, i) }
+
   // `spans[n]` is the row before, with each byte covering the 2^n flips up to it.
   var spans = [[u8(0); row_size]; 6], values = [first; row_size]
   for i in 0..plane.size / row_size {
-    var row = rows.load(plane, i * row_size)
-    for n in 0..6 {
-      earlier = shifted(spans[n], row, 1 << n)
-      for k in 0..row_size { spans[n][k] = row[k] }
-      for k in 0..row_size { row[k] ^= earlier[k] }
+    spec start = i * row_size
+
+    invariant every j in 0..plane.size {
+      plane[j] == if j < start { first ^ running(old plane, j) } else { (old plane)[j] }
     }
 
-    for k in 0..row_size { values[k] ^= row[k] }
+    invariant every k in 0..row_size {
+      values[k] == first ^ running(old plane, start - row_size + k)
+    }
+
+    invariant every n in 0..6 { has_spans(spans[n], old plane, start - row_size, 1 << n) }
+
+    var row = rows.load(plane, i * row_size)
+    prove has_spans(row, old plane, start, 1)
+    for n in 0..6 {
+      invariant has_spans(row, old plane, start, 1 << n)
+      invariant every m in 0..6 {
+        has_spans(spans[m], old plane, if m < n { start } else { start - row_size }, 1 << m)
+      }
+
+      earlier = shifted(spans[n], row, 1 << n)
+      prove has_spans(earlier, old plane, start - (1 << n), 1 << n)
+      spans[n] = row
+      row = flipped(row, earlier)
+      proof spans_join(spans[n], earlier, row, old plane, start, 1 << n)
+    }
+
+    values = flipped(values, row)
+    prove every k in 0..row_size { values[k] == first ^ running(old plane, start + k) }
     rows.store(edit plane, i * row_size, values)
   }
 }
 
+// The exclusive or of the flips up to and including the one at `last`.
+pub spec fn running(flips: [u8], last: Int) -> u8 {
+  decreases last + 1
+
+  if last < 0 { 0 } else { running(flips, last - 1) ^ (flips.get(last) else 0) }
+}
+
+// Whether each byte of the row that begins at `start` covers the `span` flips up to it.
+spec fn has_spans(row: Row, flips: [u8], start: Int, span: Int) -> Bool {
+  every k in 0..row_size {
+    row[k] == running(flips, start + k) ^ running(flips, start + k - span)
+  }
+}
+
+proof fn spans_join(row: Row, earlier: Row, both: Row, flips: [u8], start: Int, span: Int) {
+  require has_spans(row, flips, start, span), has_spans(earlier, flips, start - span, span)
+  require every k in 0..row_size { both[k] == row[k] ^ earlier[k] }
+
+  claim has_spans(both, flips, start, 2 * span)
+}
+
+inline fn flipped(row: Row, flips: Row) -> Row {
+  claim every k in 0..row_size { result[k] == row[k] ^ flips[k] }
+
+  var both = [u8(0); row_size]
+  for k in 0..row_size { both[k] = row[k] ^ flips[k] }
+  both
+}
+
 // The row that starts `distance` bytes before `row` does.
 inline fn shifted(previous: Row, row: Row, distance: Int) -> Row {
+  require 0 <= distance <= row_size
+
+  claim every k in 0..row_size {
+    result[k] == if k < distance { previous[row_size - distance + k] } else { row[k - distance] }
+  }
+
   var both = [u8(0); 2 * row_size]
   for k in 0..row_size { both[k] = previous[k] }
   for k in 0..row_size { both[row_size + k] = row[k] }
