@@ -90,3 +90,134 @@ pub spec fn flips(plane: [u8], mask: u8) -> [Bool] {
 
   range_list(0, plane.size).map(i => i > 0 and (plane[i] ^ plane[i - 1]) & mask != 0)
 }
+
+pub spec fn unpacked(bytes: [u8]) -> [Bool] {
+  opaque
+
+  claim result.size == 8 * bytes.size
+  claim every i in 0..result.size { result[i] == bit_at(bytes, i) }
+
+  range_list(0, 8 * bytes.size).map(i => bit_at(bytes, i))
+}
+
+// How many of the flags before `end` are set.
+pub spec fn rank(flags: [Bool], end: Int) -> Int {
+  decreases end
+
+  claim 0 <= result <= max(end, 0)
+
+  if end <= 0 { 0 } else { rank(flags, end - 1) + Int(is_set(flags, end - 1)) }
+}
+
+pub spec fn total(flags: [Bool]) -> Int { rank(flags, flags.size) }
+
+// Where the set flag is that has `n` set flags before it.
+pub spec fn nth(flags: [Bool], n: Int) -> Int {
+  opaque
+
+  claim if 0 <= n < total(flags) { is_set(flags, result) and rank(flags, result) == n }
+
+  nth_before(flags, n, flags.size)
+}
+
+spec fn nth_before(flags: [Bool], n: Int, end: Int) -> Int {
+  decreases end
+
+  claim if 0 <= n < rank(flags, end) { is_set(flags, result) and rank(flags, result) == n }
+
+  if end <= 0 or rank(flags, end - 1) <= n { end - 1 } else { nth_before(flags, n, end - 1) }
+}
+
+pub proof fn rank_grows(flags: [Bool], from: Int, to: Int) {
+  require from <= to
+  decreases to - from
+
+  claim rank(flags, from) <= rank(flags, to) <= rank(flags, from) + to - from
+
+  if from < to { rank_grows(flags, from, to - 1) }
+}
+
+pub proof fn rank_stays(flags: [Bool], from: Int, to: Int) {
+  require from <= to, every i in from..to { not is_set(flags, i) }
+  decreases to - from
+
+  claim rank(flags, from) == rank(flags, to)
+
+  if from < to { rank_stays(flags, from, to - 1) }
+}
+
+pub proof fn rank_is_within_total(flags: [Bool], end: Int) {
+  claim rank(flags, end) <= total(flags)
+  claim if end >= flags.size { rank(flags, end) == total(flags) }
+
+  if end < flags.size {
+    rank_grows(flags, end, flags.size)
+  } else {
+    rank_stays(flags, flags.size, end)
+  }
+}
+
+pub proof fn nth_is_before(flags: [Bool], n: Int, end: Int) {
+  require 0 <= n < total(flags)
+
+  claim (nth(flags, n) < end) == (n < rank(flags, end))
+
+  at = nth(flags, n)
+  if at < end { rank_grows(flags, at + 1, end) } else { rank_grows(flags, end, at) }
+}
+
+pub proof fn nth_of_rank(flags: [Bool], at: Int) {
+  require is_set(flags, at)
+
+  claim rank(flags, at) < total(flags) and nth(flags, rank(flags, at)) == at
+
+  rank_is_within_total(flags, at + 1)
+  nth_is_before(flags, rank(flags, at), at)
+  nth_is_before(flags, rank(flags, at), at + 1)
+}
+
+// How many of the word's bits below `end` are set.
+pub spec fn ones_below(word: u64, end: Int) -> Int {
+  decreases end
+
+  claim 0 <= result <= max(end, 0)
+
+  if end <= 0 { 0 } else { ones_below(word, end - 1) + Int(has_bit(word, end - 1)) }
+}
+
+pub proof fn ones_are_counted(word: u64) {
+  claim ones_below(word, 64) == word.count_ones() by { unfold ones_below(word, 64) 65 }
+}
+
+pub proof fn ones_of_byte_are_counted(byte: u8) {
+  claim ones_below(byte, 8) == byte.count_ones() by { unfold ones_below(byte, 8) 9 }
+}
+
+// A word that holds some of the flags counts them.
+pub proof fn word_gives_rank(flags: [Bool], start: Int, word: u64, bits: Int) {
+  require start >= 0, bits >= 0
+  require every k in 0..bits { is_set(flags, start + k) == has_bit(word, k) }
+
+  claim rank(flags, start + bits) == rank(flags, start) + ones_below(word, bits)
+
+  if bits > 0 { word_gives_rank(flags, start, word, bits - 1) }
+}
+
+// The set flags that one byte holds are its set bits, in order.
+pub proof fn byte_gives_flags(flags: [Bool], start: Int, byte: u8) {
+  require start >= 0, every k in 0..8 { is_set(flags, start + k) == has_bit(byte, k) }
+
+  claim rank(flags, start + 8) == rank(flags, start) + byte.count_ones() <= total(flags)
+  claim every n in rank(flags, start)..rank(flags, start + 8) {
+    bit = nth(flags, n) - start
+    0 <= bit < 8 and has_bit(byte, bit) and ones_below(byte, bit) == n - rank(flags, start)
+  } by {
+    nth_is_before(flags, n, start)
+    nth_is_before(flags, n, start + 8)
+    word_gives_rank(flags, start, byte, nth(flags, n) - start)
+  }
+
+  ones_of_byte_are_counted(byte)
+  word_gives_rank(flags, start, byte, 8)
+  rank_is_within_total(flags, start + 8)
+}

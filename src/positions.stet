@@ -6,7 +6,10 @@
 // Unlike a list of gaps, its size depends only on how many positions it has. That's what lets a
 // block's arrangements be priced exactly without writing any of them.
 
+part proofs/positions
+
 import masks
+import ./flags { bit_at, is_set, nth, rank, total }
 import ./marks { Marks }
 import ./regroup { max_size }
 import ./rows { row_size }
@@ -84,26 +87,61 @@ const zeros_before: List<u64> = List.filled_by(256, byte => {
 // This many bytes of page bits are turned into pages at a time.
 const batch_size = 128
 
-// Passes each position to `visit` with its index. Fails unless there are `count` of them, which
-// rise from at least 1 to less than `elements`.
+// The position that has this index in the list.
+pub spec fn position_in(list: [u8], count: Int, index: Int) -> Int {
+  require 0 <= index < count <= list.size
+
+  (nth(flags.unpacked(list[count..]), index) - index) * page_size + list[index]
+}
+
+// Whether the list has `count` positions, which rise from at least 1 to less than `elements`.
+pub spec fn is_sound(list: [u8], elements: Int, count: Int) -> Bool {
+  0 <= count <= list.size
+    and total(flags.unpacked(list[count..])) == count
+    and every index in 0..count {
+      previous = if index == 0 { 0 } else { position_in(list, count, index - 1) }
+      previous < position_in(list, count, index) < elements
+    }
+}
+
+// Passes each position to `visit` with its index.
 pub inline fn read(list: [u8], elements: u16, count: u16, visit: fn(Int, Int)) {
   require list.size == list_size(elements, count), elements <= max_size
 
+  claim if is_sound(list, elements, count) { succeeds }
+
   (low_bytes, page_bits) = (list[..count], list[count..])
+  spec bits = flags.unpacked(page_bits)
   var pages = [u8(0); batch_size * 8], page: Size = 0, index: Size = 0, previous = 0
-  for start in 0..page_bits.size by batch_size {
+  for batch in 0..page_bits.size.ceil_div(batch_size) {
+    spec bits_read = 8 * min(batch * batch_size, page_bits.size)
+
+    invariant index == rank(bits, bits_read) and page == bits_read - index and index <= count
+    invariant previous == if index == 0 { 0 } else { position_in(list, count, index - 1) }
+
     // A position's page is the number of zeros before its page bit.
+    start = batch * batch_size
     var found = 0
-    for byte in page_bits[start..].first_items(batch_size) {
+    for at, byte in page_bits[start..].first_items(batch_size) {
+      invariant 0 <= found <= 8 * at and index + found == rank(bits, 8 * (start + at))
+      invariant page == 8 * (start + at) - (index + found)
+      invariant every k in 0..found { pages[k] == nth(bits, index + k) - (index + k) }
+
+      proof flags.rank_grows(bits, 8 * (start + at), bits.size)
       if page >= max_size / page_size + 8 { fail BadPositions {} }
-      pages.store_le64(found, zeros_before[byte] + u64(page) * 0x0101_0101_0101_0101)
+      proof flags.byte_gives_flags(bits, 8 * (start + at), byte)
+      store_pages(byte, page, found, edit pages)
       found += byte.count_ones()
       page += 8 - byte.count_ones()
     }
 
+    proof flags.rank_is_within_total(bits, 8 * min(start + batch_size, page_bits.size))
     if found > count - index { fail BadPositions {} }
     for k, low_byte in low_bytes[index..index + found] {
+      invariant previous == if index + k == 0 { 0 } else { position_in(list, count, index + k - 1) }
+
       position = Int(pages[k]) * page_size + low_byte
+      prove position == position_in(list, count, index + k)
       if not (previous < position < elements) { fail BadPositions {} }
       visit(index + k, position)
       previous = position
@@ -113,4 +151,18 @@ pub inline fn read(list: [u8], elements: u16, count: u16, visit: fn(Int, Int)) {
   }
 
   if index != count { fail BadPositions {} }
+}
+
+// Stores the page of each of a byte's set bits, from `at` on. `page` is the one that it starts in.
+inline fn store_pages(byte: u8, page: Size, at: Int, edit pages: [u8]) {
+  require page < max_size / page_size + 8, 0 <= at <= pages.size - 8
+
+  claim every i in 0..at { pages[i] == (old pages)[i] }
+  claim every bit in 0..8 {
+    k = flags.ones_below(byte, bit)
+    if has_bit(byte, bit) { pages[at + k] == page + bit - k }
+  }
+
+  proof zeros_before_is_right(byte)
+  pages.store_le64(at, zeros_before[byte] + u64(page) * 0x0101_0101_0101_0101)
 }
