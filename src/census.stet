@@ -6,7 +6,11 @@
 // exclusive or and a population count for each 512 bits. That's done in stages, so that a width can
 // be given up early.
 
+part proofs/census
+
+import ./flags
 import ./regroup { Width, max_size }
+import ./sums { strided }
 
 // The changes at one byte position of the elements: in the whole byte, and in each of its bits.
 pub data Changes { whole: u16, bits: [u16; 8] }
@@ -61,40 +65,122 @@ pub fn Tally.changes(self, width: Width) -> List<Changes> {
   })
 }
 
+// Whether these are the block's slices.
+pub spec fn Slices.holds(self, block: [u8]) -> Bool {
+  opaque
+
+  claim if result { block.size <= max_size and @groups == groups_in(block) }
+
+  block.size <= max_size
+    and @groups == groups_in(block)
+    and is_sliced(@words, block, segment_size(block))
+}
+
 // Slices as much of the block as makes whole groups, which is all of a full one.
 pub simd fn Slices.load(edit self, block: [u8]) {
   require block.size <= max_size
 
+  claim @holds(block)
+
   @groups = block.size / (segments * group_size)
   size = @groups * group_size
-  for at in 0..size by lanes {
+  for row in 0..3 * @groups {
+    invariant @groups == groups_in(block) and is_sliced(@words, block, row * lanes)
+
+    at = row * lanes
     var rows = [[u16(0); lanes]; 8]
     for j in 0..8 {
+      invariant every i in 0..j {
+        every k in 0..lanes { rows[i][k] == pair_at(block, i, at + k) }
+      }
+
       for k in 0..lanes {
         rows[j][k] = u16(block[j * size + at + k]) | (u16(block[(j + 8) * size + at + k]) << 8)
       }
     }
 
-    // This transposes the 8 by 8 bits in each byte of a lane.
-    for j in 0..4 { exchange(edit rows, j, 4, 0x0f0f) }
-    for j in 0..4 { exchange(edit rows, j / 2 * 4 + j % 2, 2, 0x3333) }
-    for j in 0..4 { exchange(edit rows, j * 2, 1, 0x5555) }
+    transpose(edit rows)
+    prove every bit in 0..8 {
+      every k in 0..lanes { is_slice_of(rows[bit][k], block, bit, at + k) }
+    }
+
     for bit in 0..8 {
-      for k in 0..lanes { @words[bit * slice_size + lanes + at + k] = rows[bit][k] }
+      invariant @groups == groups_in(block) and is_sliced(@words, block, at)
+      invariant every b in 0..bit {
+        every k in 0..lanes { @words[b * slice_size + lanes + at + k] == rows[b][k] }
+      }
+
+      store_row(edit @words, bit * slice_size + lanes + at, rows[bit])
     }
   }
 }
 
+inline fn store_row(edit words: [u16], at: Int, row: Row) {
+  require 0 <= at <= words.size - lanes
+
+  claim every i in 0..words.size {
+    words[i] == if at <= i < at + lanes { row[i - at] } else { (old words)[i] }
+  }
+
+  for k in 0..lanes { words[at + k] = row[k] }
+}
+
+// Transposes the 8 by 8 bits in each byte of a lane.
+inline fn transpose(edit rows: [Row; 8]) {
+  claim every k in 0..lanes {
+    every j in 0..8 {
+      every i in 0..16 {
+        has_bit(rows[j][k], i) == has_bit((old rows)[i % 8][k], i / 8 * 8 + j)
+      }
+    }
+  }
+
+  exchange_all<4>(edit rows, 0x0f0f)
+  exchange_all<2>(edit rows, 0x3333)
+  exchange_all<1>(edit rows, 0x5555)
+}
+
+inline fn exchange_all<distance>(edit rows: [Row; 8], mask: u16) {
+  proved require mask == 0xffff / ((1 << distance) + 1)
+
+  claim every j in 0..8 { is_exchanged(rows, old rows, j, distance) }
+
+  for pair in 0..4 {
+    invariant every j in 0..8 {
+      if j / (2 * distance) * distance + j % distance < pair {
+        is_exchanged(rows, old rows, j, distance)
+      } else {
+        rows[j] == (old rows)[j]
+      }
+    }
+
+    exchange<distance>(edit rows, pair / distance * 2 * distance + pair % distance, mask)
+  }
+}
+
 // Swaps the bits of one row that are outside `mask` with those inside it in a later row.
-inline fn exchange(edit rows: [Row; 8], first: Int, distance: Int, mask: u16) {
+inline fn exchange<distance>(edit rows: [Row; 8], first: Int, mask: u16) {
+  require 0 <= first < 8 - distance
+  proved require mask == 0xffff / ((1 << distance) + 1) and first / distance % 2 == 0
+
+  claim is_exchanged(rows, old rows, first, distance)
+  claim is_exchanged(rows, old rows, first + distance, distance)
+  claim every j in 0..8 {
+    j == first or j == first + distance or rows[j] == (old rows)[j]
+  }
+
   (low, high) = (rows[first], rows[first + distance])
+  var new_low = [u16(0); lanes], new_high = [u16(0); lanes]
   for k in 0..lanes {
-    rows[first][k] = (low[k] & mask) | ((high[k] <<% distance) & ~mask)
+    new_low[k] = (low[k] & mask) | ((high[k] <<% distance) & ~mask)
   }
 
   for k in 0..lanes {
-    rows[first + distance][k] = ((low[k] >> distance) & mask) | (high[k] & ~mask)
+    new_high[k] = ((low[k] >> distance) & mask) | (high[k] & ~mask)
   }
+
+  rows[first] = new_low
+  rows[first + distance] = new_high
 }
 
 pub fn Slices.stages(self) -> Int { max(@groups.ceil_div(groups_per_stage), 1) }

@@ -146,6 +146,15 @@ pub proof fn rank_stays(flags: [Bool], from: Int, to: Int) {
   if from < to { rank_stays(flags, from, to - 1) }
 }
 
+pub proof fn rank_is_same(a: [Bool], b: [Bool], end: Int) {
+  require every i in 0..end { is_set(a, i) == is_set(b, i) }
+  decreases end
+
+  claim rank(a, end) == rank(b, end)
+
+  if end > 0 { rank_is_same(a, b, end - 1) }
+}
+
 pub proof fn rank_is_within_total(flags: [Bool], end: Int) {
   claim rank(flags, end) <= total(flags)
   claim if end >= flags.size { rank(flags, end) == total(flags) }
