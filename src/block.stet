@@ -87,7 +87,10 @@ pub fn Shrinker.shrink(edit self, original: [u8], checksum: u32, edit out: [u8])
     none => out[..result.body_size] == original
   }
 
-  tested claim every width: Width { result.body_size <= plan.arrange(original, width).size }
+  claim every width: Width {
+    result.body_size <= plan.arranged_size(original, width.bytes)
+  }
+
   claim result.original_size == original.size
 
   chosen = plan.choose(original, edit @slices)

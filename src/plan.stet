@@ -1,5 +1,7 @@
 // Works out the exact size of every arrangement of a block, and picks the smallest.
 
+part proofs/plan
+
 import ./census { Changes, Slices, Tally, lanes, whole_row }
 import ./positions
 import ./regroup { Width }
@@ -19,6 +21,22 @@ pub type Form = raw | constant | changes
 // position.
 pub data Arrangement { width: Width, changes: List<Changes>, size: Int }
 
+// Whether the arrangement has the block's true changes, and the size that they give.
+pub spec fn Arrangement.describes(self, block: [u8]) -> Bool {
+  @size == arranged_size(block, @width.bytes)
+    and @changes.size == @width.bytes
+    and every position in 0..@width.bytes {
+      @changes[position].are_in(block, @width.bytes, position)
+    }
+}
+
+// The size of a block as planes of this width.
+pub spec fn arranged_size(block: [u8], width: Int) -> Int {
+  require width > 0
+
+  block_price(block, width, width) + block.size % width
+}
+
 // One width's progress. Its arrangement takes at least `size` bytes, and exactly that many once
 // every stage has been counted.
 data Trial { stages: Int = 0, size: Int }
@@ -30,23 +48,47 @@ data Trial { stages: Int = 0, size: Int }
 pub fn choose(original: [u8], edit slices: Slices) -> Arrangement? {
   require original.size <= regroup.max_size
 
-  claim if result is some(chosen) { chosen.size < original.size }
-  tested claim if result is some(chosen) { chosen == arrange(original, chosen.width) }
-  tested claim every width: Width {
-    (result?.size else original.size) <= arrange(original, width).size
+  claim if result is some(chosen) { chosen.size < original.size and chosen.describes(original) }
+  claim every width: Width {
+    (result?.size else original.size) <= arranged_size(original, width.bytes)
   }
+
+  // A tie goes to the narrowest.
+  claim every width: Width {
+    if result is some(chosen) and width.bytes < chosen.width.bytes {
+      chosen.size < arranged_size(original, width.bytes)
+    }
+  }
+
+  claim never panics
 
   slices.load(original)
   var tallies = [Tally {}; 9], trials = [Trial { size: 0 }; 9]
-  for width in Width.all { trials[Int(width)].size = width.bytes }
+  for i, width in Width.all {
+    invariant every j in 0..9 {
+      trials[j] == Trial { size: if j < i { Width.all[j].bytes } else { 0 } }
+    }
+
+    trials[i].size = width.bytes
+  }
+
+  prove every i in 0..9 {
+    trials[i].follows(tallies[i], slices.stages(), original, Width.all[i])
+  } by {
+    costs_a_tag_each(original, Width.all[i].bytes, Width.all[i].bytes)
+  }
+
   loop {
-    // A tie goes to the narrowest.
-    var least = Int.max_value()
-    for index in 0..9 { least = min(least, trials[index].size * 16 + index) }
-    index = least % 16
+    invariant slices.holds(original)
+    invariant every i in 0..9 {
+      trials[i].follows(tallies[i], slices.stages(), original, Width.all[i])
+    }
+
+    index = first_smallest(trials)
     width = Width.all[index]
     edit trial = trials[index]
     if trial.size >= original.size { return none }
+    proof census.stages_add_up(tallies[index], slices, original, width, trial.stages)
     if trial.stages == slices.stages() {
       return Arrangement { width, changes: tallies[index].changes(width), size: trial.size }
     }
@@ -55,17 +97,58 @@ pub fn choose(original: [u8], edit slices: Slices) -> Arrangement? {
     trial.stages += 1
     elements = original.size / width.bytes
     trial.size = planes_size(tallies[index], width, elements) + original.size % width.bytes
+    proof census.stages_add_up(tallies[index], slices, original, width, trial.stages)
+    proof tally_is_a_bound(tallies[index], original, width.bytes, width.bytes)
   }
+}
+
+inline fn first_smallest(trials: [Trial; 9]) -> Int {
+  proved require every trial in trials { 0 <= trial.size < 1 << 32 }
+
+  claim 0 <= result < 9
+  claim every i in 0..9 { trials[result].size + Int(i < result) <= trials[i].size }
+  claim never panics
+
+  var least = Int.max_value()
+  for index in 0..9 {
+    invariant every i in 0..index { least <= trials[i].size * 16 + i }
+    invariant if index == 0 {
+      least == Int.max_value()
+    } else {
+      0 <= least and least % 16 < index and least / 16 == trials[least % 16].size
+    }
+
+    least = min(least, trials[index].size * 16 + index)
+  }
+
+  least % 16
+}
+
+// This is why `choose` may give up on a width before it has counted all of its changes.
+pub proof fn more_changes_never_cost_less(elements: Int, fewer: [Int], more: [Int]) {
+  require elements >= 0, fewer.size == 9, more.size == 9
+  require every row in 0..9 { 0 <= fewer[row] <= more[row] }
+
+  claim position_price(elements, fewer) <= position_price(elements, more)
+
+  split_grows(elements, fewer, more, 8)
 }
 
 // Adds up `position_size` for all the positions at once, one in each lane.
 simd fn planes_size(tally: Tally, width: Width, elements: Int) -> Int {
   require 0 <= elements <= regroup.max_size
 
+  claim result == tally_price(tally, elements, width.bytes) and 0 <= result <= 1 << 24
+  claim never panics
+
   (raw_byte, raw_bit) = (u16(1 + elements), u16(1 + (elements + 7) / 8))
   pages = u16(elements / 256)
   var split = [u16(1); lanes], whole = [u16(0); lanes]
   for bit in 0..8 {
+    invariant every k in 0..lanes {
+      split[k] == split_price(elements, in_lane(tally, k), bit) and split[k] <= 1 + bit * raw_bit
+    }
+
     for k in 0..lanes {
       split[k] += min(listed_size(tally.rows[bit][k], pages, 1), raw_bit)
     }
@@ -77,6 +160,8 @@ simd fn planes_size(tally: Tally, width: Width, elements: Int) -> Int {
 
   var size: u32 = 0, positions = u16(width.bytes)
   for k in 0..lanes {
+    invariant size == tally_price(tally, elements, min(k, positions)) and size <= k << 16
+
     size += if u16(k) < positions { u32(min(split[k], whole[k])) } else { 0 }
   }
 
@@ -90,7 +175,7 @@ inline fn listed_size(changes: u16, pages: u16, bytes_each: u16) -> u16 {
   if changes == 0 { 2 } else { 4 + count * bytes_each + (count + (pages + 7)) / 8 }
 }
 
-// Prices one width in the plain way, which is what `choose` is held to. Bytes that don't make a
+// Prices one width in the plain way, for the tests. Bytes that don't make a
 // whole element follow the planes as they are.
 pub fn arrange(original: [u8], width: Width) -> Arrangement {
   require original.size <= u16.max_value()

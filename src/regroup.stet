@@ -18,6 +18,18 @@ pub table Width | bytes: Int {
 
 pub fn Width.of_bytes(bytes: Int) -> Width? { Width.all.first_where(width => width.bytes == bytes) }
 
+// Byte `position` of every whole element.
+pub spec fn plane_of(block: [u8], width: Int, position: Int) -> [u8] {
+  opaque
+
+  require 0 <= position < width
+
+  claim result.size == block.size / width
+  claim every i in 0..result.size { result[i] == block[i * width + position] }
+
+  range_list(0, block.size / width).map(i => block[i * width + position])
+}
+
 const room_size = max_size + 24 * row_size
 
 // Room for the planes of one block, which is used again for the next. It's a list because that

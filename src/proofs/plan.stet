@@ -1,0 +1,150 @@
+part of plan
+
+// The size of a plane's smallest form.
+pub spec fn plane_price(unit: Unit, elements: Int, changes: Int) -> Int {
+  list = 4 + changes + (changes + elements / 256 + 7) / 8 + if unit is :byte { changes } else { 0 }
+  raw = 1 + if unit is :byte { elements } else { (elements + 7) / 8 }
+  min(if changes == 0 { 2 } else { list }, raw)
+}
+
+// A tag, and then the first few bit planes. `counts` has the changes for each row of a tally.
+pub spec fn split_price(elements: Int, counts: [Int], bits: Int) -> Int {
+  require bits <= counts.size
+  decreases bits
+
+  if bits <= 0 { return 1 }
+  split_price(elements, counts, bits - 1) + plane_price(:bit, elements, counts[bits - 1])
+}
+
+pub spec fn position_price(elements: Int, counts: [Int]) -> Int {
+  require counts.size == 9
+
+  min(split_price(elements, counts, 8), plane_price(:byte, elements, counts[whole_row]))
+}
+
+spec fn in_lane(tally: Tally, lane: Int) -> [Int] {
+  opaque
+
+  require 0 <= lane < lanes
+
+  claim result.size == 9 and every row in 0..9 { result[row] == tally.rows[row][lane] }
+
+  range_list(0, 9).map(row => Int(tally.rows[row][lane]))
+}
+
+pub spec fn in_block(block: [u8], width: Int, position: Int) -> [Int] {
+  opaque
+
+  require 0 <= position < width
+
+  claim result.size == 9
+  claim every row in 0..9 {
+    result[row] == census.changes_in(block, width, position, row)
+  }
+
+  range_list(0, 9).map(row => census.changes_in(block, width, position, row))
+}
+
+// The size of the first few positions, by the changes that have been counted.
+spec fn tally_price(tally: Tally, elements: Int, positions: Int) -> Int {
+  require positions <= lanes
+  decreases positions
+
+  if positions <= 0 { return 0 }
+  tally_price(tally, elements, positions - 1)
+    + position_price(elements, in_lane(tally, positions - 1))
+}
+
+// The same, by the changes that the block has.
+pub spec fn block_price(block: [u8], width: Int, positions: Int) -> Int {
+  require positions <= width
+  decreases positions
+
+  if positions <= 0 { return 0 }
+  block_price(block, width, positions - 1)
+    + position_price(block.size / width, in_block(block, width, positions - 1))
+}
+
+// Whether the trial's size is a lower bound, which is exact after the last of the stages.
+spec fn Trial.follows(self, tally: Tally, stages: Int, block: [u8], width: Width) -> Bool {
+  0 <= @stages <= stages
+    and tally.has_counted(block, width.bytes, @stages)
+    and 0 <= @size < 1 << 32
+    and @size <= arranged_size(block, width.bytes)
+    and (@stages < stages or @size == arranged_size(block, width.bytes))
+}
+
+proof fn split_grows(elements: Int, fewer: [Int], more: [Int], bits: Int) {
+  require elements >= 0, bits <= 8, fewer.size == 9, more.size == 9
+  require every row in 0..9 { 0 <= fewer[row] <= more[row] }
+  decreases bits
+
+  claim 1 <= split_price(elements, fewer, bits) <= split_price(elements, more, bits)
+
+  if bits > 0 { split_grows(elements, fewer, more, bits - 1) }
+}
+
+// A tally that has missed some changes never prices a block too high.
+proof fn tally_is_a_bound(tally: Tally, block: [u8], width: Int, positions: Int) {
+  require positions <= width, 0 < width <= lanes
+  require every row in 0..9 {
+    every at in 0..width {
+      tally.rows[row][at] <= census.changes_in(block, width, at, row)
+    }
+  }
+
+  decreases positions
+
+  spec price = tally_price(tally, block.size / width, positions)
+  claim price <= block_price(block, width, positions)
+  claim if every row in 0..9 {
+    every at in 0..width {
+      tally.rows[row][at] == census.changes_in(block, width, at, row)
+    }
+  } {
+    price == block_price(block, width, positions)
+  }
+
+  if positions > 0 {
+    tally_is_a_bound(tally, block, width, positions - 1)
+    (counted, exact) = (in_lane(tally, positions - 1), in_block(block, width, positions - 1))
+    more_changes_never_cost_less(block.size / width, counted, exact)
+    if counted == exact {
+      prove position_price(block.size / width, counted) == position_price(block.size / width, exact)
+    }
+  }
+}
+
+proof fn costs_a_tag_each(block: [u8], width: Int, positions: Int) {
+  require 0 <= positions <= width
+  decreases positions
+
+  claim block_price(block, width, positions) >= positions
+
+  if positions > 0 {
+    costs_a_tag_each(block, width, positions - 1)
+    counts = in_block(block, width, positions - 1)
+    split_grows(block.size / width, counts, counts, 8)
+  }
+}
+
+// The sizes that the code works out for one position are these prices.
+pub proof fn changes_are_priced(changes: Changes, block: [u8], width: Int, position: Int) {
+  require 0 <= position < width, block.size <= u16.max_value()
+  require changes.are_in(block, width, position)
+
+  spec elements = u16(block.size / width)
+  spec counts = in_block(block, width, position)
+  claim position_size(elements, changes) == position_price(elements, counts)
+  claim splits_into_bits(elements, changes)
+    == (split_price(elements, counts, 8) < plane_price(:byte, elements, counts[whole_row]))
+
+  prove every bit in 0..8 {
+    smallest_size(:bit, elements, changes.bits[bit]) == plane_price(:bit, elements, counts[bit])
+  }
+
+  prove every bits in 0..9 {
+    1 + changes.bits[..bits].sum(count => smallest_size(:bit, elements, count))
+      == split_price(elements, counts, bits)
+  }
+}
