@@ -9,6 +9,7 @@
 import crc
 import ./body
 import ./census
+import ./format
 import ./plan
 import ./positions { overrun }
 import ./regroup { Planes, Width }
@@ -34,6 +35,14 @@ pub data Header { width: Width?, original_size: BlockSize, body_size: BlockSize,
 pub data Block { header: Header, body: [u8] }
 
 pub fn Header.is_last(self) -> Bool { @original_size < block_size }
+
+// Whether this header and the body after it stand for the original, apart from its checksum.
+pub spec fn Header.keeps(self, bytes: [u8], original: [u8]) -> Bool {
+  @original_size == original.size and @body_size == bytes.size and match @width {
+    some(width) => bytes == format.body(original, width.bytes) and bytes.size < original.size
+    none => bytes == original
+  }
+}
 
 pub fn Header.encode(self) -> List<u8> {
   claim result.size == header_size
@@ -87,11 +96,22 @@ pub fn Shrinker.shrink(edit self, original: [u8], checksum: u32, edit out: [u8])
     none => out[..result.body_size] == original
   }
 
-  claim every width: Width {
-    result.body_size <= plan.arranged_size(original, width.bytes)
+  // No arrangement is smaller, and a tie goes to the narrowest.
+  claim every width: Width { result.body_size <= format.body(original, width.bytes).size } by {
+    prove plan.arranged_size(original, width.bytes) >= result.body_size
   }
 
-  claim result.original_size == original.size
+  claim every width: Width {
+    if result.width is some(chosen) and width.bytes < chosen.bytes {
+      result.body_size < format.body(original, width.bytes).size
+    }
+  } by {
+    prove plan.arranged_size(original, width.bytes) == format.body(original, width.bytes).size
+  }
+
+  // With those, this settles every byte, whatever was shrunk before.
+  claim result.keeps(out[..result.body_size], original) and result.checksum == checksum
+  claim never panics
 
   chosen = plan.choose(original, edit @slices)
   if chosen is some(arrangement) {

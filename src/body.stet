@@ -6,6 +6,8 @@
 
 import cursor { Cursor }
 import ./bits { Bit }
+import ./flags { flips, nth, total }
+import ./format
 import ./marks { Marks }
 import ./plan { Arrangement, Unit }
 import ./positions { overrun }
@@ -70,28 +72,30 @@ pub fn Workspace.new() -> Workspace { Workspace { planes: Planes.new(), marks: M
 // Writes the body at the start of `out`, and may overwrite the few bytes after it.
 pub fn write(original: [u8], arrangement: Arrangement, edit work: Workspace, edit out: [u8]) {
   require original.size <= regroup.max_size, out.size >= arrangement.size + overrun
+  proved require arrangement.describes(original)
+
+  spec expected = format.body(original, arrangement.width.bytes)
+  claim out[..arrangement.size] == expected
+  claim never panics
 
   width = arrangement.width
   elements = u16(original.size / width.bytes)
   work.planes.split(original, width)
   var at = 0
   for position, changes in arrangement.changes {
+    invariant work.planes.holds(original, width.bytes, elements)
+    invariant 0 <= at <= arrangement.size
+    invariant out[..at] + format.from_position(original, width.bytes, position) == expected
+
     plane = work.planes.plane(width, position, elements)
-    if plan.splits_into_bits(elements, changes) {
-      out[at] = split_tag
-      at += 1
-      for bit in 0..8 {
-        at += write_bit_plane(
-          plane,
-          elements,
-          bit,
-          changes.bits[bit],
-          edit work.marks,
-          edit out[at..],
-        )
-      }
+    proof regroup.holds_plane(work.planes, original, width, position)
+    prove plane[..elements] == regroup.plane_of(original, width.bytes, position)
+    proof plan.changes_are_priced(changes, original, width.bytes, position)
+    proof plan.position_is_priced(original, width.bytes, position)
+    at += if plan.splits_into_bits(elements, changes) {
+      write_bit_planes(plane, elements, changes.bits, edit work.marks, edit out[at..])
     } else {
-      at += write_byte_plane(plane, elements, changes.whole, edit work.marks, edit out[at..])
+      write_byte_plane(plane, elements, changes.whole, edit work.marks, edit out[at..])
     }
   }
 
@@ -100,7 +104,7 @@ pub fn write(original: [u8], arrangement: Arrangement, edit work: Workspace, edi
   out[at..arrangement.size].copy_from(trailing)
 }
 
-// Like `write_bit_plane`, it returns how many bytes it wrote.
+// Like the other writers below, it returns how many bytes it wrote.
 fn write_byte_plane(
   plane: [u8],
   elements: u16,
@@ -108,6 +112,16 @@ fn write_byte_plane(
   edit found: Marks,
   edit out: [u8],
 ) -> Int {
+  proved require is_padded(plane, elements)
+  proved require changes == total(flips(plane[..elements], 0xff))
+
+  spec expected = format.byte_plane(plane[..elements])
+  proved require out.size >= expected.size + overrun
+
+  claim result == expected.size and out[..result] == expected
+  claim never panics
+
+  proof unfold format.byte_plane(plane[..elements])
   match plan.smallest_form(:byte, elements, changes) {
     :raw => {
       out[0] = raw_tag
@@ -124,6 +138,41 @@ fn write_byte_plane(
   }
 }
 
+// Whether the plane has that many elements, rounded up to whole rows.
+spec fn is_padded(plane: [u8], elements: u16) -> Bool {
+  elements <= regroup.max_size and plane.size == rows.rounded_up(elements)
+}
+
+fn write_bit_planes(
+  plane: [u8],
+  elements: u16,
+  changes: [u16; 8],
+  edit found: Marks,
+  edit out: [u8],
+) -> Int {
+  proved require is_padded(plane, elements) and elements > 0
+  proved require every bit in 0..8 {
+    changes[bit] == total(flips(plane[..elements], u8(1) << bit))
+  }
+
+  spec expected = [split_tag] + format.from_bit(plane[..elements], 0)
+  proved require out.size >= expected.size + overrun
+
+  claim result == expected.size and out[..result] == expected
+  claim never panics
+
+  out[0] = split_tag
+  var at = 1
+  for bit in 0..8 {
+    invariant 0 <= at <= expected.size
+      and out[..at] + format.from_bit(plane[..elements], bit) == expected
+
+    at += write_bit_plane(plane, elements, bit, changes[bit], edit found, edit out[at..])
+  }
+
+  at
+}
+
 fn write_bit_plane(
   plane: [u8],
   elements: u16,
@@ -132,6 +181,16 @@ fn write_bit_plane(
   edit found: Marks,
   edit out: [u8],
 ) -> Int {
+  proved require is_padded(plane, elements) and elements > 0
+  proved require changes == total(flips(plane[..elements], u8(1) << bit))
+
+  spec expected = format.bit_plane(plane[..elements], bit)
+  proved require out.size >= expected.size + overrun
+
+  claim result == expected.size and out[..result] == expected
+  claim never panics
+
+  proof unfold format.bit_plane(plane[..elements], bit)
   first = (plane[0] >> bit) & 1
   match plan.smallest_form(:bit, elements, changes) {
     :raw => {
@@ -153,6 +212,15 @@ fn write_constant(value: u8, edit out: [u8]) -> Int {
 }
 
 fn write_changes(first: u8, found: Marks, count: u16, edit out: [u8]) -> Int {
+  proved require found.holds(found.marked()) and count == total(found.marked()) and count > 0
+
+  spec expected = format.by_changes(first, found.marked())
+  proved require out.size >= expected.size + overrun
+
+  claim result == expected.size and out[..result] == expected
+  claim out[4..result] == positions.encoded(found.marked())
+  claim never panics
+
   out[..2].copy_from([changes_tag, first])
   out.store_le16(2, count)
   size = 4 + positions.list_size(u16(found.elements), count)
@@ -162,11 +230,27 @@ fn write_changes(first: u8, found: Marks, count: u16, edit out: [u8]) -> Int {
 
 // Writes the plane's byte at each position in the list.
 simd fn write_values(plane: [u8], elements: u16, list: [u8], edit values: [u8]) {
+  proved require is_padded(plane, elements)
+
+  spec marked = flips(plane[..elements], 0xff)
+  proved require list == positions.encoded(marked) and values.size == total(marked)
+
+  claim values == format.new_values(plane[..elements])
+  claim never panics
+
+  proof positions.reads_back(marked)
+  spec var done = 0
   positions.read(list, elements, u16(values.size), (index, position) => {
+    invariant 0 <= done <= values.size and every i in 0..done { values[i] == plane[nth(marked, i)] }
+
+    prove index == done and position == nth(marked, index)
     values[index] = plane[position]
+    spec done += 1
   }) catch _ {
     panic("a list that was just written reads back")
   }
+
+  prove done == values.size
 }
 
 // Finds the planes. Their lists of changes are only checked by `restore`.

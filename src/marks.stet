@@ -15,8 +15,10 @@ pub fn Marks.new() -> Marks { Marks { bytes: List.filled(max_size / 8, u8(0)) } 
 // How many rows of `bytes` are in use. The last one's spare bits are zero.
 pub fn Marks.rows(self) -> Int { (@elements + 8 * row_size - 1) / (8 * row_size) }
 
+pub spec fn Marks.marked(self) -> [Bool] { flags.unpacked(@bytes)[..@elements] }
+
 pub spec fn Marks.holds(self, marked: [Bool]) -> Bool {
-  @elements == marked.size
+  @marked() == marked
     and every i in 0..@rows() * 8 * row_size { bit_at(@bytes, i) == is_set(marked, i) }
 }
 

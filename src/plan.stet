@@ -3,6 +3,7 @@
 part proofs/plan
 
 import ./census { Changes, Slices, Tally, lanes, whole_row }
+import ./format
 import ./positions
 import ./regroup { Width }
 
@@ -33,6 +34,8 @@ pub spec fn Arrangement.describes(self, block: [u8]) -> Bool {
 // The size of a block as planes of this width.
 pub spec fn arranged_size(block: [u8], width: Int) -> Int {
   require width > 0
+
+  claim result == format.body(block, width).size by { positions_are_priced(block, width, width) }
 
   block_price(block, width, width) + block.size % width
 }

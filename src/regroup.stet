@@ -66,6 +66,20 @@ pub inline fn Planes.plane(self, width: Width, position: Int, count: Size) -> ed
   @bytes[start..start + rows.rounded_up(count)]
 }
 
+pub proof fn holds_plane(planes: Planes, block: [u8], width: Width, position: Int) {
+  require 0 <= position < width.bytes, block.size <= max_size
+  require planes.holds(block, width.bytes, block.size / width.bytes)
+
+  spec count = block.size / width.bytes
+  claim planes.plane(width, position, count)[..count] == plane_of(block, width.bytes, position) by {
+    prove every i in 0..count {
+      planes.plane(width, position, count)[i] == planes.byte(width.bytes, position, i)
+    } by {
+      cases width
+    }
+  }
+}
+
 // Bytes that don't make a whole element are left out.
 //
 // Shuffles are only quick for a few small strides, so there are two rounds. The first deals pieces

@@ -148,3 +148,44 @@ pub proof fn changes_are_priced(changes: Changes, block: [u8], width: Int, posit
       == split_price(elements, counts, bits)
   }
 }
+
+// The prices are the sizes of what the format has.
+pub proof fn position_is_priced(block: [u8], width: Int, position: Int) {
+  require 0 <= position < width
+
+  spec plane = regroup.plane_of(block, width, position)
+  spec counts = in_block(block, width, position)
+  claim format.byte_plane(plane).size == plane_price(:byte, plane.size, counts[whole_row])
+  claim 1 + format.from_bit(plane, 0).size == split_price(plane.size, counts, 8)
+
+  unfold format.byte_plane(plane)
+  bits_are_priced(block, width, position, 8)
+}
+
+proof fn bits_are_priced(block: [u8], width: Int, position: Int, bits: Int) {
+  require 0 <= position < width, 0 <= bits <= 8
+  decreases bits
+
+  spec plane = regroup.plane_of(block, width, position)
+  claim split_price(plane.size, in_block(block, width, position), bits)
+      + format.from_bit(plane, bits).size
+    == 1 + format.from_bit(plane, 0).size
+
+  if bits > 0 {
+    bits_are_priced(block, width, position, bits - 1)
+    unfold format.bit_plane(plane, bits - 1)
+  }
+}
+
+proof fn positions_are_priced(block: [u8], width: Int, done: Int) {
+  require 0 <= done <= width, width > 0
+  decreases done
+
+  claim block_price(block, width, done) + format.from_position(block, width, done).size
+    == format.body(block, width).size
+
+  if done > 0 {
+    positions_are_priced(block, width, done - 1)
+    position_is_priced(block, width, done - 1)
+  }
+}
