@@ -135,6 +135,13 @@ pub fn Block.restore(self, previous_checksum: u32, edit room: Planes, edit origi
   claim never panics
   claim if succeeds { crc.crc32c(previous_checksum, original) == @header.checksum }
 
+  // What `shrink` wrote comes back exactly.
+  claim every block: List<u8> {
+    if @header.keeps(@body, block) and @header.checksum == crc.crc32c_of(previous_checksum, block) {
+      succeeds and original == block
+    }
+  }
+
   if @planes() is some(planes) {
     planes.restore(edit room, edit original) catch _ { fail Damage.bad_planes }
   } else {
@@ -149,4 +156,23 @@ pub fn Block.restore(self, previous_checksum: u32, edit room: Planes, edit origi
 pub fn Block.planes(self) -> body.Body? {
   width = try @header.width
   body.read(@body, width, u16(@header.original_size)) catch _ { fail Damage.bad_planes }
+}
+
+// Shrinking a block and restoring it gives it back, whatever any of the room held before.
+pub fn comes_back(
+  original: [u8],
+  edit shrinker: Shrinker,
+  edit room: Planes,
+  edit out: [u8],
+  edit restored: [u8],
+) {
+  require original.size <= block_size, restored.size == original.size
+  require out.size >= original.size + overrun
+
+  claim succeeds and restored == original
+  claim never panics
+
+  header = shrinker.shrink(original, crc.crc32c(0, original), edit out)
+  read_back = Block { header: decode_header(header.encode()), body: out[..header.body_size] }
+  read_back.restore(0, edit room, edit restored)
 }

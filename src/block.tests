@@ -78,6 +78,13 @@ test "short blocks are the plain version's after a full one" {
   }
 }
 
+test "the round trip that's proved can be run" {
+  original = dump([:flags, :steps, :constant, :noise], 2003)
+  var core = Core.new(), back = List.filled(original.size, u8(0))
+  comes_back(original, edit core.shrinker, edit core.room, edit core.out, edit back)
+  expect back == original
+}
+
 test "unusual floats and trailing bytes come back exactly" {
   // These are both zeros and infinities, quiet and signaling NaNs with payloads, and subnormals.
   unusual: List<u64> = [

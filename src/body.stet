@@ -4,6 +4,8 @@
 // eight bit planes, lowest first. A plane starts with a tag for its `plan.Form`. After the planes
 // come any trailing bytes that don't make a whole element.
 
+part proofs/body
+
 import cursor { Cursor }
 import ./bits { Bit }
 import ./flags { flips, nth, total }
@@ -36,6 +38,13 @@ pub type Body {
 }
   claim @positions.size == @width.bytes and @trailing.size < @width.bytes
   claim every position in @positions { position_fits(position, @elements) }
+
+// Whether these are the planes of that block.
+pub spec fn Body.holds(self, block: [u8]) -> Bool {
+  block.size / @width.bytes == @elements
+    and hold_positions(@positions, block, @width.bytes)
+    and @trailing == block[block.size - block.size % @width.bytes..]
+}
 
 // Whether the planes have the right sizes for that many elements.
 spec fn position_fits(position: Position, elements: u16) -> Bool {
@@ -136,11 +145,6 @@ fn write_byte_plane(
       size + changes
     }
   }
-}
-
-// Whether the plane has that many elements, rounded up to whole rows.
-spec fn is_padded(plane: [u8], elements: u16) -> Bool {
-  elements <= regroup.max_size and plane.size == rows.rounded_up(elements)
 }
 
 fn write_bit_planes(
@@ -255,9 +259,27 @@ simd fn write_values(plane: [u8], elements: u16, list: [u8], edit values: [u8]) 
 
 // Finds the planes. Their lists of changes are only checked by `restore`.
 pub fn read(bytes: [u8], width: Width, original_size: u16) -> Body {
+  claim every block: List<u8> {
+    if block.size == original_size and bytes == format.body(block, width.bytes) {
+      succeeds and result.holds(block)
+    }
+  }
+
+  claim if succeeds {
+    result.width == width and result.original_size() == original_size
+  }
+
   elements = u16(original_size / width.bytes)
   var input = cursor.new(bytes), found = List<Position>()
-  for _ in 0..width.bytes {
+  for position in 0..width.bytes {
+    invariant found.size == position
+    invariant every block: List<u8> {
+      if block.size == original_size and bytes == format.body(block, width.bytes) {
+        hold_positions(found, block, width.bytes)
+          and input.rest == format.from_position(block, width.bytes, position)
+      }
+    }
+
     found.push(read_position(edit input, elements) catch _ { fail BadPlanes {} })
   }
 
@@ -267,12 +289,28 @@ pub fn read(bytes: [u8], width: Width, original_size: u16) -> Body {
 
 fn read_position(edit input: Cursor, elements: u16) -> Position {
   claim if succeeds { position_fits(result, elements) }
+  claim every values: List<u8> {
+    written = format.whole_or_split(values)
+    if values.size == elements and written.is_prefix_of(old input.rest) {
+      succeeds and result.holds(values) and input.rest == (old input.rest)[written.size..]
+    }
+  }
 
   tag = input.u8()
   if tag != split_tag { return :whole(read_plane(edit input, tag, :byte, elements)) }
 
+  spec start = input.rest
   var planes = List<Plane>()
-  for _ in 0..8 {
+  for bit in 0..8 {
+    invariant planes.size == bit
+    invariant every values: List<u8> {
+      written = format.from_bit(values, 0)
+      if values.size == elements and written.is_prefix_of(start) {
+        hold_bits(planes, values)
+          and input.rest == format.from_bit(values, bit) + start[written.size..]
+      }
+    }
+
     bit_tag = input.u8()
     planes.push(read_plane(edit input, bit_tag, :bit, elements))
   }
@@ -281,7 +319,27 @@ fn read_position(edit input: Cursor, elements: u16) -> Position {
 }
 
 fn read_plane(edit input: Cursor, tag: u8, unit: Unit, elements: u16) -> Plane {
+  spec start = [tag] + old input.rest
   claim if succeeds { plane_fits(result, unit, elements) }
+  claim every values: List<u8> {
+    written = format.byte_plane(values)
+    if unit is :byte and values.size == elements and written.is_prefix_of(start) {
+      succeeds and result.holds_bytes(values) and input.rest == start[written.size..]
+    }
+  } by {
+    unfold format.byte_plane(values)
+  }
+
+  claim every values: List<u8> {
+    every bit in 0..8 {
+      written = format.bit_plane(values, bit)
+      if unit is :bit and values.size == elements and written.is_prefix_of(start) {
+        succeeds and result.holds_bit(values, bit) and input.rest == start[written.size..]
+      }
+    }
+  } by {
+    unfold format.bit_plane(values, bit)
+  }
 
   if tag == raw_tag {
     return :raw(input.bytes(if unit is :byte { elements } else { (Int(elements) + 7) / 8 }))
@@ -294,8 +352,8 @@ fn read_plane(edit input: Cursor, tag: u8, unit: Unit, elements: u16) -> Plane {
 
   count = input.le16()
   list = input.bytes(positions.list_size(elements, count))
-  values = input.bytes(if unit is :byte { count } else { 0 })
-  :changes(ChangeList { first, count, positions: list, values })
+  new_values = input.bytes(if unit is :byte { count } else { 0 })
+  :changes(ChangeList { first, count, positions: list, values: new_values })
 }
 
 pub fn Body.original_size(self) -> Int { Int(@elements) * @width.bytes + @trailing.size }
@@ -304,7 +362,16 @@ pub fn Body.original_size(self) -> Int { Int(@elements) * @width.bytes + @traili
 pub fn Body.restore(self, edit room: Planes, edit original: [u8]) {
   require original.size == @original_size(), original.size <= regroup.max_size
 
+  claim every block: List<u8> {
+    if @holds(block) { succeeds and original == block }
+  }
+
   for index, position in @positions {
+    invariant every block: List<u8> {
+      if @holds(block) { room.has_planes(block, @width.bytes, index) }
+    }
+
+    spec before = room
     edit plane = room.plane(@width, index, @elements)
     {
       match position {
@@ -314,29 +381,98 @@ pub fn Body.restore(self, edit room: Planes, edit original: [u8]) {
     } catch _ {
       fail BadPlanes {}
     }
+
+    prove every block: List<u8> {
+      if @holds(block) { room.has_planes(block, @width.bytes, index + 1) }
+    } by {
+      regroup.gains_a_plane(room, before, block, @width, index)
+    }
   }
 
   room.join(@width, edit original)
+  spec joined = original
   original[original.size - @trailing.size..].copy_from(@trailing)
+  prove every block: List<u8> {
+    if @holds(block) { original == block }
+  } by {
+    regroup.planes_settle_elements(room, joined, block, @width)
+  }
 }
 
 simd fn restore_byte_plane(whole: Plane, elements: u16, edit plane: [u8]) {
   require plane.size == rows.rounded_up(elements)
   proved require plane_fits(whole, :byte, elements)
 
+  claim every values: List<u8> {
+    if values.size == elements and whole.holds_bytes(values) {
+      succeeds and plane[..elements] == values
+    }
+  }
+
   match whole {
-    :raw(values) => plane[..elements].copy_from(values)
-    :constant(value) => plane.fill(value)
+    :raw(bytes) => plane[..elements].copy_from(bytes)
+    :constant(value) => {
+      plane.fill(value)
+      prove every values: List<u8> {
+        if values.size == elements and whole.holds_bytes(values) { plane[..elements] == values }
+      } by {
+        has_no_changes(values, 0xff)
+        keeps_first(values, 0xff, elements)
+      }
+    }
     :changes(list) => {
       plane.fill(0)
-      var value = list.first
-      positions.read(list.positions, elements, list.count, (index, position) => {
-        plane[position] = value ^ list.values[index]
-        value = list.values[index]
-      })
-
+      flip_to_values(list, elements, edit plane)
+      spec flipped = plane
       marks.apply_flips(edit plane, list.first)
+      prove every values: List<u8> {
+        if values.size == elements and whole.holds_bytes(values) { plane[..elements] == values }
+      } by {
+        flips_give_values(flipped, values, 0xff, elements)
+      }
     }
+  }
+}
+
+// Sets the bits that flip at each change, in a plane of zeros.
+inline fn flip_to_values(list: ChangeList, elements: u16, edit plane: [u8]) {
+  require plane.size >= elements, list.positions.size == positions.list_size(elements, list.count)
+  proved require list.values.size == list.count and every byte in plane { byte == 0 }
+
+  claim every values: List<u8> {
+    if list.is_of_bytes(values, elements) { succeeds and has_flips_of(plane, values, 0xff) }
+  }
+
+  proof lists_are_sound(list, elements, 0xff)
+  spec var done = 0
+  var value = list.first
+  positions.read(list.positions, elements, list.count, (index, position) => {
+    invariant 0 <= done <= list.count
+    invariant every values: List<u8> {
+      if list.is_of_bytes(values, elements) {
+        has_gained(plane, old plane, values, 0xff, done) and value == value_after(values, done)
+      }
+    }
+
+    prove index == done < list.count
+    prove position == positions.position_in(list.positions, list.count, index)
+    spec earlier = plane
+    plane[position] = value ^ list.values[index]
+    value = list.values[index]
+    spec done += 1
+    prove every values: List<u8> {
+      if list.is_of_bytes(values, elements) { has_gained(plane, old plane, values, 0xff, done) }
+    } by {
+      value_is_the_latest(values, position - 1)
+      gains_one(plane, earlier, old plane, values, 0xff, index)
+    }
+  })
+
+  prove done == list.count
+  prove every values: List<u8> {
+    if list.is_of_bytes(values, elements) { has_flips_of(plane, values, 0xff) }
+  } by {
+    gains_all(plane, old plane, values, 0xff)
   }
 }
 
@@ -345,28 +481,121 @@ simd fn restore_bit_planes(planes: [Plane], elements: u16, edit plane: [u8]) {
   require plane.size == rows.rounded_up(elements), planes.size == 8
   proved require every written in planes { plane_fits(written, :bit, elements) }
 
+  claim every values: List<u8> {
+    if values.size == elements and hold_bits(planes, values) {
+      succeeds and plane[..elements] == values
+    }
+  }
+
   var first: u8 = 0, has_flips = false
   for bit, written in planes {
+    invariant every b in 0..8 { has_bit(first, b) == (b < bit and planes[b].starts_set()) }
+    invariant every values: List<u8> {
+      if values.size == elements and hold_bits(planes, values) {
+        mask = not_raw(planes, bit)
+        if has_flips { has_flips_of(plane, values, mask) } else { never_flips(values, mask) }
+      }
+    }
+
+    spec lower = not_raw(planes, bit)
     match written {
       :raw(_) => {}
-      :constant(value) => first |= u8(value != 0) << bit
+      :constant(value) => {
+        first |= u8(value != 0) << bit
+        prove not_raw(planes, bit + 1) == lower | (u8(1) << bit)
+        proof constant_adds_no_flips(written, plane, lower, bit)
+      }
       :changes(list) => {
         if not has_flips { plane.fill(0) }
         has_flips = true
         first |= u8(list.first != 0) << bit
-        flip_at(list, elements, u8(1) << bit, edit plane)
+        spec earlier = plane
+        flip_at(list, elements, bit, edit plane)
+        prove not_raw(planes, bit + 1) == lower | (u8(1) << bit)
+        prove every values: List<u8> {
+          if values.size == elements and hold_bits(planes, values) {
+            has_flips_of(plane, values, lower | (u8(1) << bit))
+          }
+        } by {
+          prove list.is_of(values, elements, u8(1) << bit) and has_flips_of(earlier, values, lower)
+          flips_are_added(plane, earlier, values, lower, u8(1) << bit)
+        }
       }
     }
   }
 
+  spec flipped = plane
+  spec listed = not_raw(planes, 8)
   if has_flips { marks.apply_flips(edit plane, first) } else { plane.fill(first) }
+  prove every values: List<u8> {
+    if values.size == elements and hold_bits(planes, values) { has_bits_of(plane, values, listed) }
+  } by {
+    starts_are_first_value(planes, first, values)
+    if has_flips {
+      flips_give_values(flipped, values, listed, elements)
+    } else {
+      keeps_first(values, listed, elements)
+    }
+  }
+
   for bit, written in planes {
+    invariant plane.size == rows.rounded_up(elements)
+    invariant every values: List<u8> {
+      if values.size == elements and hold_bits(planes, values) {
+        has_bits_of(plane, values, listed | u8((1 << bit) - 1))
+      }
+    }
+
+    spec earlier = plane
     if written is :raw(packed) { bits.merge(packed, bit, edit plane) }
+    prove every values: List<u8> {
+      if values.size == elements and hold_bits(planes, values) {
+        has_bits_of(plane, values, listed | u8((1 << (bit + 1)) - 1))
+      }
+    } by {
+      raw_bit_is_added(written, plane, earlier, values, listed, bit)
+    }
+  }
+
+  prove every values: List<u8> {
+    if values.size == elements and hold_bits(planes, values) { plane[..elements] == values }
+  } by {
+    prove listed | 0xff == 0xff
+    prove has_bits_of(plane, values, 0xff)
   }
 }
 
-simd fn flip_at(list: ChangeList, elements: u16, mask: u8, edit plane: [u8]) {
+simd fn flip_at(list: ChangeList, elements: u16, bit: Bit, edit plane: [u8]) {
   require plane.size >= elements, list.positions.size == positions.list_size(elements, list.count)
 
-  positions.read(list.positions, elements, list.count, (_, position) => { plane[position] |= mask })
+  claim every values: List<u8> {
+    if list.is_of(values, elements, u8(1) << bit) {
+      succeeds and every i in 0..elements {
+        plane[i] == (old plane)[i] | (flip_at_element(values, i) & (u8(1) << bit))
+      }
+    }
+  } by {
+    if succeeds { gains_all(plane, old plane, values, u8(1) << bit) }
+  }
+
+  mask = u8(1) << bit
+  proof lists_are_sound(list, elements, mask)
+  spec var done = 0
+  positions.read(list.positions, elements, list.count, (index, position) => {
+    invariant 0 <= done <= list.count
+    invariant every values: List<u8> {
+      if list.is_of(values, elements, mask) { has_gained(plane, old plane, values, mask, done) }
+    }
+
+    prove index == done < list.count
+    prove position == positions.position_in(list.positions, list.count, index)
+    spec earlier = plane
+    plane[position] |= mask
+    spec done += 1
+    prove every values: List<u8> {
+      if list.is_of(values, elements, mask) { has_gained(plane, old plane, values, mask, done) }
+    } by {
+      gains_one(plane, earlier, old plane, values, mask, index)
+    }
+  })
 }

@@ -80,6 +80,55 @@ pub proof fn holds_plane(planes: Planes, block: [u8], width: Width, position: In
   }
 }
 
+// Whether the first few planes are the block's.
+pub spec fn Planes.has_planes(self, block: [u8], width: Int, planes: Int) -> Bool {
+  require planes <= width, width > 0
+
+  every position in 0..planes {
+    every i in 0..block.size / width { @byte(width, position, i) == block[i * width + position] }
+  }
+}
+
+// Filling one plane leaves the others alone.
+pub proof fn gains_a_plane(
+  planes: Planes,
+  before: Planes,
+  block: [u8],
+  width: Width,
+  position: Int,
+) {
+  require 0 <= position < width.bytes, block.size <= max_size
+  require before.has_planes(block, width.bytes, position)
+  require every at in 0..plane_start(width.bytes, position) { planes.bytes[at] == before.bytes[at] }
+
+  spec count = block.size / width.bytes
+
+  require planes.plane(width, position, count)[..count] == plane_of(block, width.bytes, position)
+
+  claim planes.has_planes(block, width.bytes, position + 1) by {
+    prove every i in 0..count {
+      planes.plane(width, position, count)[i] == planes.byte(width.bytes, position, i)
+    } by {
+      cases width
+    }
+
+    cases width
+  }
+}
+
+// Two blocks that have the same planes have the same elements.
+pub proof fn planes_settle_elements(planes: Planes, joined: [u8], block: [u8], width: Width) {
+  require joined.size == block.size, planes.has_planes(block, width.bytes, width.bytes)
+  require planes.holds(joined, width.bytes, joined.size / width.bytes)
+
+  claim every at in 0..block.size - block.size % width.bytes { joined[at] == block[at] } by {
+    (position, i) = (at % width.bytes, at / width.bytes)
+    prove i < block.size / width.bytes and at == i * width.bytes + position by { cases width }
+    prove planes.byte(width.bytes, position, i) == block[i * width.bytes + position]
+    prove planes.byte(width.bytes, position, i) == joined[i * width.bytes + position]
+  }
+}
+
 // Bytes that don't make a whole element are left out.
 //
 // Shuffles are only quick for a few small strides, so there are two rounds. The first deals pieces
