@@ -4,6 +4,8 @@
 // Each core takes the next *piece*, which is a few blocks, and reads it, works on it and writes it
 // while it's still in that core's cache.
 
+part proofs/archive
+
 import cores
 import crc
 import ./block { Block, Damage, Header, Shrinker, block_size, header_size }
@@ -72,24 +74,18 @@ fn shrink_pieces(input: Source, out: Sink) {
     if size < piece_size { NextOriginal.retire() } else { NextOriginal.give_back(piece + 1) }
     if input.size is not none { _ = input.read(at, edit original) }
 
-    var end = 0
-    if piece == 0 {
-      shrunk[..signature.size].copy_from(signature)
-      end = signature.size
-    }
-
-    start = end
-    headers.clear()
-    for i in 0..min(size / block_size + 1, piece_blocks) {
-      bytes = original[i * block_size..size].first_items(block_size)
-      header = shrinker.shrink(bytes, crc.crc32c(0, bytes), edit shrunk[end + header_size..])
-      headers.push(header)
-      end += header_size + header.body_size
-    }
+    start = if piece == 0 { signature.size } else { 0 }
+    shrunk[..start].copy_from(signature[..start])
+    end = start + write_bodies(original[..size], edit shrinker, edit headers, edit shrunk[start..])
 
     turns.wait_for_earlier(Finished, piece)
     before = turns.take_baton(NextOutput) else panic("the output's baton is never retired")
-    sum = write_headers(headers, before.checksum, edit shrunk[start..])
+    sum = write_headers(
+      edit headers,
+      proof_only(original[..size]),
+      before.checksum,
+      edit shrunk[start..end],
+    )
     NextOutput.give_back(Boundary { offset: before.offset + end, checksum: sum })
     if not out.is_ordered() { Finished.finish(piece) }
     out.write(before.offset, shrunk[..end])
@@ -98,14 +94,79 @@ fn shrink_pieces(input: Source, out: Sink) {
   }
 }
 
+// Cuts a piece of the input into blocks, and writes their bodies with a gap for a header before
+// each. Returns how many bytes that takes.
+fn write_bodies(
+  original: [u8],
+  edit shrinker: Shrinker,
+  edit headers: List<Header>,
+  edit blocks: [u8],
+) -> Int {
+  require original.size <= piece_size
+  require blocks.size >= piece_size + piece_blocks * header_size + overrun
+
+  claim result == shrunk_size(headers) and result <= blocks.size
+  claim is_cut(headers, original) and has_bodies(blocks[..result], headers, original)
+  claim has_own_checksums(headers, original, 0)
+  claim never panics
+
+  var end = 0
+  headers.clear()
+  for i in 0..min(original.size / block_size + 1, piece_blocks) {
+    invariant headers.size == i and end == shrunk_size(headers)
+    invariant has_bodies(blocks[..end], headers, original)
+      and has_own_checksums(headers, original, 0)
+
+    spec (earlier, written) = (headers, blocks[..end])
+    bytes = original[i * block_size..].first_items(block_size)
+    prove bytes == block_of(original, i)
+    header = shrinker.shrink(bytes, crc.crc32c(0, bytes), edit blocks[end + header_size..])
+    headers.push(header)
+    end += header_size + header.body_size
+    proof gains_a_body(blocks[..end], headers, written, earlier, original)
+  }
+
+  end
+}
+
 // Each header comes with the checksum of its own block, and is written with that of the input so
 // far. Returns the last of those.
-fn write_headers(headers: [Header], previous_checksum: u32, edit blocks: [u8]) -> u32 {
+fn write_headers(
+  edit headers: [Header],
+  original: ProofOnly<List<u8>>,
+  previous_checksum: u32,
+  edit blocks: [u8],
+) -> u32 {
+  proved require is_cut(headers, original) and has_bodies(blocks, headers, original)
+  proved require has_own_checksums(headers, original, 0) and blocks.size == shrunk_size(headers)
+
+  claim is_piece(blocks, headers, original, previous_checksum)
+  claim has_headers(blocks, headers, headers.size) and blocks.size == shrunk_size(headers)
+  claim result == crc.crc32c_of(previous_checksum, original)
+  claim never panics
+
   var sum = previous_checksum, at = 0
-  for header in headers {
+  for i in 0..headers.size {
+    invariant at == offset_of(headers, i) and blocks.size == shrunk_size(headers)
+    invariant sum == crc.crc32c_of(previous_checksum, original[..start_of(original, i)])
+    invariant has_bodies(blocks, headers, original) and has_headers(blocks, headers, i)
+    invariant has_running_checksums(headers, original, previous_checksum, i)
+    invariant has_own_checksums(headers, original, i)
+
+    spec (earlier, written) = (headers, blocks)
+    header = headers[i]
     shift = if header.is_last() { Shift.over(header.original_size) } else { over_block }
+    prove shift.size == block_of(original, i).size
+    proof checksum.goes_on(
+      previous_checksum,
+      original,
+      start_of(original, i),
+      start_of(original, i + 1),
+    )
     sum = shift.join(sum, header.checksum)
-    blocks[at..at + header_size].copy_from(Header { ..header, checksum: sum }.encode())
+    headers[i].checksum = sum
+    blocks[at..at + header_size].copy_from(headers[i].encode())
+    proof gains_a_header(blocks, headers, written, earlier, original, i)
     at += header_size + header.body_size
   }
 

@@ -44,8 +44,17 @@ pub spec fn Header.keeps(self, bytes: [u8], original: [u8]) -> Bool {
   }
 }
 
-pub fn Header.encode(self) -> List<u8> {
+pub spec fn Header.encoded(self) -> [u8] {
   claim result.size == header_size
+
+  [u8(@width?.bytes else 0)]
+    + u16(@original_size).le_bytes()
+    + u16(@body_size).le_bytes()
+    + @checksum.le_bytes()
+}
+
+pub fn Header.encode(self) -> List<u8> {
+  claim result.size == header_size and result == @encoded()
 
   var bytes: List<u8> = [u8(@width?.bytes else 0)]
   bytes.put_le16(u16(@original_size))

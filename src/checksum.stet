@@ -70,3 +70,16 @@ fn multiply(a: u32, b: u32) -> u32 {
 
 // `value` times x^power.
 spec fn shifted(value: u32, power: Int) -> u32 { Crc.shift_bits(value, polynomial, power) }
+
+// A CRC of some bytes can go on from that of the first few.
+pub proof fn goes_on(first: u32, bytes: [u8], middle: Int, end: Int) {
+  require 0 <= middle <= end <= bytes.size
+
+  claim crc.crc32c_of(crc.crc32c_of(first, bytes[..middle]), bytes[middle..end])
+    == crc.crc32c_of(first, bytes[..end])
+
+  prove bytes[..end][..middle] == bytes[..middle] and bytes[..end][middle..] == bytes[middle..end]
+
+  crc.register_after_prefix(~first, polynomial, bytes[..end], middle, middle)
+  crc.register_after_split(~first, polynomial, bytes[..end], middle, end - middle)
+}
