@@ -207,18 +207,60 @@ fn restore_pieces(input: Source, out: Sink) {
   var room = Planes.new()
   var shrunk = List.filled(shrunk_piece_size, u8(0)), original = List.filled(piece_size, u8(0))
   while read_piece(input, edit shrunk) is some(piece) {
-    var size = 0
-    each_block(piece, shrunk, (shrunk_block, previous_checksum) => {
-      end = size + shrunk_block.header.original_size
-      shrunk_block.restore(previous_checksum, edit room, edit original[size..end])
-      size = end
-    })
-
+    size = restore_blocks(piece, shrunk, edit room, edit original)
     if out.is_ordered() { turns.wait_for_earlier(Finished, piece.number) }
     out.write(piece.number * piece_size, original[..size])
     Finished.finish(piece.number)
     if piece.is_last() { out.end() }
   }
+}
+
+// Restores the piece into the start of `original`, and returns its size.
+fn restore_blocks(piece: Piece, bytes: [u8], edit room: Planes, edit original: [u8]) -> Size {
+  require original.size == piece_size
+  proved require piece.is_in(bytes)
+
+  // What `shrink` wrote for a piece comes back exactly.
+  claim every input: List<u8> {
+    if piece.problem is none and is_piece(bytes, piece.headers, input, piece.start.checksum) {
+      succeeds and original[..result] == input
+    }
+  }
+
+  // Whatever the file holds, a piece is only accepted whole, and if it has the right checksum.
+  claim if succeeds {
+    piece.problem is none
+      and result <= piece_size
+      and (result < piece_size) == piece.is_last()
+      and crc.crc32c_of(piece.start.checksum, original[..result])
+        == piece.checksum_before(piece.headers.size)
+  }
+
+  claim never panics
+
+  var size = 0
+  spec var done = 0
+  each_block(piece, bytes, (shrunk_block, previous_checksum) => {
+    invariant 0 <= done <= piece.headers.size and size == piece.original_before(done)
+    invariant crc.crc32c_of(piece.start.checksum, original[..size]) == piece.checksum_before(done)
+    invariant every input: List<u8> {
+      if is_piece(bytes, piece.headers, input, piece.start.checksum) {
+        original[..size] == input[..start_of(input, done)]
+      }
+    }
+
+    prove shrunk_block.header == piece.headers[done]
+    prove previous_checksum == piece.checksum_before(done)
+    proof block_is_kept(piece, bytes, done, shrunk_block.body)
+    end = size + shrunk_block.header.original_size
+    shrunk_block.restore(previous_checksum, edit room, edit original[size..end])
+    proof checksum.goes_on(piece.start.checksum, original, size, end)
+    size = end
+    spec done += 1
+  })
+
+  prove done == piece.headers.size
+  size
 }
 
 // Refuses the same files as `restore` does.
@@ -250,8 +292,12 @@ fn measure_pieces(input: Source) -> Usage {
 
 // Passes each block to `visit`, with the checksum before it.
 fn each_block(piece: Piece, bytes: [u8], visit: fn(Block, u32) fails Damage) {
+  proved require piece.is_in(bytes)
+
   var at = 0, sum = piece.start.checksum
-  for header in piece.headers {
+  for i, header in piece.headers {
+    invariant at == offset_of(piece.headers, i) and sum == piece.checksum_before(i)
+
     end = at + header_size + header.body_size
     visit(Block { header, body: bytes[at + header_size..end] }, sum) catch damage {
       refuse(piece, :damaged(piece.start.offset + at, damage))
@@ -266,6 +312,8 @@ fn each_block(piece: Piece, bytes: [u8], visit: fn(Block, u32) fails Damage) {
 // The file's first problem is the one to report, so this waits until the earlier pieces have
 // passed.
 fn refuse(piece: Piece, refusal: Refusal) {
+  claim fails
+
   NextShrunk.retire()
   turns.wait_for_earlier(Finished, piece.number)
   fail refusal
@@ -280,6 +328,10 @@ fn read_start(input: Source) -> Ahead {
 
 // Reads the next piece's blocks into the start of `bytes`, or returns none after the last.
 fn read_piece(input: Source, edit bytes: [u8]) -> Piece? {
+  require bytes.size == shrunk_piece_size
+
+  claim if succeeds and result is some(piece) { piece.is_in(bytes) }
+
   taken = try turns.take_baton(NextShrunk)
   ahead = if taken.piece == 0 { read_start(input) } else { taken }
   offset = ahead.start.offset
@@ -290,6 +342,8 @@ fn read_piece(input: Source, edit bytes: [u8]) -> Piece? {
   var size = 0, extra = ahead.header.size
   {
     while piece.headers.size < piece_blocks and not piece.is_last() {
+      invariant piece.problem is none and are_in_order(piece.headers)
+
       if extra < header_size { fail Refusal.cut_short(offset + size) }
       header = block.decode_header(bytes[size..size + header_size]) catch damage {
         fail Refusal.damaged(offset + size, damage)

@@ -137,6 +137,31 @@ test "files come back at the edges of a piece" with scenarios {
   with_tool(() => { expect restored(shrunk(original)) == original })
 }
 
+// Where each block of a shrunk file starts.
+fn block_offsets(file: [u8]) -> List<Int> {
+  var offsets = List<Int>(), at = 4
+  while at < file.size {
+    offsets.push(at)
+    at += header_size + file.load_le16(at + 3)
+  }
+
+  offsets
+}
+
+test "a file that's cut at the edge of any header is refused, from a file or a pipe"
+    with scenarios {
+  set_time_limit(120s)
+  offset = block_offsets(version1)[each(0..11)]
+  with_tool(() => {
+    message = "planes: the file is cut short, in the block at byte {offset}\n"
+    for extra in [0, 1, header_size - 1, header_size, header_size + 1] {
+      expect refusal(version1[..offset + extra]) == message
+      expect run_command("restore - out", input: version1[..offset + extra])
+        == CommandResult { exit_code: 1, stderr: message }
+    }
+  })
+}
+
 test "the first of two problems is the one that's reported" with scenarios {
   with_tool(() => {
     var file = shrunk(noise(block_size + 10))

@@ -155,3 +155,49 @@ proof fn gains_a_header(
     bytes[start..start + header_size] == written[start..start + header_size]
   }
 }
+
+// Whether these could be a piece's blocks. Only the last can be short.
+spec fn are_in_order(headers: [Header]) -> Bool {
+  headers.size <= piece_blocks and every i in 0..headers.size - 1 { not headers[i].is_last() }
+}
+
+// Whether the bytes have room for the piece, and it has all its blocks unless it's the last.
+spec fn Piece.is_in(self, bytes: [u8]) -> Bool {
+  bytes.size == shrunk_piece_size
+    and are_in_order(@headers)
+    and (@is_last() or @headers.size == piece_blocks)
+}
+
+spec fn Piece.checksum_before(self, index: Int) -> u32 {
+  require 0 <= index <= @headers.size
+
+  if index == 0 { @start.checksum } else { @headers[index - 1].checksum }
+}
+
+spec fn Piece.original_before(self, index: Int) -> Int {
+  require 0 <= index <= @headers.size
+
+  if index == 0 { 0 } else { (index - 1) * block_size + @headers[index - 1].original_size }
+}
+
+// A piece that `shrink` wrote gives `Block.restore` what it needs for each block.
+proof fn block_is_kept(piece: Piece, bytes: [u8], index: Int, body: [u8]) {
+  require 0 <= index < piece.headers.size <= piece_blocks, bytes.size == shrunk_piece_size
+  require body
+    == bytes[offset_of(piece.headers, index) + header_size..offset_of(piece.headers, index + 1)]
+
+  claim every input: List<u8> {
+    if is_piece(bytes, piece.headers, input, piece.start.checksum) {
+      own = block_of(input, index)
+      piece.headers[index].keeps(body, own)
+        and piece.headers[index].checksum == crc.crc32c_of(piece.checksum_before(index), own)
+    }
+  } by {
+    checksum.goes_on(
+      piece.start.checksum,
+      input,
+      start_of(input, index),
+      start_of(input, index + 1),
+    )
+  }
+}
