@@ -143,6 +143,7 @@ pub fn Block.restore(self, previous_checksum: u32, edit room: Planes, edit origi
 
   claim never panics
   claim if succeeds { crc.crc32c(previous_checksum, original) == @header.checksum }
+  claim if succeeds { @header.width is not none or @body.size == original.size }
 
   // What `shrink` wrote comes back exactly.
   claim every block: List<u8> {
@@ -163,6 +164,14 @@ pub fn Block.restore(self, previous_checksum: u32, edit room: Planes, edit origi
 
 // Returns none for a block that's stored unchanged.
 pub fn Block.planes(self) -> body.Body? {
+  claim if succeeds {
+    match result {
+      some(planes) => planes.original_size() == @header.original_size
+        and planes.positions.sum(each => each.size()) + planes.trailing.size == @body.size
+      none => @header.width is none
+    }
+  }
+
   width = try @header.width
   body.read(@body, width, u16(@header.original_size)) catch _ { fail Damage.bad_planes }
 }

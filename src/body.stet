@@ -47,7 +47,7 @@ pub spec fn Body.holds(self, block: [u8]) -> Bool {
 }
 
 // Whether the planes have the right sizes for that many elements.
-spec fn position_fits(position: Position, elements: u16) -> Bool {
+pub spec fn position_fits(position: Position, elements: u16) -> Bool {
   match position {
     :whole(plane) => plane_fits(plane, :byte, elements)
     :split(planes) => planes.size == 8
@@ -66,6 +66,24 @@ spec fn plane_fits(plane: Plane, unit: Unit, elements: u16) -> Bool {
 
 // The bytes that it takes in the body, with its tag.
 pub fn Plane.size(self) -> Int {
+  claim result == @exact_size()
+
+  match self {
+    :raw(values) => 1 + values.size
+    :constant(_) => 2
+    :changes(list) => 4 + list.positions.size + list.values.size
+  }
+}
+
+// The bytes that its planes take in the body, with the tag that says it's split.
+pub spec fn Position.size(self) -> Int {
+  match self {
+    :whole(plane) => plane.exact_size()
+    :split(planes) => 1 + planes.sum(plane => plane.exact_size())
+  }
+}
+
+pub spec fn Plane.exact_size(self) -> Int {
   match self {
     :raw(values) => 1 + values.size
     :constant(_) => 2
@@ -273,6 +291,7 @@ pub fn read(bytes: [u8], width: Width, original_size: u16) -> Body {
   var input = cursor.new(bytes), found = List<Position>()
   for position in 0..width.bytes {
     invariant found.size == position
+    invariant found.sum(each => each.size()) + input.rest.size == bytes.size
     invariant every block: List<u8> {
       if block.size == original_size and bytes == format.body(block, width.bytes) {
         hold_positions(found, block, width.bytes)
@@ -289,6 +308,7 @@ pub fn read(bytes: [u8], width: Width, original_size: u16) -> Body {
 
 fn read_position(edit input: Cursor, elements: u16) -> Position {
   claim if succeeds { position_fits(result, elements) }
+  claim if succeeds { result.size() + input.rest.size == old input.rest.size }
   claim every values: List<u8> {
     written = format.whole_or_split(values)
     if values.size == elements and written.is_prefix_of(old input.rest) {
@@ -303,6 +323,7 @@ fn read_position(edit input: Cursor, elements: u16) -> Position {
   var planes = List<Plane>()
   for bit in 0..8 {
     invariant planes.size == bit
+    invariant planes.sum(plane => plane.exact_size()) + input.rest.size == start.size
     invariant every values: List<u8> {
       written = format.from_bit(values, 0)
       if values.size == elements and written.is_prefix_of(start) {
@@ -321,6 +342,7 @@ fn read_position(edit input: Cursor, elements: u16) -> Position {
 fn read_plane(edit input: Cursor, tag: u8, unit: Unit, elements: u16) -> Plane {
   spec start = [tag] + old input.rest
   claim if succeeds { plane_fits(result, unit, elements) }
+  claim if succeeds { result.exact_size() + input.rest.size == start.size }
   claim every values: List<u8> {
     written = format.byte_plane(values)
     if unit is :byte and values.size == elements and written.is_prefix_of(start) {

@@ -1,7 +1,7 @@
 // Adds up what the bytes of a shrunk file were spent on.
 
 import ./block { Block, header_size }
-import ./body { Body, Plane }
+import ./body { Body, Plane, Position }
 import ./plan { Unit }
 import ./regroup { Width }
 
@@ -28,36 +28,90 @@ pub type Usage {
   pub readonly by_width: Map<Width, WidthUsage>,
 }
 
+pub spec fn Usage.bits_kept(self) -> Int { @by_kind.values().sum(spent => spent.original_bits) }
+
+pub spec fn Usage.bytes_spent(self) -> Int { @by_kind.values().sum(spent => spent.shrunk) }
+
+// Whether the kinds add up to that much more than they did.
+pub spec fn Usage.has_gained(self, before: Usage, original_bits: Int, shrunk: Int) -> Bool {
+  @bits_kept() == before.bits_kept() + original_bits
+    and @bytes_spent() == before.bytes_spent() + shrunk
+}
+
 pub fn Usage.new(signature_size: Size) -> Usage {
+  claim result.bits_kept() == 0 and result.bytes_spent() == signature_size
+
   var usage = Usage { by_kind: Map(), by_width: Map() }
   usage.spend(:headers, 0, signature_size)
   usage
 }
 
-pub fn Usage.original_size(self) -> Int { @by_kind.values().sum(spent => spent.original_bits) / 8 }
+pub fn Usage.original_size(self) -> Int {
+  claim result == @bits_kept() / 8
 
-pub fn Usage.shrunk_size(self) -> Int { @by_kind.values().sum(spent => spent.shrunk) }
+  @by_kind.values().sum(spent => spent.original_bits) / 8
+}
+
+pub fn Usage.shrunk_size(self) -> Int {
+  claim result == @bytes_spent()
+
+  @by_kind.values().sum(spent => spent.shrunk)
+}
 
 pub fn Usage.add(edit self, shrunk: Block) {
+  proved require shrunk.header.width is not none or shrunk.body.size == shrunk.header.original_size
+
+  // Every byte of the block is counted once, as it was and as it is.
+  claim if succeeds {
+    @has_gained(old self, 8 * shrunk.header.original_size, header_size + shrunk.body.size)
+  }
+
   @spend(:headers, 0, header_size)
   planes = shrunk.planes() else return @spend(:stored, shrunk.body.size * 8, shrunk.body.size)
   @spend(:trailing, planes.trailing.size * 8, planes.trailing.size)
 
-  for position in planes.positions {
-    match position {
-      :whole(plane) => @spend(kind_of(:byte, plane), Int(planes.elements) * 8, plane.size())
-      :split(bits) => {
-        @spend(:headers, 0, 1)  // This is the tag that says it's split.
-        for plane in bits { @spend(kind_of(:bit, plane), planes.elements, plane.size()) }
+  spec before = self
+  for index, position in planes.positions {
+    invariant @has_gained(
+      before,
+      8 * index * planes.elements,
+      planes.positions[..index].sum(each => each.size()),
+    )
+
+    @add_position(position, planes.elements)
+  }
+
+  prove planes.positions[..planes.positions.size] == planes.positions
+  prove planes.positions.sum(each => each.size()) + planes.trailing.size == shrunk.body.size
+  @by_width.get_or_insert_by(planes.width, () => WidthUsage.new(planes.width)).add(planes)
+}
+
+fn Usage.add_position(edit self, position: Position, elements: u16) {
+  proved require body.position_fits(position, elements)
+
+  claim @has_gained(old self, 8 * elements, position.size())
+
+  match position {
+    :whole(plane) => @spend(kind_of(:byte, plane), Int(elements) * 8, plane.size())
+    :split(bits) => {
+      @spend(:headers, 0, 1)  // This is the tag that says it's split.
+      for bit, plane in bits {
+        invariant @has_gained(
+          old self,
+          bit * elements,
+          1 + bits[..bit].sum(each => each.exact_size()),
+        )
+
+        @spend(kind_of(:bit, plane), elements, plane.size())
       }
     }
   }
-
-  @by_width.get_or_insert_by(planes.width, () => WidthUsage.new(planes.width)).add(planes)
 }
 
 // Adds what was counted for other blocks of the file.
 pub fn Usage.add_all(edit self, other: Usage) {
+  claim @has_gained(old self, other.bits_kept(), other.bytes_spent())
+
   for kind, spent in other.by_kind { @spend(kind, spent.original_bits, spent.shrunk) }
   for width, used in other.by_width {
     edit total = @by_width.get_or_insert_by(width, () => WidthUsage.new(width))
@@ -87,6 +141,8 @@ fn WidthUsage.add(edit self, planes: Body) {
 }
 
 fn Usage.spend(edit self, kind: Kind, original_bits: Int, shrunk: Int) {
+  claim @has_gained(old self, original_bits, shrunk)
+
   edit spent = @by_kind.get_or_insert(kind, Spent {})
   spent.original_bits += original_bits
   spent.shrunk += shrunk
