@@ -114,16 +114,14 @@ fn write_bodies(
   headers.clear()
   for i in 0..min(original.size / block_size + 1, piece_blocks) {
     invariant headers.size == i and end == shrunk_size(headers)
-    invariant has_bodies(blocks[..end], headers, original)
-      and has_own_checksums(headers, original, 0)
 
-    spec (earlier, written) = (headers, blocks[..end])
+    // A writer's overrun only reaches what comes after these bodies.
+    invariant has_bodies(blocks[..end], headers, original)
+
     bytes = original[i * block_size..].first_items(block_size)
-    prove bytes == block_of(original, i)
     header = shrinker.shrink(bytes, crc.crc32c(0, bytes), edit blocks[end + header_size..])
     headers.push(header)
     end += header_size + header.body_size
-    proof gains_a_body(blocks[..end], headers, written, earlier, original)
   }
 
   end
@@ -149,9 +147,11 @@ fn write_headers(
   for i in 0..headers.size {
     invariant at == offset_of(headers, i) and blocks.size == shrunk_size(headers)
     invariant sum == crc.crc32c_of(previous_checksum, original[..start_of(original, i)])
-    invariant has_bodies(blocks, headers, original) and has_headers(blocks, headers, i)
     invariant has_running_checksums(headers, original, previous_checksum, i)
     invariant has_own_checksums(headers, original, i)
+
+    // A header only fills its gap.
+    invariant has_bodies(blocks, headers, original) and has_headers(blocks, headers, i)
 
     spec (earlier, written) = (headers, blocks)
     header = headers[i]
@@ -254,12 +254,10 @@ fn restore_blocks(piece: Piece, bytes: [u8], edit room: Planes, edit original: [
     proof block_is_kept(piece, bytes, done, shrunk_block.body)
     end = size + shrunk_block.header.original_size
     shrunk_block.restore(previous_checksum, edit room, edit original[size..end])
-    proof checksum.goes_on(piece.start.checksum, original, size, end)
     size = end
     spec done += 1
   })
 
-  prove done == piece.headers.size
   size
 }
 

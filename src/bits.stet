@@ -39,7 +39,6 @@ pub inline fn store_word(edit bits: [u8], at: Int, word: u64) {
   }
 
   bits.store_le64(at, word)
-  proof flags.word_has_bits(bits, at)
 }
 
 // Clears the bits from `elements` to the end of their word.
@@ -79,8 +78,6 @@ pub simd fn merge(packed: [u8], bit: Bit, edit plane: [u8]) {
   }
 
   for at in packed.size / 8 * row_size..packed.size * 8 {
-    invariant has_merged(plane, old plane, packed, bit, at)
-
     plane[at] |= ((packed[at / 8] >> (at % 8)) & 1) << bit
   }
 }

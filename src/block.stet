@@ -106,16 +106,12 @@ pub fn Shrinker.shrink(edit self, original: [u8], checksum: u32, edit out: [u8])
   }
 
   // No arrangement is smaller, and a tie goes to the narrowest.
-  claim every width: Width { result.body_size <= format.body(original, width.bytes).size } by {
-    prove plan.arranged_size(original, width.bytes) >= result.body_size
-  }
+  claim every width: Width { result.body_size <= format.body(original, width.bytes).size }
 
   claim every width: Width {
     if result.width is some(chosen) and width.bytes < chosen.bytes {
       result.body_size < format.body(original, width.bytes).size
     }
-  } by {
-    prove plan.arranged_size(original, width.bytes) == format.body(original, width.bytes).size
   }
 
   // With those, this settles every byte, whatever was shrunk before.

@@ -110,8 +110,6 @@ pub fn write(original: [u8], arrangement: Arrangement, edit work: Workspace, edi
   work.planes.split(original, width)
   var at = 0
   for position, changes in arrangement.changes {
-    invariant work.planes.holds(original, width.bytes, elements)
-    invariant 0 <= at <= arrangement.size
     invariant out[..at] + format.from_position(original, width.bytes, position) == expected
 
     plane = work.planes.plane(width, position, elements)
@@ -148,7 +146,6 @@ fn write_byte_plane(
   claim result == expected.size and out[..result] == expected
   claim never panics
 
-  proof unfold format.byte_plane(plane[..elements])
   match plan.smallest_form(:byte, elements, changes) {
     :raw => {
       out[0] = raw_tag
@@ -212,7 +209,6 @@ fn write_bit_plane(
   claim result == expected.size and out[..result] == expected
   claim never panics
 
-  proof unfold format.bit_plane(plane[..elements], bit)
   first = (plane[0] >> bit) & 1
   match plan.smallest_form(:bit, elements, changes) {
     :raw => {
@@ -271,8 +267,6 @@ simd fn write_values(plane: [u8], elements: u16, list: [u8], edit values: [u8]) 
   }) catch _ {
     panic("a list that was just written reads back")
   }
-
-  prove done == values.size
 }
 
 // Finds the planes. Their lists of changes are only checked by `restore`.
@@ -291,7 +285,6 @@ pub fn read(bytes: [u8], width: Width, original_size: u16) -> Body {
   var input = cursor.new(bytes), found = List<Position>()
   for position in 0..width.bytes {
     invariant found.size == position
-    invariant found.sum(each => each.size()) + input.rest.size == bytes.size
     invariant every block: List<u8> {
       if block.size == original_size and bytes == format.body(block, width.bytes) {
         hold_positions(found, block, width.bytes)
@@ -323,7 +316,6 @@ fn read_position(edit input: Cursor, elements: u16) -> Position {
   var planes = List<Plane>()
   for bit in 0..8 {
     invariant planes.size == bit
-    invariant planes.sum(plane => plane.exact_size()) + input.rest.size == start.size
     invariant every values: List<u8> {
       written = format.from_bit(values, 0)
       if values.size == elements and written.is_prefix_of(start) {
@@ -596,8 +588,6 @@ simd fn flip_at(list: ChangeList, elements: u16, bit: Bit, edit plane: [u8]) {
         plane[i] == (old plane)[i] | (flip_at_element(values, i) & (u8(1) << bit))
       }
     }
-  } by {
-    if succeeds { gains_all(plane, old plane, values, u8(1) << bit) }
   }
 
   mask = u8(1) << bit

@@ -58,8 +58,7 @@ pub type Slices { groups: Groups = 0, words: List<u16> } where words.size == 8 *
 
 pub fn Slices.new() -> Slices { Slices { words: List.filled(8 * slice_size, u16(0)) } }
 
-// Returns the changes at each byte position, in the plain way. It defines what the stages add up
-// to.
+// Returns the changes at each byte position, in the plain way, for the tests.
 pub fn count(elements: [u8], width: Width) -> List<Changes> {
   require elements.size % width.bytes == 0, elements.size <= u16.max_value()
 
@@ -131,9 +130,6 @@ pub simd fn Slices.load(edit self, block: [u8]) {
 
     for bit in 0..8 {
       invariant @groups == groups_in(block) and is_sliced(@words, block, at)
-      invariant every b in 0..bit {
-        every k in 0..lanes { @words[b * slice_size + lanes + at + k] == rows[b][k] }
-      }
 
       store_row(edit @words, bit * slice_size + lanes + at, rows[bit])
     }
@@ -327,8 +323,6 @@ simd fn count_groups<width>(
   middle = count_third<width>(slices, block, first, end, 1)
   right = count_third<width>(slices, block, first, end, 2)
   for kind in 0..9 {
-    invariant has_groups(tally, old tally, block, width, first, end, kind)
-
     spec group = left[kind] + middle[kind] + right[kind]
     proof group_has_changes(group, block, width, kind, first, end)
     add_group<width>(left[kind], middle[kind], right[kind], edit tally.rows[kind])
@@ -343,7 +337,6 @@ inline fn link_segments<width>(edit slices: Slices, block: ProofOnly<List<u8>>) 
   claim slices.holds(block) and is_linked(slices.words, block, width, 8)
   claim never panics
 
-  proof unfold slices.holds(block)
   size = slices.groups * group_size
   for bit in 0..8 {
     invariant slices.groups == groups_in(block) and is_sliced(slices.words, block, size)
@@ -385,6 +378,7 @@ inline fn count_third<width>(
 
   var counts = [[u16(0); lanes]; 9]
   for group in first..end {
+    // Each lane has its column's changes in the groups so far.
     invariant every row in 0..9 {
       has_columns(counts[row], block, width, row, start, group - first)
     }
@@ -466,9 +460,7 @@ inline fn add_group<width>(left: Row, middle: Row, right: Row, edit total: Row) 
   eighths = fold<width>(quarters, columns / 8)
   prove is_within(eighths, 8 * most)
   sixteenths = fold<width>(eighths, columns / 16)
-  prove is_within(sixteenths, most_per_stage / 2)
   folded = fold<width>(sixteenths, columns / 32)
-  prove is_within(folded, most_per_stage)
   for k in 0..lanes { total[k] += folded[k] }
 }
 
@@ -481,9 +473,6 @@ inline fn fold_to_32(left: Row, middle: Row, right: Row) -> Row {
 
   var folded = [u16(0); lanes]
   for k in 0..lanes { folded[k] = left[k] + middle[k] + right[k] }
-  prove every k in 0..lanes { folded[k] == strided(left + middle + right, k, lanes, 3) } by {
-    unfold strided(left + middle + right, k, lanes, 3) 4
-  }
 
   folded
 }
@@ -500,9 +489,6 @@ inline fn fold_to_24(left: Row, middle: Row, right: Row) -> Row {
     (window(left, middle, 24), window(middle, right, 16), window(right, right, 8))
   var folded = [u16(0); lanes]
   for k in 0..lanes { folded[k] = left[k] + second[k] + third[k] + fourth[k] }
-  prove every k in 0..24 { folded[k] == strided(left + middle + right, k, 24, 4) } by {
-    unfold strided(left + middle + right, k, 24, 4) 5
-  }
 
   folded
 }
@@ -542,7 +528,6 @@ inline fn fold<width>(counts: Row, half: Int) -> Row {
   other = window(counts, counts, half)
   var folded = [u16(0); lanes]
   for k in 0..lanes { folded[k] = counts[k] + other[k] }
-  prove every k in 0..half { folded[k] == strided(counts, k, half, 2) }
   proof sums.folding_keeps_totals(folded, counts, 0, width, half / width, 2)
   folded
 }

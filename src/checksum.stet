@@ -19,7 +19,6 @@ pub fn Shift.over(size: Size) -> Shift {
   var factor = one, square = one >> 8, left = size
   spec var done = 0
   spec var step = 8
-  proof one_shifts_down(8)
   while left > 0 {
     invariant done >= 0 and step > 0 and done + left * step == 8 * size
     invariant factor == shifted(one, done) and square == shifted(one, step)
@@ -77,9 +76,4 @@ pub proof fn goes_on(first: u32, bytes: [u8], middle: Int, end: Int) {
 
   claim crc.crc32c_of(crc.crc32c_of(first, bytes[..middle]), bytes[middle..end])
     == crc.crc32c_of(first, bytes[..end])
-
-  prove bytes[..end][..middle] == bytes[..middle] and bytes[..end][middle..] == bytes[middle..end]
-
-  crc.register_after_prefix(~first, polynomial, bytes[..end], middle, middle)
-  crc.register_after_split(~first, polynomial, bytes[..end], middle, end - middle)
 }

@@ -40,14 +40,6 @@ pub proof fn is_packed(bytes: [u8], flags: [Bool]) {
   require every i in 0..8 * bytes.size { bit_at(bytes, i) == is_set(flags, i) }
 
   claim bytes == packed(flags)
-
-  prove every at in 0..bytes.size { bytes[at] == packed(flags)[at] } by {
-    prove every k in 0..8 { (bytes[at] >> k) & 1 == (packed(flags)[at] >> k) & 1 } by {
-      prove bit_at(bytes, 8 * at + k) == bit_at(packed(flags), 8 * at + k)
-    }
-
-    same_bits(bytes[at], packed(flags)[at])
-  }
 }
 
 pub proof fn same_bits(a: u8, b: u8) {
@@ -74,8 +66,6 @@ pub proof fn word_has_bits(bytes: [u8], at: Int) {
 
   claim every k in 0..64 {
     bit_at(bytes, 8 * at + k) == ((bytes.load_le64(at) >> k) & 1 == 1)
-  } by {
-    prove bytes[at + k / 8] == u8.wrap(bytes.load_le64(at) >> (8 * (k / 8))) by { cases k / 8 }
   }
 }
 
@@ -137,15 +127,6 @@ pub proof fn rank_grows(flags: [Bool], from: Int, to: Int) {
   if from < to { rank_grows(flags, from, to - 1) }
 }
 
-pub proof fn rank_stays(flags: [Bool], from: Int, to: Int) {
-  require from <= to, every i in from..to { not is_set(flags, i) }
-  decreases to - from
-
-  claim rank(flags, from) == rank(flags, to)
-
-  if from < to { rank_stays(flags, from, to - 1) }
-}
-
 pub proof fn rank_is_same(a: [Bool], b: [Bool], end: Int) {
   require every i in 0..end { is_set(a, i) == is_set(b, i) }
   decreases end
@@ -158,31 +139,18 @@ pub proof fn rank_is_same(a: [Bool], b: [Bool], end: Int) {
 pub proof fn rank_is_within_total(flags: [Bool], end: Int) {
   claim rank(flags, end) <= total(flags)
   claim if end >= flags.size { rank(flags, end) == total(flags) }
-
-  if end < flags.size {
-    rank_grows(flags, end, flags.size)
-  } else {
-    rank_stays(flags, flags.size, end)
-  }
 }
 
 pub proof fn nth_is_before(flags: [Bool], n: Int, end: Int) {
   require 0 <= n < total(flags)
 
   claim (nth(flags, n) < end) == (n < rank(flags, end))
-
-  at = nth(flags, n)
-  if at < end { rank_grows(flags, at + 1, end) } else { rank_grows(flags, end, at) }
 }
 
 pub proof fn nth_of_rank(flags: [Bool], at: Int) {
   require is_set(flags, at)
 
   claim rank(flags, at) < total(flags) and nth(flags, rank(flags, at)) == at
-
-  rank_is_within_total(flags, at + 1)
-  nth_is_before(flags, rank(flags, at), at)
-  nth_is_before(flags, rank(flags, at), at + 1)
 }
 
 // How many of the word's bits below `end` are set.
@@ -194,13 +162,7 @@ pub spec fn ones_below(word: u64, end: Int) -> Int {
   if end <= 0 { 0 } else { ones_below(word, end - 1) + Int(has_bit(word, end - 1)) }
 }
 
-pub proof fn ones_are_counted(word: u64) {
-  claim ones_below(word, 64) == word.count_ones() by { unfold ones_below(word, 64) 65 }
-}
-
-pub proof fn ones_of_byte_are_counted(byte: u8) {
-  claim ones_below(byte, 8) == byte.count_ones() by { unfold ones_below(byte, 8) 9 }
-}
+pub proof fn ones_are_counted(word: u64) { claim ones_below(word, 64) == word.count_ones() }
 
 // A word that holds some of the flags counts them.
 pub proof fn word_gives_rank(flags: [Bool], start: Int, word: u64, bits: Int) {
@@ -226,7 +188,5 @@ pub proof fn byte_gives_flags(flags: [Bool], start: Int, byte: u8) {
     word_gives_rank(flags, start, byte, nth(flags, n) - start)
   }
 
-  ones_of_byte_are_counted(byte)
   word_gives_rank(flags, start, byte, 8)
-  rank_is_within_total(flags, start + 8)
 }

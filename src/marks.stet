@@ -68,10 +68,7 @@ pub simd fn apply_flips(edit plane: [u8], first: u8) {
       values[k] == first ^ running(old plane, start - row_size + k)
     }
 
-    invariant every n in 0..6 { has_spans(spans[n], old plane, start - row_size, 1 << n) }
-
     var row = rows.load(plane, i * row_size)
-    prove has_spans(row, old plane, start, 1)
     for n in 0..6 {
       invariant has_spans(row, old plane, start, 1 << n)
       invariant every m in 0..6 {
@@ -79,7 +76,6 @@ pub simd fn apply_flips(edit plane: [u8], first: u8) {
       }
 
       earlier = shifted(spans[n], row, 1 << n)
-      prove has_spans(earlier, old plane, start - (1 << n), 1 << n)
       spans[n] = row
       row = flipped(row, earlier)
       proof spans_join(spans[n], earlier, row, old plane, start, 1 << n)

@@ -67,13 +67,7 @@ pub fn choose(original: [u8], edit slices: Slices) -> Arrangement? {
 
   slices.load(original)
   var tallies = [Tally {}; 9], trials = [Trial { size: 0 }; 9]
-  for i, width in Width.all {
-    invariant every j in 0..9 {
-      trials[j] == Trial { size: if j < i { Width.all[j].bytes } else { 0 } }
-    }
-
-    trials[i].size = width.bytes
-  }
+  for i, width in Width.all { trials[i].size = width.bytes }
 
   prove every i in 0..9 {
     trials[i].follows(tallies[i], slices.stages(), original, Width.all[i])
@@ -82,7 +76,6 @@ pub fn choose(original: [u8], edit slices: Slices) -> Arrangement? {
   }
 
   loop {
-    invariant slices.holds(original)
     invariant every i in 0..9 {
       trials[i].follows(tallies[i], slices.stages(), original, Width.all[i])
     }
@@ -114,7 +107,6 @@ inline fn first_smallest(trials: [Trial; 9]) -> Int {
 
   var least = Int.max_value()
   for index in 0..9 {
-    invariant every i in 0..index { least <= trials[i].size * 16 + i }
     invariant if index == 0 {
       least == Int.max_value()
     } else {
@@ -133,8 +125,6 @@ pub proof fn more_changes_never_cost_less(elements: Int, fewer: [Int], more: [In
   require every row in 0..9 { 0 <= fewer[row] <= more[row] }
 
   claim position_price(elements, fewer) <= position_price(elements, more)
-
-  split_grows(elements, fewer, more, 8)
 }
 
 // Adds up `position_size` for all the positions at once, one in each lane.

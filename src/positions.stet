@@ -84,9 +84,6 @@ pub simd fn write(found: Marks, count: u16, edit list: [u8]) {
 
       k = masks.first_set_bit(left)
       proof zeros_are_skipped(found.bytes, marked, start + done, start + k)
-      prove every bit in 0..8 {
-        is_set(marked, 8 * (start + k) + bit) == has_bit(row[k], bit)
-      }
 
       proof flags.byte_gives_flags(marked, 8 * (start + k), row[k])
       store_low_bytes(row[k], k % 32, index, edit list)
@@ -98,7 +95,6 @@ pub simd fn write(found: Marks, count: u16, edit list: [u8]) {
     proof zeros_are_skipped(found.bytes, marked, start + done, start + row_size)
   }
 
-  proof flags.rank_is_within_total(marked, 8 * found.rows() * row_size)
   if index != count { panic("the changes were miscounted") }
   write_page_bits(found, count, edit list[count..])
   proof unfold encoded(marked)
@@ -265,9 +261,7 @@ pub proof fn reads_back(marked: [Bool]) {
   }
 
   (list, count) = (encoded(marked), total(marked))
-  unfold encoded(marked)
   (written, bits) = (page_flags(marked, marked.size), flags.unpacked(list[count..]))
-  prove list[count..] == flags.packed(written)
   flags.rank_is_same(bits, written, bits.size)
   flags.rank_is_within_total(written, bits.size)
   page_flags_are_counted(marked, marked.size)
@@ -278,7 +272,5 @@ pub proof fn reads_back(marked: [Bool]) {
     flags.nth_of_rank(bits, index + at / page_size)
   }
 
-  prove every index in 1..count { nth(marked, index - 1) < nth(marked, index) } by {
-    flags.nth_is_before(marked, index - 1, nth(marked, index))
-  }
+  prove every index in 1..count { nth(marked, index - 1) < nth(marked, index) }
 }

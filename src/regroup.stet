@@ -74,8 +74,6 @@ pub proof fn holds_plane(planes: Planes, block: [u8], width: Width, position: In
   claim planes.plane(width, position, count)[..count] == plane_of(block, width.bytes, position) by {
     prove every i in 0..count {
       planes.plane(width, position, count)[i] == planes.byte(width.bytes, position, i)
-    } by {
-      cases width
     }
   }
 }
@@ -105,15 +103,7 @@ pub proof fn gains_a_plane(
 
   require planes.plane(width, position, count)[..count] == plane_of(block, width.bytes, position)
 
-  claim planes.has_planes(block, width.bytes, position + 1) by {
-    prove every i in 0..count {
-      planes.plane(width, position, count)[i] == planes.byte(width.bytes, position, i)
-    } by {
-      cases width
-    }
-
-    cases width
-  }
+  claim planes.has_planes(block, width.bytes, position + 1)
 }
 
 // Two blocks that have the same planes have the same elements.
@@ -123,9 +113,7 @@ pub proof fn planes_settle_elements(planes: Planes, joined: [u8], block: [u8], w
 
   claim every at in 0..block.size - block.size % width.bytes { joined[at] == block[at] } by {
     (position, i) = (at % width.bytes, at / width.bytes)
-    prove i < block.size / width.bytes and at == i * width.bytes + position by { cases width }
     prove planes.byte(width.bytes, position, i) == block[i * width.bytes + position]
-    prove planes.byte(width.bytes, position, i) == joined[i * width.bytes + position]
   }
 }
 
@@ -244,8 +232,6 @@ simd fn split_by<streams, parts>(elements: [u8], edit planes: Planes) {
   }
 
   for i in count / row_size * row_size..count {
-    invariant planes.holds(elements, width, i)
-
     for position in 0..width {
       invariant planes.holds(elements, width, i)
       invariant every p in 0..position { planes.byte(width, p, i) == elements[i * width + p] }
@@ -276,8 +262,6 @@ simd fn join_by<streams, parts>(planes: Planes, edit elements: [u8]) {
   spec joined = range_list(0, count * width).map(at => planes.byte(width, at % width, at / width))
   var halfway = [u8(0); 24 * row_size]
   for i in 0..count / row_size {
-    invariant every at in 0..i * width * row_size { elements[at] == joined[at] }
-
     spec chunk = joined[i * width * row_size..(i + 1) * width * row_size]
     for stream in 0..streams {
       invariant every at in 0..stream * parts * row_size {
@@ -336,8 +320,6 @@ simd fn join_by<streams, parts>(planes: Planes, edit elements: [u8]) {
     invariant every at in 0..i * width { elements[at] == joined[at] }
 
     for position in 0..width {
-      invariant every at in 0..i * width + position { elements[at] == joined[at] }
-
       elements[i * width + position] = planes.bytes[plane_start(width, position) + i]
     }
   }

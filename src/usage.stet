@@ -81,8 +81,6 @@ pub fn Usage.add(edit self, shrunk: Block) {
     @add_position(position, planes.elements)
   }
 
-  prove planes.positions[..planes.positions.size] == planes.positions
-  prove planes.positions.sum(each => each.size()) + planes.trailing.size == shrunk.body.size
   @by_width.get_or_insert_by(planes.width, () => WidthUsage.new(planes.width)).add(planes)
 }
 

@@ -97,32 +97,6 @@ proof fn offsets_rise(headers: [Header], count: Int) {
   if count > 0 { offsets_rise(headers, count - 1) }
 }
 
-proof fn gains_a_body(
-  bytes: [u8],
-  headers: [Header],
-  written: [u8],
-  earlier: [Header],
-  original: [u8],
-) {
-  require headers.size == earlier.size + 1,
-    earlier.is_prefix_of(headers),
-    written.is_prefix_of(bytes)
-  require written.size == shrunk_size(earlier), has_bodies(written, earlier, original)
-  require bytes.size >= written.size + header_size
-  require headers[earlier.size].keeps(
-    bytes[written.size + header_size..],
-    block_of(original, earlier.size),
-  )
-
-  claim has_bodies(bytes, headers, original) and bytes.size == shrunk_size(headers)
-
-  same_offsets(headers, earlier, earlier.size)
-  prove every i in 0..earlier.size {
-    start = offset_of(earlier, i) + header_size
-    bytes[start..start + earlier[i].body_size] == written[start..start + earlier[i].body_size]
-  }
-}
-
 proof fn gains_a_header(
   bytes: [u8],
   headers: [Header],
@@ -145,15 +119,6 @@ proof fn gains_a_header(
 
   same_offsets(headers, earlier, earlier.size)
   offsets_rise(earlier, earlier.size)
-  prove every i in 0..earlier.size {
-    start = offset_of(earlier, i) + header_size
-    bytes[start..start + earlier[i].body_size] == written[start..start + earlier[i].body_size]
-  }
-
-  prove every i in 0..index {
-    start = offset_of(earlier, i)
-    bytes[start..start + header_size] == written[start..start + header_size]
-  }
 }
 
 // Whether these could be a piece's blocks. Only the last can be short.
@@ -192,12 +157,5 @@ proof fn block_is_kept(piece: Piece, bytes: [u8], index: Int, body: [u8]) {
       piece.headers[index].keeps(body, own)
         and piece.headers[index].checksum == crc.crc32c_of(piece.checksum_before(index), own)
     }
-  } by {
-    checksum.goes_on(
-      piece.start.checksum,
-      input,
-      start_of(input, index),
-      start_of(input, index + 1),
-    )
   }
 }

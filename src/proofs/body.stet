@@ -125,10 +125,7 @@ proof fn keeps_first(values: [u8], mask: u8, end: Int) {
 
   claim every i in 0..end { values[i] & mask == values[0] & mask }
 
-  if end > 0 {
-    keeps_first(values, mask, end - 1)
-    prove flip_at_element(values, end - 1) & mask == 0
-  }
+  if end > 0 { keeps_first(values, mask, end - 1) }
 }
 
 // The bits below `end` whose planes aren't raw.
@@ -201,9 +198,6 @@ proof fn constant_adds_no_flips(written: Plane, plane: [u8], lower: u8, bit: Int
     }
   } by {
     has_no_changes(values, u8(1) << bit)
-    prove every i in 0..values.size {
-      flip_at_element(values, i) & (lower | (u8(1) << bit)) == flip_at_element(values, i) & lower
-    }
   }
 }
 
@@ -233,10 +227,7 @@ proof fn raw_bit_is_added(
   claim has_bits_of(plane, values, listed | u8((1 << (bit + 1)) - 1))
 
   if written is :raw(packed) {
-    prove every i in 0..values.size { flags.bit_at(packed, i) == has_bit(values[i], bit) }
     prove every i in 0..values.size { plane[i] == earlier[i] | (values[i] & (u8(1) << bit)) }
-  } else {
-    prove listed | u8((1 << (bit + 1)) - 1) == listed | u8((1 << bit) - 1)
   }
 }
 
@@ -256,11 +247,6 @@ proof fn starts_are_first_value(planes: [Plane], first: u8, values: [u8]) {
   claim first == (values.first() else 0) & not_raw(planes, 8)
 
   (value, listed) = (values.first() else 0, not_raw(planes, 8))
-  prove every bit in 0..8 {
-    has_bit(first, bit) == (has_bit(value, bit) and has_bit(listed, bit))
-  } by {
-    prove planes[bit].holds_bit(values, bit)
-  }
 
   flags.same_bits(first, value & listed)
 }

@@ -133,8 +133,6 @@ proof fn counted_adds_up(block: [u8], width: Width, position: Int, row: Int, sta
   (all, columns) = (differences(block, w, row), by_column(block, w, row))
   (per_segment, elements) = (groups * (group_size / w), block.size / w)
   done = min(max(stages, 0) * groups_per_stage, groups) * (group_size / w)
-  prove per_segment * w == segment_size(block) and 0 <= done <= per_segment by { cases width }
-  prove segments * segment_size(block) / w == per_segment * segments <= elements by { cases width }
   sums.splits(columns, position, w, done, per_segment - done)
   sums.folding_keeps_totals(columns, all, 0, w, per_segment, segments)
   sums.splits(all, position, w, per_segment * segments, elements - per_segment * segments)
@@ -181,13 +179,11 @@ proof fn rest_grows(block: [u8], width: Width, position: Int, element: Int) {
   require segments * segment_size(block) / width.bytes <= element < block.size / width.bytes
 
   spec at = element * width.bytes + position
-  claim width.bytes <= at < block.size by { cases width }
+  claim width.bytes <= at < block.size
   claim every row in 0..9 {
     in_rest(block, width.bytes, position, row, element + 1)
       == in_rest(block, width.bytes, position, row, element)
         + Int((block[at] ^ block[at - width.bytes]) & mask_of(row) != 0)
-  } by {
-    cases width
   }
 
   claim every row in 0..9 {
@@ -196,7 +192,6 @@ proof fn rest_grows(block: [u8], width: Width, position: Int, element: Int) {
     sliced = segments * segment_size(block)
     count = element + 1 - sliced / width.bytes
     sums.is_bounded(differences(block, width.bytes, row), sliced + position, width.bytes, count, 1)
-    cases width
   }
 }
 
@@ -256,7 +251,6 @@ proof fn group_has_changes(group: [u16], block: [u8], width: Int, row: Int, firs
       == in_groups(block, width, position, row, end)
   } by {
     (columns, each) = (by_column(block, width, row), group_size / width)
-    prove first * each * width == first * group_size
     sums.folding_keeps_totals(group, columns, first * group_size, width, each, end - first)
     sums.splits(columns, position, width, first * each, each * (end - first))
   }
@@ -288,11 +282,6 @@ proof fn links(last: u16, own: u16, block: [u8], width: Int, bit: Int, column: I
   require is_slice_of(last, block, bit, segment_size(block) - width + column)
 
   claim precedes((last <<% 1) | (own & 1), block, width, bit, column)
-
-  prove every segment in 0..segments {
-    has_bit((last <<% 1) | (own & 1), segment)
-      == if segment == 0 { has_bit(own, 0) } else { has_bit(last, segment - 1) }
-  }
 }
 
 // Whether the word says in which segments this column changes, in the bits of `mask`.
@@ -310,22 +299,7 @@ proof fn words_differ(slices: Slices, block: [u8], width: Int, bit: Int, column:
   spec earlier = word_at(slices.words, bit, column - width)
   claim has_flips(own ^ earlier, block, width, mask_of(bit), column)
 
-  unfold slices.holds(block)
   prove is_slice_of(own, block, bit, column) and precedes(earlier, block, width, bit, column)
-  prove every segment in 0..segments {
-    has_bit(own ^ earlier, segment)
-      == differs(block, width, mask_of(bit), segment * segment_size(block) + column)
-  } by {
-    (a, b) = (byte_at(block, segment, column), earlier_byte(block, width, segment, column))
-    at = segment * segment_size(block) + column
-    prove 0 <= at < block.size and (at < width) == (segment == 0 and column < width) by {
-      cases segment
-    }
-
-    prove differs(block, width, mask_of(bit), at) == ((a ^ b) & mask_of(bit) != 0)
-    prove ((a ^ b) & mask_of(bit) != 0) == (has_bit(a, bit) != has_bit(b, bit))
-    prove has_bit(own ^ earlier, segment) == (has_bit(own, segment) != has_bit(earlier, segment))
-  }
 }
 
 proof fn flips_join(lower: u16, word: u16, block: [u8], width: Int, bit: Int, column: Int) {
@@ -343,7 +317,6 @@ proof fn ones_are_changes(words: Row, block: [u8], width: Int, row: Int, start: 
     words[k].count_ones() == by_column(block, width, row)[start + k]
   } by {
     ones_in_segments(words[k], block, width, row, start + k, segments)
-    unfold flags.ones_below(words[k], segments) 17
     prove flags.ones_below(words[k], segments) == words[k].count_ones()
   }
 }

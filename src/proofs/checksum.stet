@@ -61,7 +61,6 @@ proof fn start_is_shifted(first: u32, bytes: [u8], size: Int) {
     prove Crc.register_after(~first, polynomial, bytes, size)
       == shifted(shifted(first, 8 * (size - 1)) ^ rest, 8)
     prove Crc.register_after(~u32(0), polynomial, bytes, size) == shifted(rest, 8)
-    crc.shift_bits_xor(shifted(first, 8 * (size - 1)), rest, polynomial, 8)
     crc.shift_bits_add(first, polynomial, 8 * (size - 1), 8)
   }
 }

@@ -109,9 +109,6 @@ proof fn tally_is_a_bound(tally: Tally, block: [u8], width: Int, positions: Int)
     tally_is_a_bound(tally, block, width, positions - 1)
     (counted, exact) = (in_lane(tally, positions - 1), in_block(block, width, positions - 1))
     more_changes_never_cost_less(block.size / width, counted, exact)
-    if counted == exact {
-      prove position_price(block.size / width, counted) == position_price(block.size / width, exact)
-    }
   }
 }
 
@@ -139,10 +136,6 @@ pub proof fn changes_are_priced(changes: Changes, block: [u8], width: Int, posit
   claim splits_into_bits(elements, changes)
     == (split_price(elements, counts, 8) < plane_price(:byte, elements, counts[whole_row]))
 
-  prove every bit in 0..8 {
-    smallest_size(:bit, elements, changes.bits[bit]) == plane_price(:bit, elements, counts[bit])
-  }
-
   prove every bits in 0..9 {
     1 + changes.bits[..bits].sum(count => smallest_size(:bit, elements, count))
       == split_price(elements, counts, bits)
@@ -158,7 +151,6 @@ pub proof fn position_is_priced(block: [u8], width: Int, position: Int) {
   claim format.byte_plane(plane).size == plane_price(:byte, plane.size, counts[whole_row])
   claim 1 + format.from_bit(plane, 0).size == split_price(plane.size, counts, 8)
 
-  unfold format.byte_plane(plane)
   bits_are_priced(block, width, position, 8)
 }
 
@@ -171,10 +163,7 @@ proof fn bits_are_priced(block: [u8], width: Int, position: Int, bits: Int) {
       + format.from_bit(plane, bits).size
     == 1 + format.from_bit(plane, 0).size
 
-  if bits > 0 {
-    bits_are_priced(block, width, position, bits - 1)
-    unfold format.bit_plane(plane, bits - 1)
-  }
+  if bits > 0 { bits_are_priced(block, width, position, bits - 1) }
 }
 
 proof fn positions_are_priced(block: [u8], width: Int, done: Int) {

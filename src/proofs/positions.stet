@@ -28,8 +28,6 @@ proof fn zeros_are_skipped(bytes: [u8], marked: [Bool], from: Int, to: Int) {
   require every i in 8 * from..8 * to { bit_at(bytes, i) == is_set(marked, i) }
 
   claim rank(marked, 8 * from) == rank(marked, 8 * to)
-
-  flags.rank_stays(marked, 8 * from, 8 * to)
 }
 
 proof fn word_gives_marks(bytes: [u8], marked: [Bool], at: Int) {
@@ -38,7 +36,6 @@ proof fn word_gives_marks(bytes: [u8], marked: [Bool], at: Int) {
 
   claim rank(marked, 8 * at + 64) == rank(marked, 8 * at) + bytes.load_le64(at).count_ones()
 
-  flags.word_has_bits(bytes, at)
   flags.word_gives_rank(marked, 8 * at, bytes.load_le64(at), 64)
   flags.ones_are_counted(bytes.load_le64(at))
 }
@@ -67,7 +64,6 @@ proof fn page_flags_are_counted(marked: [Bool], end: Int) {
     page_flags_are_counted(marked, end - 1)
     (before, after) = (page_flags(marked, end - 1), page_flags(marked, end))
     flags.rank_is_same(before, after, before.size)
-    unfold rank(after, after.size) 3
   }
 }
 
