@@ -185,6 +185,7 @@ pub fn comes_back(
 
   claim succeeds and restored == original
   claim never panics
+  claim terminates
 
   header = shrinker.shrink(original, crc.crc32c(0, original), edit out)
   read_back = Block { header: decode_header(header.encode()), body: out[..header.body_size] }

@@ -64,6 +64,7 @@ pub fn choose(original: [u8], edit slices: Slices) -> Arrangement? {
   }
 
   claim never panics
+  claim terminates
 
   slices.load(original)
   var tallies = [Tally {}; 9], trials = [Trial { size: 0 }; 9]
@@ -79,6 +80,8 @@ pub fn choose(original: [u8], edit slices: Slices) -> Arrangement? {
     invariant every i in 0..9 {
       trials[i].follows(tallies[i], slices.stages(), original, Width.all[i])
     }
+
+    decreases trials.sum(each => slices.stages() - each.stages)
 
     index = first_smallest(trials)
     width = Width.all[index]
