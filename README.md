@@ -60,31 +60,40 @@ It took under 6 MB of memory for a stream of 10 GB, and each further core adds a
 ## The format
 Each layer is described at the top of its file in src/: the file in archive.stet, a block's header
 in block.stet, its planes in body.stet and plan.stet, and a list of changes in positions.stet.
+format.stet defines a body byte for byte, for the proofs. saved/ has a shrunk file that every later
+version has to restore.
 
 ## How far to trust it
-**Proved**
-- Given how often a plane changes, the form that's chosen for it is the one whose size works out
-  smallest. Counting the changes, the formulas for those sizes and the choice of a block's width
-  are only tested.
-- A block is either made smaller or stored unchanged, and its header is 9 bytes, which read back as
-  they were written.
-- No header or body, however damaged, can crash the code that decodes a block. Cutting a file into
-  its blocks, sharing those among cores, and charting them, are only tested.
+**Proved,** for the vector code that ships, and for every block of up to 48 KiB
+- Shrinking a block and restoring it gives back exactly the same bytes, trailing ones included.
+  Neither step can crash or run forever (`block.comes_back`).
+- A block is kept in the smallest of the nine arrangements, and a tie goes to the narrowest. If none
+  is smaller than the block, it's stored unchanged. Its header is 9 bytes (`Shrinker.shrink`).
+- A block's body is the one that format.stet defines, so it doesn't depend on the blocks before it.
+- A *piece* is the four blocks that a core takes at once. Its blocks cover it in order, and only a
+  piece that isn't full has a short one. Given the CRC-32C of the input before the piece, each
+  header gets that of the input up to its block's end (`write_bodies` and `write_headers`).
+- Given those headers and bodies, the piece is restored exactly (`restore_blocks`).
+- No header or body, however damaged, can crash the code that decodes a header or restores a piece.
+- The chart's totals count each byte of a piece once, both as it was and as it's kept, and adding
+  one core's totals to another's loses none (`measure_blocks` and `Usage.add_all`).
+
+The proofs stop at a piece that's in memory. Reading the right bytes into it, passing offsets and
+checksums from one piece to the next, and writing it in the right place are only tested.
 
 **Checked on every run**
-- A block is written in exactly the size that was worked out for it, or the program stops. The
-  proofs about sizes rely on this.
-- A restored block is only written out if it matches the CRC-32C of the original up to its end.
-  That catches accidents, and not forgery.
+- A restored piece is only written out if it's whole, and each of its blocks matches the CRC-32C of
+  the original up to its end. That catches accidents, and not forgery.
 
 **Only tested**
-- Restoring gives back the original, at every width and with every kind of plane, including
-  trailing bytes and unusual floats. The vector code is compared with plain versions, and a script
-  runs 100 MB through the built program.
-- Each block keeps the smallest arrangement: its bytes equal the best that a slow, plain version
-  finds (src/plain.tests). A damaged body is refused exactly when that version refuses it.
-- Several cores write the same file, from a file or a pipe, and report a file's first problem.
-- Files that are cut short, extended or reordered are refused, and no flipped bit in a sample block
-  gives other data.
+- Whole files come back, and equal what a slow, plain version writes (src/plain.tests). Several
+  cores write the same file, from a file or a pipe. A script runs 100 MB through the built program.
+- The format hasn't changed. A file that the first version saved, with every width and every kind
+  of plane, restores to the same bytes. The proofs alone would let the writer, the reader and
+  format.stet change together.
+- Files that are cut short, extended or reordered are refused without a crash, and the first
+  problem is the one that's reported. A damaged body is refused exactly when the plain version
+  refuses it, and no flipped bit in a sample block gives other data.
 - After a kill, a power loss or a failing disk, an output file is the old one or the whole new one.
-- The chart's totals equal the sizes of the original and the shrunk file.
+  That's tried for both commands, on one core and on several, and while a long file is being synced.
+- Which row of the chart a byte goes under, the charts of widths and bits, and the printed text.
