@@ -198,6 +198,15 @@ test "blocks that are missing, repeated or swapped are refused" with scenarios {
   })
 }
 
+// After these first four bytes, zeros don't change a CRC-32C.
+test "a dump of -1 and then zeros isn't restored to another size" with scenarios {
+  with_tool(() => {
+    var file = shrunk(concat([[0xff; 4], List.filled(996, u8(0))]))
+    file[4 + 1] ^= 1
+    expect refusal(file) == "planes: the block at byte 4 doesn't match its checksum\n"
+  })
+}
+
 test "the chart of a dump" with scenarios {
   with_tool(() => {
     file = shrunk(concat([noise(block_size), dump([:noise, :flags, :steps, :constant], 8003)]))
