@@ -207,6 +207,55 @@ test "a dump of -1 and then zeros isn't restored to another size" with scenarios
   })
 }
 
+// Harm to a shrunk file that leaves its bodies alone. A block's number wraps around.
+type Mishap =
+  | flipped(block: u8, bit: u8)  // in its header
+  | lost(block: u8)
+  | repeated(block: u8)
+  | swapped(block: u8, other: u8)
+
+fn Mishap.done_to(self, file: [u8]) -> List<u8> {
+  edges = block_offsets(file) + [file.size]
+  count = edges.size - 1
+  var blocks = List.filled_by(count, i => copy file[edges[i]..edges[i + 1]])
+  match self {
+    :flipped(block, bit) => blocks[block % count][bit / 8 % header_size] ^= u8(1) << (bit % 8)
+    :lost(block) => _ = blocks.remove(block % count)
+    :repeated(block) => blocks.insert(block % count, copy blocks[block % count])
+    :swapped(block, other) => blocks.swap(block % count, other % count)
+  }
+
+  concat([file[..4], blocks.join([])])
+}
+
+type FewBlocks = Int where 0 <= it <= 5
+
+// Any bytes and then the complement of their CRC-32C leave it where no run of zeros changes it, so
+// this is the input that the CRC says least about.
+test "whatever a dump holds, a mishap is refused or does no harm" (
+  start: List<u8>,
+  full_blocks: FewBlocks,
+  zeros: u8,
+  end: List<u8>,
+  mishap: Mishap,
+) with scenarios {
+  set_time_limit(120s)
+  run_of_zeros = List.filled(full_blocks * block_size + zeros, u8(0))
+  original = concat([start, (~crc.crc32c(0, start)).le_bytes(), run_of_zeros, end])
+  with_tool(() => {
+    file = shrunk(original)
+    damaged = mishap.done_to(file)
+    write_file("in.bps", damaged)
+    outcome = run_command("restore in.bps out")
+    if outcome.exit_code == 0 {
+      is_original = contents("out") == original
+      expect is_original
+    } else {
+      expect outcome.exit_code == 1 and damaged != file and read_file("out") is none
+    }
+  })
+}
+
 test "the chart of a dump" with scenarios {
   with_tool(() => {
     file = shrunk(concat([noise(block_size), dump([:noise, :flags, :steps, :constant], 8003)]))
