@@ -28,6 +28,9 @@
 - When arrangements tie, the narrowest width wins, and a block that's no smaller is stored unchanged.
 - When `restore` writes to standard output or a pipe, it may have written some good blocks before it
   finds damage. Its exit code tells.
+- Files are written in version 2 of the format, which builds from before it refuse as not theirs.
+- Version 1 files are still restored, but rule 4 is weaker for them. If a dump starts with four bytes
+  of 0xff and then zeros, damage to the number of those zeros isn't noticed.
 - Data after the last block is refused, so shrunk files can't be joined with `cat`.
 - `chart` takes a shrunk file, and refuses the same ones as `restore`. It lists every width that was
   chosen, and draws the planes of the two commonest.

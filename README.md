@@ -60,8 +60,9 @@ It took under 6 MB of memory for a stream of 10 GB, and each further core adds a
 ## The format
 Each layer is described at the top of its file in src/: the file in archive.stet, a block's header
 in block.stet, its planes in body.stet and plan.stet, and a list of changes in positions.stet.
-format.stet defines a body byte for byte, for the proofs. saved/ has a shrunk file that every later
-version has to restore.
+format.stet defines a body byte for byte, for the proofs. Version 2 is written, and version 1, whose
+checksums leave out the length, is still read. saved/ has a file of each, which every later version
+has to restore.
 
 ## How far to trust it
 **Proved,** for the vector code that ships, and for every block of up to 48 KiB
@@ -72,7 +73,8 @@ version has to restore.
 - A block's body is the one that format.stet defines, so it doesn't depend on the blocks before it.
 - A *piece* is the four blocks that a core takes at once. Its blocks cover it in order, and only a
   piece that isn't full has a short one. Given the CRC-32C of the input before the piece, each
-  header gets that of the input up to its block's end (`write_bodies` and `write_headers`).
+  header gets that of the input up to its block's end, combined with a check of the length so far
+  (`write_bodies` and `write_headers`).
 - Given those headers and bodies, the piece is restored exactly (`restore_blocks`).
 - No header or body, however damaged, can crash the code that decodes a header or restores a piece.
 - The chart's totals count each byte of a piece once, both as it was and as it's kept, and adding
@@ -82,18 +84,19 @@ The proofs stop at a piece that's in memory. Reading the right bytes into it, pa
 checksums from one piece to the next, and writing it in the right place are only tested.
 
 **Checked on every run**
-- A restored piece is only written out if it's whole, and each of its blocks matches the CRC-32C of
-  the original up to its end. That catches accidents, and not forgery.
+- A restored piece is only written out if it's whole, and each of its blocks matches a checksum of
+  the original's bytes and length up to its end. That catches most accidents, and not forgery.
 
 **Only tested**
 - Whole files come back, and equal what a slow, plain version writes (src/plain.tests). Several
   cores write the same file, from a file or a pipe. A script runs 100 MB through the built program.
-- The format hasn't changed. A file that the first version saved, with every width and every kind
-  of plane, restores to the same bytes. The proofs alone would let the writer, the reader and
+- Old files can still be read. A saved file of each version, with every width and every kind of
+  plane, restores to the same bytes. The proofs alone would let the writer, the reader and
   format.stet change together.
 - Files that are cut short, extended or reordered are refused without a crash, and the first
   problem is the one that's reported. A damaged body is refused exactly when the plain version
-  refuses it, and no flipped bit in a sample block gives other data.
+  refuses it, and no flipped bit in a sample block gives other data. Nor does a flipped bit in a
+  header, or a block that's lost, repeated or moved, even among zeros that don't change the CRC.
 - After a kill, a power loss or a failing disk, an output file is the old one or the whole new one.
   That's tried for both commands, on one core and on several, and while a long file is being synced.
 - Which row of the chart a byte goes under, the charts of widths and bits, and the printed text.

@@ -8,7 +8,7 @@ part proofs/archive
 
 import cores
 import crc
-import ./block { Block, Damage, Header, Shrinker, block_size, header_size }
+import ./block { Block, Damage, Header, Shrinker, Version, block_size, header_size }
 import ./checksum { Shift }
 import ./positions { overrun }
 import ./regroup { Planes }
@@ -18,7 +18,8 @@ import ./turns
 import ./usage { Usage }
 
 // The last byte is the format's version.
-pub const signature: [u8] = ['B', 'P', 'S', 1]
+pub const signature: [u8] = ['B', 'P', 'S', 2]
+const first_signature: [u8] = ['B', 'P', 'S', 1]
 
 // Each core holds one piece, which bounds the memory that a file of any size takes.
 pub const piece_blocks = 4
@@ -83,6 +84,7 @@ fn shrink_pieces(input: Source, out: Sink) {
     sum = write_headers(
       edit headers,
       proof_only(original[..size]),
+      at,
       before.checksum,
       edit shrunk[start..end],
     )
@@ -128,10 +130,11 @@ fn write_bodies(
 }
 
 // Each header comes with the checksum of its own block, and is written with that of the input so
-// far. Returns the last of those.
+// far. Returns the last of those. The piece comes after `start` bytes of the input.
 fn write_headers(
   edit headers: [Header],
   original: ProofOnly<List<u8>>,
+  start: Size,
   previous_checksum: u32,
   edit blocks: [u8],
 ) -> u32 {
@@ -139,7 +142,7 @@ fn write_headers(
   proved require has_own_checksums(headers, original, 0) and blocks.size == shrunk_size(headers)
 
   claim is_piece(blocks, headers, original, previous_checksum)
-  claim has_headers(blocks, headers, headers.size) and blocks.size == shrunk_size(headers)
+  claim has_headers(blocks, headers, start, headers.size) and blocks.size == shrunk_size(headers)
   claim result == crc.crc32c_of(previous_checksum, original)
   claim never panics
 
@@ -151,7 +154,7 @@ fn write_headers(
     invariant has_own_checksums(headers, original, i)
 
     // A header only fills its gap.
-    invariant has_bodies(blocks, headers, original) and has_headers(blocks, headers, i)
+    invariant has_bodies(blocks, headers, original) and has_headers(blocks, headers, start, i)
 
     spec (earlier, written) = (headers, blocks)
     header = headers[i]
@@ -165,8 +168,8 @@ fn write_headers(
     )
     sum = shift.join(sum, header.checksum)
     headers[i].checksum = sum
-    blocks[at..at + header_size].copy_from(headers[i].encode())
-    proof gains_a_header(blocks, headers, written, earlier, original, i)
+    blocks[at..at + header_size].copy_from(headers[i].encode(start + i * block_size))
+    proof gains_a_header(blocks, headers, written, earlier, original, start, i)
     at += header_size + header.body_size
   }
 
@@ -175,7 +178,12 @@ fn write_headers(
 
 // The next piece to restore. Unless it's the first, its first header has been read, or as much of
 // it as there is.
-data Ahead { piece: Size = 0, start: Boundary = Boundary {}, header: List<u8> = [] }
+data Ahead {
+  piece: Size = 0,
+  start: Boundary = Boundary {},
+  header: List<u8> = [],
+  version: Version = :two,
+}
 
 locked port NextShrunk = turns.Baton<Ahead>
 
@@ -200,7 +208,7 @@ fn is_one_block(input: Source) -> Bool {
 
   var bytes = [u8(0); header_size]
   _ = input.read(signature.size, edit bytes)
-  block.decode_header(bytes).is_last() catch _ { true }
+  block.decode_header(bytes, 0, :two).is_last() catch _ { true }
 }
 
 fn restore_pieces(input: Source, out: Sink) {
@@ -348,8 +356,13 @@ fn refuse(piece: Piece, refusal: Refusal) {
 fn read_start(input: Source) -> Ahead {
   var bytes = [u8(0); 4 + header_size]
   size = input.read(0, edit bytes)
-  if not bytes[..size].starts_with(signature) { fail Refusal.not_shrunk }
-  Ahead { start: Boundary { offset: signature.size }, header: bytes[signature.size..size] }
+  version = version_of(bytes[..size]) else fail Refusal.not_shrunk
+  Ahead { start: Boundary { offset: signature.size }, header: bytes[signature.size..size], version }
+}
+
+fn version_of(file: [u8]) -> Version? {
+  if file.starts_with(signature) { return :two }
+  if file.starts_with(first_signature) { :one } else { none }
 }
 
 // Reads the next piece's blocks into the start of `bytes`, or returns none after the last.
@@ -371,7 +384,9 @@ fn read_piece(input: Source, edit bytes: [u8]) -> Piece? {
       invariant piece.problem is none and are_in_order(piece.headers)
 
       if extra < header_size { fail Refusal.cut_short(offset + size) }
-      header = block.decode_header(bytes[size..size + header_size]) catch damage {
+      encoded = bytes[size..size + header_size]
+      original_start = piece.number * piece_size + piece.headers.size * block_size
+      header = block.decode_header(encoded, original_start, ahead.version) catch damage {
         fail Refusal.damaged(offset + size, damage)
       }
 
@@ -394,6 +409,7 @@ fn read_piece(input: Source, edit bytes: [u8]) -> Piece? {
       piece: piece.number + 1,
       start: next,
       header: bytes[size..size + extra],
+      version: ahead.version,
     })
   }
 

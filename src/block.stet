@@ -4,7 +4,7 @@
 //   1 byte   the width of an element, or 0 if the body is the block as it was
 //   2 bytes  the size of the block as it was
 //   2 bytes  the size of the body
-//   4 bytes  the checksum
+//   4 bytes  the checksum, exclusive-ored with `length_check`
 
 import crc
 import ./body
@@ -21,6 +21,12 @@ pub const header_size = 9
 
 pub type BlockSize = Int where 0 <= it <= block_size
 
+// How many bytes of the input come before a block.
+pub type Start = Int where 0 <= it <= 1 << 62
+
+// Only `two` is written. It differs from `one` in having a `length_check`.
+pub type Version = one | two
+
 pub table Damage | message: Str {
   bad_header     | "has an impossible header"
   bad_planes     | "has impossible planes"
@@ -28,8 +34,7 @@ pub table Damage | message: Str {
 }
 
 // `width` is none for a block that's stored unchanged. `checksum` is the CRC-32C of the input from
-// its start to the end of this block, so a block that's missing, repeated or out of order is
-// noticed too.
+// its start to the end of this block.
 pub data Header { width: Width?, original_size: BlockSize, body_size: BlockSize, checksum: u32 }
 
 pub data Block { header: Header, body: [u8] }
@@ -44,26 +49,33 @@ pub spec fn Header.keeps(self, bytes: [u8], original: [u8]) -> Bool {
   }
 }
 
-pub spec fn Header.encoded(self) -> [u8] {
+// The CRC-32C of the input's length up to the end of a block, as 8 bytes. After some inputs, such
+// as four bytes of 0xff, no number of zeros changes the input's own CRC. That alone would let a
+// size be damaged, or a block be lost or repeated.
+fn length_check(start: Start, size: BlockSize) -> u32 {
+  crc.crc32c(0, u64(start + size).le_bytes())
+}
+
+pub spec fn Header.encoded(self, start: Start) -> [u8] {
   claim result.size == header_size
 
   [u8(@width?.bytes else 0)]
     + u16(@original_size).le_bytes()
     + u16(@body_size).le_bytes()
-    + @checksum.le_bytes()
+    + (@checksum ^ length_check(start, @original_size)).le_bytes()
 }
 
-pub fn Header.encode(self) -> List<u8> {
-  claim result.size == header_size and result == @encoded()
+pub fn Header.encode(self, start: Start) -> List<u8> {
+  claim result.size == header_size and result == @encoded(start)
 
   var bytes: List<u8> = [u8(@width?.bytes else 0)]
   bytes.put_le16(u16(@original_size))
   bytes.put_le16(u16(@body_size))
-  bytes.put_le32(@checksum)
+  bytes.put_le32(@checksum ^ length_check(start, @original_size))
   bytes
 }
 
-pub fn decode_header(bytes: [u8]) -> Header {
+pub fn decode_header(bytes: [u8], start: Start, version: Version) -> Header {
   require bytes.size == header_size
 
   claim never panics
@@ -74,18 +86,28 @@ pub fn decode_header(bytes: [u8]) -> Header {
   is_stored = bytes[0] == 0 and body_size == original_size
   is_shrunk = width is not none and body_size < original_size
   if not (is_stored or is_shrunk) { fail Damage.bad_header }
-  Header { width, original_size, body_size, checksum: bytes.load_le32(5) }
+
+  check = if version is :one { 0 } else { length_check(start, original_size) }
+  Header { width, original_size, body_size, checksum: bytes.load_le32(5) ^ check }
 }
 
 // Every header that `shrink` can make reads back the same.
-pub proof fn header_reads_back(header: Header) {
+pub proof fn header_reads_back(header: Header, start: Start) {
   require if header.width is none {
     header.body_size == header.original_size
   } else {
     header.body_size < header.original_size
   }
 
-  claim decode_header(header.encode()) == header
+  claim decode_header(header.encode(start), start, :two) == header
+
+  check = length_check(start, header.original_size)
+  prove header.encode(start).load_le32(5) == header.checksum ^ check
+  check_comes_off(header.checksum, check)
+}
+
+proof fn check_comes_off(checksum: u32, check: u32) {
+  claim (checksum ^ check) ^ check == checksum by bits
 }
 
 // Room to shrink a block, which is made once and used for many.
@@ -188,6 +210,8 @@ pub fn comes_back(
   claim terminates
 
   header = shrinker.shrink(original, crc.crc32c(0, original), edit out)
-  read_back = Block { header: decode_header(header.encode()), body: out[..header.body_size] }
+  proof header_reads_back(header, 0)
+  decoded = decode_header(header.encode(0), 0, :two)
+  read_back = Block { header: decoded, body: out[..header.body_size] }
   read_back.restore(0, edit room, edit restored)
 }

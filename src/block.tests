@@ -7,11 +7,12 @@ test "a block is the plain version's, byte for byte, and comes back" (
   others: List<Habit>,
   size: u16,
   seed: u64,
+  start: Start,
 ) {
   original = dump([first] + others.first_items(23), size % 4000, seed)
   block = shrunk(original)
   expect (block.header.width?.bytes else 0, block.body) == plain.shrink(original)
-  expect decode_header(block.header.encode()) == block.header
+  expect decode_header(block.header.encode(start), start, :two) == block.header
   expect original_of(block.block()) == original
 }
 
@@ -110,7 +111,7 @@ test "noise is stored unchanged" {
 }
 
 fn restored(bytes: [u8]) -> List<u8> {
-  header = decode_header(bytes[..header_size])
+  header = decode_header(bytes[..header_size], 0, :two)
   if header.body_size != bytes.size - header_size { fail Damage.bad_header }
   original_of(Block { header, body: bytes[header_size..] })
 }
@@ -120,7 +121,7 @@ test "no flipped bit gives other data" {
   original = dump([:flags, :steps, :constant, :noise], 403)
   block = shrunk(original)
   bit = each(0..8)
-  var bytes = block.header.encode() + block.body
+  var bytes = block.header.encode(0) + block.body
   for at in 0..bytes.size {
     bytes[at] ^= u8(1) << bit
     expect (restored(bytes) catch _ { copy original }) == original
@@ -128,9 +129,11 @@ test "no flipped bit gives other data" {
   }
 }
 
+fn decoded(bytes: [u8]) -> Header { decode_header(bytes, 0, each(Version.all)) }
+
 test "an impossible header is refused" {
-  expect decode_header([5, 9, 0, 2, 0, 0, 0, 0, 0]) fails :bad_header     // No such width is tried.
-  expect decode_header([0, 9, 0, 8, 0, 0, 0, 0, 0]) fails :bad_header     // It isn't all stored.
-  expect decode_header([1, 9, 0, 9, 0, 0, 0, 0, 0]) fails :bad_header     // It isn't smaller.
-  expect decode_header([1, 1, 0xc0, 2, 0, 0, 0, 0, 0]) fails :bad_header  // It's over 48 KiB.
+  expect decoded([5, 9, 0, 2, 0, 0, 0, 0, 0]) fails :bad_header     // No such width is tried.
+  expect decoded([0, 9, 0, 8, 0, 0, 0, 0, 0]) fails :bad_header     // It isn't all stored.
+  expect decoded([1, 9, 0, 9, 0, 0, 0, 0, 0]) fails :bad_header     // It isn't smaller.
+  expect decoded([1, 1, 0xc0, 2, 0, 0, 0, 0, 0]) fails :bad_header  // It's over 48 KiB.
 }

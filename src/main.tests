@@ -46,32 +46,58 @@ fn refusal(file: [u8]) -> Text {
   outcome.stderr
 }
 
+// Each checksum is the input's CRC-32C, and then that of its length.
 test "the file's format, worked by hand" with scenarios {
   with_tool(() => {
-    expect shrunk([]) == concat(["BPS", [1], [0, 0, 0, 0, 0, 0, 0, 0, 0]])
+    expect shrunk([]) == concat(["BPS", [2], [0, 0, 0, 0, 0], u32(0x8c28_b28a).le_bytes()])
 
     // 0xe3069283 is the published CRC-32C of these digits.
-    expect shrunk("123456789")
-      == concat(["BPS", [1], [0, 9, 0, 9, 0, 0x83, 0x92, 0x06, 0xe3], "123456789"])
+    digits = u32(0xe306_9283 ^ 0x872f_cb77).le_bytes()
+    expect shrunk("123456789") == concat(["BPS", [2], [0, 9, 0, 9, 0], digits, "123456789"])
 
     // 0x8a9136aa is the published CRC-32C of 32 zeros, which are one constant plane.
-    expect shrunk(List.filled(32, u8(0)))
-      == concat(["BPS", [1], [1, 32, 0, 2, 0, 0xaa, 0x36, 0x91, 0x8a], [1, 0]])
+    zeros = u32(0x8a91_36aa ^ 0x8128_d713).le_bytes()
+    expect shrunk(List.filled(32, u8(0))) == concat(["BPS", [2], [1, 32, 0, 2, 0], zeros, [1, 0]])
+  })
+}
+
+test "the first version's format, worked by hand" with scenarios {
+  with_tool(() => {
+    expect restored(concat(["BPS", [1], [0, 0, 0, 0, 0, 0, 0, 0, 0]])) == []
+    expect restored(concat(["BPS", [1], [0, 9, 0, 9, 0, 0x83, 0x92, 0x06, 0xe3], "123456789"]))
+      == "123456789".bytes
+    expect restored(concat(["BPS", [1], [1, 32, 0, 2, 0, 0xaa, 0x36, 0x91, 0x8a], [1, 0]]))
+      == List.filled(32, u8(0))
+  })
+}
+
+test "a file whose version is damaged is refused" with scenarios {
+  with_tool(() => {
+    file = shrunk("123456789")
+    for version in [u8(0), 3] {
+      expect refusal(concat(["BPS", [version], file[4..]]))
+        == "planes: this isn't a file that planes shrank\n"
+    }
+
+    mismatch = "planes: the block at byte 4 doesn't match its checksum\n"
+    expect refusal(concat(["BPS", [1], file[4..]])) == mismatch
+    expect refusal(concat(["BPS", [2], version1[4..]])) == mismatch
   })
 }
 
 const version1: [u8] = embed "../saved/version1.bps"
+const version2: [u8] = embed "../saved/version2.bps"
 
-test "a file that the first version saved is restored" with scenarios {
+test "the file that each version saved is restored" with scenarios {
   with_tool(() => {
-    expect codec.hex(sha256.sha256(restored(version1)))
+    expect codec.hex(sha256.sha256(restored(each(version1, version2))))
       == "0dadbb363ffcad09159e13d205381e4d9365e6e33940902c4c639e52b23dd556"
   })
 }
 
-test "that file has every width and every kind of plane" with scenarios {
+test "those files have every width and every kind of plane" with scenarios {
   with_tool(() => {
-    write_file("in.bps", version1)
+    write_file("in.bps", each(version1, version2))
     lines = run_command("chart in.bps").stdout.lines().map(line => "{line.trim()}")
     expect lines[0] == "499,525 bytes are kept in 57,018 (11.4%)"
     for kind in usage.Kind.all { expect lines.any(line => line.starts_with(kind.label)) }
@@ -151,12 +177,13 @@ fn block_offsets(file: [u8]) -> List<Int> {
 test "a file that's cut at the edge of any header is refused, from a file or a pipe"
     with scenarios {
   set_time_limit(120s)
-  offset = block_offsets(version1)[each(0..11)]
+  file = each(version1, version2)
+  offset = block_offsets(file)[each(0..11)]
   with_tool(() => {
     message = "planes: the file is cut short, in the block at byte {offset}\n"
     for extra in [0, 1, header_size - 1, header_size, header_size + 1] {
-      expect refusal(version1[..offset + extra]) == message
-      expect run_command("restore - out", input: version1[..offset + extra])
+      expect refusal(file[..offset + extra]) == message
+      expect run_command("restore - out", input: file[..offset + extra])
         == CommandResult { exit_code: 1, stderr: message }
     }
   })
@@ -349,7 +376,8 @@ test "several cores give the same file, from a file or a pipe and to any output"
   original = uneven_dump(5)
   with_tool(() => {
     file = shrunk(original)
-    expect file.load_le32(file.size - 3 - 4) == crc.crc32c(0, original)
+    length_check = crc.crc32c(0, u64(original.size).le_bytes())
+    expect file.load_le32(file.size - 3 - 4) == crc.crc32c(0, original) ^ length_check
     expect restored(file) == original
 
     main_host()

@@ -7,14 +7,15 @@ const widths = [1, 2, 3, 4, 6, 8, 12, 16, 24]
 pub type Refused {}
 
 pub fn file(original: [u8]) -> List<u8> {
-  var out: List<u8> = ['B', 'P', 'S', 1]
+  var out: List<u8> = ['B', 'P', 'S', 2]
   for start in 0..=original.size by 49_152 {
     block = original[start..].first_items(49_152)
     (width, body) = shrink(block)
     out.push(u8(width))
     out.put_le16(u16(block.size))
     out.put_le16(u16(body.size))
-    out.put_le32(crc.crc32c(0, original[..start + block.size]))
+    end = start + block.size
+    out.put_le32(crc.crc32c(0, original[..end]) ^ crc.crc32c(0, u64(end).le_bytes()))
     out.extend(body)
   }
 

@@ -2,14 +2,16 @@
 # The built program, $PROGRAM, restores the files in saved/ with its real vector instructions.
 set -eu
 
-saved="$(dirname "$0")/../saved/version1.bps"
+saved="$(dirname "$0")/../saved"
 digest=0dadbb363ffcad09159e13d205381e4d9365e6e33940902c4c639e52b23dd556
 
 for cores in 1 3; do
-  STET_CORES=$cores "$PROGRAM" restore "$saved" original
-  test "$(sha256sum < original)" = "$digest  -"
-  cat "$saved" | STET_CORES=$cores "$PROGRAM" restore - - | cmp - original
+  for file in "$saved/version1.bps" "$saved/version2.bps"; do
+    STET_CORES=$cores "$PROGRAM" restore "$file" original
+    test "$(sha256sum < original)" = "$digest  -"
+    cat "$file" | STET_CORES=$cores "$PROGRAM" restore - - | cmp - original
+  done
 
   # Unlike the checks above, this one may change with a new version of the format.
-  STET_CORES=$cores "$PROGRAM" shrink original - | cmp - "$saved"
+  STET_CORES=$cores "$PROGRAM" shrink original - | cmp - "$saved/version2.bps"
 done
