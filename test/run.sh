@@ -28,6 +28,12 @@ grep -q 'would overwrite the input' message
 cmp noise restored
 "$PROGRAM" shrink - noise.bps < noise
 
+# Nor is it written over as standard output.
+code=0
+"$PROGRAM" shrink noise - 1<> noise 2> message || code=$?
+cmp noise restored
+test "$code" -eq 2
+
 # A long file is synced as it's written, on any number of cores, however small it shrank.
 head -c 40000000 /dev/zero > zeros
 for cores in 1 2 7; do
