@@ -1,0 +1,78 @@
+#!/usr/bin/env python3
+# The built program, $PROGRAM, never writes to the file that it's reading, however each is given.
+import itertools
+import os
+import socket
+import subprocess
+from pathlib import Path
+
+# Each is an operand, and what the shell does first. The input has a hard and a symbolic link.
+INPUTS = [
+    ("{}", ""),
+    ("{}.hard", ""),
+    ("{}.soft", ""),
+    ("-", "exec < {};"),
+    ("-", "exec <> {};"),
+    ("-", "exec < {}; dd bs=1 count=1 > /dev/null 2>&1;"),
+    ("/dev/stdin", "exec < {};"),
+    ("/dev/fd/3", "exec 3< {};"),
+]
+PRINTED = [("-", "exec >> {};"), ("-", "exec 1<> {};")]
+OUTPUTS = PRINTED + [
+    ("{}", ""),
+    ("{}.hard", ""),
+    ("{}.soft", ""),
+    ("/dev/stdout", "exec >> {};"),
+    ("/dev/fd/4", "exec 4<> {};"),
+]
+
+program = os.environ["PROGRAM"]
+shrunk = subprocess.check_output([program, "shrink", "-", "-"], input=b"readings" * 100)
+
+
+def make(name, contents):
+    for path in [name, f"{name}.hard", f"{name}.soft"]:
+        Path(path).unlink(missing_ok=True)
+    Path(name).write_bytes(contents)
+    os.symlink(name, f"{name}.soft")
+
+
+def shell_line(command, source, target, target_file):
+    operands = source[0].format("mine")
+    if command != "chart":
+        operands += " " + target[0].format(target_file)
+    setup = source[1].format("mine") + target[1].format(target_file)
+    return f'{setup} "$PROGRAM" {command} {operands}'
+
+
+def run(line):
+    make("mine", shrunk)
+    os.link("mine", "mine.hard")
+    make("other", b"")
+    outcome = subprocess.run(line, shell=True, stderr=subprocess.PIPE, text=True)
+    is_kept = all(Path(path).read_bytes() == shrunk for path in ["mine", "mine.hard"])
+    return outcome.returncode, outcome.stderr, is_kept
+
+
+wrong = []
+for command, targets in [("shrink", OUTPUTS), ("restore", OUTPUTS), ("chart", PRINTED)]:
+    for source, target in itertools.product(INPUTS, targets):
+        line = shell_line(command, source, target, "mine")
+        if run(line) != (2, "planes: the output would overwrite the input\n", True):
+            wrong.append(line)
+
+# Another file is accepted in all the same ways.
+for source, target in itertools.product(INPUTS, OUTPUTS):
+    line = shell_line("shrink", source, target, "other")
+    if run(line) != (0, "", True):
+        wrong.append(line)
+
+assert not wrong, f"{len(wrong)} went wrong, such as: {wrong[0]}"
+
+# So is a socket that's both input and output, since what's written to it isn't what's read.
+ours, theirs = socket.socketpair()
+ours.sendall(shrunk)
+ours.shutdown(socket.SHUT_WR)
+subprocess.run([program, "restore", "-", "-"], stdin=theirs, stdout=theirs, check=True)
+theirs.close()
+assert ours.makefile("rb").read() == b"readings" * 100
