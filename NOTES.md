@@ -19,9 +19,12 @@
    the program.
 5. A run that fails leaves my files as they were.
 6. The chart accounts for every byte of the shrunk file.
+7. A command never writes to the file that it's reading, even through a link or a redirection.
 
 ## Other rules that a user would notice
 - `shrink` and `restore` print nothing when they succeed.
+- `planes shrink dump - > dump` is refused, but the shell has emptied the dump by then. And an input
+  that comes through a pipe can't be recognized, so `cat dump | planes shrink - dump` replaces it.
 - `shrink` always writes its output, even if the headers make it larger than the input.
 - If the input is a file that's still growing, only what it held at the start is shrunk.
 - The original's name, times and permissions aren't kept.

@@ -20,21 +20,23 @@ Command is cli.Cli
 
 type OutputIsInput {}
 
-fn open_input(input: cli.FileOrDash, output: cli.FileOrDash) -> Source {
-  to = output.path() else return source.open(input.path())
-  if input.path() is some(from) and io.is_same_file(from, to) { fail OutputIsInput {} }
+// `output` is none for standard output. Either stream may be redirected to the other's file.
+fn open_input(input: cli.FileOrDash, output: Path?) -> Source {
+  // Opening a named pipe would wait, so two names are compared first.
+  if input.path() is some(from) and output is some(to) and io.is_same_file(from, to) {
+    fail OutputIsInput {}
+  }
 
-  // Standard input may be redirected from the output.
   opened = source.open(input.path())
-  if input.path() is none and opened.is_file_at(to) { fail OutputIsInput {} }
+  if opened.is_stored_at(output else "/dev/stdout") { fail OutputIsInput {} }
   opened
 }
 
 fn run(command: Command) {
   match command {
-    :shrink(input, output) => archive.shrink(open_input(input, output), output.path())
-    :restore(input, output) => archive.restore(open_input(input, output), output.path())
-    :chart(input) => io.write_stdout(chart.draw(archive.measure(source.open(input.path()))))
+    :shrink(input, output) => archive.shrink(open_input(input, output.path()), output.path())
+    :restore(input, output) => archive.restore(open_input(input, output.path()), output.path())
+    :chart(input) => io.write_stdout(chart.draw(archive.measure(open_input(input, none))))
   }
 }
 

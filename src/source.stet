@@ -26,10 +26,11 @@ fn true_size(file: io.File) -> Size? {
   if (file.read_at(stat.size - 1, edit last) catch _ { 0 }) == 1 { stat.size } else { none }
 }
 
-pub fn Source.is_file_at(self, path: Path) -> Bool {
-  file = @file else return false
-  stat = file.stat()
-  stat.kind is :file and io.stat(path) is some(other) and stat.is_same_file(other)
+// Whether the path leads to the file or disk that's being read. A terminal or a socket doesn't
+// count, since writing to one doesn't change what's read from it.
+pub fn Source.is_stored_at(self, path: Path) -> Bool {
+  stat = if @file is some(file) { file.stat() } else { io.stat("/dev/stdin") else return false }
+  stat.kind is :file | :block_device and io.stat(path) is some(other) and stat.is_same_file(other)
 }
 
 // Fills `into` from offset `at`, and returns how many bytes that took. It's fewer only at the end.
