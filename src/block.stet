@@ -102,7 +102,6 @@ pub proof fn header_reads_back(header: Header, start: Start) {
   claim decode_header(header.encode(start), start, :two) == header
 
   check = length_check(start, header.original_size)
-  prove header.encode(start).load_le32(5) == header.checksum ^ check
   check_comes_off(header.checksum, check)
 }
 
