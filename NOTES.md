@@ -1,6 +1,18 @@
 # Notes
 
 ## Open questions about the spec
+- **What if the input is rewritten while it's being shrunk?** Unless it gets shorter, the run
+  succeeds, as `cp` would, and keeps a mix of the old bytes and the new. Refusing any file whose
+  time changed would catch that, but would also refuse a dump that's only growing.
+- **Is a CRC enough for rule 4?** If each record of a dump ends with its own CRC-32C, the checksum
+  can't tell one record from another. So two such files that are stored unchanged can be spliced at
+  the edge of a record, and restore as a mix. A stronger hash would need another version of the
+  format.
+- **Should a private dump give a private output?** A new output gets the usual permissions, so
+  others may be able to read it. `gzip` copies the input's.
+- **Should Ctrl-C clean up?** Any signal leaves the partial output in a hidden file,
+  `.NAME.*.saving~`, until the next run with that output removes it. Catching signals would remove
+  it at once.
 - **What is "a list of changes"?** It could list where a plane differs from its usual value, or from
   the element before. This program does the second, which also suits readings that drift. A lone
   spike costs two entries.
@@ -8,8 +20,9 @@
   integers and floats, alone, in pairs and in threes.
 - **What if the disk fails just after the output has taken its name?** The old file can't be brought
   back by then, so this is the one exception to rule 5. The output is whole, the exit code is 2, and
-  for a plain file the message says that it was written.
-- **May an output replace a file that exists?** It does, as with `cp`, unless that file is the input.
+  for a plain file the message says that it was written. Through a symbolic link it doesn't.
+- **May an output replace a file that exists?** It does, as with `cp`, unless that file is the
+  input.
 
 ## Rules that must always hold
 1. I get back exactly the bytes that I shrank, including trailing bytes and odd float patterns.
@@ -28,12 +41,13 @@
 - `shrink` always writes its output, even if the headers make it larger than the input.
 - If the input is a file that's still growing, only what it held at the start is shrunk.
 - The original's name, times and permissions aren't kept.
-- When arrangements tie, the narrowest width wins, and a block that's no smaller is stored unchanged.
+- When arrangements tie, the narrowest width wins, and a block that's no smaller is stored
+  unchanged.
 - When `restore` writes to standard output or a pipe, it may have written some good blocks before it
   finds damage. Its exit code tells.
 - Files are written in version 2 of the format, which builds from before it refuse as not theirs.
-- Version 1 files are still restored, but rule 4 is weaker for them. If a dump starts with four bytes
-  of 0xff and then zeros, damage to the number of those zeros isn't noticed.
+- Version 1 files are still restored, but rule 4 is weaker for them. If a dump starts with four
+  bytes of 0xff and then zeros, damage to the number of those zeros isn't noticed.
 - Data after the last block is refused, so shrunk files can't be joined with `cat`.
 - `chart` takes a shrunk file, and refuses the same ones as `restore`. It lists every width that was
   chosen, and draws the planes of the two commonest.

@@ -81,7 +81,8 @@ has to restore.
   one core's totals to another's loses none (`measure_blocks` and `Usage.add_all`).
 
 The proofs stop at a piece that's in memory. Reading the right bytes into it, passing offsets and
-checksums from one piece to the next, and writing it in the right place are only tested.
+checksums from one piece to the next, and writing it in the right place are only tested. So is how
+well the checksum notices damage, and NOTES.md has two cases that it misses.
 
 **Checked on every run**
 - A restored piece is only written out if it's whole, and each of its blocks matches a checksum of
