@@ -380,8 +380,7 @@ test "several cores give the same file, from a file or a pipe and to any output"
     expect file.load_le32(file.size - 3 - 4) == crc.crc32c(0, original) ^ length_check
     expect restored(file) == original
 
-    main_host()
-      .run_function(() => file_details.make_symlink("linked", "link") catch _ { panic("no link") })
+    make_link("linked", "link")
     expect run_command("shrink - link", input: original) == CommandResult {}
     expect contents("linked") == file
     expect run_command("restore - link", input: file) == CommandResult {}
@@ -450,7 +449,7 @@ fn fail_each_call(command: Str, expected: [u8]) {
     if outcome.exit_code == 0 {
       expect contents("out") == expected
     } else {
-      is_written = outcome.stderr.contains("(written, but a power loss could undo that)")
+      is_written = outcome.stderr.contains(written_note)
       expect has_failed and outcome.exit_code == 2
       expect contents("out") == if is_written { expected } else { "old".bytes }
     }
@@ -486,5 +485,23 @@ test "a sync that fails while a long file is being written fails the run" with s
     expect run_command("restore dump.bps out") == CommandResult {}
     scenarios.power_loss()
     expect contents("out") == original
+  })
+}
+
+const written_note = "(written, but a power loss could undo that)"
+
+fn make_link(target: Path, at: Path) {
+  main_host().run_function(() => file_details.make_symlink(target, at) catch e { panic("{e}") })
+}
+
+test "a failure just after a linked file is replaced says that it was written" with scenarios {
+  with_tool(() => {
+    file = shrunk("123456789")
+    write_file("out", "old")
+    make_link("out", "link")
+    main_host().edit_disk(disk => { disk.syncs_before_failure = 1 })
+    outcome = run_command("shrink dump link")
+    expect contents("out") == file and outcome.exit_code == 2
+    expect outcome.stderr == "planes: \"out {written_note}\": the system reported an error\n"
   })
 }
