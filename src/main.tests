@@ -3,8 +3,8 @@ import codec
 import crc
 import file_details
 import server/scenarios {
-  CommandResult, check_all_or_nothing, main_host, read_file, read_file_bytes, run_command,
-  write_file,
+  CommandResult, check_all_or_nothing, main_host, read_file, read_file_bytes, remove_file,
+  run_command, write_file,
 }
 import sha256
 import ./block { block_size, header_size }
@@ -436,27 +436,58 @@ fn file_names() -> List<Text> {
   main_host().run_function(() => io.list_names(".") catch _ { panic("the folder can be listed") })
 }
 
-// Runs the command with each of its calls to the disk failing in turn, until it makes no more.
-fn fail_each_call(command: Str, expected: [u8]) {
+const written_note = "(written, but a power loss could undo that)"
+
+fn make_link(target: Path, at: Path) {
+  main_host().run_function(() => file_details.make_symlink(target, at) catch e { panic("{e}") })
+}
+
+// Makes links to the file "out", and returns one of the ways to name it.
+fn each_name_for_out() -> Text {
+  write_file("sub/other", "")
+  make_link("out", "link")
+  make_link("../link", "sub/chain")
+  each("out", "sub/../out", "link", "sub/chain")
+}
+
+fn set_out(contents: Str?) {
+  if contents is some(text) { write_file("out", text) } else { remove_file("out") }
+}
+
+fn other_names() -> List<Text> { file_names().filter(name => name != "out") }
+
+// Runs the command with each of its calls to the disk failing in turn, until it makes no more. Each
+// time, "out" starts with the contents `before`.
+fn fail_each_call(command: Str, expected: [u8], before: Str? = "old") {
   var calls = 0
   loop {
-    write_file("out", "old")
-    names = file_names()
+    set_out(before)
+    names = other_names()
     main_host().edit_disk(disk => { disk.failing_calls = [calls] })
     outcome = run_command(command)
     has_failed = main_host().edit_disk(disk => replace(edit disk.failing_calls, []).is_empty())
-    expect file_names() == names
-    if outcome.exit_code == 0 {
+    expect other_names() == names
+    expect outcome.exit_code == 0 or (has_failed and outcome.exit_code == 2)
+    if outcome.exit_code == 0 or outcome.stderr.contains(written_note) {
       expect contents("out") == expected
     } else {
-      is_written = outcome.stderr.contains(written_note)
-      expect has_failed and outcome.exit_code == 2
-      expect contents("out") == if is_written { expected } else { "old".bytes }
+      expect read_file_bytes("out") == before.map(text => copy text.bytes)
     }
 
     if not has_failed { return }
     calls += 1
   }
+}
+
+test "however the output is named, a failure says that it was written exactly when it was"
+    with scenarios {
+  set_time_limit(120s)
+  with_tool(() => {
+    file = shrunk("123456789")
+    (output, before) = (each_name_for_out(), each(some("old"), none))
+    fail_each_call("shrink dump {output}", file, before)
+    fail_each_call("restore dump.bps {output}", "123456789", before)
+  })
 }
 
 test "a failed read or write on any core leaves the old output, and no other file" with scenarios {
@@ -486,12 +517,6 @@ test "a sync that fails while a long file is being written fails the run" with s
     scenarios.power_loss()
     expect contents("out") == original
   })
-}
-
-const written_note = "(written, but a power loss could undo that)"
-
-fn make_link(target: Path, at: Path) {
-  main_host().run_function(() => file_details.make_symlink(target, at) catch e { panic("{e}") })
 }
 
 test "a failure just after a linked file is replaced says that it was written" with scenarios {

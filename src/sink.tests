@@ -43,3 +43,30 @@ test "whatever fails while a file is synced as it grows, it's the old one or the
   Disk.restart(Sim.below(9))
   expect Fs.files["out"] == whole or (not is_done and Fs.files["out"] == "old".bytes)
 }
+
+// A network disk can make a rename and still report that it failed.
+fn write_with_failing_rename(is_renamed: Bool) {
+  with Helper = new_helper() {
+    fill("out", true, out => {
+      out.write(0, "new")
+      if is_renamed and out is :draft(file, _) { expect Disk.publish(file, false, true) is :done }
+      Disk.publish.answer_next(each(:failed(:other), :timed_out))
+      out.end()
+    })
+  }
+}
+
+test "after a rename fails, the failure says that the file was written exactly when it was" {
+  Fs.files["out"] = copy "old".bytes
+  if each(false, true) {
+    expect write_with_failing_rename(true) fails io.Error {
+      path: "out (written, but a power loss could undo that)",
+      ..,
+    }
+
+    expect Fs.files["out"] == "new".bytes
+  } else {
+    expect write_with_failing_rename(false) fails io.Error { path: "out", .. }
+    expect Fs.files["out"] == "old".bytes
+  }
+}
