@@ -18,9 +18,6 @@
   spike costs two entries.
 - **Which widths are "several"?** 1, 2, 3, 4, 6, 8, 12, 16 and 24 bytes, which covers the usual
   integers and floats, alone, in pairs and in threes.
-- **What if the disk fails just after the output has taken its name?** The old file can't be brought
-  back by then, so this is the one exception to rule 5. The output is whole, the exit code is 2, and
-  for a plain file the message says that it was written. Through a symbolic link it doesn't.
 - **May an output replace a file that exists?** It does, as with `cp`, unless that file is the
   input.
 
@@ -30,12 +27,18 @@
 3. A block that can't be shrunk is stored unchanged, and costs me only a small fixed header.
 4. A damaged or incomplete file is refused. It isn't restored to other data, and it doesn't crash
    the program.
-5. A run that fails leaves my files as they were.
+5. A run that fails leaves my files as they were. The one exception is a disk that fails just after
+   the output has taken its name. The output is then whole, and the exit code is 2.
 6. The chart accounts for every byte of the shrunk file.
 7. A command never writes to the file that it's reading, even through a link or a redirection.
+8. When a failed run has replaced my file, its message says so, even through a link. It says
+   "written, but a power loss could undo that", and never while the old file is still there.
 
 ## Other rules that a user would notice
 - `shrink` and `restore` print nothing when they succeed.
+- A failure to write through a symbolic link names the file that the link leads to.
+- If the disk fails during the rename, and then can't even say which file has the name, the message
+  says "it may have been replaced".
 - `planes shrink dump - > dump` is refused, but the shell has emptied the dump by then. And an input
   that comes through a pipe can't be recognized, so `cat dump | planes shrink - dump` replaces it.
 - `shrink` always writes its output, even if the headers make it larger than the input.

@@ -100,5 +100,7 @@ well the checksum notices damage, and NOTES.md has two cases that it misses.
   header, or a block that's lost, repeated or moved, even among zeros that don't change the CRC.
 - After a kill, a power loss or a failing disk, an output file is the old one or the whole new one.
   That's tried for both commands, on one core and on several, and while a long file is being synced.
+- Whichever call to the disk fails, the message says that the output was written exactly when it
+  was, by its name or through links.
 - An output that's the input is refused, whether each is a name, a link or a standard stream.
 - Which row of the chart a byte goes under, the charts of widths and bits, and the printed text.

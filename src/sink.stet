@@ -2,9 +2,11 @@
 // is replaced whole and durably, or not at all.
 //
 // That function takes its bytes from one core, copies them, and on several cores leaves all the
-// disk's work for the end. So the commonest outputs are written here.
+// disk's work for the end. Nor does it say whether a failure came after the file was replaced. So
+// every plain file is written here, and it only gets pipes, devices and descriptors.
 
 import cores
+import file_details
 import io
 import queue
 import system { Disk, FileId }
@@ -39,7 +41,7 @@ pub fn fill<E: Copy>(path: Path?, is_small: Bool, work: concurrent fn(Sink) fail
   some(named) = path else return cores.each(count, _ => work(:printed))
   if named.display() == "/dev/null" { return cores.each(count, _ => work(:discarded)) }
 
-  some((_folder, draft)) = open_draft(named) else {
+  some(file) = plain_file_at(named) else {
     with Opening = turns.order() {
       cores.each(count + 1, core => {
         if core == 0 { return forward_to(named) }
@@ -51,22 +53,20 @@ pub fn fill<E: Copy>(path: Path?, is_small: Bool, work: concurrent fn(Sink) fail
     return
   }
 
+  (_folder, draft) = open_draft(file) catch error { refuse(named, error) }
   id = draft.id()
   {
     cores.each(count + Int(not is_small), core => {
-      if core < count { work(:draft(id, named)) } else { keep_syncing(id, named) }
+      if core < count { work(:draft(id, file)) } else { keep_syncing(id, file) }
     })
 
-    publish(id, named)
+    publish(id, file)
   } catch failure {
     _ = as_cleanup(() => Disk.unlink(id))
     fail failure
   }
 
-  // The old file is gone by now, so this failure mustn't look like one that changed nothing.
-  io.sync_parent(named) catch error {
-    fail io.Error { ..error, path: "{error.path} (written, but a power loss could undo that)" }
-  }
+  io.sync_parent(file) catch error { fail once_written(error) }
 }
 
 // Whether the pieces have to be written in order, one at a time.
@@ -91,20 +91,43 @@ pub fn Sink.end(self) {
   queue.close(helper)
 }
 
-// Returns the draft and its folder, or none if the path isn't a plain file's or a new one's, or
-// something is wrong that `io.save_or_print` can report.
-fn open_draft(path: Path) -> (system.OpenFile, system.OpenFile)? {
-  text = path.display()
-  if text.starts_with("/dev/") and not text.starts_with("/dev/shm/") { return none }
-  stat = io.stat_no_follow(path) catch _ { return none }
-  if stat is some(old_file) and old_file.kind is not :file { return none }
+// Follows any links to the plain file that's to be replaced or made. Returns none for any other
+// output, which `io.save_or_print` writes in place or refuses.
+fn plain_file_at(path: Path) -> Path? {
+  // A link to a standard stream is one that this doesn't follow.
+  file = file_details.resolve_link(path) catch error {
+    if error.reason is not :denied or io.stat(path) is none { refuse(path, error) }
+    return none
+  }
 
-  name = try path.name()
-  if not text.ends_with(name.bytes) { return none }
+  text = file.display()
+  if text.starts_with("/dev/") and not text.contains("/shm/") and not text.contains("/../") {
+    return none
+  }
 
-  :ok(folder) = Disk.open_to_change(:path(path)) else return none
-  :ok(draft) = Disk.draft(folder, name.bytes, :writable, none) else return none
-  (folder, draft)
+  if io.stat_no_follow(file) is some(old_file) and old_file.kind is not :file { none } else { file }
+}
+
+// Returns the draft's folder, which has to stay open, and the draft.
+fn open_draft(file: Path) -> (system.OpenFile, system.OpenFile) {
+  name = file.name() else fail io.error(file, :invalid)
+  if file.display().ends_with("/") { fail io.error(file, :invalid) }
+
+  folder = match Disk.open_to_change(:path(file)) {
+    :ok(folder) => folder
+    :failed(reason) => fail io.error(file, reason)
+  }
+
+  match Disk.draft(folder, name.bytes, :writable, none) {
+    :ok(draft) => (folder, draft)
+    :failed(reason) => fail io.error(file, reason)
+  }
+}
+
+// Fails with the library's fuller reason why the path can't be saved, or else with `error`.
+fn refuse(path: Path, error: io.Error) -> never {
+  io.save_with(path, _ => fail error)
+  fail error
 }
 
 fn keep_syncing(draft: FileId, path: Path) {
@@ -115,11 +138,31 @@ fn keep_syncing(draft: FileId, path: Path) {
 
 fn publish(draft: FileId, path: Path) {
   if Disk.sync(draft, true) is :failed(reason) { fail io.error(path, reason) }
+  written = match Disk.stat_file(draft) {
+    :ok(stat) => stat
+    :failed(reason) => fail io.error(path, reason)
+  }
+
   match Disk.publish(draft, false, false) {
     :done => {}
-    :failed(reason) => fail io.error(path, reason)
-    else => fail io.error(path, :other)
+    :failed(reason) if reason is not :other => fail io.error(path, reason)
+    else => {
+      // The rename may have been made all the same.
+      error = io.error(path, :other)
+      found = io.stat(path) catch _ { fail noting(error, "it may have been replaced") }
+      is_renamed = found is some(stat) and stat.is_same_file(written)
+      fail if is_renamed { once_written(error) } else { error }
+    }
   }
+}
+
+// The old file is gone by then, so the failure mustn't look like one that changed nothing.
+fn once_written(error: io.Error) -> io.Error {
+  noting(error, "written, but a power loss could undo that")
+}
+
+fn noting(error: io.Error, note: Str) -> io.Error {
+  io.Error { ..error, path: "{error.path} ({note})" }
 }
 
 fn forward_to(path: Path) {

@@ -70,3 +70,13 @@ test "after a rename fails, the failure says that the file was written exactly w
     expect Fs.files["out"] == "old".bytes
   }
 }
+
+test "a failure says so if the disk can't tell whether the rename was made" {
+  draft = io.create_new("draft", replacing: none)
+  Disk.publish.answer_next(:failed(:other))
+  Fs.denied = ["out"]
+  expect publish(draft.handle.id(), "out") fails io.Error {
+    path: "out (it may have been replaced)",
+    ..,
+  }
+}

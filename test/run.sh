@@ -51,6 +51,12 @@ test -L link
 cmp noise restored
 ls -l restored | grep -q '^-rw----r--'
 
+# A link to standard output is written in place, even if that's a plain file.
+ln -s /dev/stdout printed
+printf start > appended
+"$PROGRAM" restore noise.bps printed >> appended
+printf start | cat - noise | cmp - appended
+
 mkfifo from to
 cat zeros.bps > from &
 "$PROGRAM" restore from to &
