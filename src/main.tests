@@ -530,3 +530,34 @@ test "a failure just after a linked file is replaced says that it was written" w
     expect outcome.stderr == "planes: \"out {written_note}\": the system reported an error\n"
   })
 }
+
+fn set_mode(path: Path, mode: Int) {
+  main_host().run_function(() => file_details.chmod(path, mode) catch e { panic("{e}") })
+}
+
+fn mode_of(path: Path) -> Int {
+  found = main_host().run_function(() => file_details.metadata(path, true) catch e { panic("{e}") })
+  found?.mode else panic("{path} is missing")
+}
+
+test "a new output is as private as its input" with scenarios {
+  (umask, input, output) = each(
+    (0o022, 0o600, 0o600),
+    (0o022, 0o640, 0o640),
+    (0o022, 0o444, 0o644),
+    (0o022, 0o400, 0o600),
+    (0o022, 0o755, 0o644),
+    (0o077, 0o644, 0o600),
+  )
+  with_tool(() => {
+    main_host().edit_disk(disk => { disk.default_umask = umask })
+    write_file("dump", "123456789")
+    set_mode("dump", input)
+    expect run_command("shrink dump dump.bps") == CommandResult {}
+    expect mode_of("dump.bps") == output
+
+    set_mode("dump.bps", input)
+    expect run_command("restore dump.bps out") == CommandResult {}
+    expect mode_of("out") == output
+  })
+}
