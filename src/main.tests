@@ -4,7 +4,7 @@ import crc
 import file_details
 import server/scenarios {
   CommandResult, check_all_or_nothing, main_host, read_file, read_file_bytes, remove_file,
-  run_command, write_file,
+  run_command, set_disk_fault, start_command, wait, write_file,
 }
 import sha256
 import ./block { block_size, header_size }
@@ -470,6 +470,7 @@ fn fail_each_call(command: Str, expected: [u8], before: Str? = "old") {
     expect outcome.exit_code == 0 or (has_failed and outcome.exit_code == 2)
     if outcome.exit_code == 0 or outcome.stderr.contains(written_note) {
       expect contents("out") == expected
+      if before is none { expect mode_of("out") == mode_of("dump") }
     } else {
       expect read_file_bytes("out") == before.map(text => copy text.bytes)
     }
@@ -484,6 +485,8 @@ test "however the output is named, a failure says that it was written exactly wh
   set_time_limit(120s)
   with_tool(() => {
     file = shrunk("123456789")
+    set_mode("dump", 0o640)
+    set_mode("dump.bps", 0o640)
     (output, before) = (each_name_for_out(), each(some("old"), none))
     fail_each_call("shrink dump {output}", file, before)
     fail_each_call("restore dump.bps {output}", "123456789", before)
@@ -559,5 +562,66 @@ test "a new output is as private as its input" with scenarios {
     set_mode("dump.bps", input)
     expect run_command("restore dump.bps out") == CommandResult {}
     expect mode_of("out") == output
+  })
+}
+
+type Mode = Int where 0 <= it <= 0o777
+
+// What someone who doesn't own a file may do with it.
+fn rights(mode: Int, is_in_group: Bool) -> Int {
+  (if is_in_group { mode >> 3 } else { mode }) & 7
+}
+
+fn hidden_names() -> List<Text> { file_names().filter(name => name.starts_with(".")) }
+
+test "whatever the modes, a new output lets in nobody whom the input shuts out" (
+  input: Mode,
+  umask: Mode,
+  is_other_group: Bool,
+  existing: Mode?,
+  is_restore: Bool,
+) with scenarios {
+  set_time_limit(120s)
+  with_tool(() => {
+    write_file("in", if is_restore { shrunk("123456789") } else { copy "123456789".bytes })
+    set_mode("in", input)
+    if is_other_group {
+      main_host().run_function(() => file_details.chown("in", 7, 7) catch e { panic("{e}") })
+    }
+
+    if existing is some(mode) {
+      write_file("out", "old")
+      set_mode("out", mode)
+    }
+
+    name = each_name_for_out()
+    main_host().edit_disk(disk => { (disk.default_umask, disk.ignores_modes) = (umask, true) })
+    set_disk_fault(:slow(1s))
+    run = start_command("{if is_restore { "restore" } else { "shrink" }} in {name}")
+    wait(500ms)
+    [hidden] = hidden_names() else panic("there's one partial file")
+    partial = mode_of("./{hidden}")
+    expect run.wait_for_exit(10s) == 0
+
+    output = mode_of("out")
+    expect partial & ~output & 0o077 == 0
+    if existing is some(mode) {
+      expect output == mode
+      return
+    }
+
+    usual = 0o666 & ~umask
+    expect output & ~usual == 0 and output >> 6 == usual >> 6
+    for in_inputs in [false, true] {
+      for in_outputs in [false, true] {
+        if in_inputs != in_outputs and not is_other_group { continue }
+        expect rights(output, in_outputs) & ~rights(input, in_inputs) == 0
+      }
+    }
+
+    // Nothing is withheld without a reason.
+    if not is_other_group or rights(input, true) == rights(input, false) {
+      expect output == usual & (input | 0o700)
+    }
   })
 }

@@ -1,0 +1,62 @@
+#!/usr/bin/env python3
+# The built program, $PROGRAM, keeps a new output as private as its input, however each is given.
+import itertools
+import os
+import struct
+import subprocess
+from pathlib import Path
+
+# Each is what the shell does first, and the operand.
+FILES = [
+    ("", "in"),
+    ("", "in.soft"),
+    ("exec < in;", "-"),
+    ("exec <> in;", "-"),
+    ("exec < in; dd bs=1 count=1 > /dev/null 2>&1;", "-"),
+    ("exec < in; rm in;", "-"),
+    ("exec < in;", "/dev/stdin"),
+    ("exec 3< in;", "/dev/fd/3"),
+    (": > in;", "in"),
+    (": > in; exec < in;", "-"),
+]
+STREAMS = [("cat in |", "-"), ("cat in |", "/dev/stdin"), ("cat in > fifo &", "fifo"), ("", "/dev/null")]
+
+# Each is an operand, and the file that it leads to.
+OUTPUTS = [("out", "out"), ("dangling", "out"), ("odd\udcff", "odd\udcff"), ("/dev/..$PWD/out", "out")]
+
+os.umask(0o022)
+os.symlink("in", "in.soft")
+os.symlink("out", "dangling")
+os.mkfifo("fifo", 0o600)
+
+
+def mode_after(source, target, mode, access_list=None):
+    for path in ["in", target[1]]:
+        Path(path).unlink(missing_ok=True)
+    Path("in").write_bytes(b"readings")
+    os.chmod("in", mode)
+    if access_list:
+        os.setxattr("in", "system.posix_acl_access", access_list)
+    line = f'{source[0]} "$PROGRAM" shrink {source[1]} "{target[0]}"'
+    subprocess.run(line, shell=True, check=True)
+    return os.stat(target[1]).st_mode & 0o7777
+
+
+for source, target in itertools.product(FILES, OUTPUTS):
+    for mode, expected in [(0o600, 0o600), (0o660, 0o640), (0o4755, 0o644)]:
+        found = mode_after(source, target, mode)
+        assert found == expected, f"{source} of {mode:o} to {target} gave {found:o}"
+
+for source, target in itertools.product(STREAMS, OUTPUTS):
+    assert mode_after(source, target, 0o600) == 0o644, (source, target)
+
+# This list lets one other user read the file and shuts its group out, though its mode shows as 640.
+entries = [(0x01, 6, -1), (0x02, 4, 1234), (0x04, 0, -1), (0x10, 4, -1), (0x20, 0, -1)]
+one_reader = struct.pack("<I", 2) + b"".join(struct.pack("<HHi", *entry) for entry in entries)
+try:
+    os.setxattr("in", "system.posix_acl_access", one_reader)
+except (AttributeError, OSError):
+    print("This disk has no access lists, so they aren't tried.")
+else:
+    for source in FILES:
+        assert mode_after(source, OUTPUTS[0], 0o640, one_reader) == 0o600, source
