@@ -8,8 +8,10 @@
   can't tell one record from another. So two such files that are stored unchanged can be spliced at
   the edge of a record, and restore as a mix. A stronger hash would need another version of the
   format.
-- **Should a private dump give a private output?** A new output gets the usual permissions, so
-  others may be able to read it. `gzip` copies the input's.
+- **What if the output's group isn't the input's?** Copying the group's permissions would then break
+  rule 9, since they'd go to other people. So the output's group and others each get only what the
+  input gives to both: 640 gives 600, and 644 gives 644. For the same reason, an input with an
+  access list (ACL) gives them nothing.
 - **Should Ctrl-C clean up?** Any signal leaves the partial output in a hidden file,
   `.NAME.*.saving~`, until the next run with that output removes it. Catching signals would remove
   it at once.
@@ -33,6 +35,8 @@
 7. A command never writes to the file that it's reading, even through a link or a redirection.
 8. When a failed run has replaced my file, its message says so, even through a link. It says
    "written, but a power loss could undo that", and never while the old file is still there.
+9. A new output never gives its group or others a permission that the input file denies them. Its
+   hidden partial file is never open to anyone whom the finished output would shut out.
 
 ## Other rules that a user would notice
 - `shrink` and `restore` print nothing when they succeed.
@@ -43,7 +47,10 @@
   that comes through a pipe can't be recognized, so `cat dump | planes shrink - dump` replaces it.
 - `shrink` always writes its output, even if the headers make it larger than the input.
 - If the input is a file that's still growing, only what it held at the start is shrunk.
-- The original's name, times and permissions aren't kept.
+- The original's name, times, owner and group aren't copied, and the shrunk file holds nothing about
+  them or its permissions.
+- If standard input is a plain file that this user can't open again, a new output is private.
+- A folder's default ACL still applies to a new output, as far as its group's permissions allow.
 - When arrangements tie, the narrowest width wins, and a block that's no smaller is stored
   unchanged.
 - When `restore` writes to standard output or a pipe, it may have written some good blocks before it

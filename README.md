@@ -42,6 +42,11 @@ The chart shows where the space went:
 A `-` is standard input or output. The exit code is 1 if a shrunk file is damaged or isn't one, and
 2 for wrong arguments or a file that can't be read or written.
 
+A new output is as private as its input. If that's a plain file, named or redirected, the output's
+group and others get only those of the usual permissions that they have on it, so 600 gives 600 and
+755 gives 644. An input from a pipe or a device gives the usual ones, and an output that exists
+keeps its own.
+
 ## Speed
 `python3 bench/load.py FOLDER` writes a day's dumps of 1 GB. These times are for those, in memory at
 the start, on four shared cores with AVX-512. They were up to twice as fast when the machine was
@@ -84,6 +89,12 @@ The proofs stop at a piece that's in memory. Reading the right bytes into it, pa
 checksums from one piece to the next, and writing it in the right place are only tested. So is how
 well the checksum notices damage, and NOTES.md has two cases that it misses.
 
+**Proved** of the mode that's chosen for a new output (`Access.new_mode`)
+- Given the input's mode and group, it gives its group and others nothing that they lack on the
+  input. In the input's group, it takes no right to read or write from them.
+
+Finding the input's mode and the two groups, and making the file with that mode, are only tested.
+
 **Checked on every run**
 - A restored piece is only written out if it's whole, and each of its blocks matches a checksum of
   the original's bytes and length up to its end. That catches most accidents, and not forgery.
@@ -100,6 +111,8 @@ well the checksum notices damage, and NOTES.md has two cases that it misses.
   header, or a block that's lost, repeated or moved, even among zeros that don't change the CRC.
 - After a kill, a power loss or a failing disk, an output file is the old one or the whole new one.
   That's tried for both commands, on one core and on several, and while a long file is being synced.
+- A new output and its partial file let in nobody whom the input shuts out, for any mode and umask,
+  and however the input and the output are given.
 - Whichever call to the disk fails, the message says that the output was written exactly when it
   was, by its name or through links.
 - An output that's the input is refused, whether each is a name, a link or a standard stream.

@@ -61,7 +61,7 @@ pub fn shrink(input: Source, output: Path?) {
       NextOutput = turns.baton(Boundary {}),
       Finished = turns.order(),
       sink.Helper = sink.new_helper() {
-    sink.fill(output, is_small, out => shrink_pieces(input, out))
+    sink.fill(output, input.access(), is_small, out => shrink_pieces(input, out))
   }
 }
 
@@ -198,7 +198,7 @@ pub fn restore(input: Source, output: Path?) {
   with NextShrunk = turns.baton(Ahead {}),
       Finished = turns.order(),
       sink.Helper = sink.new_helper() {
-    sink.fill(output, is_one_block(input), out => restore_pieces(input, out))
+    sink.fill(output, input.access(), is_one_block(input), out => restore_pieces(input, out))
   }
 }
 

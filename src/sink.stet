@@ -9,7 +9,9 @@ import cores
 import file_details
 import io
 import queue
-import system { Disk, FileId }
+import system { Disk, FileId, OpenFile }
+import unix { FileInfo }
+import ./access { Access }
 import ./turns { Stopped }
 
 // The disk is set to work each time that this much has been written.
@@ -35,8 +37,13 @@ fn helper(take request: queue.Request<Message>) -> queue.Response<Message> {
 }
 
 // Calls `work` on every core, or on one if the job `is_small`. If they all succeed, what they wrote
-// becomes the file, or has been printed if there's no path.
-pub fn fill<E: Copy>(path: Path?, is_small: Bool, work: concurrent fn(Sink) fails E | io.Error) {
+// becomes the file, or has been printed if there's no path. A new file is as private as `input`.
+pub fn fill<E: Copy>(
+  path: Path?,
+  input: Access?,
+  is_small: Bool,
+  work: concurrent fn(Sink) fails E | io.Error,
+) {
   count = turns.core_count(is_small)
   some(named) = path else return cores.each(count, _ => work(:printed))
   if named.display() == "/dev/null" { return cores.each(count, _ => work(:discarded)) }
@@ -53,7 +60,7 @@ pub fn fill<E: Copy>(path: Path?, is_small: Bool, work: concurrent fn(Sink) fail
     return
   }
 
-  (_folder, draft) = open_draft(file) catch error { refuse(named, error) }
+  (_folder, draft) = open_draft(file, input) catch error { refuse(named, error) }
   id = draft.id()
   {
     cores.each(count + Int(not is_small), core => {
@@ -109,7 +116,7 @@ fn plain_file_at(path: Path) -> Path? {
 }
 
 // Returns the draft's folder, which has to stay open, and the draft.
-fn open_draft(file: Path) -> (system.OpenFile, system.OpenFile) {
+fn open_draft(file: Path, input: Access?) -> (OpenFile, OpenFile) {
   name = file.name() else fail io.error(file, :invalid)
   if file.display().ends_with("/") { fail io.error(file, :invalid) }
 
@@ -118,8 +125,26 @@ fn open_draft(file: Path) -> (system.OpenFile, system.OpenFile) {
     :failed(reason) => fail io.error(file, reason)
   }
 
-  match Disk.draft(folder, name.bytes, :writable, none) {
-    :ok(draft) => (folder, draft)
+  // This only counts for a new file, since a draft inherits an old one's permissions.
+  var mode = input.map(allowed => allowed.new_mode(none))
+  if input is some(allowed) and mode != allowed.new_mode(allowed.group) {
+    // The disk chooses a new file's group, so an empty draft is made to find out.
+    trial = new_draft(folder, file, name, mode)
+    details = FileInfo.stat_of(trial)
+    _ = Disk.unlink(trial)
+    match details {
+      :ok(found) => mode = allowed.new_mode(found.group)
+      :failed(reason) => fail io.error(file, reason)
+    }
+  }
+
+  draft = new_draft(folder, file, name, mode)
+  (folder, draft)
+}
+
+fn new_draft(folder: OpenFile, file: Path, name: system.FileName, mode: Int?) -> OpenFile {
+  match Disk.draft(folder, name.bytes, :writable, mode) {
+    :ok(draft) => draft
     :failed(reason) => fail io.error(file, reason)
   }
 }

@@ -2,18 +2,19 @@
 
 import io
 import system { Stdin }
+import ./access { Access }
 
 // `file` is none for standard input, unless that's redirected from a file. `size` is what a regular
 // file held when it was opened. Any other input has none, and has to be read in order.
-pub type Source { file: io.File?, pub readonly size: Size? }
+pub type Source { file: io.File?, is_named: Bool, pub readonly size: Size? }
 
 // Opens standard input if there's no path.
 pub fn open(path: Path?) -> Source {
   file = if path is some(named) { some(io.open(named)) } else { io.open_stdin() }
-  some(opened) = file else return Source { file: none, size: none }
+  some(opened) = file else return Source { file: none, is_named: false, size: none }
 
   size = true_size(opened)
-  Source { file, size }
+  Source { file, is_named: path is not none, size }
 }
 
 // The files in /proc claim to be empty, and those in /sys claim to be longer than they are. Like a
@@ -29,8 +30,22 @@ fn true_size(file: io.File) -> Size? {
 // Whether the path leads to the file or disk that's being read. A terminal or a socket doesn't
 // count, since writing to one doesn't change what's read from it.
 pub fn Source.is_stored_at(self, path: Path) -> Bool {
-  stat = if @file is some(file) { file.stat() } else { io.stat("/dev/stdin") else return false }
+  stat = @stat() else return false
   stat.kind is :file | :block_device and io.stat(path) is some(other) and stat.is_same_file(other)
+}
+
+// Who may use the input, if it's a plain file.
+pub fn Source.access(self) -> Access? {
+  if (try @stat()).kind is not :file { return none }
+  if @is_named and @file is some(file) { return access.of(file) }
+
+  // The limits only let a file's access list be read if it was opened by a name.
+  access.of(io.open("/dev/stdin")) catch _ { access.unknown }
+}
+
+// Standard input may be a plain file even without `file`, if it's partly read or open for writing.
+fn Source.stat(self) -> io.Stat? {
+  if @file is some(file) { file.stat() } else { io.stat("/dev/stdin") }
 }
 
 // Fills `into` from offset `at`, and returns how many bytes that took. It's fewer only at the end.

@@ -16,6 +16,7 @@ FILES = [
     ("exec < in; rm in;", "-"),
     ("exec < in;", "/dev/stdin"),
     ("exec 3< in;", "/dev/fd/3"),
+    ("exec 3< in; rm in;", "/dev/fd/3"),
     (": > in;", "in"),
     (": > in; exec < in;", "-"),
 ]
