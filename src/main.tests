@@ -625,3 +625,18 @@ test "whatever the modes, a new output lets in nobody whom the input shuts out" 
     }
   })
 }
+
+test "Ctrl-C on a stalled pipe leaves the old output, and no hidden file" with scenarios {
+  with_tool(() => {
+    write_file("out", "old")
+    run = start_command("shrink - out")
+    run.type_bytes(noise(piece_size + 10))
+    wait(1s)
+    expect hidden_names().size == 1
+
+    run.signal(:int)
+    expect run.wait_for_exit(100ms) == 130 and run.stderr() == ""
+    expect read_file("out") == "old"
+    expect hidden_names() == []
+  })
+}
