@@ -7,6 +7,7 @@ import server/scenarios {
   run_command, set_disk_fault, start_command, wait, write_file,
 }
 import sha256
+import unix
 import ./block { block_size, header_size }
 import ./plain
 import ./regroup
@@ -638,5 +639,54 @@ test "Ctrl-C on a stalled pipe leaves the old output, and no hidden file" with s
     expect run.wait_for_exit(100ms) == 130 and run.stderr() == ""
     expect read_file("out") == "old"
     expect hidden_names() == []
+  })
+}
+
+table Stop  | signal: unix.SignalKind | exit_code: Int {
+  interrupt | :int                    | 130
+  terminate | :term                   | 143
+  hang_up   | :hup                    | 129
+}
+
+// A pipe that's `cut` ends early because the same signal stops its writer.
+type Feed = file | stalled_pipe | cut_pipe
+
+type Tenths = Int where 0 <= it <= 25
+
+test "whenever a run is stopped, it leaves the old output or the whole new one, and nothing else" (
+  stop: Stop,
+  after: Tenths,
+  feed: Feed,
+  is_restore: Bool,
+  has_old: Bool,
+) with scenarios {
+  set_time_limit(120s)
+  with_tool(() => {
+    original = List.filled(1000, u8(7))
+    file = shrunk(original)
+    (command, input, whole) = if is_restore {
+      ("restore", file, original)
+    } else {
+      ("shrink", original, file)
+    }
+
+    write_file("in", input)
+    name = each_name_for_out()
+    if has_old { write_file("out", "old") }
+    (before, names) = (read_file_bytes("out"), other_names())
+
+    // The file's sync takes the first second, and the folder's takes the next.
+    set_disk_fault(:slow(1s), optional: true)
+    run = start_command("{command} {if feed is :file { "in" } else { "-" }} {name}")
+    if feed is not :file { run.type_bytes(input[..input.size / 2]) }
+    wait(100ms * after + 50ms)
+    (is_running, at_signal) = (run.exit_code() is none, read_file_bytes("out"))
+    run.signal(stop.signal)
+    if feed is :cut_pipe { run.close_input() }
+
+    expect run.wait_for_exit(100ms) == if is_running { stop.exit_code } else { 0 }
+    expect run.stderr() == "" and other_names() == names
+    expect read_file_bytes("out") == at_signal
+    expect at_signal == before or at_signal == whole
   })
 }
