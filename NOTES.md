@@ -12,9 +12,6 @@
   rule 9, since they'd go to other people. So the output's group and others each get only what the
   input gives to both: 640 gives 600, and 644 gives 644. For the same reason, an input with an
   access list (ACL) gives them nothing.
-- **Should Ctrl-C clean up?** Any signal leaves the partial output in a hidden file,
-  `.NAME.*.saving~`, until the next run with that output removes it. Catching signals would remove
-  it at once.
 - **What is "a list of changes"?** It could list where a plane differs from its usual value, or from
   the element before. This program does the second, which also suits readings that drift. A lone
   spike costs two entries.
@@ -37,9 +34,11 @@
    "written, but a power loss could undo that", and never while the old file is still there.
 9. A new output never gives its group or others a permission that the input file denies them. Its
    hidden partial file is never open to anyone whom the finished output would shut out.
+10. A run that I stop with Ctrl-C, SIGTERM or SIGHUP leaves my old output or the whole new one, and
+    no hidden file.
 
 ## Other rules that a user would notice
-- `shrink` and `restore` print nothing when they succeed.
+- `shrink` and `restore` print nothing when they succeed, or when a signal stops them.
 - A failure to write through a symbolic link names the file that the link leads to.
 - If the disk fails during the rename, and then can't even say which file has the name, the message
   says "it may have been replaced".

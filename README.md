@@ -47,6 +47,12 @@ group and others get only those of the usual permissions that they have on it, s
 755 gives 644. An input from a pipe or a device gives the usual ones, and an output that exists
 keeps its own.
 
+An output file is written under a hidden name, `.NAME.*.saving~`, until it's whole. Ctrl-C, SIGTERM
+and SIGHUP remove that partial file and leave the output as it was, or whole if it has already taken
+its name. The shell reports 130, 143 or 129. A signal that was ignored at the start, as under
+`nohup`, is still ignored. SIGKILL or a power loss may leave the hidden file, until the next run with
+that output removes it.
+
 ## Speed
 `python3 bench/load.py FOLDER` writes a day's dumps of 1 GB. These times are for those, in memory at
 the start, on four shared cores with AVX-512. They were up to twice as fast when the machine was
@@ -113,6 +119,8 @@ Finding the input's mode and the two groups, and making the file with that mode,
   That's tried for both commands, on one core and on several, and while a long file is being synced.
 - A new output and its partial file let in nobody whom the input shuts out, for any mode and umask,
   and however the input and the output are given.
+- A run that's stopped by a signal ends promptly and leaves no hidden file, whether it's busy,
+  syncing or waiting on a stalled pipe.
 - Whichever call to the disk fails, the message says that the output was written exactly when it
   was, by its name or through links.
 - An output that's the input is refused, whether each is a name, a link or a standard stream.

@@ -3,9 +3,11 @@
 
 import cli
 import io
+import sockets { Signals }
 import system
 import ./archive
 import ./chart
+import ./sink
 import ./source { Source }
 import ./turns
 
@@ -48,6 +50,10 @@ fn main() -> u8 {
       OutputIsInput(_) => io.report(2, "planes: the output would overwrite the input")
       io.Error(error) => io.report(2, "planes: {error}")
       turns.Stopped(_) => io.report(2, "planes: the work was interrupted")
+      sink.Signaled(stop) => {
+        Signals.exit_with_signal(stop.signal)
+        stop.signal.exit_code()
+      }
     }
   }
 

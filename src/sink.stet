@@ -9,13 +9,21 @@ import cores
 import file_details
 import io
 import queue
+import sockets
 import system { Disk, FileId, OpenFile }
+import tasks
 import unix { FileInfo }
 import ./access { Access }
 import ./turns { Stopped }
 
 // The disk is set to work each time that this much has been written.
 pub const sync_size = 8 << 20
+
+// After a signal, the program is killed if it hasn't ended in this time.
+const cleanup_time = 5s
+
+// A signal stopped the run, and the draft is gone.
+pub data Signaled { signal: unix.SignalKind }
 
 // A `draft` is a hidden file that takes the output's name once it's complete. What's `forwarded`
 // goes to `io.save_or_print`, on a core of its own.
@@ -60,19 +68,28 @@ pub fn fill<E: Copy>(
     return
   }
 
-  (_folder, draft) = open_draft(file, input) catch error { refuse(named, error) }
-  id = draft.id()
-  {
-    cores.each(count + Int(not is_small), core => {
-      if core < count { work(:draft(id, file)) } else { keep_syncing(id, file) }
-    })
+  // Signals are only caught while there's a draft to remove. Otherwise they end the run at once.
+  (is_published, received) = sockets.until_signal([:int, :term, :hup], cleanup_time, () => {
+    (_folder, draft) = open_draft(file, input) catch error { refuse(named, error) }
+    id = draft.id()
+    {
+      cores.each(count + Int(not is_small), core => {
+        if core == 0 and not is_small { keep_syncing(id, file) } else { work(:draft(id, file)) }
+      })
 
-    publish(id, file)
-  } catch failure {
-    _ = as_cleanup(() => Disk.unlink(id))
-    fail failure
-  }
+      publish(id, file)
+      true
+    } catch failure {
+      discard(id)
 
+      // After a signal, a failure is only its effect, such as an input that was cut short.
+      if not tasks.is_canceled() { fail failure }
+      false
+    }
+  })
+
+  if received is some(signal) { fail Signaled { signal } }
+  if not is_published { fail Stopped {} }
   io.sync_parent(file) catch error { fail once_written(error) }
 }
 
@@ -86,6 +103,8 @@ pub fn Sink.write(self, at: Size, bytes: [u8], sync_every: Size = sync_size) {
     :discarded => {}
     :forwarded => if not queue.put(helper, :bytes(copy bytes)) { fail Stopped {} }
     :draft(file, path) => {
+      // A core that only uses files might never wait, and so never hear of a signal.
+      if not tasks.yield_now() { fail Stopped {} }
       if Disk.write_at(file, at, bytes) is :failed(reason) { fail io.error(path, reason) }
       if at / sync_every != (at + bytes.size) / sync_every { _ = queue.try_put(helper, :sync) }
     }
@@ -155,14 +174,30 @@ fn refuse(path: Path, error: io.Error) -> never {
   fail error
 }
 
+// This runs on the core that hears signals, and never blocks it. So the draft goes at once, even if
+// the other cores are stuck on a disk.
 fn keep_syncing(draft: FileId, path: Path) {
   while queue.pop(helper) is :ok(:sync) {
-    if Disk.sync(draft, false) is :failed(reason) { fail io.error(path, reason) }
+    sync(draft, false, path) catch error {
+      if not tasks.is_canceled() { fail error }
+    }
+  }
+
+  if tasks.is_canceled() { discard(draft) }
+}
+
+fn sync(draft: FileId, is_whole: Bool, path: Path) {
+  match Disk.sync_yielding(draft, is_whole) {
+    :done => {}
+    :failed(reason) => fail io.error(path, reason)
+    else => fail io.error(path, :canceled)
   }
 }
 
+fn discard(draft: FileId) { _ = as_cleanup(() => Disk.unlink(draft)) }
+
 fn publish(draft: FileId, path: Path) {
-  if Disk.sync(draft, true) is :failed(reason) { fail io.error(path, reason) }
+  sync(draft, true, path)
   written = match Disk.stat_file(draft) {
     :ok(stat) => stat
     :failed(reason) => fail io.error(path, reason)

@@ -1,7 +1,7 @@
 import sim
 import system { FakeDisk }
 
-with Fs, Disk, FileInfo, FileControl = FakeDisk.new()
+with Fs, Disk, FileInfo, FileControl = FakeDisk.new(), sockets.Signals = sockets.FakeSignals.new()
 
 const chunk_size = 5000
 const chunks = 6
@@ -28,7 +28,7 @@ const whole = List.filled_by(chunks * chunk_size, at => u8(at / chunk_size + 1))
 
 test "a file is synced as it grows, and once more at the end" {
   write_chunks()
-  syncs = Disk.sync.calls.map(call => call.args.whole)
+  syncs = Disk.sync_yielding.calls.map(call => call.args.whole)
   expect syncs.first() == false and syncs.last() == true
   expect Fs.files["out"] == whole
 }

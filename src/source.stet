@@ -51,7 +51,7 @@ fn Source.stat(self) -> io.Stat? {
 // Fills `into` from offset `at`, and returns how many bytes that took. It's fewer only at the end.
 pub fn Source.read(self, at: Size, edit into: [u8]) -> Size {
   file = @file else return read_standard_input(edit into)
-  wanted = @available(at, into.size) else return file.read_at(at, edit into)
+  wanted = @available(at, into.size) else return read_stream(file, at, edit into)
   if file.read_at(at, edit into[..wanted]) < wanted { fail file.error(:busy) }
   wanted
 }
@@ -59,6 +59,11 @@ pub fn Source.read(self, at: Size, edit into: [u8]) -> Size {
 // How many of the `wanted` bytes at `at` there are, if that's known without reading them.
 pub fn Source.available(self, at: Size, wanted: Size) -> Size? {
   ((try @size) - at).clamp(0, wanted)
+}
+
+// Unlike `read_at`, this is a wait, so a signal ends it even if the pipe has stalled.
+fn read_stream(file: io.File, at: Size, edit into: [u8]) -> Size {
+  file.handle.read(at, edit into) catch reason { fail file.error(reason) }
 }
 
 fn read_standard_input(edit into: [u8]) -> Size {

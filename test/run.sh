@@ -93,3 +93,6 @@ code=0
 STET_CORES=3 "$PROGRAM" restore cut.bps kept 2> message || code=$?
 test "$code" -eq 1
 test "$(cat kept)" = precious
+
+# That run has also removed the hidden file that the kill left.
+test "$(ls -A | grep kept)" = kept
