@@ -1,31 +1,17 @@
 # Notes
 
 ## Open questions about the spec
-- **What if the input is rewritten while it's being shrunk?** Unless it gets shorter, the run
-  succeeds, as `cp` would, and keeps a mix of the old bytes and the new. Refusing any file whose
-  time changed would catch that, but would also refuse a dump that's only growing.
-- **Is a CRC enough for rule 4?** If each record of a dump ends with its own CRC-32C, the checksum
-  can't tell one record from another. So two such files that are stored unchanged can be spliced at
-  the edge of a record, and restore as a mix. A stronger hash would need another version of the
-  format.
 - **What if the output's group isn't the input's?** Copying the group's permissions would then break
   rule 9, since they'd go to other people. So the output's group and others each get only what the
   input gives to both: 640 gives 600, and 644 gives 644. For the same reason, an input with an
   access list (ACL) gives them nothing.
-- **What is "a list of changes"?** It could list where a plane differs from its usual value, or from
-  the element before. This program does the second, which also suits readings that drift. A lone
-  spike costs two entries.
-- **Which widths are "several"?** 1, 2, 3, 4, 6, 8, 12, 16 and 24 bytes, which covers the usual
-  integers and floats, alone, in pairs and in threes.
-- **May an output replace a file that exists?** It does, as with `cp`, unless that file is the
-  input.
 
 ## Rules that must always hold
 1. I get back exactly the bytes that I shrank, including trailing bytes and odd float patterns.
 2. Each block is kept in the smallest arrangement that was tried.
 3. A block that can't be shrunk is stored unchanged, and costs me only a small fixed header.
 4. A damaged or incomplete file is refused. It isn't restored to other data, and it doesn't crash
-   the program.
+   the program. The checksum is a CRC, so this has the limit that README.md gives.
 5. A run that fails leaves my files as they were. The one exception is a disk that fails just after
    the output has taken its name. The output is then whole, and the exit code is 2.
 6. The chart accounts for every byte of the shrunk file.
@@ -42,14 +28,19 @@
 - A failure to write through a symbolic link names the file that the link leads to.
 - If the disk fails during the rename, and then can't even say which file has the name, the message
   says "it may have been replaced".
+- An output replaces an existing file, unless that's the input.
 - `planes shrink dump - > dump` is refused, but the shell has emptied the dump by then. And an input
   that comes through a pipe can't be recognized, so `cat dump | planes shrink - dump` replaces it.
 - `shrink` always writes its output, even if the headers make it larger than the input.
-- If the input is a file that's still growing, only what it held at the start is shrunk.
+- If the input is a file that's still growing, only what it held at the start is shrunk. One that
+  gets shorter fails the run, and one that's rewritten may be kept as a mix, as with `cp`.
 - The original's name, times, owner and group aren't copied, and the shrunk file holds nothing about
   them or its permissions.
 - If standard input is a plain file that this user can't open again, a new output is private.
 - A folder's default ACL still applies to a new output, as far as its group's permissions allow.
+- A list of changes has the places where a plane differs from the element before, so a lone spike
+  costs two entries.
+- The widths that are tried are 1, 2, 3, 4, 6, 8, 12, 16 and 24 bytes.
 - When arrangements tie, the narrowest width wins, and a block that's no smaller is stored
   unchanged.
 - When `restore` writes to standard output or a pipe, it may have written some good blocks before it

@@ -50,8 +50,13 @@ keeps its own.
 An output file is written under a hidden name, `.NAME.*.saving~`, until it's whole. Ctrl-C, SIGTERM
 and SIGHUP remove that partial file and leave the output as it was, or whole if it has already taken
 its name. The shell reports 130, 143 or 129. A signal that was ignored at the start, as under
-`nohup`, is still ignored. SIGKILL or a power loss may leave the hidden file, until the next run with
-that output removes it.
+`nohup`, is still ignored. SIGKILL or a power loss may leave the hidden file, until the next run
+with that output removes it.
+
+## Limits
+- An input that's rewritten during `shrink` may be kept as a mix of old and new bytes, as with `cp`.
+- The checksum is a CRC-32C, which can't tell one record from another if each ends in its own
+  CRC-32C. So if the shrunk files of two such dumps are spliced, they may restore as a mix.
 
 ## Speed
 `python3 bench/load.py FOLDER` writes a day's dumps of 1 GB. These times are for those, in memory at
@@ -93,7 +98,7 @@ has to restore.
 
 The proofs stop at a piece that's in memory. Reading the right bytes into it, passing offsets and
 checksums from one piece to the next, and writing it in the right place are only tested. So is how
-well the checksum notices damage, and NOTES.md has two cases that it misses.
+well the checksum notices damage, and it misses the splice above and a case in NOTES.md.
 
 **Proved** of the mode that's chosen for a new output (`Access.new_mode`)
 - Given the input's mode and group, it gives its group and others nothing that they lack on the

@@ -357,6 +357,25 @@ test "wrong arguments change nothing" with scenarios {
   })
 }
 
+test "an output is replaced by a run that succeeds, and only by that" with scenarios {
+  with_tool(() => {
+    text = "2000,".repeat(50) + "2001,".repeat(50) + "2002,".repeat(50) + "2003,".repeat(50) + "end"
+    _ = shrunk(text)
+    expect run_command("restore dump.bps -") == CommandResult { stdout: text }
+
+    refused = run_command("restore dump dump.bps")
+    expect refused.exit_code == 1 and refused.stdout == "" and refused.stderr.contains("shrank")
+    failed = run_command("shrink missing dump.bps")
+    expect failed.exit_code == 2 and failed.stdout == "" and failed.stderr.contains("missing")
+    expect run_command("restore dump.bps -") == CommandResult { stdout: text }
+
+    piped = "01".repeat(20) + "x"
+    expect run_command("shrink - dump.bps", input: piped) == CommandResult {}
+    expect run_command("restore dump.bps -") == CommandResult { stdout: piped }
+    expect hidden_names() == []
+  })
+}
+
 test "whatever fails, the output is the old file or the whole new one" with scenarios {
   with_tool(() => {
     _ = shrunk(List.filled(100, u8(7)))
