@@ -126,6 +126,7 @@ fn plain_file_at(path: Path) -> Path? {
     return none
   }
 
+  // Nothing is made in /dev itself, even under a name that's free.
   text = file.display()
   if text.starts_with("/dev/") and not text.contains("/shm/") and not text.contains("/../") {
     return none

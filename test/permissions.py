@@ -20,10 +20,20 @@ FILES = [
     (": > in;", "in"),
     (": > in; exec < in;", "-"),
 ]
-STREAMS = [("cat in |", "-"), ("cat in |", "/dev/stdin"), ("cat in > fifo &", "fifo"), ("", "/dev/null")]
+STREAMS = [
+    ("cat in |", "-"),
+    ("cat in |", "/dev/stdin"),
+    ("cat in > fifo &", "fifo"),
+    ("", "/dev/null"),
+]
 
 # Each is an operand, and the file that it leads to.
-OUTPUTS = [("out", "out"), ("dangling", "out"), ("odd\udcff", "odd\udcff"), ("/dev/..$PWD/out", "out")]
+OUTPUTS = [
+    ("out", "out"),
+    ("dangling", "out"),
+    ("odd\udcff", "odd\udcff"),
+    ("/dev/..$PWD/out", "out"),
+]
 
 os.umask(0o022)
 os.symlink("in", "in.soft")

@@ -57,7 +57,8 @@ def stop(run, number):
 
 # The input stalls partway.
 signals, core_counts = itertools.cycle(SIGNALS), itertools.cycle([1, 3, 3, 7, 1])
-for command, source, output in itertools.product(inputs, ["-", "/dev/stdin", "fifo"], [out, "link"]):
+pipes = ["-", "/dev/stdin", "fifo"]
+for command, source, output in itertools.product(inputs, pipes, [out, "link"]):
     run = start(command, source, output, cores=next(core_counts))
     with open("fifo", "wb") if source == "fifo" else run.stdin as pipe:
         pipe.write(inputs[command][:-1000])
