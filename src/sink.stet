@@ -82,6 +82,9 @@ pub fn fill<E: Copy>(
     } catch failure {
       discard(id)
 
+      // If it were only dropped after a failed sync, the runtime would print a warning of its own.
+      _ = Disk.close(id)
+
       // After a signal, a failure is only its effect, such as an input that was cut short.
       if not tasks.is_canceled() { fail failure }
       false
