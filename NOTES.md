@@ -1,14 +1,13 @@
 # Notes
 
 ## Open questions about the spec
-- **What if the output's group isn't the input's?** Copying the group's permissions would then break
-  rule 9, since they'd go to other people. So the output's group and others each get only what the
-  input gives to both: 640 gives 600, and 644 gives 644. For the same reason, an input with an
-  access list (ACL) gives them nothing.
+None.
 
 ## Rules that must always hold
 1. I get back exactly the bytes that I shrank, including trailing bytes and odd float patterns.
-2. Each block is kept in the smallest arrangement that was tried.
+   That holds even if my list of fields is wrong for the dump, or its values wrap round.
+2. Each block is kept in the smallest arrangement that was tried, and each field of its records as
+   the smaller of its values and its steps.
 3. A block that can't be shrunk is stored unchanged, and costs me only a small fixed header.
 4. A damaged or incomplete file is refused. It isn't restored to other data, and it doesn't crash
    the program. The checksum is a CRC, so this has the limit that README.md gives.
@@ -22,6 +21,7 @@
    hidden partial file is never open to anyone whom the finished output would shut out.
 10. A run that I stop with Ctrl-C, SIGTERM or SIGHUP leaves my old output or the whole new one, and
     no hidden file.
+11. Naming fields never makes my file larger than leaving them out.
 
 ## Other rules that a user would notice
 - `shrink` and `restore` print nothing when they succeed, or when a signal stops them.
@@ -37,17 +37,29 @@
 - The original's name, times, owner and group aren't copied, and the shrunk file holds nothing about
   them or its permissions.
 - If standard input is a plain file that this user can't open again, a new output is private.
+- If the output's group isn't the input's, its group and others each get only what the input gives
+  to both, so 640 gives 600 and 644 gives 644. An input with an access list (ACL) gives them nothing.
 - A folder's default ACL still applies to a new output, as far as its group's permissions allow.
 - A list of changes has the places where a plane differs from the element before, so a lone spike
   costs two entries.
 - The widths that are tried are 1, 2, 3, 4, 6, 8, 12, 16 and 24 bytes.
 - When arrangements tie, the narrowest width wins, and a block that's no smaller is stored
-  unchanged.
+  unchanged. Records have to be strictly smaller than that choice, and a field's steps than its
+  values.
+- The numbers in `--fields` are decimal digits, which may start with zeros. A sign, a space, an empty
+  item or a capital X is refused.
+- Records are tried on each block that has two whole ones. The bytes up to the end of its first whole
+  record, and those after its last, are kept unchanged, and the chart calls them trailing bytes.
+- Describing a block's records costs 2 bytes and 1 for each field, which the chart calls headers.
 - When `restore` writes to standard output or a pipe, it may have written some good blocks before it
   finds damage. Its exit code tells.
-- Files are written in version 2 of the format, which builds from before it refuse as not theirs.
+- Files are written in version 2 of the format, or with `--fields` in version 3, even if no block
+  uses records. Builds from before a version refuse it as not theirs.
 - Version 1 files are still restored, but rule 4 is weaker for them. If a dump starts with four
   bytes of 0xff and then zeros, damage to the number of those zeros isn't noticed.
 - Data after the last block is refused, so shrunk files can't be joined with `cat`.
 - `chart` takes a shrunk file, and refuses the same ones as `restore`. It lists every width that was
-  chosen, and draws the planes of the two commonest.
+  chosen, and draws the planes of the two commonest. `records` is listed after any width with as many
+  blocks, and its fields are drawn before those planes.
+- Shrunk files of one dump with different `--fields` can be spliced between blocks, and still restore.
+  The chart then has a table for each list of fields, commonest first.
