@@ -10,6 +10,7 @@ import cores
 import crc
 import ./block { Block, Damage, Header, Shrinker, Version, block_size, header_size }
 import ./checksum { Shift }
+import ./layout { Layout }
 import ./positions { overrun }
 import ./regroup { Planes }
 import ./sink { Sink }
@@ -17,9 +18,9 @@ import ./source { Source }
 import ./turns
 import ./usage { Usage }
 
-// The last byte is the format's version.
-pub const signature: [u8] = ['B', 'P', 'S', 2]
-const first_signature: [u8] = ['B', 'P', 'S', 1]
+const signature_size = 4
+
+fn signature(version: Version) -> [u8; signature_size] { ['B', 'P', 'S', version.number] }
 
 // Each core holds one piece, which bounds the memory that a file of any size takes.
 pub const piece_blocks = 4
@@ -55,17 +56,18 @@ locked port NextOutput = turns.Baton<Boundary>
 
 const over_block = Shift.over(block_size)
 
-pub fn shrink(input: Source, output: Path?) {
+pub fn shrink(input: Source, output: Path?, fields: Layout?) {
   is_small = input.size is some(size) and size < 4 * piece_size
   with NextOriginal = turns.baton<Size>(0),
       NextOutput = turns.baton(Boundary {}),
       Finished = turns.order(),
       sink.Helper = sink.new_helper() {
-    sink.fill(output, input.access(), is_small, out => shrink_pieces(input, out))
+    sink.fill(output, input.access(), is_small, out => shrink_pieces(input, out, fields))
   }
 }
 
-fn shrink_pieces(input: Source, out: Sink) {
+fn shrink_pieces(input: Source, out: Sink, fields: Layout?) {
+  version = block.version_for(fields)
   var shrinker = Shrinker.new(), headers = List<Header>()
   var original = List.filled(piece_size, u8(0)), shrunk = List.filled(shrunk_piece_size, u8(0))
   while turns.take_baton(NextOriginal) is some(piece) {
@@ -75,8 +77,8 @@ fn shrink_pieces(input: Source, out: Sink) {
     if size < piece_size { NextOriginal.retire() } else { NextOriginal.give_back(piece + 1) }
     if input.size is not none { _ = input.read(at, edit original) }
 
-    start = if piece == 0 { signature.size } else { 0 }
-    shrunk[..start].copy_from(signature[..start])
+    start = if piece == 0 { signature_size } else { 0 }
+    shrunk[..start].copy_from(signature(version)[..start])
     end = start + write_bodies(original[..size], edit shrinker, edit headers, edit shrunk[start..])
 
     turns.wait_for_earlier(Finished, piece)
@@ -85,6 +87,7 @@ fn shrink_pieces(input: Source, out: Sink) {
       edit headers,
       proof_only(original[..size]),
       at,
+      version,
       before.checksum,
       edit shrunk[start..end],
     )
@@ -135,6 +138,7 @@ fn write_headers(
   edit headers: [Header],
   original: ProofOnly<List<u8>>,
   start: Size,
+  version: Version,
   previous_checksum: u32,
   edit blocks: [u8],
 ) -> u32 {
@@ -142,7 +146,8 @@ fn write_headers(
   proved require has_own_checksums(headers, original, 0) and blocks.size == shrunk_size(headers)
 
   claim is_piece(blocks, headers, original, previous_checksum)
-  claim has_headers(blocks, headers, start, headers.size) and blocks.size == shrunk_size(headers)
+  claim has_headers(blocks, headers, start, version, headers.size)
+  claim blocks.size == shrunk_size(headers)
   claim result == crc.crc32c_of(previous_checksum, original)
   claim never panics
 
@@ -154,7 +159,8 @@ fn write_headers(
     invariant has_own_checksums(headers, original, i)
 
     // A header only fills its gap.
-    invariant has_bodies(blocks, headers, original) and has_headers(blocks, headers, start, i)
+    invariant has_bodies(blocks, headers, original)
+    invariant has_headers(blocks, headers, start, version, i)
 
     spec (earlier, written) = (headers, blocks)
     header = headers[i]
@@ -168,8 +174,8 @@ fn write_headers(
     )
     sum = shift.join(sum, header.checksum)
     headers[i].checksum = sum
-    blocks[at..at + header_size].copy_from(headers[i].encode(start + i * block_size))
-    proof gains_a_header(blocks, headers, written, earlier, original, start, i)
+    blocks[at..at + header_size].copy_from(headers[i].encode(start + i * block_size, version))
+    proof gains_a_header(blocks, headers, written, earlier, original, start, version, i)
     at += header_size + header.body_size
   }
 
@@ -207,7 +213,7 @@ fn is_one_block(input: Source) -> Bool {
   if input.size is none { return false }
 
   var bytes = [u8(0); header_size]
-  _ = input.read(signature.size, edit bytes)
+  _ = input.read(signature_size, edit bytes)
   block.decode_header(bytes, 0, :two).is_last() catch _ { true }
 }
 
@@ -272,7 +278,7 @@ fn restore_blocks(piece: Piece, bytes: [u8], edit room: Planes, edit original: [
 // Refuses the same files as `restore` does.
 pub fn measure(input: Source) -> Usage {
   workers = List.filled_by(turns.core_count(is_one_block(input)), core => core)
-  var total = Usage.new(signature.size)
+  var total = Usage.new(signature_size)
   with NextShrunk = turns.baton(Ahead {}), Finished = turns.order() {
     for part in cores.map(workers, _ => measure_pieces(input)) { total.add_all(part) }
   }
@@ -357,12 +363,11 @@ fn read_start(input: Source) -> Ahead {
   var bytes = [u8(0); 4 + header_size]
   size = input.read(0, edit bytes)
   version = version_of(bytes[..size]) else fail Refusal.not_shrunk
-  Ahead { start: Boundary { offset: signature.size }, header: bytes[signature.size..size], version }
+  Ahead { start: Boundary { offset: signature_size }, header: bytes[signature_size..size], version }
 }
 
 fn version_of(file: [u8]) -> Version? {
-  if file.starts_with(signature) { return :two }
-  if file.starts_with(first_signature) { :one } else { none }
+  Version.all.first_where(version => file.starts_with(signature(version)))
 }
 
 // Reads the next piece's blocks into the start of `bytes`, or returns none after the last.

@@ -10,6 +10,7 @@ import crc
 import ./body
 import ./census
 import ./format
+import ./layout { Layout }
 import ./plan
 import ./positions { overrun }
 import ./regroup { Planes, Width }
@@ -24,8 +25,16 @@ pub type BlockSize = Int where 0 <= it <= block_size
 // How many bytes of the input come before a block.
 pub type Start = Int where 0 <= it <= 1 << 62
 
-// Only `two` is written. It differs from `one` in having a `length_check`.
-pub type Version = one | two
+// `two` adds a `length_check`, and `three` is written when fields are named.
+pub table Version | number: u8 {
+  one             | 1
+  two             | 2
+  three           | 3
+}
+
+pub fn version_for(fields: Layout?) -> Version {
+  if fields is none { :two } else { :three }
+}
 
 pub table Damage | message: Str {
   bad_header     | "has an impossible header"
@@ -52,26 +61,33 @@ pub spec fn Header.keeps(self, bytes: [u8], original: [u8]) -> Bool {
 // The CRC-32C of the input's length up to the end of a block, as 8 bytes. After some inputs, such
 // as four bytes of 0xff, no number of zeros changes the input's own CRC. That alone would let a
 // size be damaged, or a block be lost or repeated.
-fn length_check(start: Start, size: BlockSize) -> u32 {
-  crc.crc32c(0, u64(start + size).le_bytes())
+//
+// It's different in each version, so that damage to the signature is noticed.
+fn length_check(start: Start, size: BlockSize, version: Version) -> u32 {
+  check = crc.crc32c(0, u64(start + size).le_bytes())
+  match version {
+    :one => 0
+    :two => check
+    :three => ~check
+  }
 }
 
-pub spec fn Header.encoded(self, start: Start) -> [u8] {
+pub spec fn Header.encoded(self, start: Start, version: Version) -> [u8] {
   claim result.size == header_size
 
   [u8(@width?.bytes else 0)]
     + u16(@original_size).le_bytes()
     + u16(@body_size).le_bytes()
-    + (@checksum ^ length_check(start, @original_size)).le_bytes()
+    + (@checksum ^ length_check(start, @original_size, version)).le_bytes()
 }
 
-pub fn Header.encode(self, start: Start) -> List<u8> {
-  claim result.size == header_size and result == @encoded(start)
+pub fn Header.encode(self, start: Start, version: Version) -> List<u8> {
+  claim result.size == header_size and result == @encoded(start, version)
 
   var bytes: List<u8> = [u8(@width?.bytes else 0)]
   bytes.put_le16(u16(@original_size))
   bytes.put_le16(u16(@body_size))
-  bytes.put_le32(@checksum ^ length_check(start, @original_size))
+  bytes.put_le32(@checksum ^ length_check(start, @original_size, version))
   bytes
 }
 
@@ -87,21 +103,21 @@ pub fn decode_header(bytes: [u8], start: Start, version: Version) -> Header {
   is_shrunk = width is not none and body_size < original_size
   if not (is_stored or is_shrunk) { fail Damage.bad_header }
 
-  check = if version is :one { 0 } else { length_check(start, original_size) }
+  check = length_check(start, original_size, version)
   Header { width, original_size, body_size, checksum: bytes.load_le32(5) ^ check }
 }
 
 // Every header that `shrink` can make reads back the same.
-pub proof fn header_reads_back(header: Header, start: Start) {
+pub proof fn header_reads_back(header: Header, start: Start, version: Version) {
   require if header.width is none {
     header.body_size == header.original_size
   } else {
     header.body_size < header.original_size
   }
 
-  claim decode_header(header.encode(start), start, :two) == header
+  claim decode_header(header.encode(start, version), start, version) == header
 
-  check = length_check(start, header.original_size)
+  check = length_check(start, header.original_size, version)
   check_comes_off(header.checksum, check)
 }
 
@@ -209,8 +225,8 @@ pub fn comes_back(
   claim terminates
 
   header = shrinker.shrink(original, crc.crc32c(0, original), edit out)
-  proof header_reads_back(header, 0)
-  decoded = decode_header(header.encode(0), 0, :two)
+  proof header_reads_back(header, 0, :two)
+  decoded = decode_header(header.encode(0, :two), 0, :two)
   read_back = Block { header: decoded, body: out[..header.body_size] }
   read_back.restore(0, edit room, edit restored)
 }

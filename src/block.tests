@@ -8,11 +8,12 @@ test "a block is the plain version's, byte for byte, and comes back" (
   size: u16,
   seed: u64,
   start: Start,
+  version: Version,
 ) {
   original = dump([first] + others.first_items(23), size % 4000, seed)
   block = shrunk(original)
   expect (block.header.width?.bytes else 0, block.body) == plain.shrink(original)
-  expect decode_header(block.header.encode(start), start, :two) == block.header
+  expect decode_header(block.header.encode(start, version), start, version) == block.header
   expect original_of(block.block()) == original
 }
 
@@ -121,7 +122,7 @@ test "no flipped bit gives other data" {
   original = dump([:flags, :steps, :constant, :noise], 403)
   block = shrunk(original)
   bit = each(0..8)
-  var bytes = block.header.encode(0) + block.body
+  var bytes = block.header.encode(0, :two) + block.body
   for at in 0..bytes.size {
     bytes[at] ^= u8(1) << bit
     expect (restored(bytes) catch _ { copy original }) == original

@@ -7,6 +7,7 @@ import sockets { Signals }
 import system
 import ./archive
 import ./chart
+import ./layout { Layout }
 import ./sink
 import ./source { Source }
 import ./turns
@@ -14,11 +15,16 @@ import ./turns
 // Shrinks numeric dumps by regrouping them into byte and bit planes. Use - for standard input or
 // output.
 type Command =
-  | shrink(input: cli.FileOrDash, output: cli.FileOrDash)   // write a smaller copy of a dump
+  | shrink(input: cli.FileOrDash, output: cli.FileOrDash, Shrink)  // write a smaller copy of a dump
   | restore(input: cli.FileOrDash, output: cli.FileOrDash)  // get the original back
-  | chart(input: cli.FileOrDash)                            // show where a shrunk file's space went
+  | chart(input: cli.FileOrDash)  // show where a shrunk file's space went
+
+data Shrink {
+  fields: Layout?,  // the size of each field of a record, such as 4,3x2 for 4,2,2,2
+}
 
 Command is cli.Cli
+Shrink is cli.Cli { fields as "--fields LIST" }
 
 type OutputIsInput {}
 
@@ -36,7 +42,9 @@ fn open_input(input: cli.FileOrDash, output: Path?) -> Source {
 
 fn run(command: Command) {
   match command {
-    :shrink(input, output) => archive.shrink(open_input(input, output.path()), output.path())
+    :shrink(input, output, options) => {
+      archive.shrink(open_input(input, output.path()), output.path(), options.fields)
+    }
     :restore(input, output) => archive.restore(open_input(input, output.path()), output.path())
     :chart(input) => io.write_stdout(chart.draw(archive.measure(open_input(input, none))))
   }

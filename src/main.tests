@@ -29,6 +29,12 @@ fn shrunk(original: [u8]) -> List<u8> {
   contents("dump.bps")
 }
 
+fn shrunk_with(fields: Str, original: [u8]) -> List<u8> {
+  write_file("dump", original)
+  expect run_command("shrink --fields {fields} dump dump.bps") == CommandResult {}
+  contents("dump.bps")
+}
+
 fn restored(file: [u8]) -> List<u8> {
   write_file("in.bps", file)
   expect run_command("restore in.bps out") == CommandResult {}
@@ -75,7 +81,7 @@ test "the first version's format, worked by hand" with scenarios {
 test "a file whose version is damaged is refused" with scenarios {
   with_tool(() => {
     file = shrunk("123456789")
-    for version in [u8(0), 3] {
+    for version in [u8(0), 4] {
       expect refusal(concat(["BPS", [version], file[4..]]))
         == "planes: this isn't a file that planes shrank\n"
     }
@@ -83,6 +89,33 @@ test "a file whose version is damaged is refused" with scenarios {
     mismatch = "planes: the block at byte 4 doesn't match its checksum\n"
     expect refusal(concat(["BPS", [1], file[4..]])) == mismatch
     expect refusal(concat(["BPS", [2], version1[4..]])) == mismatch
+    expect refusal(concat(["BPS", [3], file[4..]])) == mismatch
+    expect refusal(concat(["BPS", [each(u8(1), 2)], shrunk_with("1", "123456789")[4..]]))
+      == mismatch
+  })
+}
+
+test "naming fields gives the third version, whose length check is inverted" with scenarios {
+  with_tool(() => {
+    digits = (~u32(0xe306_9283 ^ 0x872f_cb77)).le_bytes()
+    file = concat(["BPS", [3], [0, 9, 0, 9, 0], digits, "123456789"])
+    expect shrunk_with("4,3x2", "123456789") == file
+    expect restored(file) == "123456789".bytes
+  })
+}
+
+test "a wrong list of fields is refused before anything is written" with scenarios {
+  with_tool(() => {
+    write_file("log", "123456789")
+    write_file("log.bps", "precious")
+    names = file_names()
+    option = each("--fields 4,9", "--fields 32x8", "--fields 0x2", "--fields=", "--fields -1")
+    for output in ["log.bps", "new.bps", "-"] {
+      outcome = run_command("shrink {option} log {output}")
+      expect outcome.exit_code == 2 and outcome.stdout == "" and outcome.stderr.contains("--fields")
+    }
+
+    expect read_file("log.bps") == "precious" and file_names() == names
   })
 }
 

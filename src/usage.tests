@@ -29,7 +29,7 @@ test "every byte is accounted for" (dumps: List<(Habit, List<Habit>, u16)>) {
     shrunk = helpers.shrunk(original)
     usage.add(shrunk.block())
     original_size += original.size
-    shrunk_size += shrunk.header.encode(0).size + shrunk.body.size
+    shrunk_size += shrunk.header.encode(0, :two).size + shrunk.body.size
   }
 
   expect usage.original_size() == original_size and usage.shrunk_size() == shrunk_size

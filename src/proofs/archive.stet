@@ -42,11 +42,17 @@ spec fn has_bodies(bytes: [u8], headers: [Header], original: [u8]) -> Bool {
 
 // Whether the bytes have the first few headers, each before its body. The piece comes after `start`
 // bytes of the input.
-spec fn has_headers(bytes: [u8], headers: [Header], start: Size, count: Int) -> Bool {
+spec fn has_headers(
+  bytes: [u8],
+  headers: [Header],
+  start: Size,
+  version: Version,
+  count: Int,
+) -> Bool {
   count <= headers.size <= piece_blocks and every i in 0..count {
     at = offset_of(headers, i)
     at + header_size <= bytes.size
-      and bytes[at..at + header_size] == headers[i].encoded(start + i * block_size)
+      and bytes[at..at + header_size] == headers[i].encoded(start + i * block_size, version)
   }
 }
 
@@ -106,21 +112,24 @@ proof fn gains_a_header(
   earlier: [Header],
   original: [u8],
   start: Size,
+  version: Version,
   index: Int,
 ) {
   require 0 <= index < earlier.size == headers.size, bytes.size == written.size
   require headers
     == earlier.with_item_at(index, Header { ..earlier[index], checksum: headers[index].checksum })
-  require has_bodies(written, earlier, original), has_headers(written, earlier, start, index)
+  require has_bodies(written, earlier, original)
+  require has_headers(written, earlier, start, version, index)
 
   spec at = offset_of(earlier, index)
 
   require bytes
     == written[..at]
-      + headers[index].encoded(start + index * block_size)
+      + headers[index].encoded(start + index * block_size, version)
       + written[at + header_size..]
 
-  claim has_bodies(bytes, headers, original) and has_headers(bytes, headers, start, index + 1)
+  claim has_bodies(bytes, headers, original)
+  claim has_headers(bytes, headers, start, version, index + 1)
   claim every i in 0..headers.size + 1 { offset_of(headers, i) == offset_of(earlier, i) }
 
   same_offsets(headers, earlier, earlier.size)

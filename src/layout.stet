@@ -1,0 +1,36 @@
+// The fields of a record, as `--fields` names them.
+
+pub const max_field_size = 8
+pub const max_record_size = 255
+
+pub type FieldSize = Int where 1 <= it <= max_field_size
+pub type RecordSize = Int where 1 <= it <= max_record_size
+
+pub type Layout { pub readonly sizes: List<FieldSize>, pub readonly record_size: RecordSize }
+
+// Returns none if there are no fields, or they're too large for a record.
+pub fn Layout.of(take sizes: List<FieldSize>) -> Layout? {
+  record_size = try RecordSize.of(sizes.sum(size => Int(size)))
+  Layout { sizes, record_size }
+}
+
+pub Layout is Shown {
+  fn text(self) -> Text { @sizes.map(size => "{size}").join(",") }
+}
+
+pub Layout is FromText {
+  misfit = "must be sizes from 1 to 8, as in 4,3x2, that add up to at most 255 bytes"
+
+  fn read(text: Str) -> Layout? {
+    var sizes = List<FieldSize>()
+    for item in text.split(',') {
+      (first, second) = item.cut('x')
+      count = if second is none { 1 } else { try first.parse_digits(10) }
+      size = try FieldSize.of(try (second else first).parse_digits(10))
+      if not (1 <= count <= max_record_size - sizes.size) { return none }
+      sizes.grow_by(count, size)
+    }
+
+    Layout.of(sizes)
+  }
+}
