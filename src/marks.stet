@@ -75,7 +75,7 @@ pub simd fn apply_flips(edit plane: [u8], first: u8) {
         has_spans(spans[m], old plane, if m < n { start } else { start - row_size }, 1 << m)
       }
 
-      earlier = shifted(spans[n], row, 1 << n)
+      earlier = rows.shifted(spans[n], row, 1 << n)
       spans[n] = row
       row = flipped(row, earlier)
       proof spans_join(spans[n], earlier, row, old plane, start, 1 << n)
@@ -114,20 +114,4 @@ inline fn flipped(row: Row, flips: Row) -> Row {
   var both = [u8(0); row_size]
   for k in 0..row_size { both[k] = row[k] ^ flips[k] }
   both
-}
-
-// The row that starts `distance` bytes before `row` does.
-inline fn shifted(previous: Row, row: Row, distance: Int) -> Row {
-  require 0 <= distance <= row_size
-
-  claim every k in 0..row_size {
-    result[k] == if k < distance { previous[row_size - distance + k] } else { row[k - distance] }
-  }
-
-  var both = [u8(0); 2 * row_size]
-  for k in 0..row_size { both[k] = previous[k] }
-  for k in 0..row_size { both[row_size + k] = row[k] }
-  var earlier = [u8(0); row_size]
-  for k in 0..row_size { earlier[k] = both[row_size - distance + k] }
-  earlier
 }

@@ -51,6 +51,30 @@ pub fn write(original: [u8], width: Int) -> List<u8> {
   out
 }
 
+// The step to each of the values but the first, which are numbers of `size` bytes.
+pub fn steps(values: [u8], size: Int) -> List<u8> {
+  var out = List<u8>(), span = i128(1)
+  for _ in 0..size { span *= 256 }
+  for at in size..values.size by size {
+    var step = number(values[at..at + size]) - number(values[at - size..at])
+    if step >= span / 2 { step -= span }
+    if step < -span / 2 { step += span }
+    var folded = if step >= 0 { 2 * step } else { -2 * step - 1 }
+    for _ in 0..size {
+      out.push(u8(folded % 256))
+      folded /= 256
+    }
+  }
+
+  out
+}
+
+fn number(bytes: [u8]) -> i128 {
+  var total = i128(0)
+  for byte in bytes.reversed() { total = total * 256 + i128(byte) }
+  total
+}
+
 fn write_plane(values: [u8], bits_each: Int) -> List<u8> {
   var raw = List.filled(1 + (values.size * bits_each).ceil_div(8), u8(0)), changes = List<Int>()
   for i, value in values {

@@ -24,3 +24,19 @@ pub inline fn store(edit bytes: [u8], at: Int, row: Row) {
 
   for k in 0..row_size { bytes[at + k] = row[k] }
 }
+
+// The row that starts `distance` bytes before `row` does.
+pub inline fn shifted(previous: Row, row: Row, distance: Int) -> Row {
+  require 0 <= distance <= row_size
+
+  claim every k in 0..row_size {
+    result[k] == if k < distance { previous[row_size - distance + k] } else { row[k - distance] }
+  }
+
+  var both = [u8(0); 2 * row_size]
+  for k in 0..row_size { both[k] = previous[k] }
+  for k in 0..row_size { both[row_size + k] = row[k] }
+  var earlier = [u8(0); row_size]
+  for k in 0..row_size { earlier[k] = both[row_size - distance + k] }
+  earlier
+}
