@@ -8,6 +8,7 @@ part proofs/body
 
 import cursor { Cursor }
 import ./bits { Bit }
+import ./census { Changes }
 import ./flags { flips, nth, total }
 import ./format
 import ./marks { Marks }
@@ -117,11 +118,7 @@ pub fn write(original: [u8], arrangement: Arrangement, edit work: Workspace, edi
     prove plane[..elements] == regroup.plane_of(original, width.bytes, position)
     proof plan.changes_are_priced(changes, original, width.bytes, position)
     proof plan.position_is_priced(original, width.bytes, position)
-    at += if plan.splits_into_bits(elements, changes) {
-      write_bit_planes(plane, elements, changes.bits, edit work.marks, edit out[at..])
-    } else {
-      write_byte_plane(plane, elements, changes.whole, edit work.marks, edit out[at..])
-    }
+    at += write_position(plane, elements, changes, edit work.marks, edit out[at..])
   }
 
   trailing = original[Int(elements) * width.bytes..]
@@ -130,6 +127,20 @@ pub fn write(original: [u8], arrangement: Arrangement, edit work: Workspace, edi
 }
 
 // Like the other writers below, it returns how many bytes it wrote.
+pub fn write_position(
+  plane: [u8],
+  elements: u16,
+  changes: Changes,
+  edit found: Marks,
+  edit out: [u8],
+) -> Int {
+  if plan.splits_into_bits(elements, changes) {
+    write_bit_planes(plane, elements, changes.bits, edit found, edit out)
+  } else {
+    write_byte_plane(plane, elements, changes.whole, edit found, edit out)
+  }
+}
+
 fn write_byte_plane(
   plane: [u8],
   elements: u16,

@@ -3,6 +3,7 @@
 import crc
 import ./block { Block, Header, Shrinker }
 import ./body { Workspace }
+import ./layout { Layout }
 import ./plan
 import ./positions { overrun }
 import ./regroup { Planes, Width }
@@ -36,3 +37,5 @@ pub fn original_of(first: Block) -> List<u8> {
   first.restore(0, edit room, edit original)
   original
 }
+
+pub fn layout_of(list: Str) -> Layout { Layout.read(list) else panic("{list} is a list of fields") }

@@ -2,6 +2,7 @@
 
 import masks
 import ./bits
+import ./census { Changes }
 import ./flags { bit_at, is_set }
 import ./regroup { max_size }
 import ./rows { Row, row_size }
@@ -48,6 +49,30 @@ pub simd fn Marks.find(edit self, plane: [u8], elements: Size, mask: u8) {
   }
 
   bits.clear_spare_bits(edit @bytes, elements)
+}
+
+// Counts the changes in a plane, where `census` counts them in a block that isn't regrouped.
+pub simd fn count(plane: [u8], elements: Size) -> Changes {
+  require 0 < elements <= max_size, plane.size == rows.rounded_up(elements)
+
+  var whole = 0, in_bit = [0; 8], previous = [plane[0]; row_size]
+  for i in 0..plane.size / row_size {
+    row = rows.load(plane, i * row_size)
+    changed = flipped(row, rows.shifted(previous, row, 1))
+    used = u64.max_value() >> max((i + 1) * row_size - elements, 0)
+    whole += count_lanes(changed, 0xff, used)
+    for bit in 0..8 { in_bit[bit] += count_lanes(changed, u8(1) << bit, used) }
+    previous = row
+  }
+
+  var changes = Changes { whole: u16(whole), bits: [0; 8] }
+  for bit in 0..8 { changes.bits[bit] = u16(in_bit[bit]) }
+  changes
+}
+
+// How many of the `used` lanes have a bit of `mask`.
+inline fn count_lanes(row: Row, mask: u8, used: u64) -> Int {
+  (masks.bitmask_x64(k => row[k] & mask != 0) & used).count_ones()
 }
 
 // Takes whole rows in which each byte holds the bits that flip at that element, and turns them into

@@ -20,3 +20,9 @@ test "the flips give the plane back" {
   apply_flips(edit flips, plane[0])
   expect flips == plane
 }
+
+test "a plane's counts are the plain version's, whatever comes after its last element" {
+  elements = each(1, 2, 63, 64, 65, 128, 300, max_size)
+  plane = noise(rows.rounded_up(elements)).map(byte => if byte % 3 == 0 { byte } else { 0 })
+  expect [count(plane, elements)] == census.count(plane[..elements], :one)
+}

@@ -51,6 +51,27 @@ pub fn write(original: [u8], width: Int) -> List<u8> {
   out
 }
 
+// Returns none unless there are two whole records after `offset`.
+pub fn write_records(original: [u8], fields: [Int], offset: Int) -> List<u8>? {
+  record_size = fields.sum()
+  count = (original.size - offset) / record_size
+  if count < 2 { return none }
+
+  var out = concat([[u8(record_size), u8(offset)], original[..offset + record_size]]), at = offset
+  for size in fields {
+    var values = List<u8>()
+    for i in 0..count { values.extend(original[at + i * record_size..][..size]) }
+    (as_values, as_steps) = (write(values[size..], size), write(steps(values, size), size))
+    has_steps = as_steps.size < as_values.size
+    out.push(u8(size + if has_steps { 0xf0 } else { 0 }))
+    out.extend(if has_steps { as_steps } else { as_values })
+    at += size
+  }
+
+  out.extend(original[offset + count * record_size..])
+  out
+}
+
 // The step to each of the values but the first, which are numbers of `size` bytes.
 pub fn steps(values: [u8], size: Int) -> List<u8> {
   var out = List<u8>(), span = i128(1)

@@ -188,7 +188,7 @@ pub fn splits_into_bits(elements: u16, changes: Changes) -> Bool {
   split_size(elements, changes) < smallest_size(:byte, elements, changes.whole)
 }
 
-fn position_size(elements: u16, changes: Changes) -> Int {
+pub fn position_size(elements: u16, changes: Changes) -> Int {
   claim result == min(split_size(elements, changes), smallest_size(:byte, elements, changes.whole))
 
   if splits_into_bits(elements, changes) {

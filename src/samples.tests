@@ -1,5 +1,6 @@
 // Inputs that several modules' tests share.
 import random
+import ./layout { FieldSize }
 
 pub fn noise(size: Size, seed: u64 = 1) -> List<u8> {
   var rng = random.new(seed)
@@ -29,6 +30,34 @@ pub fn dump(habits: [Habit], size: Size, seed: u64 = 1) -> List<u8> {
   }
 
   bytes
+}
+
+// How a field goes from one record to the next. Some suit values and some steps, and most wrap.
+pub type Motion = zero | still | flickering | rising | falling | round_zero | drifting | wild
+
+// Returns `size` bytes, of records that have those fields.
+pub fn readings(fields: [(FieldSize, Motion)], size: Size, seed: u64 = 1) -> List<u8> {
+  var rng = random.new(seed), bytes = List<u8>()
+  var values = fields.map(_ => u64.max_value() - u64(rng.below(300)))
+  while bytes.size < size {
+    for i, (field_size, motion) in fields {
+      fresh = u64(rng.below(1 << 32)) *% 0x9e37_79b9_7f4a_7c15
+      values[i] = match motion {
+        :zero => 0
+        :still => values[i]
+        :flickering => values[i] ^ (fresh >> 63)
+        :rising => values[i] +% 1000
+        :falling => values[i] -% 3
+        :round_zero => (fresh >> 60) -% 8
+        :drifting => values[i] +% (fresh >> 61) -% 4
+        :wild => fresh
+      }
+
+      bytes.extend(values[i].le_bytes()[..field_size])
+    }
+  }
+
+  bytes[..size]
 }
 
 // Each element's first byte is constant, its second steps from 1 to 254, and its third is noise. In
