@@ -22,7 +22,7 @@ const constant_tag = 1
 const changes_tag = 2
 const split_tag = 3
 
-pub type BadPlanes {}
+pub data BadPlanes {}
 
 // A plane as it's written. A bit plane's list of changes has no `values`.
 pub type Plane = raw([u8]) | constant(u8) | changes(ChangeList)
@@ -310,7 +310,7 @@ pub fn read(bytes: [u8], width: Width, original_size: u16) -> Body {
   Body { width, elements, positions: found, trailing: input.rest }
 }
 
-fn read_position(edit input: Cursor, elements: u16) -> Position {
+pub fn read_position(edit input: Cursor, elements: u16) -> Position {
   claim if succeeds { position_fits(result, elements) }
   claim if succeeds { result.size() + input.rest.size == old input.rest.size }
   claim every values: List<u8> {
@@ -398,15 +398,7 @@ pub fn Body.restore(self, edit room: Planes, edit original: [u8]) {
 
     spec before = room
     edit plane = room.plane(@width, index, @elements)
-    {
-      match position {
-        :whole(whole) => restore_byte_plane(whole, @elements, edit plane)
-        :split(planes) => restore_bit_planes(planes, @elements, edit plane)
-      }
-    } catch _ {
-      fail BadPlanes {}
-    }
-
+    position.restore(@elements, edit plane)
     prove every block: List<u8> {
       if @holds(block) { room.has_planes(block, @width.bytes, index + 1) }
     } by {
@@ -421,6 +413,20 @@ pub fn Body.restore(self, edit room: Planes, edit original: [u8]) {
     if @holds(block) { original == block }
   } by {
     regroup.planes_settle_elements(room, joined, block, @width)
+  }
+}
+
+pub fn Position.restore(self, elements: u16, edit plane: [u8]) {
+  require plane.size == rows.rounded_up(elements)
+  proved require position_fits(self, elements)
+
+  {
+    match self {
+      :whole(whole) => restore_byte_plane(whole, elements, edit plane)
+      :split(planes) => restore_bit_planes(planes, elements, edit plane)
+    }
+  } catch _ {
+    fail BadPlanes {}
   }
 }
 

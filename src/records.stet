@@ -8,10 +8,11 @@
 //            the planes of its values or steps, as body.stet has them for elements of that size
 //   and last, any trailing bytes that don't make a whole record.
 
-import ./body
+import cursor { Cursor }
+import ./body { BadPlanes, Position }
 import ./census { Changes }
 import ./columns
-import ./layout { FieldSize, Layout, max_field_size }
+import ./layout { FieldSize, Layout, RecordSize, max_field_size }
 import ./marks { Marks }
 import ./plan
 import ./positions { overrun }
@@ -21,6 +22,18 @@ import ./steps
 // A field of zeros is restored the same from values and from steps, so the checksum wouldn't notice
 // if one flipped bit could turn one into the other.
 const steps_mark: u8 = 0xf0
+
+// A field as it's written. It has the planes of each of its bytes.
+pub data Field { size: FieldSize, has_steps: Bool, positions: List<Position> }
+
+// `leading` ends with the first whole record, and `elements` more of them are in the fields.
+pub type Body {
+  pub readonly record_size: RecordSize,
+  pub readonly leading: [u8],
+  pub readonly elements: u16,
+  pub readonly fields: List<Field>,
+  pub readonly trailing: [u8],
+}
 
 // Room to work on a block, which is made once and used for many.
 pub type Room {
@@ -108,4 +121,66 @@ fn write_planes(
     changes = priced.changes[byte]
     end += body.write_position(planes[at + byte], elements, changes, edit found, edit out[end..])
   }
+}
+
+// Finds the planes. Their lists of changes are only checked by `restore`.
+pub fn read(bytes: [u8], original_size: u16) -> Body {
+  [size_byte, offset, ..] = bytes else fail BadPlanes {}
+  record_size = RecordSize.of(size_byte) else fail BadPlanes {}
+  leading_size = Int(offset) + record_size
+  if offset >= record_size or leading_size + record_size > original_size { fail BadPlanes {} }
+
+  elements = u16((original_size - leading_size) / record_size)
+  var input = cursor.new(bytes[2..]), fields = List<Field>(), at = 0
+  leading = input.bytes(leading_size) catch _ { fail BadPlanes {} }
+  while at < record_size {
+    field = read_field(edit input, elements) catch _ { fail BadPlanes {} }
+    at += field.size
+    fields.push(field)
+  }
+
+  trailing_size = (original_size - leading_size) % record_size
+  if at != record_size or input.remaining() != trailing_size { fail BadPlanes {} }
+  Body { record_size, leading, elements, fields, trailing: input.rest }
+}
+
+fn read_field(edit input: Cursor, elements: u16) -> Field {
+  tag = input.u8()
+  has_steps = tag >= steps_mark
+  size = FieldSize.of(if has_steps { tag - steps_mark } else { tag }) else fail BadPlanes {}
+  var found = List<Position>()
+  for _ in 0..size { found.push(body.read_position(edit input, elements)) }
+  Field { size, has_steps, positions: found }
+}
+
+pub fn Body.original_size(self) -> Int {
+  @leading.size + Int(@elements) * @record_size + @trailing.size
+}
+
+// What the room held doesn't matter.
+pub fn Body.restore(self, edit room: Room, edit original: [u8]) {
+  require original.size == @original_size(), original.size <= max_size
+
+  columns.resize(edit room.values, @record_size, @elements)
+  columns.resize(edit room.steps, @record_size, @elements)
+  first = @leading[@leading.size - @record_size..]
+  var at = 0
+  for field in @fields {
+    if field.has_steps {
+      field.restore(at, @elements, edit room.steps)
+      room.stepper.undo(first, room.steps, at, field.size, edit room.values)
+    } else {
+      field.restore(at, @elements, edit room.values)
+    }
+
+    at += field.size
+  }
+
+  original[..@leading.size].copy_from(@leading)
+  room.regrouper.join(room.values, @record_size, edit original[@leading.size..])
+  original[original.size - @trailing.size..].copy_from(@trailing)
+}
+
+fn Field.restore(self, at: Size, elements: u16, edit planes: [List<u8>]) {
+  for byte, position in @positions { position.restore(elements, edit planes[at + byte]) }
 }
