@@ -8,11 +8,10 @@ part proofs/archive
 
 import cores
 import crc
-import ./block { Block, Damage, Header, Shrinker, Version, block_size, header_size }
+import ./block { Block, Damage, Header, Room, Shrinker, Version, block_size, header_size }
 import ./checksum { Shift }
 import ./layout { Layout }
 import ./positions { overrun }
-import ./regroup { Planes }
 import ./sink { Sink }
 import ./source { Source }
 import ./turns
@@ -79,7 +78,14 @@ fn shrink_pieces(input: Source, out: Sink, fields: Layout?) {
 
     start = if piece == 0 { signature_size } else { 0 }
     shrunk[..start].copy_from(signature(version)[..start])
-    end = start + write_bodies(original[..size], edit shrinker, edit headers, edit shrunk[start..])
+    end = start + write_bodies(
+      original[..size],
+      at,
+      fields,
+      edit shrinker,
+      edit headers,
+      edit shrunk[start..],
+    )
 
     turns.wait_for_earlier(Finished, piece)
     before = turns.take_baton(NextOutput) else panic("the output's baton is never retired")
@@ -100,9 +106,11 @@ fn shrink_pieces(input: Source, out: Sink, fields: Layout?) {
 }
 
 // Cuts a piece of the input into blocks, and writes their bodies with a gap for a header before
-// each. Returns how many bytes that takes.
+// each. Returns how many bytes that takes. The piece comes after `start` bytes of the input.
 fn write_bodies(
   original: [u8],
+  start: Size,
+  fields: Layout?,
   edit shrinker: Shrinker,
   edit headers: List<Header>,
   edit blocks: [u8],
@@ -124,7 +132,8 @@ fn write_bodies(
     invariant has_bodies(blocks[..end], headers, original)
 
     bytes = original[i * block_size..].first_items(block_size)
-    header = shrinker.shrink(bytes, crc.crc32c(0, bytes), edit blocks[end + header_size..])
+    (at, sum) = (start + i * block_size, crc.crc32c(0, bytes))
+    header = shrinker.shrink(bytes, at, fields, sum, edit blocks[end + header_size..])
     headers.push(header)
     end += header_size + header.body_size
   }
@@ -214,11 +223,13 @@ fn is_one_block(input: Source) -> Bool {
 
   var bytes = [u8(0); header_size]
   _ = input.read(signature_size, edit bytes)
-  block.decode_header(bytes, 0, :two).is_last() catch _ { true }
+
+  // The latest version accepts every header that an earlier one does.
+  block.decode_header(bytes, 0, :three).is_last() catch _ { true }
 }
 
 fn restore_pieces(input: Source, out: Sink) {
-  var room = Planes.new()
+  var room = Room.new()
   var shrunk = List.filled(shrunk_piece_size, u8(0)), original = List.filled(piece_size, u8(0))
   while read_piece(input, edit shrunk) is some(piece) {
     size = restore_blocks(piece, shrunk, edit room, edit original)
@@ -230,7 +241,7 @@ fn restore_pieces(input: Source, out: Sink) {
 }
 
 // Restores the piece into the start of `original`, and returns its size.
-fn restore_blocks(piece: Piece, bytes: [u8], edit room: Planes, edit original: [u8]) -> Size {
+fn restore_blocks(piece: Piece, bytes: [u8], edit room: Room, edit original: [u8]) -> Size {
   require original.size == piece_size
   proved require piece.is_in(bytes)
 
@@ -287,7 +298,7 @@ pub fn measure(input: Source) -> Usage {
 }
 
 fn measure_pieces(input: Source) -> Usage {
-  var usage = Usage.new(0), room = Planes.new()
+  var usage = Usage.new(0), room = Room.new()
   var shrunk = List.filled(shrunk_piece_size, u8(0)), original = List.filled(block_size, u8(0))
   while read_piece(input, edit shrunk) is some(piece) {
     measure_blocks(piece, shrunk, edit room, edit original, edit usage)
@@ -301,7 +312,7 @@ fn measure_pieces(input: Source) -> Usage {
 fn measure_blocks(
   piece: Piece,
   bytes: [u8],
-  edit room: Planes,
+  edit room: Room,
   edit original: [u8],
   edit usage: Usage,
 ) {

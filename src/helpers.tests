@@ -13,9 +13,9 @@ pub data Shrunk { header: Header, body: List<u8> }
 
 pub fn Shrunk.block(self) -> Block { Block { header: @header, body: @body } }
 
-pub fn shrunk(original: [u8]) -> Shrunk {
+pub fn shrunk(original: [u8], fields: Layout? = none, start: block.Start = 0) -> Shrunk {
   var shrinker = Shrinker.new(), out = List.filled(original.size + overrun, u8(0x5a))
-  header = shrinker.shrink(original, crc.crc32c(0, original), edit out)
+  header = shrinker.shrink(original, start, fields, crc.crc32c(0, original), edit out)
   Shrunk { header, body: out[..header.body_size] }
 }
 
@@ -33,7 +33,8 @@ pub fn dirty_room() -> Planes {
 }
 
 pub fn original_of(first: Block) -> List<u8> {
-  var room = dirty_room(), original = List.filled(first.header.original_size, u8(0x5a))
+  var room = block.Room { ..block.Room.new(), planes: dirty_room() }
+  var original = List.filled(first.header.original_size, u8(0x5a))
   first.restore(0, edit room, edit original)
   original
 }

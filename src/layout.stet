@@ -14,6 +14,15 @@ pub fn Layout.of(take sizes: List<FieldSize>) -> Layout? {
   Layout { sizes, record_size }
 }
 
+// How far it is from byte `start` of the dump to where a record begins.
+pub fn Layout.offset_at(self, start: Int) -> Size {
+  require start >= 0
+
+  claim result < @record_size and (start + result) % @record_size == 0
+
+  (@record_size - start % @record_size) % @record_size
+}
+
 pub Layout is Shown {
   fn text(self) -> Text { @sizes.map(size => "{size}").join(",") }
 }

@@ -11,7 +11,7 @@ import unix
 import ./block { block_size, header_size }
 import ./plain
 import ./regroup
-import ./samples { dump, noise }
+import ./samples { dump, noise, readings }
 import ./sink
 import ./usage
 
@@ -90,8 +90,12 @@ test "a file whose version is damaged is refused" with scenarios {
     expect refusal(concat(["BPS", [1], file[4..]])) == mismatch
     expect refusal(concat(["BPS", [2], version1[4..]])) == mismatch
     expect refusal(concat(["BPS", [3], file[4..]])) == mismatch
-    expect refusal(concat(["BPS", [each(u8(1), 2)], shrunk_with("1", "123456789")[4..]]))
-      == mismatch
+    older = concat(["BPS", [each(u8(1), 2)]])
+    expect refusal(concat([older, shrunk_with("4,3x2", "123456789")[4..]])) == mismatch
+
+    // These digits count up, so they're kept as records.
+    expect refusal(concat([older, shrunk_with("1", "123456789")[4..]]))
+      == "planes: the block at byte 4 has an impossible header\n"
   })
 }
 
@@ -187,6 +191,27 @@ test "a file of two pieces is the plain version's, byte for byte" with scenarios
     expect shrunk(original) == expected
     expect run_command("shrink - piped.bps", input: original) == CommandResult {}
     expect contents("piped.bps") == expected
+  })
+}
+
+// Each block after the first begins at another place inside a record. A width suits the second
+// block, and nothing suits the third.
+test "with fields, a file of two pieces is the plain version's, from a file or a pipe"
+    with scenarios {
+  set_time_limit(120s)
+  var original = readings(
+    [(8, :rising), (2, :round_zero), (3, :zero), (5, :falling), (7, :flickering)],
+    5 * block_size + 1700,
+  )
+  original[block_size..2 * block_size].fill(7)
+  original[2 * block_size..3 * block_size].copy_from(noise(block_size))
+  expected = plain.file(original, [8, 2, 3, 5, 7])
+  expect block_offsets(expected).map(at => expected[at]) == [255, 1, 0, 255, 255, 255]
+  with_tool(() => {
+    expect shrunk_with("8,2,3,5,7", original) == expected
+    expect run_command("shrink --fields 8,2,3,5,7 - piped.bps", input: original) == CommandResult {}
+    expect contents("piped.bps") == expected
+    expect restored(expected) == original
   })
 }
 

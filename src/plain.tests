@@ -6,28 +6,38 @@ const widths = [1, 2, 3, 4, 6, 8, 12, 16, 24]
 
 pub type Refused {}
 
-pub fn file(original: [u8]) -> List<u8> {
-  var out: List<u8> = ['B', 'P', 'S', 2]
+// `fields` is empty if none are named.
+pub fn file(original: [u8], fields: [Int] = []) -> List<u8> {
+  var out: List<u8> = ['B', 'P', 'S', if fields.is_empty() { 2 } else { 3 }]
   for start in 0..=original.size by 49_152 {
     block = original[start..].first_items(49_152)
-    (width, body) = shrink(block)
+    (width, body) = shrink(block, fields, start)
     out.push(u8(width))
     out.put_le16(u16(block.size))
     out.put_le16(u16(body.size))
     end = start + block.size
-    out.put_le32(crc.crc32c(0, original[..end]) ^ crc.crc32c(0, u64(end).le_bytes()))
+    check = crc.crc32c(0, original[..end]) ^ crc.crc32c(0, u64(end).le_bytes())
+    out.put_le32(if fields.is_empty() { check } else { ~check })
     out.extend(body)
   }
 
   out
 }
 
-// Returns the best width and its body, or 0 and the block if none is smaller.
-pub fn shrink(original: [u8]) -> (Int, List<u8>) {
+// Returns the best width and its body, or 0 and the block if none is smaller. Records count as 255.
+pub fn shrink(original: [u8], fields: [Int] = [], start: Int = 0) -> (Int, List<u8>) {
   var best = (0, copy original)
   for width in widths {
     tried = write(original, width)
     if tried.size < best.1.size { best = (width, tried) }
+  }
+
+  if fields.is_empty() { return best }
+
+  var offset = 0
+  while (start + offset) % fields.sum() != 0 { offset += 1 }
+  if write_records(original, fields, offset) is some(tried) and tried.size < best.1.size {
+    best = (255, tried)
   }
 
   best

@@ -3,6 +3,7 @@
 import ./block { Block, header_size }
 import ./body { Body, Plane, Position }
 import ./plan { Unit }
+import ./records
 import ./regroup { Width }
 
 pub table Kind | label: Str {
@@ -59,7 +60,8 @@ pub fn Usage.shrunk_size(self) -> Int {
 }
 
 pub fn Usage.add(edit self, shrunk: Block) {
-  proved require shrunk.header.width is not none or shrunk.body.size == shrunk.header.original_size
+  proved require shrunk.header.shape is not :unchanged
+    or shrunk.body.size == shrunk.header.original_size
 
   // Every byte of the block is counted once, as it was and as it is.
   claim if succeeds {
@@ -67,21 +69,38 @@ pub fn Usage.add(edit self, shrunk: Block) {
   }
 
   @spend(:headers, 0, header_size)
-  planes = shrunk.planes() else return @spend(:stored, shrunk.body.size * 8, shrunk.body.size)
-  @spend(:trailing, planes.trailing.size * 8, planes.trailing.size)
+  match shrunk.contents() {
+    :unchanged => @spend(:stored, shrunk.body.size * 8, shrunk.body.size)
+    :elements(planes) => {
+      @spend(:trailing, planes.trailing.size * 8, planes.trailing.size)
+      @add_positions(planes.positions, planes.elements)
+      @by_width.get_or_insert_by(planes.width, () => WidthUsage.new(planes.width)).add(planes)
+    }
+    :records(kept) => @add_records(kept)
+  }
+}
 
-  spec before = self
-  for index, position in planes.positions {
+fn Usage.add_records(edit self, kept: records.Body) {
+  unchanged = kept.leading.size + kept.trailing.size
+  @spend(:headers, 0, 2 + kept.fields.size)
+  @spend(:trailing, unchanged * 8, unchanged)
+  for field in kept.fields { @add_positions(field.positions, kept.elements) }
+}
+
+fn Usage.add_positions(edit self, positions: [Position], elements: u16) {
+  proved require every position in positions { body.position_fits(position, elements) }
+
+  claim @has_gained(old self, 8 * positions.size * elements, positions.sum(each => each.size()))
+
+  for index, position in positions {
     invariant @has_gained(
-      before,
-      8 * index * planes.elements,
-      planes.positions[..index].sum(each => each.size()),
+      old self,
+      8 * index * elements,
+      positions[..index].sum(each => each.size()),
     )
 
-    @add_position(position, planes.elements)
+    @add_position(position, elements)
   }
-
-  @by_width.get_or_insert_by(planes.width, () => WidthUsage.new(planes.width)).add(planes)
 }
 
 fn Usage.add_position(edit self, position: Position, elements: u16) {

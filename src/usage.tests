@@ -3,7 +3,13 @@ import ./samples { Habit, dump, every_kind, noise }
 
 test "each plane is counted under its kind, worked by hand" {
   planes = written(every_kind, :four)
-  header = block.Header { width: :four, original_size: 258, body_size: planes.size, checksum: 0 }
+  header = block.Header {
+    shape: :elements(:four),
+    original_size: 258,
+    body_size: planes.size,
+    checksum: 0,
+  }
+
   var usage = Usage.new(4)
   usage.add(Block { header, body: planes })
   usage.add(helpers.shrunk(noise(100)).block())
