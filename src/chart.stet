@@ -1,8 +1,9 @@
 // Draws where a shrunk file's space went, as text for a terminal.
 
 import unicode
+import ./layout { FieldSize }
 import ./regroup { Width }
-import ./usage { Kind, Usage, WidthUsage }
+import ./usage { Kind, RecordUsage, Usage, WidthUsage }
 
 // Some blocks do a little better at a multiple of the real width, and drawing every such width's
 // planes would only repeat the picture.
@@ -17,10 +18,14 @@ pub fn draw(usage: Usage) -> Text {
   var text = "{original.with_commas()} bytes are kept in {shrunk.with_commas()}"
   if original > 0 { text.add(" ({percent(shrunk, original)})") }
   text.add("\n\n{kinds_table(usage)}")
-  if usage.by_width.is_empty() { return text }
+  if usage.by_width.is_empty() and usage.by_layout.is_empty() { return text }
 
   widths = usage.by_width.entry_list().sorted_by(entry => (-entry.value.blocks, entry.key.bytes))
-  text.add("\n{widths_table(widths)}")
+  layouts = usage.by_layout.entry_list().sorted_by(entry => (-entry.value.blocks, entry.key[..]))
+  text.add("\n{widths_table(widths, layouts.sum(entry => entry.value.blocks))}")
+  for entry in layouts { text.add("\n{fields_table(entry.key, entry.value)}") }
+  if widths.is_empty() { return text }
+
   for entry in widths.first_items(detailed_widths) {
     text.add("\n{planes_table(entry.key, entry.value)}")
   }
@@ -46,19 +51,38 @@ fn kinds_table(usage: Usage) -> Text {
   unicode.format_table(rows, [:left, :right, :right, :right])
 }
 
-fn widths_table(widths: [MapEntry<Width, WidthUsage>]) -> Text {
-  total = widths.sum(entry => entry.value.blocks)
+fn widths_table(widths: [MapEntry<Width, WidthUsage>], record_blocks: Int) -> Text {
+  var counts = widths.map(entry => (entry.key.bytes.with_noun("byte", "bytes"), entry.value.blocks))
+  if record_blocks > 0 {
+    counts.insert(
+      widths.count(entry => entry.value.blocks >= record_blocks),
+      ("records", record_blocks),
+    )
+  }
+
+  total = counts.sum(count => count.1)
   var rows: List<List<Text>> = [["element", "blocks"]]
-  for entry in widths {
-    blocks = entry.value.blocks
+  for (name, blocks) in counts { rows.push([name, blocks.with_commas(), bar(blocks, total)]) }
+  unicode.format_table(rows, [:right, :right])
+}
+
+// Has a row for each field of a record, which shows how much of that field is kept.
+fn fields_table(sizes: [FieldSize], used: RecordUsage) -> Text {
+  var rows: List<List<Text>> = [["field", "bytes", "steps", "shrunk", "kept"]]
+  for index, field in used.fields {
+    original = used.elements * sizes[index]
     rows.push([
-      entry.key.bytes.with_noun("byte", "bytes"),
-      blocks.with_commas(),
-      bar(blocks, total),
+      "{index + 1}",
+      "{sizes[index]}",
+      field.steps.with_commas(),
+      field.shrunk.with_commas(),
+      percent(field.shrunk, original),
+      bar(field.shrunk, original),
     ])
   }
 
-  unicode.format_table(rows, [:right, :right])
+  "Inside the {sizes.sum(size => Int(size))}-byte records\n"
+    + unicode.format_table(rows, [:right, :right, :right, :right, :right])
 }
 
 // Has a row for each byte of an element, which shows how much of that byte is kept.

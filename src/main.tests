@@ -376,6 +376,72 @@ test "the chart of a dump" with scenarios {
   })
 }
 
+test "a log of records is shrunk, charted and restored" with scenarios {
+  flickers = "OPPOPOOOPPOPPPOOPOPOOPPPOPOOPOPPOPPOPOOO" + "PPOPPPOOPOPOOPPPOPOOPOPPOPPOPOOOPPOPPPOO"
+  log = concat([
+    List
+      .filled_by(80, i => i)
+      .flat_map(i => concat([[u8(40 + i), flickers[i], 'A', u8(122 - i)], "b;\n"])),
+    "end",
+  ])
+
+  with_tool(() => {
+    file = shrunk_with("1,3x2", log)
+    expected = """
+      563 bytes are kept in 76 (13.5%)
+
+      kept as          original  shrunk  share
+      raw bit planes         20      22  28.9%  ███████
+      constant planes       533      24  31.6%  ███████▋
+      trailing bytes         10      10  13.2%  ███▏
+      headers                 0      20  26.3%  ██████▍
+
+      element  blocks
+      records       1  ████████████████████████
+
+      Inside the 7-byte records
+      field  bytes  steps  shrunk   kept
+          1      1      1       2   2.5%  ▋
+          2      2      1      36  22.8%  █████▌
+          3      2      1       4   2.5%  ▋
+          4      2      0       4   2.5%  ▋
+
+      """
+    expect run_command("chart dump.bps") == CommandResult { stdout: expected }
+    expect restored(file) == log
+  })
+}
+
+test "a wrong list of fields leaves the block to the widths" with scenarios {
+  text = "abx\n".repeat(30) + "aby\n".repeat(30)
+  with_tool(() => {
+    expect run_command("shrink --fields 5,2 - wrong.bps", input: text) == CommandResult {}
+    expected = """
+      240 bytes are kept in 26 (10.8%)
+
+      kept as            original  shrunk  share
+      byte change lists        60       7  26.9%  ██████▌
+      constant planes         180       6  23.1%  █████▌
+      headers                   0      13  50.0%  ████████████
+
+      element  blocks
+      4 bytes       1  ████████████████████████
+
+      Inside the 4-byte elements
+      byte  bits 7-0  shrunk   kept
+         0  ········       2   3.3%  ▊
+         1  ········       2   3.3%  ▊
+         2  ▁▁▁▁▁▁▁▁       7  11.7%  ██▊
+         3  ········       2   3.3%  ▊
+
+      Each bit is drawn by how much of it is kept, from · (almost none) to █ (all).
+
+      """
+    expect run_command("chart wrong.bps") == CommandResult { stdout: expected }
+    expect run_command("restore wrong.bps -") == CommandResult { stdout: text }
+  })
+}
+
 test "the chart of an empty file" with scenarios {
   with_tool(() => {
     _ = shrunk([])

@@ -2,6 +2,7 @@
 
 import ./block { Block, header_size }
 import ./body { Body, Plane, Position }
+import ./layout { FieldSize }
 import ./plan { Unit }
 import ./records
 import ./regroup { Width }
@@ -24,9 +25,16 @@ pub data Spent { original_bits: Int = 0, shrunk: Int = 0 }
 // that bit of the elements. A byte plane's cost is shared evenly among its eight bits.
 pub data WidthUsage { blocks: Int = 0, elements: Int = 0, bit_costs: List<[Int; 8]> }
 
+// The blocks that were kept as records with the same fields. `steps` counts the blocks that kept a
+// field's steps, and `shrunk` is the size of its planes.
+pub data RecordUsage { blocks: Int = 0, elements: Int = 0, fields: List<FieldUsage> }
+pub data FieldUsage { steps: Int = 0, shrunk: Int = 0 }
+
+// A file only has more than one layout if it was spliced from others.
 pub type Usage {
   pub readonly by_kind: Map<Kind, Spent>,
   pub readonly by_width: Map<Width, WidthUsage>,
+  pub readonly by_layout: Map<List<FieldSize>, RecordUsage>,
 }
 
 pub spec fn Usage.bits_kept(self) -> Int { @by_kind.values().sum(spent => spent.original_bits) }
@@ -42,7 +50,7 @@ pub spec fn Usage.has_gained(self, before: Usage, original_bits: Int, shrunk: In
 pub fn Usage.new(signature_size: Size) -> Usage {
   claim result.bits_kept() == 0 and result.bytes_spent() == signature_size
 
-  var usage = Usage { by_kind: Map(), by_width: Map() }
+  var usage = Usage { by_kind: Map(), by_width: Map(), by_layout: Map() }
   usage.spend(:headers, 0, signature_size)
   usage
 }
@@ -85,6 +93,9 @@ fn Usage.add_records(edit self, kept: records.Body) {
   @spend(:headers, 0, 2 + kept.fields.size)
   @spend(:trailing, unchanged * 8, unchanged)
   for field in kept.fields { @add_positions(field.positions, kept.elements) }
+
+  sizes = kept.fields.map(field => field.size)
+  @by_layout.get_or_insert_by(sizes, () => RecordUsage.new(sizes.size)).add(kept)
 }
 
 fn Usage.add_positions(edit self, positions: [Position], elements: u16) {
@@ -138,6 +149,16 @@ pub fn Usage.add_all(edit self, other: Usage) {
       for bit in 0..8 { total.bit_costs[position][bit] += costs[bit] }
     }
   }
+
+  for sizes, used in other.by_layout {
+    edit total = @by_layout.get_or_insert_by(sizes, () => RecordUsage.new(sizes.size))
+    total.blocks += used.blocks
+    total.elements += used.elements
+    for index, field in used.fields {
+      total.fields[index].steps += field.steps
+      total.fields[index].shrunk += field.shrunk
+    }
+  }
 }
 
 fn WidthUsage.new(width: Width) -> WidthUsage {
@@ -152,6 +173,24 @@ fn WidthUsage.add(edit self, planes: Body) {
       @bit_costs[index][bit] += match position {
         :whole(plane) => plane.size()
         :split(bits) => bits[bit].size() * 8
+      }
+    }
+  }
+}
+
+fn RecordUsage.new(fields: Size) -> RecordUsage {
+  RecordUsage { fields: List.filled(fields, FieldUsage {}) }
+}
+
+fn RecordUsage.add(edit self, kept: records.Body) {
+  @blocks += 1
+  @elements += kept.elements
+  for index, field in kept.fields {
+    @fields[index].steps += Int(field.has_steps)
+    for position in field.positions {
+      @fields[index].shrunk += match position {
+        :whole(plane) => plane.size()
+        :split(bits) => bits.sum(plane => plane.size())
       }
     }
   }

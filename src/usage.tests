@@ -1,5 +1,5 @@
-import ./helpers { written }
-import ./samples { Habit, dump, every_kind, noise }
+import ./helpers { layout_of, written }
+import ./samples { Habit, Motion, dump, every_kind, noise, readings }
 
 test "each plane is counted under its kind, worked by hand" {
   planes = written(every_kind, :four)
@@ -48,6 +48,26 @@ test "blocks add up to the same, however they're shared out" (dumps: List<(Habit
     together.add(shrunk.block())
     parts[Int(is_second_part)].add(shrunk.block())
   }
+
+  [joined, second] = parts
+  var total = copy joined
+  total.add_all(second)
+  expect total == together
+}
+
+test "records are accounted for, however they're shared out" (
+  logs: List<(FieldSize, Motion, Motion, u8, Bool)>,
+) {
+  var together = Usage.new(4), parts = [Usage.new(4), Usage.new(0)], shrunk_size = 4
+  for (size, first, second, start, is_second_part) in logs {
+    original = readings([(size, first), (2, second)], Int(start) + 401)[start..]
+    shrunk = helpers.shrunk(original, layout_of("{size},2"), start)
+    together.add(shrunk.block())
+    parts[Int(is_second_part)].add(shrunk.block())
+    shrunk_size += header_size + shrunk.body.size
+  }
+
+  expect together.original_size() == 401 * logs.size and together.shrunk_size() == shrunk_size
 
   [joined, second] = parts
   var total = copy joined
