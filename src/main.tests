@@ -125,6 +125,7 @@ test "a wrong list of fields is refused before anything is written" with scenari
 
 const version1: [u8] = embed "../saved/version1.bps"
 const version2: [u8] = embed "../saved/version2.bps"
+const version3: [u8] = embed "../saved/version3.bps"
 
 test "the file that each version saved is restored" with scenarios {
   with_tool(() => {
@@ -133,7 +134,14 @@ test "the file that each version saved is restored" with scenarios {
   })
 }
 
-test "those files have every width and every kind of plane" with scenarios {
+test "the saved file of records is restored" with scenarios {
+  with_tool(() => {
+    expect codec.hex(sha256.sha256(restored(version3)))
+      == "672938a1d1e379b9b040ec4a3980bed348abdef278873ce232143365b28b6238"
+  })
+}
+
+test "the first two files have every width and every kind of plane" with scenarios {
   with_tool(() => {
     write_file("in.bps", each(version1, version2))
     lines = run_command("chart in.bps").stdout.lines().map(line => "{line.trim()}")
@@ -244,6 +252,25 @@ test "a file that's cut at the edge of any header is refused, from a file or a p
       expect refusal(file[..offset + extra]) == message
       expect run_command("restore - out", input: file[..offset + extra])
         == CommandResult { exit_code: 1, stderr: message }
+    }
+  })
+}
+
+test "a file of records is refused if it's cut, or any bit of a description is flipped"
+    with scenarios {
+  set_time_limit(120s)
+  offset = block_offsets(version3)[each(0, 5)]
+  body = offset + header_size
+  first_field = body + 2 + version3[body] + version3[body + 1]
+  with_tool(() => {
+    expect refusal(version3[..first_field])
+      == "planes: the file is cut short, in the block at byte {offset}\n"
+    for at in [body, body + 1, first_field] {
+      for bit in 0..8 {
+        var file = copy version3
+        file[at] ^= u8(1) << bit
+        expect refusal(file).starts_with("planes: the block at byte {offset} ")
+      }
     }
   })
 }

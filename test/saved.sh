@@ -15,3 +15,13 @@ for cores in 1 3; do
   # Unlike the checks above, this one may change with a new version of the format.
   STET_CORES=$cores "$PROGRAM" shrink original - | cmp - "$saved/version2.bps"
 done
+
+digest=672938a1d1e379b9b040ec4a3980bed348abdef278873ce232143365b28b6238
+for cores in 1 3; do
+  STET_CORES=$cores "$PROGRAM" restore "$saved/version3.bps" original
+  test "$(sha256sum < original)" = "$digest  -"
+
+  # This may change with a new version too.
+  STET_CORES=$cores "$PROGRAM" shrink --fields 1,2,3,4,5,6,7,8,1 original again.bps
+  cmp again.bps "$saved/version3.bps"
+done
