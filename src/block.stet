@@ -74,7 +74,7 @@ pub spec fn Header.keeps(self, bytes: [u8], original: [u8]) -> Bool {
   @original_size == original.size and @body_size == bytes.size and match @shape {
     :unchanged => bytes == original
     :elements(width) => bytes == format.body(original, width.bytes) and bytes.size < original.size
-    :records => bytes.size < original.size
+    :records => records.is_body_of(bytes, original) and bytes.size < original.size
   }
 }
 
@@ -180,6 +180,22 @@ pub fn Shrinker.shrink(
     }
   }
 
+  // Nor are the records smaller, and they're only used if they beat every width. So naming fields
+  // never makes a block larger.
+  claim if fields is some(layout) {
+    offset = layout.offset_at(start)
+    if format.has_records(original, layout.record_size, offset) {
+      result.body_size <= format.records(original, layout, offset).size
+    }
+  }
+
+  claim if result.shape is :records {
+    fields is some(layout)
+      and format.has_records(original, layout.record_size, layout.offset_at(start))
+      and out[..result.body_size] == format.records(original, layout, layout.offset_at(start))
+      and every width: Width { result.body_size < format.body(original, width.bytes).size }
+  }
+
   // With those, this settles every byte, whatever was shrunk before.
   claim result.keeps(out[..result.body_size], original) and result.checksum == checksum
   claim never panics
@@ -256,7 +272,8 @@ pub fn Block.contents(self) -> Contents {
       :unchanged => @header.shape is :unchanged
       :elements(planes) => planes.original_size() == @header.original_size
         and planes.positions.sum(each => each.size()) + planes.trailing.size == @body.size
-      :records(fields) => fields.original_size() == @header.original_size
+      :records(fields) =>
+        fields.original_size() == @header.original_size and fields.written_size() == @body.size
     }
   }
 

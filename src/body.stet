@@ -116,8 +116,6 @@ pub fn write(original: [u8], arrangement: Arrangement, edit work: Workspace, edi
     plane = work.planes.plane(width, position, elements)
     proof regroup.holds_plane(work.planes, original, width, position)
     prove plane[..elements] == regroup.plane_of(original, width.bytes, position)
-    proof plan.changes_are_priced(changes, original, width.bytes, position)
-    proof plan.position_is_priced(original, width.bytes, position)
     at += write_position(plane, elements, changes, edit work.marks, edit out[at..])
   }
 
@@ -134,6 +132,15 @@ pub fn write_position(
   edit found: Marks,
   edit out: [u8],
 ) -> Int {
+  proved require is_padded(plane, elements) and changes.are_of(plane[..elements])
+
+  spec expected = format.whole_or_split(plane[..elements])
+  proved require out.size >= expected.size + overrun
+
+  claim result == expected.size and out[..result] == expected
+  claim never panics
+
+  proof plan.plane_is_priced(changes, plane[..elements])
   if plan.splits_into_bits(elements, changes) {
     write_bit_planes(plane, elements, changes.bits, edit found, edit out)
   } else {
@@ -419,6 +426,10 @@ pub fn Body.restore(self, edit room: Planes, edit original: [u8]) {
 pub fn Position.restore(self, elements: u16, edit plane: [u8]) {
   require plane.size == rows.rounded_up(elements)
   proved require position_fits(self, elements)
+
+  claim every values: List<u8> {
+    if values.size == elements and @holds(values) { succeeds and plane[..elements] == values }
+  }
 
   {
     match self {

@@ -50,6 +50,12 @@ pub spec fn Changes.are_in(self, block: [u8], width: Int, position: Int) -> Bool
     and every bit in 0..8 { @bits[bit] == changes_in(block, width, position, bit) }
 }
 
+// The same, of a plane that has been regrouped.
+pub spec fn Changes.are_of(self, plane: [u8]) -> Bool {
+  @whole == flags.total(flags.flips(plane, 0xff))
+    and every bit in 0..8 { @bits[bit] == flags.total(flags.flips(plane, u8(1) << bit)) }
+}
+
 // A slice begins with a row for the bytes that come before the segments.
 const slice_size = lanes + max_groups * group_size
 

@@ -3,8 +3,10 @@
 // the program.
 
 import ./flags { flips, total }
+import ./layout { Layout }
 import ./positions
 import ./regroup { plane_of }
+import ./steps { is_field }
 
 pub spec fn body(block: [u8], width: Int) -> [u8] {
   require width > 0
@@ -19,6 +21,78 @@ pub spec fn from_position(block: [u8], width: Int, position: Int) -> [u8] {
 
   if position >= width { return block[block.size - block.size % width..] }
   whole_or_split(plane_of(block, width, position)) + from_position(block, width, position + 1)
+}
+
+// Whether there are two whole records after the first `offset` bytes.
+pub spec fn has_records(block: [u8], record_size: Int, offset: Int) -> Bool {
+  0 <= offset < record_size and offset + 2 * record_size <= block.size
+}
+
+pub spec fn records(block: [u8], layout: Layout, offset: Int) -> [u8] {
+  require has_records(block, layout.record_size, offset)
+
+  end = offset + layout.record_size
+  [u8(layout.record_size), u8(offset)]
+    + block[..end]
+    + from_field(block[offset..end], block[end..], layout, 0)
+}
+
+// The fields from this one on, of the records that come after the `first`, and then the trailing
+// bytes.
+pub spec fn from_field(first: [u8], rest: [u8], layout: Layout, index: Int) -> [u8] {
+  require first.size == layout.record_size, index >= 0
+  decreases layout.sizes.size - index
+
+  claim result.size >= rest.size % first.size
+
+  if index >= layout.sizes.size { return rest[rest.size - rest.size % first.size..] }
+  field(first, rest, layout.start_of(index), layout.sizes[index])
+    + from_field(first, rest, layout, index + 1)
+}
+
+pub spec fn field(first: [u8], rest: [u8], at: Int, size: Int) -> [u8] {
+  require is_field(first, at, size), size <= 8
+
+  smaller(
+    [u8(size)] + from_byte(first, rest, at, size, false, 0),
+    [u8(0xf0 + size)] + from_byte(first, rest, at, size, true, 0),
+  )
+}
+
+// The planes of a field's values or steps, from this byte on.
+pub spec fn from_byte(
+  first: [u8],
+  rest: [u8],
+  at: Int,
+  size: Int,
+  has_steps: Bool,
+  byte: Int,
+) -> [u8] {
+  require is_field(first, at, size), byte >= 0
+  decreases size - byte
+
+  if byte >= size { return [] }
+  whole_or_split(field_plane(first, rest, at, size, has_steps, byte))
+    + from_byte(first, rest, at, size, has_steps, byte + 1)
+}
+
+pub spec fn field_plane(
+  first: [u8],
+  rest: [u8],
+  at: Int,
+  size: Int,
+  has_steps: Bool,
+  byte: Int,
+) -> [u8] {
+  require is_field(first, at, size), 0 <= byte < size
+
+  claim result.size == rest.size / first.size
+
+  if has_steps {
+    steps.step_plane(first, rest, at, size, byte)
+  } else {
+    plane_of(rest, first.size, at + byte)
+  }
 }
 
 pub spec fn whole_or_split(plane: [u8]) -> [u8] {

@@ -7,6 +7,21 @@ pub type FieldSize = Int where 1 <= it <= max_field_size
 pub type RecordSize = Int where 1 <= it <= max_record_size
 
 pub type Layout { pub readonly sizes: List<FieldSize>, pub readonly record_size: RecordSize }
+  claim @record_size == @sizes.sum(size => Int(size))
+
+// Where a field begins in the record.
+pub spec fn Layout.start_of(self, index: Int) -> Int {
+  require 0 <= index <= @sizes.size
+
+  claim result >= 0
+  claim if index < @sizes.size {
+    result + @sizes[index] <= @record_size
+  } else {
+    result == @record_size
+  }
+
+  @sizes[..index].sum(size => Int(size))
+}
 
 // Returns none if there are no fields, or they're too large for a record.
 pub fn Layout.of(take sizes: List<FieldSize>) -> Layout? {

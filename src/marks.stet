@@ -55,14 +55,44 @@ pub simd fn Marks.find(edit self, plane: [u8], elements: Size, mask: u8) {
 pub simd fn count(plane: [u8], elements: Size) -> Changes {
   require 0 < elements <= max_size, plane.size == rows.rounded_up(elements)
 
+  claim result.are_of(plane[..elements])
+  claim never panics
+
+  spec values = plane[..elements]
   var whole = 0, in_bit = [0; 8], previous = [plane[0]; row_size]
   for i in 0..plane.size / row_size {
+    spec start = i * row_size
+
+    invariant previous[row_size - 1] == plane[max(start - 1, 0)]
+    invariant whole == flags.rank(flags.flips(values, 0xff), start)
+    invariant every bit in 0..8 {
+      in_bit[bit] == flags.rank(flags.flips(values, u8(1) << bit), start)
+    }
+
     row = rows.load(plane, i * row_size)
     changed = flipped(row, rows.shifted(previous, row, 1))
     used = u64.max_value() >> max((i + 1) * row_size - elements, 0)
-    whole += count_lanes(changed, 0xff, used)
-    for bit in 0..8 { in_bit[bit] += count_lanes(changed, u8(1) << bit, used) }
+    prove every k in 0..row_size { has_bit(used, k) == (start + k < elements) }
+    prove has_flips(changed, used, values, start)
+    whole += count_lanes(changed, 0xff, used, proof_only(values), proof_only(start))
+    for bit in 0..8 {
+      invariant every b in 0..8 {
+        in_bit[b] == flags.rank(
+          flags.flips(values, u8(1) << b),
+          if b < bit { start + row_size } else { start },
+        )
+      }
+
+      in_bit[bit] += count_lanes(changed, u8(1) << bit, used, proof_only(values), proof_only(start))
+    }
+
     previous = row
+  }
+
+  prove every mask: u8 {
+    flags.rank(flags.flips(values, mask), plane.size) == flags.total(flags.flips(values, mask))
+  } by {
+    flags.rank_is_within_total(flags.flips(values, mask), plane.size)
   }
 
   var changes = Changes { whole: u16(whole), bits: [0; 8] }
@@ -70,9 +100,32 @@ pub simd fn count(plane: [u8], elements: Size) -> Changes {
   changes
 }
 
+// Whether the row has the bits that flip at each value from `start` on, in the lanes that are
+// `used`.
+spec fn has_flips(row: Row, used: u64, values: [u8], start: Int) -> Bool {
+  start >= 0 and every k in 0..row_size {
+    has_bit(used, k) == (start + k < values.size)
+      and if start + k < values.size { row[k] == values[start + k] ^ values[max(start + k - 1, 0)] }
+  }
+}
+
 // How many of the `used` lanes have a bit of `mask`.
-inline fn count_lanes(row: Row, mask: u8, used: u64) -> Int {
-  (masks.bitmask_x64(k => row[k] & mask != 0) & used).count_ones()
+inline fn count_lanes(
+  row: Row,
+  mask: u8,
+  used: u64,
+  values: ProofOnly<List<u8>>,
+  start: ProofOnly<Int>,
+) -> Int {
+  proved require has_flips(row, used, values, start)
+
+  spec marked = flags.flips(values, mask)
+  claim result == flags.rank(marked, start + row_size) - flags.rank(marked, start)
+
+  word = masks.bitmask_x64(k => row[k] & mask != 0) & used
+  proof flags.word_gives_rank(marked, start, word, row_size)
+  proof flags.ones_are_counted(word)
+  word.count_ones()
 }
 
 // Takes whole rows in which each byte holds the bits that flip at that element, and turns them into

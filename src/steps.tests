@@ -7,8 +7,8 @@ fn steps_of(records: [u8], size: FieldSize) -> List<u8> {
   (first, rest) = (records[..size], records[size..])
   regrouper.split(rest, size, edit values)
   var steps = values.map(plane => noise(plane.size)), back = copy steps
-  room.find(first, values, 0, size, edit steps)
-  room.undo(first, steps, 0, size, edit back)
+  room.find(first, proof_only(rest), values, 0, size, edit steps)
+  room.undo(first, steps, 0, size, proof_only(rest.size / size), edit back)
   expect back == values
 
   var joined = List.filled(rest.size, u8(0))

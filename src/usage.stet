@@ -89,10 +89,22 @@ pub fn Usage.add(edit self, shrunk: Block) {
 }
 
 fn Usage.add_records(edit self, kept: records.Body) {
+  claim @has_gained(old self, 8 * kept.original_size(), kept.written_size())
+
   unchanged = kept.leading.size + kept.trailing.size
   @spend(:headers, 0, 2 + kept.fields.size)
   @spend(:trailing, unchanged * 8, unchanged)
-  for field in kept.fields { @add_positions(field.positions, kept.elements) }
+
+  spec before = self
+  for index, field in kept.fields {
+    invariant @has_gained(
+      before,
+      8 * kept.fields[..index].sum(each => Int(each.size)) * kept.elements,
+      kept.fields[..index].sum(each => each.written_size()) - index,
+    )
+
+    @add_positions(field.positions, kept.elements)
+  }
 
   sizes = kept.fields.map(field => field.size)
   @by_layout.get_or_insert_by(sizes, () => RecordUsage.new(sizes.size)).add(kept)

@@ -56,7 +56,7 @@ spec fn hold_bits(planes: [Plane], values: [u8]) -> Bool {
   planes.size <= 8 and every bit in 0..planes.size { planes[bit].holds_bit(values, bit) }
 }
 
-spec fn Position.holds(self, values: [u8]) -> Bool {
+pub spec fn Position.holds(self, values: [u8]) -> Bool {
   match self {
     :whole(plane) => plane.holds_bytes(values)
     :split(planes) => hold_bits(planes, values)

@@ -178,3 +178,23 @@ proof fn positions_are_priced(block: [u8], width: Int, done: Int) {
     position_is_priced(block, width, done - 1)
   }
 }
+
+// A plane by itself is priced as a block of one-byte elements.
+pub proof fn plane_is_priced(changes: Changes, plane: [u8]) {
+  require plane.size <= u16.max_value(), changes.are_of(plane)
+
+  spec elements = u16(plane.size)
+  claim position_size(elements, changes) == format.whole_or_split(plane).size
+  claim format.whole_or_split(plane)
+    == if splits_into_bits(elements, changes) {
+      [3] + format.from_bit(plane, 0)
+    } else {
+      format.byte_plane(plane)
+    }
+
+  claim plane.size > 0 or not splits_into_bits(elements, changes)
+
+  prove regroup.plane_of(plane, 1, 0) == plane
+  changes_are_priced(changes, plane, 1, 0)
+  position_is_priced(plane, 1, 0)
+}
