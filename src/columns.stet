@@ -152,8 +152,6 @@ fn gather<width>(records: [u8], size: RecordSize, at: Size, edit strip: [u8]) {
   claim never panics
 
   for i in 0..records.size / size {
-    invariant is_strip(strip, records, size, at, width, i)
-
     from = i * size + at
     strip[i * width..(i + 1) * width].copy_from(records[from..from + width])
   }

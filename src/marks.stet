@@ -72,8 +72,6 @@ pub simd fn count(plane: [u8], elements: Size) -> Changes {
     row = rows.load(plane, i * row_size)
     changed = flipped(row, rows.shifted(previous, row, 1))
     used = u64.max_value() >> max((i + 1) * row_size - elements, 0)
-    prove every k in 0..row_size { has_bit(used, k) == (start + k < elements) }
-    prove has_flips(changed, used, values, start)
     whole += count_lanes(changed, 0xff, used, proof_only(values), proof_only(start))
     for bit in 0..8 {
       invariant every b in 0..8 {

@@ -128,19 +128,13 @@ pub fn write(
     invariant at == layout.start_of(index) and (index == 0 or end + trailing.size < original.size)
     invariant 0 <= end <= out.size
       and out[..end] + format.from_field(first, rest, layout, index) == expected
-    invariant columns.are_sized(room.values, record_size, elements)
-    invariant columns.are_sized(room.steps, record_size, elements)
-    invariant columns.have(room.values, rest, 0, record_size)
 
     room.stepper.find(first, proof_only(rest), room.values, at, size, edit room.steps)
     as_values = price(room.values, at, size, elements)
     as_steps = price(room.steps, at, size, elements)
     proof planes_are_the_format(room.values, first, rest, at, size, false, 0)
     proof planes_are_the_format(room.steps, first, rest, at, size, true, 0)
-    spec (written, field) = (out[..end], format.field(first, rest, at, size))
-    prove field.size == 1 + min(as_values.size, as_steps.size)
-    prove layout.start_of(index + 1) == at + size
-    prove written + field + format.from_field(first, rest, layout, index + 1) == expected
+    prove format.field(first, rest, at, size).size == 1 + min(as_values.size, as_steps.size)
     field_end = end + 1 + min(as_values.size, as_steps.size)
     if field_end + trailing.size >= original.size { return none }
 
@@ -152,7 +146,6 @@ pub fn write(
       write_planes(room.values, at, size, elements, as_values, edit room.marks, edit out[end + 1..])
     }
 
-    prove out[..field_end] == written + field
     (end, at) = (field_end, at + size)
   }
 
@@ -238,11 +231,11 @@ pub fn read(bytes: [u8], original_size: u16) -> Body {
   leading = input.bytes(leading_size) catch _ { fail BadPlanes {} }
   spec first = leading[offset..]
   while at < record_size {
-    invariant 0 <= at <= record_size and at == end_of(fields, fields.size)
-    invariant are_in_order(fields, record_size, elements)
-    invariant at == fields.sum(field => Int(field.size))
+    // Every byte so far belongs to one part of the body, which is what the chart relies on.
     invariant 2 + leading_size + fields.sum(field => field.written_size()) + input.rest.size
       == bytes.size
+
+    invariant 0 <= at <= record_size and at == end_of(fields, fields.size)
     invariant every block: List<u8> {
       if block.size == original_size and is_body_of(bytes, block) {
         are_fields(input.rest, first, block[leading_size..], at)

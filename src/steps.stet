@@ -179,7 +179,6 @@ pub fn Room.undo(
   clear(edit @borrows, steps[at].size)
   for byte in 0..size {
     invariant columns.are_sized(values, first.size, count) and @borrows.size == steps[at].size
-    invariant every p in 0..at { values[p] == (old values)[p] }
     invariant every rest: List<u8> {
       if rest.size / first.size == count and are_in(steps, first, rest, at, size, size) {
         columns.have(values, rest, at, at + byte)
@@ -242,10 +241,6 @@ simd fn subtract(first: u8, plane: [u8], edit borrows: [u8], edit differences: [
   for i in 0..plane.size / row_size {
     invariant previous[row_size - 1] == byte_before(first, plane, i * row_size)
     invariant every j in i * row_size..plane.size { borrows[j] == (old borrows)[j] }
-    invariant every j in 0..i * row_size {
-      differences[j] == plane[j] -% byte_before(first, plane, j) -% (old borrows)[j]
-        and borrows[j] == next_borrow(plane[j], byte_before(first, plane, j), (old borrows)[j])
-    }
 
     (row, borrow) = (rows.load(plane, i * row_size), rows.load(borrows, i * row_size))
     before = rows.shifted(previous, row, 1)
@@ -286,10 +281,6 @@ simd fn add_up(first: u8, edit borrows: [u8], edit plane: [u8]) {
       values[k] == first +% running(old plane, old borrows, start - row_size + k)
     }
 
-    invariant every m in 0..6 {
-      has_spans(spans[m], old plane, old borrows, start - row_size, 1 << m)
-    }
-
     (difference, borrow) = (rows.load(plane, i * row_size), rows.load(borrows, i * row_size))
     var row = added(difference, borrow)
     for n in 0..6 {
@@ -307,13 +298,9 @@ simd fn add_up(first: u8, edit borrows: [u8], edit plane: [u8]) {
       earlier = rows.shifted(spans[n], row, 1 << n)
       spans[n] = row
       row = added(row, earlier)
-      proof spans_join(spans[n], earlier, row, old plane, old borrows, start, 1 << n)
     }
 
     values = added(values, row)
-    prove every k in 0..row_size {
-      values[k] == first +% running(old plane, old borrows, start + k)
-    }
 
     var next = [u8(0); row_size]
     for k in 0..row_size { next[k] = next_borrow(values[k], difference[k], borrow[k]) }

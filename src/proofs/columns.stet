@@ -48,7 +48,6 @@ proof fn agree_everywhere(records: [u8], original: [u8], size: Int) {
 
   claim every at in 0..records.size - records.size % size { records[at] == original[at] } by {
     (p, i) = (at % size, at / size)
-    prove i * size + p == at and i < records.size / size
     prove plane_of(original, size, p)[i] == original[at]
   }
 }

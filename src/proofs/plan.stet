@@ -194,7 +194,6 @@ pub proof fn plane_is_priced(changes: Changes, plane: [u8]) {
 
   claim plane.size > 0 or not splits_into_bits(elements, changes)
 
-  prove regroup.plane_of(plane, 1, 0) == plane
   changes_are_priced(changes, plane, 1, 0)
   position_is_priced(plane, 1, 0)
 }

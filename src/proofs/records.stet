@@ -28,13 +28,7 @@ proof fn layout_gives_fields(first: [u8], rest: [u8], layout: Layout, index: Int
   spec bytes = format.from_field(first, rest, layout, index)
   claim are_fields(bytes, first, rest, layout.start_of(index))
 
-  if index < layout.sizes.size {
-    layout_gives_fields(first, rest, layout, index + 1)
-    (at, size) = (layout.start_of(index), layout.sizes[index])
-    prove layout.start_of(index + 1) == at + size and size_in(bytes) == size
-    prove bytes[format.field(first, rest, at, size).size..]
-      == format.from_field(first, rest, layout, index + 1)
-  }
+  if index < layout.sizes.size { layout_gives_fields(first, rest, layout, index + 1) }
 }
 
 proof fn format_is_a_body(block: [u8], layout: Layout, offset: Int) {
@@ -44,8 +38,6 @@ proof fn format_is_a_body(block: [u8], layout: Layout, offset: Int) {
 
   end = offset + layout.record_size
   layout_gives_fields(block[offset..end], block[end..], layout, 0)
-  prove format.records(block, layout, offset)[2 + end..]
-    == format.from_field(block[offset..end], block[end..], layout, 0)
 }
 
 // Whether the planes have the field's values or its steps.

@@ -93,22 +93,6 @@ spec fn has_spans(row: Row, differences: [u8], borrows: [u8], start: Int, span: 
   }
 }
 
-proof fn spans_join(
-  row: Row,
-  earlier: Row,
-  both: Row,
-  differences: [u8],
-  borrows: [u8],
-  start: Int,
-  span: Int,
-) {
-  require has_spans(row, differences, borrows, start, span)
-  require has_spans(earlier, differences, borrows, start - span, span)
-  require every k in 0..row_size { both[k] == row[k] +% earlier[k] }
-
-  claim has_spans(both, differences, borrows, start, 2 * span)
-}
-
 // Unfolding a byte of a step gives that byte of the difference.
 proof fn unfolds(before: [u8], after: [u8], byte: Int) {
   require before.size == after.size, 0 <= byte < after.size
@@ -161,19 +145,7 @@ proof fn adds_up(
 
   if end > 0 {
     adds_up(sums, differences, borrows, first, rest, at, size, byte, end - 1)
-    before = value_at(first, rest, at, size, end - 2)[byte]
-    after = value_at(first, rest, at, size, end - 1)[byte]
-    prove byte_before(first[at + byte], sums, end - 1) == before
-    byte_adds_up(before, after, borrows[end - 1])
   }
-}
-
-proof fn byte_adds_up(before: u8, after: u8, borrow: u8) {
-  require borrow <= 1
-
-  spec difference = after -% before -% borrow
-  claim before +% difference +% borrow == after by bits
-  claim next_borrow(after, difference, borrow) == next_borrow(after, before, borrow) by bits
 }
 
 // The first few bytes of a step are those of the doubled difference, or their inverse.
@@ -201,14 +173,11 @@ proof fn step_is_doubled(before: [u8], after: [u8], bytes: Int) {
     borrow = borrow_at(before, after, bytes - 1)
     next = borrow_at(before, after, bytes)
     unit = span_of(bytes - 1)
-    prove Int(byte) == Int(after[bytes - 1]) - before[bytes - 1] - borrow + 256 * Int(next)
     prove byte * unit
       == after[bytes - 1] * unit
         - before[bytes - 1] * unit
         - (if borrow == 1 { unit } else { 0 })
         + (if next == 1 { span } else { 0 })
-    prove 0 <= byte * unit <= span - unit
-    prove if byte >= 0x80 { byte * unit >= 128 * unit } else { byte * unit <= 127 * unit }
 
     lower = difference_at(before, after, bytes - 2)
     top = difference_at(before, after, after.size - 1)
