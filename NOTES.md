@@ -38,7 +38,8 @@ None.
   them or its permissions.
 - If standard input is a plain file that this user can't open again, a new output is private.
 - If the output's group isn't the input's, its group and others each get only what the input gives
-  to both, so 640 gives 600 and 644 gives 644. An input with an access list (ACL) gives them nothing.
+  to both, so 640 gives 600 and 644 gives 644. An input with an access list (ACL) gives them
+  nothing.
 - A folder's default ACL still applies to a new output, as far as its group's permissions allow.
 - A list of changes has the places where a plane differs from the element before, so a lone spike
   costs two entries.
@@ -46,10 +47,11 @@ None.
 - When arrangements tie, the narrowest width wins, and a block that's no smaller is stored
   unchanged. Records have to be strictly smaller than that choice, and a field's steps than its
   values.
-- The numbers in `--fields` are decimal digits, which may start with zeros. A sign, a space, an empty
-  item or a capital X is refused.
-- Records are tried on each block that has two whole ones. The bytes up to the end of its first whole
-  record, and those after its last, are kept unchanged, and the chart calls them trailing bytes.
+- The numbers in `--fields` are decimal digits, which may start with zeros. A sign, a space, an
+  empty item or a capital X is refused. If the option is given twice, the last one counts.
+- Records are tried on each block that has two whole ones. The bytes up to the end of its first
+  whole record, and those after its last, are kept unchanged, and the chart calls them trailing
+  bytes.
 - Describing a block's records costs 2 bytes and 1 for each field, which the chart calls headers.
 - When `restore` writes to standard output or a pipe, it may have written some good blocks before it
   finds damage. Its exit code tells.
@@ -59,7 +61,7 @@ None.
   bytes of 0xff and then zeros, damage to the number of those zeros isn't noticed.
 - Data after the last block is refused, so shrunk files can't be joined with `cat`.
 - `chart` takes a shrunk file, and refuses the same ones as `restore`. It lists every width that was
-  chosen, and draws the planes of the two commonest. `records` is listed after any width with as many
-  blocks, and its fields are drawn before those planes.
-- Shrunk files of one dump with different `--fields` can be spliced between blocks, and still restore.
-  The chart then has a table for each list of fields, commonest first.
+  chosen, and draws the planes of the two commonest. `records` is listed after any width with as
+  many blocks, and its fields are drawn before those planes.
+- Shrunk files of one dump with different `--fields` can be spliced between blocks, and still
+  restore. The chart then has a table for each list of fields, commonest first.

@@ -4,7 +4,8 @@
 tries each as elements of 1, 2, 3, 4, 6, 8, 12, 16 and 24 bytes. It regroups the block with SIMD
 into planes, which hold the same byte or bit of every element. A constant plane becomes one value,
 and a nearly constant one becomes a list of changes. A block that can't be shrunk is stored
-unchanged. Each block has a header of 9 bytes, and the file has a signature of 4.
+unchanged. Each block has a header of 9 bytes, and the file has a signature of 4. If you name your
+record's fields, it also tries keeping each field as the steps between its readings.
 
 ## Running it
 Build it with `stet build -o tmp/planes`, and put tmp/ on your PATH. The first line here makes a
@@ -53,6 +54,44 @@ its name. The shell reports 130, 143 or 129. A signal that was ignored at the st
 `nohup`, is still ignored. SIGKILL or a power loss may leave the hidden file, until the next run
 with that output removes it.
 
+## Naming the fields
+`planes shrink --fields LIST INPUT OUTPUT` says how the dump's records are laid out, from its first
+byte. LIST has each field's size, from 1 to 8 bytes, and `3x2` means three fields of 2. A record has
+at most 255 bytes. Each of these has a 4-byte time and three signed 16-bit readings, and without the
+option they don't shrink at all.
+
+    python3 -c "import struct, sys; sys.stdout.buffer.write(b''.join(struct.pack('<I3h', 10 * i, i * i % 7 - 3, i // 50 - 9000, 20) for i in range(10**6)))" > log.bin
+    planes shrink --fields 4,3x2 log.bin log.bps
+    planes chart log.bps
+
+The chart's `steps` column counts the blocks that kept a field's steps:
+
+    10,000,000 bytes are kept in 432,612 (4.3%)
+
+    kept as             original   shrunk  share
+    raw bit planes       374,862  375,978  86.9%  ████████████████████▉
+    byte change lists  1,382,879   44,548  10.3%  ██▌
+    constant planes    8,238,589    5,148   1.2%  ▎
+    trailing bytes         3,670    3,670   0.8%  ▎
+    headers                    0    3,268   0.8%  ▏
+
+    element  blocks
+    records     204  ████████████████████████
+
+    Inside the 10-byte records
+    field  bytes  steps   shrunk   kept
+        1      4    204    1,632   0.0%
+        2      2    204  378,426  18.9%  ████▌
+        3      2      0   44,800   2.2%  ▌
+        4      2      0      816   0.0%
+
+A *step* is a field's value minus its value in the record before, both read as little-endian
+integers. It wraps to the field's size, and is folded so that 0, -1, 1, -2, 2 become 0, 1, 2, 3, 4.
+In each block, a field is kept as its values or its steps, whichever is smaller. The block only uses
+records if that beats every width, so a wrong list costs time and nothing else.
+
+`restore` and `chart` need no option, but builds from before `--fields` refuse these files.
+
 ## Limits
 - An input that's rewritten during `shrink` may be kept as a mix of old and new bytes, as with `cp`.
 - The checksum is a CRC-32C, which can't tell one record from another if each ends in its own
@@ -73,20 +112,41 @@ The disk or the pipe takes most of that. With only AVX2, shrinking takes twice t
 It took under 6 MB of memory for a stream of 10 GB, and each further core adds about 0.5 MB, up to
 16 cores. `STET_CORES` sets how many it uses.
 
+`python3 bench/records.py FOLDER` writes four dumps of 1 GB for `--fields`. These are the best of
+five runs on the same cores, from file to synced file, with the time for a discarded output in
+brackets.
+
+| Dump | LIST | Size without, with | shrink without | shrink with | restore |
+|-|-|-|-|-|-|
+| Signed noise round zero | `2` | 100%, 35.6% | 0.68 s (0.16) | 0.53 s (0.36) | 0.55 s (0.13) |
+| A time and three axes | `4,3x2` | 100%, 15.2% | 0.72 s (0.11) | 0.46 s (0.31) | 0.67 s (0.16) |
+| Regular timestamps | `8` | 29.0%, 0.1% | 0.31 s (0.16) | 0.31 s (0.30) | 0.77 s (0.09) |
+| The most fields | `255x1` | 63.5%, 46.2% | 0.62 s (0.24) | 0.84 s (0.61) | 0.82 s (0.35) |
+
+With only AVX2, shrinking with fields takes up to twice as long. On streams of 10 GB, shrinking and
+restoring each took under 10 MB of memory.
+
 ## The format
 Each layer is described at the top of its file in src/: the file in archive.stet, a block's header
-in block.stet, its planes in body.stet and plan.stet, and a list of changes in positions.stet.
-format.stet defines a body byte for byte, for the proofs. Version 2 is written, and version 1, whose
-checksums leave out the length, is still read. saved/ has a file of each, which every later version
-has to restore.
+in block.stet, its planes in body.stet and plan.stet, its records in records.stet, and a list of
+changes in positions.stet. format.stet defines a body byte for byte, for the proofs. Version 2 is
+written, or with `--fields` version 3, which may have records. Version 1, whose checksums leave out
+the length, is still read. saved/ has a file of each, which every later version has to restore.
 
 ## How far to trust it
 **Proved,** for the vector code that ships, and for every block of up to 48 KiB
-- Shrinking a block and restoring it gives back exactly the same bytes, trailing ones included.
-  Neither step can crash or run forever (`block.comes_back`).
-- A block is kept in the smallest of the nine arrangements, and a tie goes to the narrowest. If none
-  is smaller than the block, it's stored unchanged. Its header is 9 bytes (`Shrinker.shrink`).
-- A block's body is the one that format.stet defines, so it doesn't depend on the blocks before it.
+- Shrinking a block and restoring it gives back exactly the same bytes, trailing ones included,
+  with any list of fields or none. Neither step can crash or run forever (`block.comes_back`).
+- Unless it's kept as records, a block has the smallest of the nine widths, and a tie goes to the
+  narrowest. If none is smaller than the block, it's stored unchanged. Its header is 9 bytes
+  (`Shrinker.shrink`).
+- With fields, a block that has two whole records is kept as records exactly when that's strictly
+  smaller than that choice, so naming fields never makes a block larger (`Shrinker.shrink`). Each
+  field is the smaller of its values and its steps, and a tie goes to values (`records.write`).
+- A step is the difference of two little-endian numbers, wrapped and folded as above
+  (`steps.step_is_folded_difference`).
+- A block's body is the one that format.stet defines for its bytes, the fields and where it starts,
+  so it doesn't depend on what the blocks before it held.
 - A *piece* is the four blocks that a core takes at once. Its blocks cover it in order, and only a
   piece that isn't full has a short one. Given the CRC-32C of the input before the piece, each
   header gets that of the input up to its block's end, combined with a check of the length so far
@@ -97,8 +157,9 @@ has to restore.
   one core's totals to another's loses none (`measure_blocks` and `Usage.add_all`).
 
 The proofs stop at a piece that's in memory. Reading the right bytes into it, passing offsets and
-checksums from one piece to the next, and writing it in the right place are only tested. So is how
-well the checksum notices damage, and it misses the splice above and a case in NOTES.md.
+checksums from one piece to the next, and writing it in the right place are only tested. So are reading
+the list of fields, and giving each block that list and its place in the dump. So is how well the
+checksum notices damage, and it misses the splice above and a case in NOTES.md.
 
 **Proved** of the mode that's chosen for a new output (`Access.new_mode`)
 - Given the input's mode and group, it gives its group and others nothing that they lack on the
@@ -113,13 +174,15 @@ Finding the input's mode and the two groups, and making the file with that mode,
 **Only tested**
 - Whole files come back, and equal what a slow, plain version writes (src/plain.tests). Several
   cores write the same file, from a file or a pipe. A script runs 100 MB through the built program.
-- Old files can still be read. A saved file of each version, with every width and every kind of
-  plane, restores to the same bytes. The proofs alone would let the writer, the reader and
-  format.stet change together.
+  Another does that with fields, and checks the size of each block for every size of record.
+- Old files can still be read. A saved file of each version restores to the same bytes. Between them
+  they have every width, every kind of plane and every size of field. The proofs alone would let the
+  writer, the reader and format.stet change together.
 - Files that are cut short, extended or reordered are refused without a crash, and the first
-  problem is the one that's reported. A damaged body is refused exactly when the plain version
-  refuses it, and no flipped bit in a sample block gives other data. Nor does a flipped bit in a
-  header, or a block that's lost, repeated or moved, even among zeros that don't change the CRC.
+  problem is the one that's reported. A damaged body of elements is refused exactly when the plain
+  version refuses it, and no flipped bit in a sample block gives other data. Nor does a flipped bit
+  in a header, or a block that's lost, repeated or moved, even among zeros that don't change the
+  CRC. A flipped bit in the description of a sample's records is refused.
 - After a kill, a power loss or a failing disk, an output file is the old one or the whole new one.
   That's tried for both commands, on one core and on several, and while a long file is being synced.
 - A new output and its partial file let in nobody whom the input shuts out, for any mode and umask,
@@ -129,4 +192,5 @@ Finding the input's mode and the two groups, and making the file with that mode,
 - Whichever call to the disk fails, the message says that the output was written exactly when it
   was, by its name or through links.
 - An output that's the input is refused, whether each is a name, a link or a standard stream.
-- Which row of the chart a byte goes under, the charts of widths and bits, and the printed text.
+- Which row of the chart a byte goes under, the charts of widths, fields and bits, and the printed
+  text.
