@@ -157,9 +157,9 @@ the length, is still read. saved/ has a file of each, which every later version 
   one core's totals to another's loses none (`measure_blocks` and `Usage.add_all`).
 
 The proofs stop at a piece that's in memory. Reading the right bytes into it, passing offsets and
-checksums from one piece to the next, and writing it in the right place are only tested. So are reading
-the list of fields, and giving each block that list and its place in the dump. So is how well the
-checksum notices damage, and it misses the splice above and a case in NOTES.md.
+checksums from one piece to the next, and writing it in the right place are only tested. So are
+reading the list of fields, and giving each block that list and its place in the dump. So is how
+well the checksum notices damage, and it misses the splice above and a case in NOTES.md.
 
 **Proved** of the mode that's chosen for a new output (`Access.new_mode`)
 - Given the input's mode and group, it gives its group and others nothing that they lack on the

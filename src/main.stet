@@ -19,8 +19,9 @@ type Command =
   | restore(input: cli.FileOrDash, output: cli.FileOrDash)  // get the original back
   | chart(input: cli.FileOrDash)  // show where a shrunk file's space went
 
+// The last `--fields` counts. They're all kept, since only then is each one checked.
 data Shrink {
-  fields: Layout?,  // the size of each field of a record, such as 4,3x2 for 4,2,2,2
+  fields: List<Layout>,  // a record's field sizes, such as 4,3x2. The last LIST counts
 }
 
 Command is cli.Cli
@@ -43,7 +44,7 @@ fn open_input(input: cli.FileOrDash, output: Path?) -> Source {
 fn run(command: Command) {
   match command {
     :shrink(input, output, options) => {
-      archive.shrink(open_input(input, output.path()), output.path(), options.fields)
+      archive.shrink(open_input(input, output.path()), output.path(), options.fields.last())
     }
     :restore(input, output) => archive.restore(open_input(input, output.path()), output.path())
     :chart(input) => io.write_stdout(chart.draw(archive.measure(open_input(input, none))))

@@ -113,7 +113,14 @@ test "a wrong list of fields is refused before anything is written" with scenari
     write_file("log", "123456789")
     write_file("log.bps", "precious")
     names = file_names()
-    option = each("--fields 4,9", "--fields 32x8", "--fields 0x2", "--fields=", "--fields -1")
+    option = each(
+      "--fields 4,9",
+      "--fields 32x8",
+      "--fields 0x2",
+      "--fields=",
+      "--fields -1",
+      "--fields 9 --fields 8",
+    )
     for output in ["log.bps", "new.bps", "-"] {
       outcome = run_command("shrink {option} log {output}")
       expect outcome.exit_code == 2 and outcome.stdout == "" and outcome.stderr.contains("--fields")
