@@ -1,7 +1,11 @@
 # Notes
 
 ## Open questions about the spec
-None.
+- Should `--remove` accept an OUTPUT that's a pipe or a device, such as /dev/null? The ticket only
+  refuses `-`. They're all refused, since nothing shows that the bytes could be had back (rule 1).
+- Is rule 5's second exception acceptable? The output has to take its name before the input goes,
+  and another program can change the input, or its folder's permissions, in between. Both files are
+  then kept, since removing either could lose data.
 
 ## Rules that must always hold
 1. I get back exactly the bytes that I shrank, including trailing bytes and odd float patterns.
@@ -11,8 +15,9 @@ None.
 3. A block that can't be shrunk is stored unchanged, and costs me only a small fixed header.
 4. A damaged or incomplete file is refused. It isn't restored to other data, and it doesn't crash
    the program. The checksum is a CRC, so this has the limit that README.md gives.
-5. A run that fails leaves my files as they were. The one exception is a disk that fails just after
-   the output has taken its name. The output is then whole, and the exit code is 2.
+5. A run that fails leaves my files as they were. One exception is a disk that fails just after the
+   output has taken its name. The other is an input that passes `--remove`'s check just before
+   that, and then changes or can't be removed. The output is then whole, and the exit code is 2.
 6. The chart accounts for every byte of the shrunk file.
 7. A command never writes to the file that it's reading, even through a link or a redirection.
 8. When a failed run has replaced my file, its message says so, even through a link. It says
@@ -22,6 +27,11 @@ None.
 10. A run that I stop with Ctrl-C, SIGTERM or SIGHUP leaves my old output or the whole new one, and
     no hidden file.
 11. Naming fields never makes my file larger than leaving them out.
+12. My input is never removed unless I ask, and `--remove` removes no other file of mine.
+13. The output has the same bytes and permissions with `--remove` as without it.
+14. `--remove` only removes my input once the output holds all of it and is synced. So after a
+    failure, a signal or a power loss, I have the input or the whole output. README.md has the
+    limits.
 
 ## Other rules that a user would notice
 - `shrink` and `restore` print nothing when they succeed, or when a signal stops them.
@@ -34,6 +44,12 @@ None.
 - `shrink` always writes its output, even if the headers make it larger than the input.
 - If the input is a file that's still growing, only what it held at the start is shrunk. One that
   gets shorter fails the run, and one that's rewritten may be kept as a mix, as with `cp`.
+- With `--remove`, an input that grows, or is rewritten, renamed or replaced, fails the run with 2.
+  So does one whose permissions change. Its other hard links may come and go meanwhile.
+- `--remove` refuses an input that the system wouldn't let it remove, before anything is written. A
+  read-only input is removed without a question, if its folder allows that.
+- The removal itself isn't synced, as with `rm`, so a power loss may bring the input back.
+- A hidden partial file that a killed run left isn't cleared away by a run that has it as its input.
 - The original's name, times, owner and group aren't copied, and the shrunk file holds nothing about
   them or its permissions.
 - If standard input is a plain file that this user can't open again, a new output is private.
