@@ -1,20 +1,41 @@
 // Reads the input straight into its caller's buffer, from any core.
 
+import file_trees
 import io
-import system { Stdin }
+import system { Disk, Stdin }
 import ./access { Access }
 
 // `file` is none for standard input, unless that's redirected from a file. `size` is what a regular
 // file held when it was opened. Any other input has none, and has to be read in order.
-pub type Source { file: io.File?, is_named: Bool, pub readonly size: Size? }
+pub type Source { file: io.File?, is_named: Bool, pub readonly size: Size?, draft_lock: io.File? }
 
 // Opens standard input if there's no path.
 pub fn open(path: Path?) -> Source {
   file = if path is some(named) { some(io.open(named)) } else { io.open_stdin() }
-  some(opened) = file else return Source { file: none, is_named: false, size: none }
+  draft_lock = lock_if_draft(path else "/dev/stdin")
+  some(opened) = file else return Source { file: none, is_named: false, size: none, draft_lock }
 
   size = true_size(opened)
-  Source { file, is_named: path is not none, size }
+  Source { file, is_named: path is not none, size, draft_lock }
+}
+
+// std holds a lock on this byte of a draft while it's in use.
+const draft_lock_offset = 1 << 62
+
+// The input may be a draft that a killed run left, which the next draft of that output would clear
+// away. Other files aren't locked, since that could hold up the programs that write them.
+fn lock_if_draft(path: Path) -> io.File? {
+  // A pipe has no real path, and nor has a file whose name is already gone.
+  real = io.real_path(path) catch _ { return none }
+  if not file_trees.is_unfinished(try real.cut_last('/').1) { return none }
+
+  draft = io.open(path)
+  if Disk.lock(draft.handle, draft_lock_offset, 1, :shared) is :failed(reason) {
+    // Drafts aren't cleared away while they're in use, or on a disk that has no locks.
+    if reason is not :busy | :unsupported { fail draft.error(reason) }
+  }
+
+  draft
 }
 
 // The files in /proc claim to be empty, and those in /sys claim to be longer than they are. Like a

@@ -4,6 +4,7 @@ import itertools
 import os
 import socket
 import subprocess
+import time
 from pathlib import Path
 
 # Each is an operand, and what the shell does first. The input has a hard and a symbolic link.
@@ -76,3 +77,21 @@ ours.shutdown(socket.SHUT_WR)
 subprocess.run([program, "restore", "-", "-"], stdin=theirs, stdout=theirs, check=True)
 theirs.close()
 assert ours.makefile("rb").read() == b"readings" * 100
+
+# The hidden file that a killed run left isn't cleared away by a run that's reading it.
+with subprocess.Popen([program, "shrink", "-", "out"], stdin=subprocess.PIPE) as killed:
+    while not (drafts := list(Path().glob(".out.*"))):
+        assert killed.poll() is None
+        time.sleep(0.001)
+    killed.kill()
+
+[draft] = drafts
+make(draft, shrunk)
+os.link(draft, f"{draft}.hard")
+for operand, setup in INPUTS:
+    # By another hard link, the name that was given stays whatever happens to the hidden one.
+    given = Path(f"{draft}.hard") if operand == "{}.hard" else draft
+    draft.write_bytes(shrunk)
+    line = f'{setup.format(draft)} "$PROGRAM" shrink {operand.format(draft)} out'
+    subprocess.run(line, shell=True, check=True)
+    assert given.exists() and given.read_bytes() == shrunk, line
