@@ -8,24 +8,31 @@ import system
 import ./archive
 import ./chart
 import ./layout { Layout }
+import ./removal { Removal }
 import ./sink
 import ./source { Source }
 import ./turns
 
 // Shrinks numeric dumps by regrouping them into byte and bit planes. Use - for standard input or
-// output.
+// output. With --remove, shrink and restore remove INPUT once OUTPUT is written.
 type Command =
   | shrink(input: cli.FileOrDash, output: cli.FileOrDash, Shrink)  // write a smaller copy of a dump
-  | restore(input: cli.FileOrDash, output: cli.FileOrDash)  // get the original back
+  | restore(input: cli.FileOrDash, output: cli.FileOrDash, Restore)  // get the original back
   | chart(input: cli.FileOrDash)  // show where a shrunk file's space went
 
 // The last `--fields` counts. They're all kept, since only then is each one checked.
 data Shrink {
   fields: List<Layout>,  // a record's field sizes, such as 4,3x2. The last LIST counts
+  remove: Bool,          // remove INPUT once OUTPUT is written. Both have to be plain files
+}
+
+data Restore {
+  remove: Bool,  // remove INPUT once OUTPUT is written. Both have to be plain files
 }
 
 Command is cli.Cli
 Shrink is cli.Cli { fields as "--fields LIST" }
+Restore is cli.Cli
 
 type OutputIsInput {}
 
@@ -41,12 +48,22 @@ fn open_input(input: cli.FileOrDash, output: Path?) -> Source {
   opened
 }
 
+fn plan_removal(is_asked: Bool, input: cli.FileOrDash, output: cli.FileOrDash) -> Removal? {
+  if is_asked { removal.prepare(input.path(), output.path()) } else { none }
+}
+
 fn run(command: Command) {
   match command {
     :shrink(input, output, options) => {
+      planned = plan_removal(options.remove, input, output)
       archive.shrink(open_input(input, output.path()), output.path(), options.fields.last())
+      if planned is some(ready) { ready.finish() }
     }
-    :restore(input, output) => archive.restore(open_input(input, output.path()), output.path())
+    :restore(input, output, options) => {
+      planned = plan_removal(options.remove, input, output)
+      archive.restore(open_input(input, output.path()), output.path())
+      if planned is some(ready) { ready.finish() }
+    }
     :chart(input) => io.write_stdout(chart.draw(archive.measure(open_input(input, none))))
   }
 }
@@ -57,6 +74,7 @@ fn main() -> u8 {
     return match failure {
       archive.Refusal(refusal) => io.report(1, "planes: {system.unquoted_line(refusal.text())}")
       OutputIsInput(_) => io.report(2, "planes: the output would overwrite the input")
+      removal.Failure(problem) => io.report(2, "planes: {system.unquoted_line(problem.text())}")
       io.Error(error) => io.report(2, "planes: {error}")
       turns.Stopped(_) => io.report(2, "planes: the work was interrupted")
       sink.Signaled(stop) => {

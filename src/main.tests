@@ -867,3 +867,148 @@ test "whenever a run is stopped, it leaves the old output or the whole new one, 
     expect at_signal == before or at_signal == whole
   })
 }
+
+// The simulated machine starts with a folder called data.
+fn own_names() -> List<Text> { file_names().filter(name => name != "data") }
+
+fn refused(message: Str) -> CommandResult {
+  CommandResult { exit_code: 2, stderr: "planes: {message}\n" }
+}
+
+const input_not_plain = "--remove needs an INPUT that names a plain file itself"
+const output_not_plain = "--remove needs an OUTPUT that's a plain file"
+
+test "a log is shrunk and restored with --remove, which leaves one file each time" with scenarios {
+  log = "0OAzb;\n1PAyb;\n2PAxb;\n3OAwb;\n4PAvb;\n5PAub;\n6OAtb;\n7PAsb;\n8PArb;\n9OAqb;\n"
+    + ":PApb;\n;PAob;\n<OAnb;\n=PAmb;\n>PAlb;\n?OAkb;\n@PAjb;\nAPAib;\nBOAhb;\nCPAgb;\n"
+    + "DPAfb;\nEOAeb;\nFPAdb;\nGPAcb;\nend"
+  with_tool(() => {
+    expect file_names() == ["data"]
+    write_file("log", log)
+    write_file("log.bps", "an older output\n")
+    options = each("--remove --fields 1,3x2", "--fields 1,3x2 --remove")
+    expect run_command("shrink {options} log log.bps") == CommandResult {}
+    expect own_names() == ["log.bps"]
+
+    expect run_command("shrink log again.bps") == refused("\"log\": no such file or folder")
+    expect run_command("restore --remove log.bps -") == refused(output_not_plain)
+    expect run_command("restore log.bps -") == CommandResult { stdout: log }
+    expect own_names() == ["log.bps"]
+
+    expect run_command("restore --remove log.bps back") == CommandResult {}
+    expect run_command("chart log.bps") == refused("\"log.bps\": no such file or folder")
+    expect run_command("shrink --remove - back", input: "abc\n") == refused(input_not_plain)
+    expect run_command("chart back")
+      == CommandResult { exit_code: 1, stderr: "planes: this isn't a file that planes shrank\n" }
+    expect own_names() == ["back"] and read_file("back") == log
+  })
+}
+
+type Job = shrink | restore
+
+// Writes the job's input to the file "in", and returns it with the output that it should give.
+fn Job.set_up(self, original: [u8] = "123456789") -> (List<u8>, List<u8>) {
+  file = plain.file(original)
+  (input, output) = if self is :shrink { (copy original, file) } else { (file, copy original) }
+  write_file("in", input)
+  (input, output)
+}
+
+fn make_hard_link(target: Path, at: Path) {
+  main_host().run_function(() => file_details.make_hard_link(target, at) catch e { panic("{e}") })
+}
+
+test "--remove gives the same output, and takes away just the input's name" (
+  job: Job,
+  original: List<u8>,
+  mode: Mode,
+  existing: Mode?,
+  is_linked: Bool,
+) with scenarios {
+  set_time_limit(120s)
+  with_tool(() => {
+    (input, whole) = job.set_up(original)
+    set_mode("in", mode | 0o400)
+    make_hard_link("in", "hard")
+    make_link("out", "link")
+    output = if is_linked { "link" } else { "out" }
+    var modes = List<Int>()
+    for option in ["", "--remove"] {
+      expect contents("in") == input
+      if existing is some(old_mode) {
+        write_file("out", "old")
+        set_mode("out", old_mode | 0o600)
+      }
+
+      expect run_command("{job.name} {option} in {output}") == CommandResult {}
+      expect contents("out") == whole
+      modes.push(mode_of("out"))
+      remove_file("out")
+    }
+
+    expect modes[0] == modes[1]
+    expect own_names() == ["hard", "link"] and contents("hard") == input
+  })
+}
+
+test "--remove removes an empty input, whose shrunk file is larger" with scenarios {
+  with_tool(() => {
+    write_file("empty", "")
+    expect run_command("shrink --remove empty larger") == CommandResult {}
+    expect run_command("restore --remove larger back") == CommandResult {}
+    expect own_names() == ["back"] and contents("back") == []
+  })
+}
+
+test "wrong arguments with --remove change nothing" with scenarios {
+  with_tool(() => {
+    job = each(Job.all)
+    (input, _) = job.set_up()
+    write_file("out", "old")
+    write_file("folder/other", "")
+    make_link("in", "link")
+    make_link("nothing", "dangling")
+    make_hard_link("in", "hard")
+    main_host().run_function(() => file_details.make_pipe("pipe", 0o600) catch e { panic("{e}") })
+    (names, command) = (file_names(), "{job.name} --remove")
+
+    for name in ["-", "link", "dangling", "pipe", "folder", "/dev/null"] {
+      expect run_command("{command} {name} out") == refused(input_not_plain)
+    }
+
+    for name in ["-", "pipe", "folder", "/dev/null"] {
+      expect run_command("{command} in {name}") == refused(output_not_plain)
+    }
+
+    for name in ["in", "link", "hard"] {
+      expect run_command("{command} in {name}") == refused("the output would overwrite the input")
+    }
+
+    for operands in ["missing out", "in/missing out", "in nowhere/out"] {
+      outcome = run_command("{command} {operands}")
+      expect outcome.exit_code == 2 and outcome == run_command("{job.name} {operands}")
+    }
+
+    expect run_command("{command}=yes in out").exit_code == 2
+    unknown = run_command("chart --other in").stderr.replace("--other", "--remove")
+    expect run_command("chart --remove in") == CommandResult { exit_code: 2, stderr: unknown }
+    expect file_names() == names and contents("in") == input and read_file("out") == "old"
+  })
+}
+
+test "--remove keeps a shrunk file that's refused" with scenarios {
+  with_tool(() => {
+    file = plain.file("123456789")
+    damaged = each(file[..15], concat([file[..21], "x"]), concat([file, "x"]))
+    write_file("in", damaged)
+    expect run_command("restore --remove in out").exit_code == 1
+    expect own_names() == ["in"] and contents("in") == damaged
+  })
+}
+
+test "the help describes --remove" with scenarios {
+  with_tool(() => {
+    expect run_command(each("--help", "shrink --help", "restore --help")).stdout
+      .contains("--remove")
+  })
+}

@@ -122,7 +122,7 @@ pub fn Sink.end(self) {
 
 // Follows any links to the plain file that's to be replaced or made. Returns none for any other
 // output, which `io.save_or_print` writes in place or refuses.
-fn plain_file_at(path: Path) -> Path? {
+pub fn plain_file_at(path: Path) -> Path? {
   // A link to a standard stream is one that this doesn't follow.
   file = file_details.resolve_link(path) catch error {
     if error.reason is not :denied or io.stat(path) is none { refuse(path, error) }
@@ -220,10 +220,10 @@ fn publish(draft: FileId, path: Path) {
   }
 }
 
+pub const written_note = "written, but a power loss could undo that"
+
 // The old file is gone by then, so the failure mustn't look like one that changed nothing.
-fn once_written(error: io.Error) -> io.Error {
-  noting(error, "written, but a power loss could undo that")
-}
+fn once_written(error: io.Error) -> io.Error { noting(error, written_note) }
 
 fn noting(error: io.Error, note: Str) -> io.Error {
   io.Error { ..error, path: "{error.path} ({note})" }
