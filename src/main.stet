@@ -56,12 +56,17 @@ fn run(command: Command) {
   match command {
     :shrink(input, output, options) => {
       planned = plan_removal(options.remove, input, output)
-      archive.shrink(open_input(input, output.path()), output.path(), options.fields.last())
+      archive.shrink(
+        open_input(input, output.path()),
+        output.path(),
+        options.fields.last(),
+        planned,
+      )
       if planned is some(ready) { ready.finish() }
     }
     :restore(input, output, options) => {
       planned = plan_removal(options.remove, input, output)
-      archive.restore(open_input(input, output.path()), output.path())
+      archive.restore(open_input(input, output.path()), output.path(), planned)
       if planned is some(ready) { ready.finish() }
     }
     :chart(input) => io.write_stdout(chart.draw(archive.measure(open_input(input, none))))

@@ -7,6 +7,7 @@ import server/scenarios {
   run_command, set_disk_fault, start_command, wait, write_file,
 }
 import sha256
+import sim
 import unix
 import ./block { block_size, header_size }
 import ./plain
@@ -1010,5 +1011,99 @@ test "the help describes --remove" with scenarios {
   with_tool(() => {
     expect run_command(each("--help", "shrink --help", "restore --help")).stdout
       .contains("--remove")
+  })
+}
+
+// What another program may do to the file "in".
+type Meddling = append | rewrite | rewrite_keeping_time | replace | rotate | relink
+
+// Returns the files that it leaves, with their contents.
+fn Meddling.apply(self) -> List<(Text, List<u8>)> {
+  main_host().run_function(() => {
+    {
+      was = io.stat("in") else return
+      match self {
+        :append => io.open_to_write("in").add("more")
+        :rewrite => io.open_to_write("in").write_at(8, "x")
+        :rewrite_keeping_time => {
+          io.open_to_write("in").write_at(8, "x")
+          file_details.set_times("in", was.modified, was.modified)
+        }
+        :replace => io.save("in", "another")
+        :rotate => {
+          io.rename("in", "moved")
+          io.save("in", "another")
+        }
+        :relink => {
+          io.rename("in", "moved")
+          file_details.make_symlink("moved", "in")
+        }
+      }
+    } catch e {
+      panic("{e}")
+    }
+  })
+
+  ["in", "moved"].filter_map(name => read_file_bytes(name).map(bytes => ("{name}", copy bytes)))
+}
+
+test "an input that changes during a run with --remove is kept" with scenarios {
+  set_time_limit(120s)
+  with_tool(() => {
+    (job, meddling, is_late) = (each(Job.all), each(Meddling.all), each(false, true))
+    (_, whole) = job.set_up()
+    write_file("out", "old")
+
+    // The file's sync takes the first second, and the folder's takes the next.
+    set_disk_fault(:slow(1s))
+    run = start_command("{job.name} --remove in out")
+    wait(if is_late { 1500ms } else { 500ms })
+    set_disk_fault(:ok)
+    files = meddling.apply()
+
+    expect run.wait_for_exit(10s) == 2
+    for (name, bytes) in files { expect contents(name) == bytes }
+    expect hidden_names() == []
+    cause = io.error("in", :changed)
+    if is_late {
+      expect run.stderr() == "planes: out {written_note}: --remove failed: {cause}\n"
+      expect contents("out") == whole
+    } else {
+      expect run.stderr() == "planes: --remove failed, so nothing was written: {cause}\n"
+      expect read_file("out") == "old"
+    }
+  })
+}
+
+test "two runs with --remove can take two hard links of one file at once" with scenarios {
+  set_time_limit(120s)
+  with_tool(() => {
+    write_file("in", "123456789")
+    make_hard_link("in", "hard")
+    set_disk_fault(:slow(1s))
+    first = start_command("shrink --remove in first")
+    wait(500ms)
+    expect run_command("shrink --remove hard second") == CommandResult {}
+    expect first.wait_for_exit(10s) == 0 and own_names() == ["first", "second"]
+    expect contents(each("first", "second")) == plain.file("123456789")
+  })
+}
+
+// Each run's output is the other's input, so each might count on a file that the other removes.
+test "two runs with --remove that undo each other leave a copy" with scenarios {
+  set_time_limit(120s)
+  with_tool(() => {
+    (original, file) = Job.shrink.set_up()
+    write_file("out", file)
+    operation = each(1..=50)
+    (_, second) = sim.pause_at_file_operation(
+      operation,
+      1m,
+      () => run_command("shrink --remove in out"),
+      _ => run_command("restore --remove out in"),
+    )
+
+    if operation == 50 { expect second is none }  // So no operation was left out.
+    expect read_file_bytes("in") == original or read_file_bytes("out") == file
   })
 }

@@ -1,24 +1,31 @@
-// Removes the input for `--remove`.
+// Removes the input for `--remove`. It's checked before the output takes its name, when a failure
+// still changes nothing, and again just before it goes.
 
 import file_details
 import io
 import system { Disk, OpenFile }
+import unix { Metadata }
 import ./sink
 
-pub type Failure = input_not_plain | output_not_plain | once_written(output: Text, cause: io.Error)
+pub type Failure =
+  | input_not_plain
+  | output_not_plain
+  | before_written(cause: io.Error)
+  | once_written(output: Text, cause: io.Error)
 
 Failure is Shown {
   fn text(self) -> Text {
     match self {
       :input_not_plain => "--remove needs an INPUT that names a plain file itself"
       :output_not_plain => "--remove needs an OUTPUT that's a plain file"
+      :before_written(cause) => "--remove failed, so nothing was written: {cause}"
       :once_written(output, cause) => "{output} ({sink.written_note}): --remove failed: {cause}"
     }
   }
 }
 
 // An input that's to be removed once `output` has been written.
-pub type Removal { input: Path, file: OpenFile, output: Path }
+pub type Removal { input: Path, file: OpenFile, at_start: Metadata, output: Path }
 
 // Call this before the input is read. It changes nothing.
 pub fn prepare(from: Path?, to: Path?) -> Removal {
@@ -38,13 +45,35 @@ pub fn prepare(from: Path?, to: Path?) -> Removal {
   output = to else fail Failure.output_not_plain
   if sink.plain_file_at(output) is none { fail Failure.output_not_plain }
 
-  Removal { input, file, output }
+  Removal { input, at_start: file_details.metadata_of(file), file, output }
+}
+
+// Fails unless the input could go now. Call this while the output is still as it was.
+pub fn Removal.check(self) {
+  @check_unchanged() catch cause { fail Failure.before_written(cause) }
+}
+
+// What's been added to the input or rewritten since the start may not be in the output.
+fn Removal.check_unchanged(self) {
+  now = file_details.metadata(@input, false) else fail io.error(@input, :missing)
+  if not is_unchanged(@at_start, now) { fail io.error(@input, :changed) }
+}
+
+fn is_unchanged(before: Metadata, now: Metadata) -> Bool {
+  // `changed` shows a rewrite that put `modified` back, but it also moves with the count of links.
+  now.is_same_file(before)
+    and now.size == before.size
+    and now.modified == before.modified
+    and (now.changed == before.changed or now.links != before.links)
 }
 
 // Call this once the output is durable. The removal isn't synced, since it does no harm if a power
 // loss undoes it, and so nothing can fail after it.
 pub fn Removal.finish(self) {
-  if Disk.unlink(@file) is :failed(reason) {
-    fail Failure.once_written(@output.display(), io.error(@input, reason))
+  {
+    @check_unchanged()
+    if Disk.unlink(@file) is :failed(reason) { fail io.error(@input, reason) }
+  } catch cause {
+    fail Failure.once_written(@output.display(), cause)
   }
 }

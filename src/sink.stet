@@ -14,6 +14,7 @@ import system { Disk, FileId, OpenFile }
 import tasks
 import unix { FileInfo }
 import ./access { Access }
+import ./removal { Removal }
 import ./turns { Stopped }
 
 // The disk is set to work each time that this much has been written.
@@ -46,9 +47,11 @@ fn helper(take request: queue.Request<Message>) -> queue.Response<Message> {
 
 // Calls `work` on every core, or on one if the job `is_small`. If they all succeed, what they wrote
 // becomes the file, or has been printed if there's no path. A new file is as private as `input`.
+// If the input's removal is `planned`, the file is only replaced if that can go ahead.
 pub fn fill<E: Copy>(
   path: Path?,
   input: Access?,
+  planned: Removal?,
   is_small: Bool,
   work: concurrent fn(Sink) fails E | io.Error,
 ) {
@@ -77,7 +80,7 @@ pub fn fill<E: Copy>(
         if core == 0 and not is_small { keep_syncing(id, file) } else { work(:draft(id, file)) }
       })
 
-      publish(id, file)
+      publish(id, file, planned)
       true
     } catch failure {
       discard(id)
@@ -200,13 +203,14 @@ fn sync(draft: FileId, is_whole: Bool, path: Path) {
 
 fn discard(draft: FileId) { _ = as_cleanup(() => Disk.unlink(draft)) }
 
-fn publish(draft: FileId, path: Path) {
+fn publish(draft: FileId, path: Path, planned: Removal?) {
   sync(draft, true, path)
   written = match Disk.stat_file(draft) {
     :ok(stat) => stat
     :failed(reason) => fail io.error(path, reason)
   }
 
+  if planned is some(ready) { ready.check() }
   match Disk.publish(draft, false, false) {
     :done => {}
     :failed(reason) if reason is not :other => fail io.error(path, reason)

@@ -12,7 +12,7 @@ locked port Written = turns.Order
 
 fn write_chunks() {
   with NextChunk = turns.baton<Size>(0), Written = turns.order(), Helper = new_helper() {
-    fill("out", none, false, out => {
+    fill("out", none, none, false, out => {
       while turns.take_baton(NextChunk) is some(chunk) {
         if chunk + 1 == chunks { NextChunk.retire() } else { NextChunk.give_back(chunk + 1) }
         if out.is_ordered() { turns.wait_for_earlier(Written, chunk) }
@@ -47,7 +47,7 @@ test "whatever fails while a file is synced as it grows, it's the old one or the
 // A network disk can make a rename and still report that it failed.
 fn write_with_failing_rename(is_renamed: Bool) {
   with Helper = new_helper() {
-    fill("out", none, true, out => {
+    fill("out", none, none, true, out => {
       out.write(0, "new")
       if is_renamed and out is :draft(file, _) { expect Disk.publish(file, false, true) is :done }
       Disk.publish.answer_next(each(:failed(:other), :timed_out))
@@ -75,7 +75,7 @@ test "a failure says so if the disk can't tell whether the rename was made" {
   draft = io.create_new("draft", replacing: none)
   Disk.publish.answer_next(:failed(:other))
   Fs.denied = ["out"]
-  expect publish(draft.handle.id(), "out") fails io.Error {
+  expect publish(draft.handle.id(), "out", none) fails io.Error {
     path: "out (it may have been replaced)",
     ..,
   }
