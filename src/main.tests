@@ -1107,3 +1107,30 @@ test "two runs with --remove that undo each other leave a copy" with scenarios {
     expect read_file_bytes("in") == original or read_file_bytes("out") == file
   })
 }
+
+test "an input that can't be removed leaves the old output, though a read-only one is removed"
+    with scenarios {
+  set_time_limit(120s)
+  with_tool(() => {
+    job = each(Job.all)
+    (input, whole) = job.set_up()
+    write_file("sub/in", input)
+    set_mode("sub/in", 0o444)
+    write_file("out", "old")
+    command = "{job.name} --remove sub/in out"
+    denied = refused("--remove failed, so nothing was written: \"sub/in\": access is denied")
+
+    // The folder is closed during the first run, and before the second.
+    set_disk_fault(:slow(1s))
+    run = start_command(command)
+    wait(500ms)
+    set_mode("sub", 0o555)
+    expect run.wait_for_exit(10s) == 2 and run.stderr() == denied.stderr
+    expect run_command(command) == denied
+    expect contents("sub/in") == input and read_file("out") == "old" and hidden_names() == []
+
+    set_mode("sub", 0o333)
+    expect run_command(command) == CommandResult {}
+    expect read_file_bytes("sub/in") is none and contents("out") == whole
+  })
+}

@@ -1,10 +1,10 @@
-// Removes the input for `--remove`. It's checked before the output takes its name, when a failure
-// still changes nothing, and again just before it goes.
+// Removes the input for `--remove`. It's checked at the start, before the output takes its name,
+// when a failure still changes nothing, and again just before it goes.
 
 import file_details
 import io
 import system { Disk, OpenFile }
-import unix { Metadata }
+import unix { FileControl, FileInfo, Metadata }
 import ./sink
 
 pub type Failure =
@@ -45,12 +45,46 @@ pub fn prepare(from: Path?, to: Path?) -> Removal {
   output = to else fail Failure.output_not_plain
   if sink.plain_file_at(output) is none { fail Failure.output_not_plain }
 
-  Removal { input, at_start: file_details.metadata_of(file), file, output }
+  planned = Removal { input, at_start: file_details.metadata_of(file), file, output }
+  planned.check()
+  planned
 }
 
 // Fails unless the input could go now. Call this while the output is still as it was.
 pub fn Removal.check(self) {
-  @check_unchanged() catch cause { fail Failure.before_written(cause) }
+  {
+    @check_unchanged()
+    @check_removable()
+  } catch cause {
+    fail Failure.before_written(cause)
+  }
+}
+
+fn Removal.check_removable(self) {
+  name = @input.name() else fail io.error(@input, :invalid)
+  folder = match FileInfo.open_parent(@input, :manage) {
+    :ok(folder) => folder
+    :failed(reason) => fail io.error(@input, reason)
+  }
+
+  // This is a dry run, since rmdir can't remove a file. Linux only says `not_folder` once the name
+  // has passed its tests for a read-only disk, a closed or sticky folder and an immutable file.
+  match FileControl.remove_folder_in(folder, name.bytes) {
+    :failed(:not_folder) => {}
+    :failed(reason) => fail io.error(@input, reason)
+    :done => fail io.error(@input, :changed)
+  }
+
+  // That misses a file that's mounted by itself, as in a container.
+  if mount_of(folder, @input) != mount_of(@file, @input) { fail io.error(@input, :busy) }
+}
+
+fn mount_of(file: OpenFile, path: Path) -> Int? {
+  match FileInfo.id_of(file) {
+    :ok(identity) => identity.mount
+    :unsupported => none
+    :failed(reason) => fail io.error(path, reason)
+  }
 }
 
 // What's been added to the input or rewritten since the start may not be in the output.
