@@ -1134,3 +1134,90 @@ test "an input that can't be removed leaves the old output, though a read-only o
     expect read_file_bytes("sub/in") is none and contents("out") == whole
   })
 }
+
+test "whatever fails with --remove, the input or the whole output is left" with scenarios {
+  set_time_limit(120s)
+  with_tool(() => {
+    job = each(Job.all)
+    (input, whole) = job.set_up()
+
+    // The output is on another disk, so the removal could be saved without it.
+    write_file("other/out", "old")
+    main_host().edit_disk(disk => disk.mount("other"))
+    outcome = simulate(() => run_command("{job.name} --remove in other/out"))
+    is_removed = read_file_bytes("in") is none
+    if outcome.exit_code == 0 { expect contents("other/out") == whole }
+
+    scenarios.power_loss()
+    if is_removed or read_file_bytes("in") != input {
+      expect contents("other/out") == whole
+    } else {
+      expect contents("other/out") == whole or read_file("other/out") == "old"
+    }
+  })
+}
+
+test "whichever call fails with --remove, the input stays, and the message says what was written"
+    with scenarios {
+  set_time_limit(120s)
+  with_tool(() => {
+    (job, output) = (each(Job.all), each_name_for_out())
+    var calls = 0
+    loop {
+      (input, whole) = job.set_up()
+      write_file("out", "old")
+      main_host().edit_disk(disk => { disk.failing_calls = [calls] })
+      outcome = run_command("{job.name} --remove in {output}")
+      has_failed = main_host().edit_disk(disk => replace(edit disk.failing_calls, []).is_empty())
+      if outcome.exit_code == 0 {
+        expect read_file_bytes("in") is none
+      } else {
+        expect has_failed and outcome.exit_code == 2 and contents("in") == input
+      }
+
+      is_written = outcome.exit_code == 0 or outcome.stderr.contains(written_note)
+      expect contents("out") == if is_written { whole[..] } else { "old".bytes }
+      expect hidden_names() == []
+      if not has_failed { return }
+      calls += 1
+    }
+  })
+}
+
+test "whenever another file takes the input's name, --remove leaves it" with scenarios {
+  set_time_limit(120s)
+  with_tool(() => {
+    _ = Job.shrink.set_up()
+    operation = each(1..=50)
+    (_, saved) = sim.pause_at_file_operation(
+      operation,
+      1m,
+      () => run_command("shrink --remove in out"),
+      _ => run_command("restore - in", input: plain.file("another")),
+    )
+
+    if operation == 50 { expect saved is none }  // So no operation was left out.
+    if saved is none { return }
+
+    // If it came before the input was opened, it's the input.
+    is_input = read_file_bytes("out") == plain.file("another")
+    expect read_file("in") == if is_input { none } else { "another" }
+  })
+}
+
+test "a signal before the output is durable leaves the input" with scenarios {
+  set_time_limit(120s)
+  with_tool(() => {
+    (job, stop, is_late) = (each(Job.all), each(Stop.all), each(false, true))
+    (input, whole) = job.set_up()
+    write_file("out", "old")
+    set_disk_fault(:slow(1s))
+    run = start_command("{job.name} --remove in out")
+    wait(if is_late { 1500ms } else { 500ms })
+    run.signal(stop.signal)
+
+    expect run.wait_for_exit(100ms) == stop.exit_code and run.stderr() == ""
+    expect own_names() == ["in", "out"] and contents("in") == input
+    expect contents("out") == if is_late { whole[..] } else { "old".bytes }
+  })
+}
