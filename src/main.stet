@@ -52,7 +52,25 @@ fn plan_removal(is_asked: Bool, input: cli.FileOrDash, output: cli.FileOrDash) -
   if is_asked { removal.prepare(input.path(), output.path()) } else { none }
 }
 
+spec fn asks_for_removal(command: Command) -> Bool {
+  match command {
+    :shrink(_, _, options) => options.remove
+    :restore(_, _, options) => options.remove
+    :chart(_) => false
+  }
+}
+
 fn run(command: Command) {
+  // The input is only removed when that's asked for, and once the job has succeeded.
+  claim before Removal.finish {
+    asks_for_removal(command) and (archive.shrink returned _ or archive.restore returned _)
+  }
+
+  claim if succeeds and asks_for_removal(command) { Removal.finish returned _ }
+
+  // Besides that, sink removes its drafts, and the check makes a dry run.
+  claim never uses Fs.remove except [sink.fill, sink.plain_file_at, Removal.check, Removal.finish]
+
   match command {
     :shrink(input, output, options) => {
       planned = plan_removal(options.remove, input, output)

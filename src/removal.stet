@@ -104,6 +104,9 @@ fn is_unchanged(before: Metadata, now: Metadata) -> Bool {
 // Call this once the output is durable. The removal isn't synced, since it does no harm if a power
 // loss undoes it, and so nothing can fail after it.
 pub fn Removal.finish(self) {
+  claim before Disk.unlink { last is_unchanged returned true }
+  claim if succeeds { Disk.unlink returned :done }
+
   {
     @check_unchanged()
     if Disk.unlink(@file) is :failed(reason) { fail io.error(@input, reason) }
