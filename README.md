@@ -41,7 +41,7 @@ The chart shows where the space went:
     Each bit is drawn by how much of it is kept, from · (almost none) to █ (all).
 
 A `-` is standard input or output. The exit code is 1 if a shrunk file is damaged or isn't one, and
-2 for wrong arguments or a file that can't be read or written.
+2 for wrong arguments or a file that can't be read, written or removed.
 
 A new output is as private as its input. If that's a plain file, named or redirected, the output's
 group and others get only those of the usual permissions that they have on it, so 600 gives 600 and
@@ -53,6 +53,23 @@ and SIGHUP remove that partial file and leave the output as it was, or whole if 
 its name. The shell reports 130, 143 or 129. A signal that was ignored at the start, as under
 `nohup`, is still ignored. SIGKILL or a power loss may leave the hidden file, until the next run
 with that output removes it.
+
+## Removing the input
+With `--remove`, `shrink` and `restore` write OUTPUT as usual, sync it, and then remove INPUT. Only
+that name goes, so other hard links stay. The disk needs room for both files until then.
+
+    planes shrink --remove readings.bin readings.bps
+    planes restore --remove readings.bps readings.bin
+
+The command exits with 2, and leaves both files as they were, if:
+- INPUT isn't a plain file itself, but `-`, a symbolic link, a pipe, a device or a folder.
+- OUTPUT is `-`, a pipe, a device such as /dev/null, or a descriptor such as /dev/stdout. It may be
+  a link to a plain file.
+- INPUT can't be removed, as in a folder that you can't write to.
+- INPUT changes during the run, as a log that's still growing does.
+
+If the trouble only shows once the output has taken its name, the input stays beside the whole new
+output, and the message says that it was written. A signal or a power loss then can leave both too.
 
 ## Naming the fields
 `planes shrink --fields LIST INPUT OUTPUT` says how the dump's records are laid out, from its first
@@ -94,6 +111,12 @@ records if that beats every width, so a wrong list costs time and nothing else.
 
 ## Limits
 - An input that's rewritten during `shrink` may be kept as a mix of old and new bytes, as with `cp`.
+- `--remove` tells that the input has changed by its identity, size and times, which it looks at
+  last just before the removal. It misses a change after that, or one that leaves them the same, as
+  a write through a mapping can. So stop a program that has the dump open first, as you would for
+  `rm`.
+- If the output's folder can't be synced, as when you can't read it, its new name is only as safe
+  from a power loss as the disk makes it. `--remove` still removes the input.
 - The checksum is a CRC-32C, which can't tell one record from another if each ends in its own
   CRC-32C. So if the shrunk files of two such dumps are spliced, they may restore as a mix.
 
@@ -167,6 +190,14 @@ well the checksum notices damage, and it misses the splice above and a case in N
 
 Finding the input's mode and the two groups, and making the file with that mode, are only tested.
 
+**Proved** of the step that removes the input (`main.run` and `Removal.finish`)
+- It's only taken if the command has `--remove`, and after shrinking or restoring has succeeded.
+  Such a command only succeeds if that step has.
+- It removes nothing unless its own comparison has found the input unchanged.
+
+That it looks at and removes the right file, that the comparison notices a change, that the output
+is durable by then, and that writing the output removes no input, are only tested.
+
 **Checked on every run**
 - A restored piece is only written out if it's whole, and each of its blocks matches a checksum of
   the original's bytes and length up to its end. That catches most accidents, and not forgery.
@@ -192,5 +223,10 @@ Finding the input's mode and the two groups, and making the file with that mode,
 - Whichever call to the disk fails, the message says that the output was written exactly when it
   was, by its name or through links.
 - An output that's the input is refused, whether each is a name, a link or a standard stream.
+- With `--remove`, the output has the same bytes and mode, and only the input's name goes. The input
+  or the whole output is left after a kill, a power loss, a failing disk or a signal. An input
+  that's added to, rewritten or replaced during the run is kept. One in a closed folder is refused
+  with the output unchanged, but a sticky folder, a read-only disk and an immutable file rely on the
+  same system call and aren't tried.
 - Which row of the chart a byte goes under, the charts of widths, fields and bits, and the printed
   text.

@@ -1,5 +1,5 @@
 // The command line. It exits with 1 if a shrunk file is refused, and with 2 for wrong arguments or
-// a file that can't be read or written.
+// a file that can't be read, written or removed.
 
 import cli
 import io
