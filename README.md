@@ -170,37 +170,43 @@ the length, is still read. saved/ has a file of each, which every later version 
   (`steps.step_is_folded_difference`).
 - A block's body is the one that format.stet defines for its bytes, the fields and where it starts,
   so it doesn't depend on what the blocks before it held.
-- A *piece* is the four blocks that a core takes at once. Its blocks cover it in order, and only a
-  piece that isn't full has a short one. Given the CRC-32C of the input before the piece, each
-  header gets that of the input up to its block's end, combined with a check of the length so far
-  (`write_bodies` and `write_headers`).
-- Given those headers and bodies, the piece is restored exactly (`restore_blocks`).
+- A *piece* is the four blocks that a core takes at once. Cutting it into blocks loses no byte and
+  keeps their order, and those blocks are restored to exactly that piece (`write_bodies` and
+  `restore_blocks`).
+- Each header gets the checksum of the input's bytes and length up to its block's end, if the piece
+  is given the right checksum and offset to start from (`write_headers`).
 - No header or body, however damaged, can crash the code that decodes a header or restores a piece.
 - The chart's totals count each byte of a piece once, both as it was and as it's kept, and adding
   one core's totals to another's loses none (`measure_blocks` and `Usage.add_all`).
 
 The proofs stop at a piece that's in memory. Reading the right bytes into it, passing offsets and
 checksums from one piece to the next, and writing it in the right place are only tested. So are
-reading the list of fields, and giving each block that list and its place in the dump. So is how
-well the checksum notices damage, and it misses the splice above and a case in NOTES.md.
+reading the list of fields, giving each block that list and its place in the dump, and that the rest
+of the program, such as `chart`, doesn't crash. So is how well the checksum notices damage. It
+misses the splice under Limits, and in a version 1 file it can miss a change in the length of some
+dumps.
 
-**Proved** of the mode that's chosen for a new output (`Access.new_mode`)
-- Given the input's mode and group, it gives its group and others nothing that they lack on the
-  input. In the input's group, it takes no right to read or write from them.
+**Proved** of the permissions that are chosen for a new output (`Access.new_mode`)
+- Its group and others get no permission that they lack on the input.
+- If it has the input's group, they keep their rights to read and write, until the umask is applied.
 
-Finding the input's mode and the two groups, and making the file with that mode, are only tested.
+Finding the input's permissions and the two groups, and making the file with those that were chosen,
+are only tested. An output that already exists keeps its own, however private the input is.
 
-**Proved** of the step that removes the input (`main.run` and `Removal.finish`)
-- It's only taken if the command has `--remove`, and after shrinking or restoring has succeeded.
-  Such a command only succeeds if that step has.
-- It removes nothing unless its own comparison has found the input unchanged.
+**Proved** of the order of `--remove`'s steps (`main.run` and `Removal.finish`)
+- The removal only happens if it was asked for, after shrinking or restoring has reported success,
+  and after a last check for changes to the input has passed.
+- A command with `--remove` only succeeds if the removal has.
 
-That it looks at and removes the right file, that the comparison notices a change, that the output
-is durable by then, and that writing the output removes no input, are only tested.
+It isn't proved that `--remove` loses no data. Reading the option, checking and removing the right
+file, having the whole output on the disk by then, and removing no input while writing it are only
+tested. So is whether the check notices a change. Besides the cases under Limits, it misses a
+rewrite that keeps the size and the modified time, if the input's number of hard links changes too.
 
 **Checked on every run**
 - A restored piece is only written out if it's whole, and each of its blocks matches a checksum of
   the original's bytes and length up to its end. That catches most accidents, and not forgery.
+  Version 1's checksums leave out the length.
 
 **Only tested**
 - Whole files come back, and equal what a slow, plain version writes (src/plain.tests). Several
