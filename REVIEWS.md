@@ -79,3 +79,81 @@ The documents or the ticket allow each of these. Each was tried, and could hurt 
 
 A sticky folder, a read-only disk and a real power loss weren't tried, since they need another user,
 a mount or a machine to turn off. The speed wasn't compared with the earlier build's.
+
+## 2027-01-07, at 5eebbbb (a second look at the same code)
+This looked where the review above didn't: at the output's side, odd streams, the chart and speed.
+It saw four more bugs, all rare. The three above are still open.
+
+### Bugs, worst first
+**4. An output that's made private during a run is opened to everyone again.**
+
+    truncate -s 20G dump; echo old > out        # both 644
+    (sleep 0.5; chmod 600 out) &
+    planes shrink dump out; stat -c %a out
+
+It should print 600, as it does for `cp`, since README.md says that an output that exists keeps its
+own permissions. It exited with 0 and printed 644, with or without `--remove`. A `chmod 444` is
+undone too. So is the mode of a private `out` that's first made during the run.
+
+**5. `--remove` removes the input without syncing the output's name, if its folder's path changes.**
+
+    truncate -s 1G dump; mkdir mon tue; ln -s mon today
+    (until ls -A mon | grep -q .; do sleep 0.01; done; ln -sfn tue today) &
+    strace -fy -e fsync,renameat,unlinkat planes shrink --remove dump today/out
+
+The output goes to `mon/out`, so `mon` should be synced before `dump` goes, or else `dump` kept
+(rule 14 in NOTES.md). README.md's limit doesn't cover this, since `mon` can be synced. It synced
+`tue`, removed `dump` and exited with 0. When the output's folder was renamed during the run, it
+synced no folder at all. A power loss just then could leave neither file, above all if they're on
+two disks. The missing sync was seen, but no power loss was tried.
+
+**6. With standard input closed, `/dev/stdin` is read as an empty dump, which replaces the output.**
+
+    planes shrink /dev/stdin old.bps <&-
+
+It should exit with 2 and keep `old.bps`, since that input can't be read. It does that for `-`, and
+`cat /dev/stdin <&-` fails too. It exited with 0, and `old.bps` became 13 bytes that hold nothing.
+
+**7. A pipe that's both the input and the output hangs the run, if one side is a standard stream.**
+
+    echo hi | planes shrink - /dev/stdin        # a slip for /dev/stdout
+    mkfifo f; echo hi > f & planes shrink - f < f
+
+Each should exit with 2 and `the output would overwrite the input`, as `planes shrink f f` does.
+Rule 7 and README.md rule this out for a name, a link or a standard stream. Each waited without a
+message until it was killed, which for one such run was after nine minutes. No file is harmed.
+
+### Gaps for the owner to decide
+Each was tried. They're in addition to the gaps above.
+- **A sparse dump comes back at full size.** One of 1 GiB that used no space took 1 GiB after a
+  round trip with `--remove`. So a dump that fitted on a full disk may not fit when it's restored.
+- **A round trip with `--remove` by root takes a dump from its owner.** A user's file of mode 600
+  came back as root's, which that user can't read, and no original is left to copy the owner from.
+- **A private dump can gain readers in two more ways.** A folder's default ACL gave an outside user
+  the right to read the output of a 640 input. And `cat private | planes shrink - out` gives 644.
+- **Without `--remove`, a dump that's rewritten during the run is kept as a mix, with exit code 0.**
+  The output had the later of two writes and not the earlier, which the dump never held. Should
+  that be reported, as it is with `--remove`?
+- **Other signals leave the hidden file.** Ctrl-\ (SIGQUIT), a limit on processor time, SIGALRM and
+  SIGUSR1 each did. README.md only warns of SIGKILL and a power loss.
+- **An output's other hard links keep the old bytes.** In a folder such as /tmp, an output that has
+  any is refused with 2, even if it's the user's own. NOTES.md says that it's replaced.
+
+### Tried, with nothing wrong
+- The charts of 2,273 random dumps, with and without fields, against a separate reader of the
+  format. Every number, bar and bit was right. 284 were also shrunk and restored under valgrind,
+  which has no AVX-512, and gave the same bytes.
+- 13,638 copies with runs of bytes overwritten, added or removed. None crashed or printed a wrong
+  byte, and `chart` and `restore` gave the same message for each.
+- Speed against the build from before `--remove`, on bench/load.py's day. The times were the same
+  within the noise, and shrinking took 0.01% more instructions. Sixteen cores on one processor, and
+  sixteen runs at once, were no slower than their share.
+- Streams that are non-blocking, slow, stalled, full, partly read or open the wrong way. A terminal
+  that ends or hangs up, a socket that's reset, and a shrunk file that's shrunk again.
+- 3,000 signals at random moments, and 1,408 runs in groups of up to 24 with one output. Each left
+  the old output or the whole new one, and no hidden file.
+- Without root's special rights: sticky and unreadable folders, read-only outputs, other users'
+  files and planted links. An old output's ACL and attributes. Limits on file size, open files and
+  memory. The output's folder or hidden file removed during a run, which kept the input.
+
+A read-only disk, a real power loss and a processor that isn't x86-64 weren't tried.
