@@ -1075,6 +1075,34 @@ test "an input that changes during a run with --remove is kept" with scenarios {
   })
 }
 
+// Does to the files what another program might.
+fn meddle(change: concurrent fn() fails io.Error) {
+  main_host().run_function(() => change() catch e { panic("{e}") })
+}
+
+test "--remove keeps an input that changes while its number of hard links does" with scenarios {
+  with_tool(() => {
+    job = each(Job.all)
+    _ = job.set_up()
+    make_hard_link("in", "hard")
+    set_disk_fault(:slow(1s))
+    run = start_command("{job.name} --remove in out")
+    wait(500ms)
+    set_disk_fault(:ok)
+    if each(true, false) {
+      _ = Meddling.rewrite_keeping_time.apply()
+      meddle(() => io.remove("hard"))
+    } else {
+      set_mode("in", 0o600)
+      make_hard_link("in", "other")
+    }
+
+    changed = contents("in")
+    expect run.wait_for_exit(10s) == 2
+    expect contents("in") == changed and read_file("out") is none
+  })
+}
+
 test "two runs with --remove can take two hard links of one file at once" with scenarios {
   set_time_limit(120s)
   with_tool(() => {
