@@ -1014,70 +1014,96 @@ test "the help describes --remove" with scenarios {
   })
 }
 
-// What another program may do to the file "in".
-type Meddling = append | rewrite | rewrite_keeping_time | replace | rotate | relink
+// Does to the files what another program might.
+fn meddle(change: fn() fails io.Error) {
+  main_host().run_function(() => change() catch e { panic("{e}") })
+}
+
+// What another program may do to the file "in", which starts with another hard link, "hard".
+type Meddling =
+  | append
+  | rewrite
+  | rewrite_keeping_time
+  | replace
+  | rotate
+  | relink
+  | make_private
+  | give_away
+  | add_hard_link
+  | remove_hard_link
+  | rename_hard_link
 
 // Returns the files that it leaves, with their contents.
 fn Meddling.apply(self) -> List<(Text, List<u8>)> {
-  main_host().run_function(() => {
-    {
-      was = io.stat("in") else return
-      match self {
-        :append => io.open_to_write("in").add("more")
-        :rewrite => io.open_to_write("in").write_at(8, "x")
-        :rewrite_keeping_time => {
-          io.open_to_write("in").write_at(8, "x")
-          file_details.set_times("in", was.modified, was.modified)
-        }
-        :replace => io.save("in", "another")
-        :rotate => {
-          io.rename("in", "moved")
-          io.save("in", "another")
-        }
-        :relink => {
-          io.rename("in", "moved")
-          file_details.make_symlink("moved", "in")
-        }
+  meddle(() => {
+    was = io.stat("in") else return
+    match self {
+      :append => io.open_to_write("in").add("more")
+      :rewrite => io.open_to_write("in").write_at(8, "x")
+      :rewrite_keeping_time => {
+        io.open_to_write("in").write_at(8, "x")
+        file_details.set_times("in", was.modified, was.modified)
       }
-    } catch e {
-      panic("{e}")
+      :replace => io.save("in", "another")
+      :rotate => {
+        io.rename("in", "moved")
+        io.save("in", "another")
+      }
+      :relink => if not io.exists("moved") {
+        io.rename("in", "moved")
+        file_details.make_symlink("moved", "in")
+      }
+      :make_private => file_details.chmod("in", 0o600)
+      :give_away => file_details.chown("in", 7, 7)
+      :add_hard_link => if not io.exists("added") { file_details.make_hard_link("in", "added") }
+      :remove_hard_link => io.remove("hard")
+      :rename_hard_link => if io.exists("hard") { io.rename("hard", "renamed") }
     }
   })
 
   ["in", "moved"].filter_map(name => read_file_bytes(name).map(bytes => ("{name}", copy bytes)))
 }
 
-test "an input that changes during a run with --remove is kept" with scenarios {
-  set_time_limit(120s)
-  with_tool(() => {
-    (job, meddling, is_late) = (each(Job.all), each(Meddling.all), each(false, true))
-    (_, whole) = job.set_up()
-    write_file("out", "old")
+fn expect_input_kept(job: Job, meddlings: [Meddling], is_late: Bool) {
+  (_, whole) = job.set_up()
+  make_hard_link("in", "hard")
+  write_file("out", "old")
 
-    // The file's sync takes the first second, and the folder's takes the next.
-    set_disk_fault(:slow(1s))
-    run = start_command("{job.name} --remove in out")
-    wait(if is_late { 1500ms } else { 500ms })
-    set_disk_fault(:ok)
-    files = meddling.apply()
+  // The file's sync takes the first second, and the folder's takes the next.
+  set_disk_fault(:slow(1s))
+  run = start_command("{job.name} --remove in out")
+  wait(if is_late { 1500ms } else { 500ms })
+  set_disk_fault(:ok)
+  var files = List<(Text, List<u8>)>()
+  for meddling in meddlings { files = meddling.apply() }
 
-    expect run.wait_for_exit(10s) == 2
-    for (name, bytes) in files { expect contents(name) == bytes }
-    expect hidden_names() == []
-    cause = io.error("in", :changed)
-    if is_late {
-      expect run.stderr() == "planes: out {written_note}: --remove failed: {cause}\n"
-      expect contents("out") == whole
-    } else {
-      expect run.stderr() == "planes: --remove failed, so nothing was written: {cause}\n"
-      expect read_file("out") == "old"
-    }
-  })
+  expect run.wait_for_exit(10s) == 2
+  for (name, bytes) in files { expect contents(name) == bytes }
+  expect hidden_names() == []
+  cause = io.error("in", :changed)
+  if is_late {
+    expect run.stderr() == "planes: out {written_note}: --remove failed: {cause}\n"
+    expect contents("out") == whole
+  } else {
+    expect run.stderr() == "planes: --remove failed, so nothing was written: {cause}\n"
+    expect read_file("out") == "old"
+  }
 }
 
-// Does to the files what another program might.
-fn meddle(change: concurrent fn() fails io.Error) {
-  main_host().run_function(() => change() catch e { panic("{e}") })
+test "an input that changes during a run with --remove is kept" with scenarios {
+  set_time_limit(120s)
+  with_tool(() => expect_input_kept(each(Job.all), [each(Meddling.all)], each(false, true)))
+}
+
+type Meddlings = List<Meddling> where 1 <= it.size <= 5
+
+test "no change to the input hides another from --remove" (
+  job: Job,
+  meddlings: Meddlings,
+  is_late: Bool,
+) with scenarios {
+  set_time_limit(120s)
+  with_tool(() => expect_input_kept(job, meddlings, is_late))
 }
 
 test "--remove keeps an input that changes while its number of hard links does" with scenarios {
