@@ -44,8 +44,6 @@
 - `shrink` always writes its output, even if the headers make it larger than the input.
 - If the input is a file that's still growing, only what it held at the start is shrunk. One that
   gets shorter fails the run, and one that's rewritten may be kept as a mix, as with `cp`.
-- With `--remove`, an input that grows, or is rewritten, renamed or replaced, fails the run with 2.
-  So does one whose permissions change. Its other hard links may come and go meanwhile.
 - `--remove` refuses an input that the system wouldn't let it remove, before anything is written. A
   read-only input is removed without a question, if its folder allows that.
 - The removal itself isn't synced, as with `rm`, so a power loss may bring the input back.

@@ -66,7 +66,8 @@ The command exits with 2, and leaves both files as they were, if:
 - OUTPUT is `-`, a pipe, a device such as /dev/null, or a descriptor such as /dev/stdout. It may be
   a link to a plain file.
 - INPUT can't be removed, as in a folder that you can't write to.
-- INPUT changes during the run, as a log that's still growing does.
+- INPUT changes in any way during the run: it grows, is rewritten, renamed or replaced, or gets
+  other permissions or another owner.
 
 If the trouble only shows once the output has taken its name, the input stays beside the whole new
 output, and the message says that it was written. A signal or a power loss then can leave both too.
@@ -111,10 +112,12 @@ records if that beats every width, so a wrong list costs time and nothing else.
 
 ## Limits
 - An input that's rewritten during `shrink` may be kept as a mix of old and new bytes, as with `cp`.
-- `--remove` tells that the input has changed by its identity, size and times, which it looks at
-  last just before the removal. It misses a change after that, or one that leaves them the same, as
-  a write through a mapping can. So stop a program that has the dump open first, as you would for
-  `rm`.
+- `--remove` tells that the input has changed by its identity, size, times, mode, owner, group and
+  number of links, which it looks at last just before the removal. It misses a change after that, or
+  one that leaves them the same, as a write through a mapping can. So stop a program that has the
+  dump open first, as you would for `rm`.
+- Making, removing or renaming another hard link to the input counts as a change, and fails a run
+  with `--remove`. So of two such runs on two links to one file, one may fail.
 - If the output's folder can't be synced, as when you can't read it, its new name is only as safe
   from a power loss as the disk makes it. `--remove` still removes the input.
 - The checksum is a CRC-32C, which can't tell one record from another if each ends in its own
@@ -200,8 +203,7 @@ are only tested. An output that already exists keeps its own, however private th
 
 It isn't proved that `--remove` loses no data. Reading the option, checking and removing the right
 file, having the whole output on the disk by then, and removing no input while writing it are only
-tested. So is whether the check notices a change. Besides the cases under Limits, it misses a
-rewrite that keeps the size and the modified time, if the input's number of hard links changes too.
+tested. So is whether the check notices a change.
 
 **Checked on every run**
 - A restored piece is only written out if it's whole, and each of its blocks matches a checksum of
@@ -230,9 +232,9 @@ rewrite that keeps the size and the modified time, if the input's number of hard
   was, by its name or through links.
 - An output that's the input is refused, whether each is a name, a link or a standard stream.
 - With `--remove`, the output has the same bytes and mode, and only the input's name goes. The input
-  or the whole output is left after a kill, a power loss, a failing disk or a signal. An input
-  that's added to, rewritten or replaced during the run is kept. One in a closed folder is refused
-  with the output unchanged, but a sticky folder, a read-only disk and an immutable file rely on the
-  same system call and aren't tried.
+  or the whole output is left after a kill, a power loss, a failing disk or a signal. An input is
+  kept after any mix of changes to its bytes, name, mode, owner and hard links during the run. One
+  in a closed folder is refused with the output unchanged, but a sticky folder, a read-only disk and
+  an immutable file rely on the same system call and aren't tried.
 - Which row of the chart a byte goes under, the charts of widths, fields and bits, and the printed
   text.

@@ -1037,12 +1037,13 @@ type Meddling =
 fn Meddling.apply(self) -> List<(Text, List<u8>)> {
   meddle(() => {
     was = io.stat("in") else return
+    file = file_details.resolve_link("in")
     match self {
       :append => io.open_to_write("in").add("more")
       :rewrite => io.open_to_write("in").write_at(8, "x")
       :rewrite_keeping_time => {
         io.open_to_write("in").write_at(8, "x")
-        file_details.set_times("in", was.modified, was.modified)
+        file_details.set_times(file, was.modified, was.modified)
       }
       :replace => io.save("in", "another")
       :rotate => {
@@ -1053,9 +1054,9 @@ fn Meddling.apply(self) -> List<(Text, List<u8>)> {
         io.rename("in", "moved")
         file_details.make_symlink("moved", "in")
       }
-      :make_private => file_details.chmod("in", 0o600)
-      :give_away => file_details.chown("in", 7, 7)
-      :add_hard_link => if not io.exists("added") { file_details.make_hard_link("in", "added") }
+      :make_private => file_details.chmod(file, 0o600)
+      :give_away => file_details.chown(file, 7, 7)
+      :add_hard_link => if not io.exists("added") { file_details.make_hard_link(file, "added") }
       :remove_hard_link => io.remove("hard")
       :rename_hard_link => if io.exists("hard") { io.rename("hard", "renamed") }
     }
@@ -1129,7 +1130,8 @@ test "--remove keeps an input that changes while its number of hard links does" 
   })
 }
 
-test "two runs with --remove can take two hard links of one file at once" with scenarios {
+test "of two runs with --remove on two hard links of one file, the later one keeps its own"
+    with scenarios {
   set_time_limit(120s)
   with_tool(() => {
     write_file("in", "123456789")
@@ -1137,8 +1139,11 @@ test "two runs with --remove can take two hard links of one file at once" with s
     set_disk_fault(:slow(1s))
     first = start_command("shrink --remove in first")
     wait(500ms)
-    expect run_command("shrink --remove hard second") == CommandResult {}
-    expect first.wait_for_exit(10s) == 0 and own_names() == ["first", "second"]
+    second = start_command("shrink --remove hard second")
+    expect first.wait_for_exit(10s) == 0 and second.wait_for_exit(10s) == 2
+    cause = io.error("hard", :changed)
+    expect second.stderr() == "planes: second {written_note}: --remove failed: {cause}\n"
+    expect own_names() == ["first", "hard", "second"] and read_file("hard") == "123456789"
     expect contents(each("first", "second")) == plain.file("123456789")
   })
 }

@@ -94,11 +94,11 @@ fn Removal.check_unchanged(self) {
 }
 
 fn is_unchanged(before: Metadata, now: Metadata) -> Bool {
-  // `changed` shows a rewrite that put `modified` back, but it also moves with the count of links.
+  // Any change moves `changed`, unless it comes within one tick of the disk's clock.
   now.is_same_file(before)
-    and now.size == before.size
-    and now.modified == before.modified
-    and (now.changed == before.changed or now.links != before.links)
+    and now.changed == before.changed
+    and (now.size, now.modified, now.links) == (before.size, before.modified, before.links)
+    and (now.mode, now.user, now.group) == (before.mode, before.user, before.group)
 }
 
 // Call this once the output is durable. The removal isn't synced, since it does no harm if a power

@@ -53,18 +53,29 @@ for operands in [f"{name} out" for name in inputs] + [f"in {name}" for name in o
     assert sorted(os.listdir()) == names, operands
     assert Path("in").read_bytes() == dump and out.read_text() == "old", operands
 
-# A reading that's added partway through isn't lost.
-os.truncate("in", 4 << 30)
+# A change that's made partway through isn't lost, and nor does one hide another.
+changes = [
+    "printf more >> in",
+    "touch -r in ../stamp; printf NEW 1<> in; touch -r ../stamp in; rm ../hard",
+    "chmod 600 in; ln in ../other",
+    "mv ../hard ../other",
+    "ln in ../other; rm ../other",
+]
+os.chdir("folder")
+out.write_text("old")
 command = [program, "shrink", "--remove", "in", "out"]
-with subprocess.Popen(command, stderr=subprocess.PIPE, env={"STET_CORES": "2"}) as busy:
-    while not any(draft.stat().st_size for draft in Path().glob(".out.*")):
-        assert busy.poll() is None
-        time.sleep(0.001)
-    busy.send_signal(SIGSTOP)
-    with open("in", "ab") as log:
-        log.write(b"more")
-    busy.send_signal(SIGCONT)
-    assert busy.wait() == 2 and b"--remove" in busy.stderr.read()
+for change in changes:
+    subprocess.run("rm -f in ../hard ../other; truncate -s 4G in; ln in ../hard", shell=True)
+    with subprocess.Popen(command, stderr=subprocess.PIPE, env={"STET_CORES": "2"}) as busy:
+        while not any(draft.stat().st_size for draft in Path().glob(".out.*")):
+            assert busy.poll() is None
+            time.sleep(0.001)
+        busy.send_signal(SIGSTOP)
+        subprocess.run(change, shell=True)
+        changed = os.stat("in")
+        busy.send_signal(SIGCONT)
+        assert busy.wait() == 2 and b"--remove" in busy.stderr.read(), change
 
-assert os.path.getsize("in") == (4 << 30) + 4
-assert sorted(os.listdir()) == names and out.read_text() == "old"
+    now = os.stat("in")
+    assert (now.st_size, now.st_ctime_ns) == (changed.st_size, changed.st_ctime_ns), change
+    assert sorted(os.listdir()) == ["in", "out"] and out.read_text() == "old", change
