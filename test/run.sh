@@ -96,3 +96,9 @@ test "$(cat kept)" = precious
 
 # That run has also removed the hidden file that the kill left.
 test "$(ls -A | grep kept)" = kept
+
+# A closed standard input isn't an empty dump, even by name.
+code=0
+"$PROGRAM" shrink /dev/stdin kept <&- 2> message || code=$?
+test "$code" -eq 2
+test "$(cat kept)" = precious
