@@ -32,6 +32,7 @@
 14. `--remove` only removes my input once the output holds all of it and is synced. So after a
     failure, a signal or a power loss, I have the input or the whole output. README.md has the
     limits.
+15. An input that can't be read never costs me my old output.
 
 ## Other rules that a user would notice
 - `shrink` and `restore` print nothing when they succeed, or when a signal stops them.
@@ -41,6 +42,9 @@
 - An output replaces an existing file, unless that's the input.
 - `planes shrink dump - > dump` is refused, but the shell has emptied the dump by then. And an input
   that comes through a pipe can't be recognized, so `cat dump | planes shrink - dump` replaces it.
+- A closed standard output or error is refused as an input too. So is /dev/null, if any standard
+  stream is closed and the input reaches it through a descriptor that can't be told from that one,
+  as by a link to a link to /dev/fd/3. Standard input counts as closed after `0> /dev/null`.
 - `shrink` always writes its output, even if the headers make it larger than the input.
 - If the input is a file that's still growing, only what it held at the start is shrunk. One that
   gets shorter fails the run, and one that's rewritten may be kept as a mix, as with `cp`.

@@ -41,7 +41,9 @@ The chart shows where the space went:
     Each bit is drawn by how much of it is kept, from · (almost none) to █ (all).
 
 A `-` is standard input or output. The exit code is 1 if a shrunk file is damaged or isn't one, and
-2 for wrong arguments or a file that can't be read, written or removed.
+2 for wrong arguments or a file that can't be read, written or removed. A closed standard input
+can't be read, even as /dev/stdin or /dev/fd/0 or through a link. An empty pipe and /dev/null are
+empty dumps.
 
 A new output is as private as its input. If that's a plain file, named or redirected, the output's
 group and others get only those of the usual permissions that they have on it, so 600 gives 600 and
@@ -230,6 +232,7 @@ tested. So is whether the check notices a change.
   syncing or waiting on a stalled pipe.
 - Whichever call to the disk fails, the message says that the output was written exactly when it
   was, by its name or through links.
+- An input that's missing, a folder or a closed stream leaves the old output, however it's named.
 - An output that's the input is refused, whether each is a name, a link or a standard stream.
 - With `--remove`, the output has the same bytes and mode, and only the input's name goes. The input
   or the whole output is left after a kill, a power loss, a failing disk or a signal. An input is

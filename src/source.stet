@@ -4,6 +4,7 @@ import file_trees
 import io
 import system { Disk, Stdin }
 import ./access { Access }
+import ./descriptors
 
 // `file` is none for standard input, unless that's redirected from a file. `size` is what a regular
 // file held when it was opened. Any other input has none, and has to be read in order.
@@ -14,6 +15,9 @@ pub fn open(path: Path?) -> Source {
   file = if path is some(named) { some(io.open(named)) } else { io.open_stdin() }
   draft_lock = lock_if_draft(path else "/dev/stdin")
   some(opened) = file else return Source { file: none, is_named: false, size: none, draft_lock }
+  if path is some(named) and descriptors.is_closed_stream(named, opened) {
+    fail opened.error(:closed)
+  }
 
   size = true_size(opened)
   Source { file, is_named: path is not none, size, draft_lock }
