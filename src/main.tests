@@ -1280,3 +1280,21 @@ test "a signal before the output is durable leaves the input" with scenarios {
     expect contents("out") == if is_late { whole[..] } else { "old".bytes }
   })
 }
+
+test "an output that's made private during a run stays so" with scenarios {
+  with_tool(() => {
+    job = each(Job.all)
+    (input, _) = job.set_up()
+    write_file("out", "old")
+    set_disk_fault(:slow(1s))
+    run = start_command("{job.name} {each("", "--remove")} in out")
+    wait(500ms)
+    set_mode("out", 0o600)
+
+    expect run.wait_for_exit(10s) == 2
+    expect run.stderr()
+      == "planes: \"out\": its permissions, owner or group changed during the run\n"
+    expect mode_of("out") == 0o600 and read_file("out") == "old" and contents("in") == input
+    expect hidden_names() == []
+  })
+}
