@@ -1298,3 +1298,107 @@ test "an output that's made private during a run stays so" with scenarios {
     expect hidden_names() == []
   })
 }
+
+// What another program may do to the file "out". Each makes it first if it's missing.
+type Adjustment = mode(Mode) | owner | group | another_file(Mode)
+
+fn Adjustment.apply(self) {
+  meddle(() => {
+    if self is :another_file(_) { io.remove("out") }
+    if not io.exists("out") { io.save("out", "theirs") }
+    match self {
+      :mode(mode) | :another_file(mode) => file_details.chmod("out", mode)
+      :owner => file_details.chown("out", 7, none)
+      :group => file_details.chown("out", none, 7)
+    }
+  })
+}
+
+// The mode, owner and group of "out".
+fn out_permissions() -> (Int, Int, Int)? {
+  found =
+    main_host().run_function(() => file_details.metadata("out", true) catch e { panic("{e}") })
+  found.map(file => (file.mode, file.user, file.group))
+}
+
+type Adjustments = List<Adjustment> where it.size <= 3
+
+test "whatever is done to the output's permissions during a run, they stay that way" (
+  job: Job,
+  is_removing: Bool,
+  existing: Mode?,
+  adjustments: Adjustments,
+) with scenarios {
+  set_time_limit(120s)
+  with_tool(() => {
+    (input, whole) = job.set_up()
+    main_host().edit_disk(disk => { disk.ignores_modes = true })
+    if existing is some(mode) { Adjustment.mode(mode).apply() }
+    usual = out_permissions() else (0o644, 0, 0)
+    name = each_name_for_out()
+    set_disk_fault(:slow(1s))
+    run = start_command("{job.name} {if is_removing { "--remove" } else { "" }} in {name}")
+    wait(500ms)
+    set_disk_fault(:ok)
+    for adjustment in adjustments { adjustment.apply() }
+    (wanted, theirs) = (out_permissions() else usual, read_file_bytes("out"))
+
+    exit_code = run.wait_for_exit(10s)
+    expect out_permissions() == wanted and hidden_names() == []
+    if wanted == usual {
+      expect exit_code == 0 and contents("out") == whole
+    } else {
+      expect exit_code == 2 and run.stderr().contains("out\": its permissions")
+      expect read_file_bytes("out") == theirs and contents("in") == input
+    }
+  })
+}
+
+test "a chmod is only undone if it comes just as the output is replaced" with scenarios {
+  set_time_limit(120s)
+  with_tool(() => {
+    before = each(some("old"), none)
+    var operation = 1, undone = 0
+    loop {
+      (_, whole) = Job.shrink.set_up()
+      remove_file("out")
+      set_out(before)
+      (outcome, adjusted) = sim.pause_at_file_operation(
+        operation,
+        1m,
+        () => run_command("shrink --remove in out"),
+        _ => Adjustment.mode(0o600).apply(),
+      )
+
+      if adjusted is none { break }
+      expect (outcome.exit_code == 0) == (contents("out") == whole)
+      if mode_of("out") != 0o600 { undone += 1 }
+      operation += 1
+    }
+
+    expect operation > 10 and undone <= 1
+  })
+}
+
+// Each run drops a set-user-ID bit, so the later ones find the output changed.
+test "runs that would give one output the same permissions all succeed at once" with scenarios {
+  set_time_limit(120s)
+  with_tool(() => {
+    (_, whole) = Job.shrink.set_up()
+    set_mode("in", each(0o644, 0o600))
+    for adjustment in each<List<Adjustment>>([], [:mode(0o200)], [:mode(0o666), :owner]) {
+      adjustment.apply()
+    }
+
+    if read_file("out") is not none and each(false, true) { set_mode("out", 0o4666) }
+    set_disk_fault(:slow(1s))
+    var runs = List<scenarios.HostProcess>()
+    for _ in 0..4 {
+      runs.push(start_command("shrink in out"))
+      wait(400ms)
+    }
+
+    for run in runs { expect run.wait_for_exit(10s) == 0 }
+    expect contents("out") == whole and hidden_names() == []
+  })
+}

@@ -68,6 +68,38 @@ try:
     os.setxattr("in", "system.posix_acl_access", one_reader)
 except (AttributeError, OSError):
     print("This disk has no access lists, so they aren't tried.")
+    has_access_lists = False
 else:
+    has_access_lists = True
     for source in FILES:
         assert mode_after(source, OUTPUTS[0], 0o640, one_reader) == 0o600, source
+
+
+# Returns the exit code of a run to "out" that waits for its input until `change` has been made.
+def code_after(change):
+    command = [os.environ["PROGRAM"], "shrink", "-", "out"]
+    with subprocess.Popen(command, stdin=subprocess.PIPE, stderr=subprocess.PIPE) as run:
+        # This is more than a pipe holds, so the run has begun to read.
+        run.stdin.write(bytes(4_000_000))
+        change()
+        _, message = run.communicate()
+    assert message == b"" or message.startswith(b'planes: "out": '), message
+    assert not list(Path().glob(".out.*"))
+    return run.returncode
+
+
+# A change to the output's permissions during a run isn't undone.
+out = Path("out")
+out.write_text("old")
+out.chmod(0o644)
+assert code_after(lambda: out.chmod(0o600)) == 2
+assert out.stat().st_mode & 0o777 == 0o600 and out.read_text() == "old"
+
+# Nor is one to its access list, which its mode doesn't show.
+if has_access_lists:
+    out.chmod(0o640)
+    assert code_after(lambda: os.setxattr(out, "system.posix_acl_access", one_reader)) == 2
+    assert os.getxattr(out, "system.posix_acl_access") == one_reader and out.read_text() == "old"
+    assert code_after(lambda: None) == 0
+    assert os.getxattr(out, "system.posix_acl_access") == one_reader
+    assert code_after(lambda: os.removexattr(out, "system.posix_acl_access")) == 2
