@@ -33,6 +33,7 @@
     failure, a signal or a power loss, I have the input or the whole output. README.md has the
     limits.
 15. An input that can't be read never costs me my old output.
+16. A run never undoes a change that it could have seen to my output's permissions.
 
 ## Other rules that a user would notice
 - `shrink` and `restore` print nothing when they succeed, or when a signal stops them.
@@ -58,6 +59,11 @@
 - If the output's group isn't the input's, its group and others each get only what the input gives
   to both, so 640 gives 600 and 644 gives 644. An input with an access list (ACL) gives them
   nothing.
+- An output that first appears during a run also has to have the owner and group that the run would
+  give it, and one that turns into a link, a pipe or a folder fails the run. One that's removed is
+  made again.
+- A run drops an old output's set-ID bits, and makes a colleague's file its own. A change to just
+  those during the run doesn't fail it, since that's what a simultaneous run leaves.
 - A folder's default ACL still applies to a new output, as far as its group's permissions allow.
 - A list of changes has the places where a plane differs from the element before, so a lone spike
   costs two entries.

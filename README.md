@@ -50,6 +50,11 @@ group and others get only those of the usual permissions that they have on it, s
 755 gives 644. An input from a pipe or a device gives the usual ones, and an output that exists
 keeps its own.
 
+If the output's permissions (its mode or access list), owner or group change during a run, the
+command exits with 2 and leaves both files as they are. So it does if the output first appears
+during the run, with other permissions than the run would give it. Runs that would give one output
+the same ones can all succeed at once.
+
 An output file is written under a hidden name, `.NAME.*.saving~`, until it's whole. Ctrl-C, SIGTERM
 and SIGHUP remove that partial file and leave the output as it was, or whole if it has already taken
 its name. The shell reports 130, 143 or 129. A signal that was ignored at the start, as under
@@ -120,6 +125,8 @@ records if that beats every width, so a wrong list costs time and nothing else.
   dump open first, as you would for `rm`.
 - Making, removing or renaming another hard link to the input counts as a change, and fails a run
   with `--remove`. So of two such runs on two links to one file, one may fail.
+- The output's permissions are looked at just before it's replaced. A change in the moment between
+  that look and the rename is undone.
 - If the output's folder can't be synced, as when you can't read it, its new name is only as safe
   from a power loss as the disk makes it. `--remove` still removes the input.
 - The checksum is a CRC-32C, which can't tell one record from another if each ends in its own
@@ -228,6 +235,7 @@ tested. So is whether the check notices a change.
   That's tried for both commands, on one core and on several, and while a long file is being synced.
 - A new output and its partial file let in nobody whom the input shuts out, for any mode and umask,
   and however the input and the output are given.
+- A change to the output's mode, owner, group or access list during a run fails it, and stays.
 - A run that's stopped by a signal ends promptly and leaves no hidden file, whether it's busy,
   syncing or waiting on a stalled pipe.
 - Whichever call to the disk fails, the message says that the output was written exactly when it

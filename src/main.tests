@@ -1154,7 +1154,7 @@ test "two runs with --remove that undo each other leave a copy" with scenarios {
   with_tool(() => {
     (original, file) = Job.shrink.set_up()
     write_file("out", file)
-    operation = each(1..=50)
+    operation = each(1..=70)
     (_, second) = sim.pause_at_file_operation(
       operation,
       1m,
@@ -1162,7 +1162,7 @@ test "two runs with --remove that undo each other leave a copy" with scenarios {
       _ => run_command("restore --remove out in"),
     )
 
-    if operation == 50 { expect second is none }  // So no operation was left out.
+    if operation == 70 { expect second is none }  // So no operation was left out.
     expect read_file_bytes("in") == original or read_file_bytes("out") == file
   })
 }
@@ -1247,7 +1247,7 @@ test "whenever another file takes the input's name, --remove leaves it" with sce
   set_time_limit(120s)
   with_tool(() => {
     _ = Job.shrink.set_up()
-    operation = each(1..=50)
+    operation = each(1..=70)
     (_, saved) = sim.pause_at_file_operation(
       operation,
       1m,
@@ -1255,7 +1255,7 @@ test "whenever another file takes the input's name, --remove leaves it" with sce
       _ => run_command("restore - in", input: plain.file("another")),
     )
 
-    if operation == 50 { expect saved is none }  // So no operation was left out.
+    if operation == 70 { expect saved is none }  // So no operation was left out.
     if saved is none { return }
 
     // If it came before the input was opened, it's the input.
@@ -1292,8 +1292,7 @@ test "an output that's made private during a run stays so" with scenarios {
     set_mode("out", 0o600)
 
     expect run.wait_for_exit(10s) == 2
-    expect run.stderr()
-      == "planes: \"out\": its permissions, owner or group changed during the run\n"
+    expect run.stderr() == "planes: out: its permissions, owner or group changed during the run\n"
     expect mode_of("out") == 0o600 and read_file("out") == "old" and contents("in") == input
     expect hidden_names() == []
   })
@@ -1348,7 +1347,7 @@ test "whatever is done to the output's permissions during a run, they stay that 
     if wanted == usual {
       expect exit_code == 0 and contents("out") == whole
     } else {
-      expect exit_code == 2 and run.stderr().contains("out\": its permissions")
+      expect exit_code == 2 and run.stderr().contains("out: its permissions")
       expect read_file_bytes("out") == theirs and contents("in") == input
     }
   })

@@ -14,6 +14,7 @@ import system { Disk, FileId, OpenFile }
 import tasks
 import unix { FileInfo }
 import ./access { Access }
+import ./permissions { Permissions }
 import ./removal { Removal }
 import ./turns { Stopped }
 
@@ -26,9 +27,17 @@ const cleanup_time = 5s
 // A signal stopped the run, and the draft is gone.
 pub data Signaled { signal: unix.SignalKind }
 
+// Replacing the output would have undone that change.
+pub data PermissionsChanged { output: Path }
+
 // A `draft` is a hidden file that takes the output's name once it's complete. What's `forwarded`
 // goes to `io.save_or_print`, on a core of its own.
 pub type Sink = printed | discarded | draft(FileId, Path) | forwarded
+
+// `file` is to take the last name of `path` in `folder`, which has to stay open. `inherited` is
+// what the old output had while the draft was made, and is none if there wasn't one or it was
+// changing.
+type Draft { file: OpenFile, folder: OpenFile, path: Path, inherited: Permissions? }
 
 // What the working cores tell the one that syncs a draft, or that's forwarded to.
 pub type Message = bytes(List<u8>) | sync | end
@@ -73,14 +82,14 @@ pub fn fill<E: Copy>(
 
   // Signals are only caught while there's a draft to remove. Otherwise they end the run at once.
   (is_published, received) = sockets.until_signal([:int, :term, :hup], cleanup_time, () => {
-    (_folder, draft) = open_draft(file, input) catch error { refuse(named, error) }
-    id = draft.id()
+    draft = open_draft(file, input) catch error { refuse(named, error) }
+    id = draft.file.id()
     {
       cores.each(count + Int(not is_small), core => {
         if core == 0 and not is_small { keep_syncing(id, file) } else { work(:draft(id, file)) }
       })
 
-      publish(id, file, planned)
+      draft.publish(planned)
       true
     } catch failure {
       discard(id)
@@ -141,8 +150,7 @@ pub fn plain_file_at(path: Path) -> Path? {
   if io.stat_no_follow(file) is some(old_file) and old_file.kind is not :file { none } else { file }
 }
 
-// Returns the draft's folder, which has to stay open, and the draft.
-fn open_draft(file: Path, input: Access?) -> (OpenFile, OpenFile) {
+fn open_draft(file: Path, input: Access?) -> Draft {
   name = file.name() else fail io.error(file, :invalid)
   if file.display().ends_with("/") { fail io.error(file, :invalid) }
 
@@ -164,8 +172,10 @@ fn open_draft(file: Path, input: Access?) -> (OpenFile, OpenFile) {
     }
   }
 
+  before = permissions.in_folder(folder, file)
   draft = new_draft(folder, file, name, mode)
-  (folder, draft)
+  inherited = if permissions.in_folder(folder, file) == before { before } else { none }
+  Draft { file: draft, folder, path: file, inherited }
 }
 
 fn new_draft(folder: OpenFile, file: Path, name: system.FileName, mode: Int?) -> OpenFile {
@@ -203,25 +213,35 @@ fn sync(draft: FileId, is_whole: Bool, path: Path) {
 
 fn discard(draft: FileId) { _ = as_cleanup(() => Disk.unlink(draft)) }
 
-fn publish(draft: FileId, path: Path, planned: Removal?) {
-  sync(draft, true, path)
-  written = match Disk.stat_file(draft) {
+fn Draft.publish(self, planned: Removal?) {
+  claim before Disk.publish { last Draft.keeps_permissions returned true }
+
+  sync(@file.id(), true, @path)
+  written = match Disk.stat_file(@file) {
     :ok(stat) => stat
-    :failed(reason) => fail io.error(path, reason)
+    :failed(reason) => fail io.error(@path, reason)
   }
 
   if planned is some(ready) { ready.check() }
-  match Disk.publish(draft, false, false) {
+  if not @keeps_permissions() { fail PermissionsChanged { output: @path } }
+  match Disk.publish(@file, false, false) {
     :done => {}
-    :failed(reason) if reason is not :other => fail io.error(path, reason)
+    :failed(reason) if reason is not :other => fail io.error(@path, reason)
     else => {
       // The rename may have been made all the same.
-      error = io.error(path, :other)
-      found = io.stat(path) catch _ { fail noting(error, "it may have been replaced") }
+      error = io.error(@path, :other)
+      found = io.stat(@path) catch _ { fail noting(error, "it may have been replaced") }
       is_renamed = found is some(stat) and stat.is_same_file(written)
       fail if is_renamed { once_written(error) } else { error }
     }
   }
+}
+
+// A draft can't always inherit an owner or a set-ID bit. So the output may have what it had, or
+// what another run like this one has given it.
+fn Draft.keeps_permissions(self) -> Bool {
+  now = permissions.in_folder(@folder, @path) else return true
+  now == @inherited or now == permissions.of(@file, @path)
 }
 
 pub const written_note = "written, but a power loss could undo that"

@@ -72,11 +72,8 @@ test "after a rename fails, the failure says that the file was written exactly w
 }
 
 test "a failure says so if the disk can't tell whether the rename was made" {
-  draft = io.create_new("draft", replacing: none)
+  draft = open_draft("out", none)
   Disk.publish.answer_next(:failed(:other))
-  Fs.denied = ["out"]
-  expect publish(draft.handle.id(), "out", none) fails io.Error {
-    path: "out (it may have been replaced)",
-    ..,
-  }
+  FileInfo.stat.answer_next(:failed(:denied))
+  expect draft.publish(none) fails io.Error { path: "out (it may have been replaced)", .. }
 }

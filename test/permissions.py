@@ -83,7 +83,7 @@ def code_after(change):
         run.stdin.write(bytes(4_000_000))
         change()
         _, message = run.communicate()
-    assert message == b"" or message.startswith(b'planes: "out": '), message
+    assert message == b"" or message.startswith(b"planes: out: "), message
     assert not list(Path().glob(".out.*"))
     return run.returncode
 
