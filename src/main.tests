@@ -1401,3 +1401,24 @@ test "runs that would give one output the same permissions all succeed at once" 
     expect contents("out") == whole and hidden_names() == []
   })
 }
+
+test "the output survives a power loss though the link to its folder was switched" with scenarios {
+  with_tool(() => {
+    job = each(Job.all)
+    (_, whole) = job.set_up()
+    write_file("mon/out", "old")
+    write_file("tue/other", "")
+    main_host().edit_disk(disk => disk.mount("mon"))
+    make_link("mon", "today")
+    set_disk_fault(:slow(1s))
+    run = start_command("{job.name} --remove in today/out")
+    wait(500ms)
+    set_disk_fault(:ok)
+    meddle(() => io.remove("today"))
+    make_link("tue", "today")
+    expect run.wait_for_exit(10s) == 0 and read_file_bytes("in") is none
+
+    scenarios.power_loss()
+    expect contents("mon/out") == whole
+  })
+}
