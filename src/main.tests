@@ -611,9 +611,11 @@ test "that holds for shrinking a pipe, and for restoring a file" with scenarios 
   })
 }
 
-fn file_names() -> List<Text> {
-  main_host().run_function(() => io.list_names(".") catch _ { panic("the folder can be listed") })
+fn names_in(folder: Path) -> List<Text> {
+  main_host().run_function(() => io.list_names(folder) catch e { panic("{e}") })
 }
+
+fn file_names() -> List<Text> { names_in(".") }
 
 const written_note = "(written, but a power loss could undo that)"
 
@@ -1420,5 +1422,70 @@ test "the output survives a power loss though the link to its folder was switche
 
     scenarios.power_loss()
     expect contents("mon/out") == whole
+  })
+}
+
+// What another program may do to the link "today", which leads to the folder "disk/week/mon".
+type Move = switch_link | remove_link | rename_folder | replace_folder | rename_parent
+
+fn Move.apply(self) {
+  meddle(() => {
+    match self {
+      :switch_link | :remove_link => io.remove("today")
+      :rename_folder | :replace_folder => io.rename("disk/week/mon", "disk/week/past")
+      :rename_parent => io.rename("disk/week", "disk/last")
+    }
+
+    if self is :switch_link { file_details.make_symlink("disk/week/tue", "today") }
+    if self is :replace_folder { io.make_folders("disk/week/mon") }
+  })
+}
+
+// Where the folder is afterwards.
+table Move.folder(self) -> Str {
+  :switch_link or :remove_link      => "disk/week/mon"
+  :rename_folder or :replace_folder => "disk/week/past"
+  :rename_parent                    => "disk/last/mon"
+}
+
+// The output is on another disk, so the input's removal could be saved without it.
+fn set_up_folders() {
+  write_file("disk/week/mon/out", "old")
+  write_file("disk/week/tue/other", "")
+  main_host().edit_disk(disk => disk.mount("disk"))
+  make_link("disk/week/mon", "today")
+}
+
+type Operation = Int where 1 <= it <= 70
+
+test "wherever the output's folder goes during a run, a success survives a power loss" (
+  job: Job,
+  is_removing: Bool,
+  move: Move,
+  operation: Operation,
+) with scenarios {
+  set_time_limit(120s)
+  with_tool(() => {
+    (input, whole) = job.set_up()
+    set_up_folders()
+    (outcome, had_begun) = sim.pause_at_file_operation(
+      operation,
+      1m,
+      () => run_command("{job.name} {if is_removing { "--remove" } else { "" }} in today/out"),
+      _ => {
+        has_begun = names_in("today") != ["out"] or contents("disk/week/mon/out") == whole
+        move.apply()
+        has_begun
+      },
+    )
+
+    if had_begun == true { expect outcome == CommandResult {} }
+    if outcome.exit_code != 0 { expect contents("in") == input }
+
+    // A run that hadn't begun may follow the path to its new folder.
+    outputs = ["{move.folder()}/out", "disk/week/mon/out", "disk/week/tue/out"]
+    scenarios.power_loss()
+    if had_begun == true { expect contents(outputs[0]) == whole }
+    expect outputs.any(name => read_file_bytes(name) == whole) == (outcome.exit_code == 0)
   })
 }
