@@ -40,6 +40,8 @@
 - A failure to write through a symbolic link names the file that the link leads to.
 - If the disk fails during the rename, and then can't even say which file has the name, the message
   says "it may have been replaced".
+- The output goes to the folder that its path led to at the start, even if that's renamed or a link
+  to it is switched during the run. That's the folder that is synced.
 - An output replaces an existing file, unless that's the input.
 - `planes shrink dump - > dump` is refused, but the shell has emptied the dump by then. And an input
   that comes through a pipe can't be recognized, so `cat dump | planes shrink - dump` replaces it.

@@ -233,6 +233,8 @@ tested. So is whether the check notices a change.
   CRC. A flipped bit in the description of a sample's records is refused.
 - After a kill, a power loss or a failing disk, an output file is the old one or the whole new one.
   That's tried for both commands, on one core and on several, and while a long file is being synced.
+- A run that succeeds keeps its output through a power loss, even if the output's folder was renamed
+  meanwhile, or a link to it was switched.
 - A new output and its partial file let in nobody whom the input shuts out, for any mode and umask,
   and however the input and the output are given.
 - A change to the output's mode, owner, group or access list during a run fails it, and stays.

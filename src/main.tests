@@ -1442,7 +1442,7 @@ fn Move.apply(self) {
 }
 
 // Where the folder is afterwards.
-table Move.folder(self) -> Str {
+table Move.folder(self) -> Path {
   :switch_link or :remove_link      => "disk/week/mon"
   :rename_folder or :replace_folder => "disk/week/past"
   :rename_parent                    => "disk/last/mon"
@@ -1487,5 +1487,22 @@ test "wherever the output's folder goes during a run, a success survives a power
     scenarios.power_loss()
     if had_begun == true { expect contents(outputs[0]) == whole }
     expect outputs.any(name => read_file_bytes(name) == whole) == (outcome.exit_code == 0)
+  })
+}
+
+test "an output that's made private stays so, wherever its folder has gone" with scenarios {
+  with_tool(() => {
+    move = each(Move.all)
+    (input, _) = Job.shrink.set_up()
+    set_up_folders()
+    set_disk_fault(:slow(1s))
+    run = start_command("shrink --remove in today/out")
+    wait(500ms)
+    set_disk_fault(:ok)
+    set_mode("today/out", 0o600)
+    move.apply()
+
+    expect run.wait_for_exit(10s) == 2 and contents("in") == input
+    expect read_file("{move.folder()}/out") == "old" and names_in(move.folder()) == ["out"]
   })
 }

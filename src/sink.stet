@@ -34,9 +34,9 @@ pub data PermissionsChanged { output: Path }
 // goes to `io.save_or_print`, on a core of its own.
 pub type Sink = printed | discarded | draft(FileId, Path) | forwarded
 
-// `file` is to take the last name of `path` in `folder`, which has to stay open. `inherited` is
-// what the old output had while the draft was made, and is none if there wasn't one or it was
-// changing.
+// `file` is to take the last name of `path` in `folder`. By then the path may lead elsewhere, so
+// each step goes through `folder`. `inherited` is what the old output had while the draft was made,
+// and is none if there wasn't one or it was changing.
 type Draft { file: OpenFile, folder: OpenFile, path: Path, inherited: Permissions? }
 
 // What the working cores tell the one that syncs a draft, or that's forwarded to.
@@ -81,7 +81,7 @@ pub fn fill<E: Copy>(
   }
 
   // Signals are only caught while there's a draft to remove. Otherwise they end the run at once.
-  (is_published, received) = sockets.until_signal([:int, :term, :hup], cleanup_time, () => {
+  (published, received) = sockets.until_signal([:int, :term, :hup], cleanup_time, () => {
     draft = open_draft(file, input) catch error { refuse(named, error) }
     id = draft.file.id()
     {
@@ -90,7 +90,6 @@ pub fn fill<E: Copy>(
       })
 
       draft.publish(planned)
-      true
     } catch failure {
       discard(id)
 
@@ -99,13 +98,15 @@ pub fn fill<E: Copy>(
 
       // After a signal, a failure is only its effect, such as an input that was cut short.
       if not tasks.is_canceled() { fail failure }
-      false
+      return none
     }
+
+    some(draft)
   })
 
   if received is some(signal) { fail Signaled { signal } }
-  if not is_published { fail Stopped {} }
-  io.sync_parent(file) catch error { fail once_written(error) }
+  some(draft) = take published else fail Stopped {}
+  draft.sync_folder() catch error { fail once_written(error) }
 }
 
 // Whether the pieces have to be written in order, one at a time.
@@ -217,8 +218,8 @@ fn Draft.publish(self, planned: Removal?) {
   claim before Disk.publish { last Draft.keeps_permissions returned true }
 
   sync(@file.id(), true, @path)
-  written = match Disk.stat_file(@file) {
-    :ok(stat) => stat
+  written = match FileInfo.stat_of(@file) {
+    :ok(found) => found
     :failed(reason) => fail io.error(@path, reason)
   }
 
@@ -230,9 +231,11 @@ fn Draft.publish(self, planned: Removal?) {
     else => {
       // The rename may have been made all the same.
       error = io.error(@path, :other)
-      found = io.stat(@path) catch _ { fail noting(error, "it may have been replaced") }
-      is_renamed = found is some(stat) and stat.is_same_file(written)
-      fail if is_renamed { once_written(error) } else { error }
+      fail match FileInfo.stat(:in_parent(@folder.id(), @path), false) {
+        :ok(found) if found.is_same_file(written) => once_written(error)
+        :ok(_) | :failed(:missing) => error
+        :failed(_) => noting(error, "it may have been replaced")
+      }
     }
   }
 }
@@ -242,6 +245,15 @@ fn Draft.publish(self, planned: Removal?) {
 fn Draft.keeps_permissions(self) -> Bool {
   now = permissions.in_folder(@folder, @path) else return true
   now == @inherited or now == permissions.of(@file, @path)
+}
+
+// Makes the new name durable, unless that can't be asked of this disk or of an unreadable folder.
+fn Draft.sync_folder(self) {
+  sync(@folder.id(), true, @path) catch error {
+    // This is for the same warning as a draft's.
+    _ = Disk.close(@folder)
+    if error.reason is not :invalid | :unsupported { fail error }
+  }
 }
 
 pub const written_note = "written, but a power loss could undo that"

@@ -77,3 +77,21 @@ test "a failure says so if the disk can't tell whether the rename was made" {
   FileInfo.stat.answer_next(:failed(:denied))
   expect draft.publish(none) fails io.Error { path: "out (it may have been replaced)", .. }
 }
+
+test "a failed rename is looked for in the draft's folder, wherever that has gone" {
+  Fs.files["mon/out"] = copy "old".bytes
+  draft = open_draft("mon/out", none)
+  io.rename("mon", "past")
+  expect Disk.publish(draft.file, false, true) is :done
+  Disk.publish.answer_next(:failed(:other))
+  expect draft.publish(none) fails io.Error {
+    path: "mon/out (written, but a power loss could undo that)",
+    ..,
+  }
+}
+
+test "a disk that can't sync a folder still takes the output" {
+  Fs.can_sync_folders = false
+  write_chunks()
+  expect Fs.files["out"] == whole
+}
