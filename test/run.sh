@@ -102,3 +102,15 @@ code=0
 "$PROGRAM" shrink /dev/stdin kept <&- 2> message || code=$?
 test "$code" -eq 2
 test "$(cat kept)" = precious
+
+# One pipe on both sides is refused, and isn't waited on.
+refuses_own_pipe() {
+  code=0
+  echo hi | timeout 10 "$PROGRAM" "$@" > printed_out 2> message || code=$?
+  test "$code" -eq 2
+  test ! -s printed_out
+  grep -q 'would overwrite the input' message
+}
+
+refuses_own_pipe shrink - /dev/stdin
+refuses_own_pipe restore - /dev/fd/0
