@@ -2,6 +2,7 @@
 # The built program, $PROGRAM, never writes to the file that it's reading, however each is given.
 import itertools
 import os
+import pty
 import socket
 import subprocess
 import time
@@ -70,7 +71,47 @@ for source, target in itertools.product(INPUTS, OUTPUTS):
 
 assert not wrong, f"{len(wrong)} went wrong, such as: {wrong[0]}"
 
-# So is a socket that's both input and output, since what's written to it isn't what's read.
+
+# The script has the pipe open as `held`, to fill it first and to see that the run left it alone.
+def check_pipe_is_refused(line, held, **streams):
+    os.write(held, shrunk)
+    command = line.replace('"$PROGRAM"', 'exec "$PROGRAM"')
+    outcome = subprocess.run(command, shell=True, stderr=subprocess.PIPE, timeout=10, **streams)
+    assert outcome.returncode == 2, line
+    assert outcome.stderr == b"planes: the output would overwrite the input\n", line
+    assert os.read(held, 1 << 16) == (shrunk[1:] if "dd " in line else shrunk), line
+
+
+# A named pipe is refused in all the same ways.
+for path in ["mine", "mine.hard"]:
+    os.remove(path)
+os.mkfifo("mine")
+os.link("mine", "mine.hard")
+held = os.open("mine", os.O_RDWR)
+for command, targets in [("shrink", OUTPUTS), ("restore", OUTPUTS), ("chart", PRINTED)]:
+    for source, target in itertools.product(INPUTS, targets):
+        check_pipe_is_refused(shell_line(command, source, target, "mine"), held)
+
+# So is a pipe that has no name.
+reader, writer = os.pipe()
+held = os.open(f"/dev/fd/{reader}", os.O_RDWR)
+os.symlink("/dev/stdin", "to_stdin")
+ends = ["-", "/dev/stdin", "/dev/fd/0", "to_stdin", "/dev/stdout"]
+for command, source, target in itertools.product(["shrink", "restore"], ends, ends):
+    line = f'"$PROGRAM" {command} {source} {target}'
+    check_pipe_is_refused(line, held, stdin=reader, stdout=writer)
+
+# A terminal may be both input and output, since what's written to it isn't what's read.
+for output in ["-", "/dev/stdout"]:
+    ours, theirs = pty.openpty()
+    os.write(ours, b"typed\n\x04")
+    command = [program, "shrink", "-", output]
+    subprocess.run(command, stdin=theirs, stdout=theirs, timeout=10, check=True)
+    shown = b""
+    while b"BPS" not in shown:
+        shown += os.read(ours, 100)
+
+# So may a socket.
 ours, theirs = socket.socketpair()
 ours.sendall(shrunk)
 ours.shutdown(socket.SHUT_WR)
