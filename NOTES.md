@@ -19,7 +19,8 @@
    output has taken its name. The other is an input that passes `--remove`'s check just before
    that, and then changes or can't be removed. The output is then whole, and the exit code is 2.
 6. The chart accounts for every byte of the shrunk file.
-7. A command never writes to the file that it's reading, even through a link or a redirection.
+7. A command never writes to the file or pipe that it's reading, even through a link or a
+   redirection.
 8. When a failed run has replaced my file, its message says so, even through a link. It says
    "written, but a power loss could undo that", and never while the old file is still there.
 9. A new output never gives its group or others a permission that the input file denies them. Its

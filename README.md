@@ -243,7 +243,8 @@ tested. So is whether the check notices a change.
 - Whichever call to the disk fails, the message says that the output was written exactly when it
   was, by its name or through links.
 - An input that's missing, a folder or a closed stream leaves the old output, however it's named.
-- An output that's the input is refused, whether each is a name, a link or a standard stream.
+- An output that's the input is refused, whether it's a file or a pipe, and whether each is a name,
+  a link or a standard stream. A terminal or a socket may be both standard input and output.
 - With `--remove`, the output has the same bytes and mode, and only the input's name goes. The input
   or the whole output is left after a kill, a power loss, a failing disk or a signal. An input is
   kept after any mix of changes to its bytes, name, mode, owner and hard links during the run. One

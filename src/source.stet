@@ -52,11 +52,13 @@ fn true_size(file: io.File) -> Size? {
   if (file.read_at(stat.size - 1, edit last) catch _ { 0 }) == 1 { stat.size } else { none }
 }
 
-// Whether the path leads to the file or disk that's being read. A terminal or a socket doesn't
-// count, since writing to one doesn't change what's read from it.
+// Whether the path leads to the file, disk or pipe that's being read. A terminal or a socket
+// doesn't count, since writing to one doesn't change what's read from it.
 pub fn Source.is_stored_at(self, path: Path) -> Bool {
   stat = @stat() else return false
-  stat.kind is :file | :block_device and io.stat(path) is some(other) and stat.is_same_file(other)
+  stat.kind is :file | :block_device | :pipe
+    and io.stat(path) is some(other)
+    and stat.is_same_file(other)
 }
 
 // Who may use the input, if it's a plain file.
