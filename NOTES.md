@@ -1,11 +1,7 @@
 # Notes
 
 ## Open questions about the spec
-- Should `--remove` accept an OUTPUT that's a pipe or a device, such as /dev/null? The ticket only
-  refuses `-`. They're all refused, since nothing shows that the bytes could be had back (rule 1).
-- Is rule 5's second exception acceptable? The output has to take its name before the input goes,
-  and another program can change the input, or its folder's permissions, in between. Both files are
-  then kept, since removing either could lose data.
+None.
 
 ## Rules that must always hold
 1. I get back exactly the bytes that I shrank, including trailing bytes and odd float patterns.

@@ -58,8 +58,9 @@ the same ones can all succeed at once.
 An output file is written under a hidden name, `.NAME.*.saving~`, until it's whole. Ctrl-C, SIGTERM
 and SIGHUP remove that partial file and leave the output as it was, or whole if it has already taken
 its name. The shell reports 130, 143 or 129. A signal that was ignored at the start, as under
-`nohup`, is still ignored. SIGKILL or a power loss may leave the hidden file, until the next run
-with that output removes it.
+`nohup`, is still ignored. Any other signal that ends a run, such as SIGKILL or SIGQUIT, leaves the
+hidden file, and so may a power loss. The next run with that output removes it, but one from runs
+that overlapped may need removing by hand.
 
 ## Removing the input
 With `--remove`, `shrink` and `restore` write OUTPUT as usual, sync it, and then remove INPUT. Only
@@ -118,6 +119,12 @@ records if that beats every width, so a wrong list costs time and nothing else.
 `restore` and `chart` need no option, but builds from before `--fields` refuse these files.
 
 ## Limits
+- `--remove` replaces an OUTPUT even if that's the only copy of another dump. After `shrink --remove
+  a/log log.bps` and `shrink --remove b/log log.bps`, nothing holds a/log.
+- A round trip doesn't keep a dump's owner, times, right to be run or sparse holes. So a sparse dump
+  comes back at its full size, and after `--remove` there's no original to copy the rest from.
+- An output is replaced by a new file, so its other hard links keep the old bytes. In a shared
+  temporary folder such as /tmp, an output that has other hard links is refused.
 - An input that's rewritten during `shrink` may be kept as a mix of old and new bytes, as with `cp`.
 - `--remove` tells that the input has changed by its identity, size, times, mode, owner, group and
   number of links, which it looks at last just before the removal. It misses a change after that, or
@@ -213,6 +220,11 @@ are only tested. An output that already exists keeps its own, however private th
 It isn't proved that `--remove` loses no data. Reading the option, checking and removing the right
 file, having the whole output on the disk by then, and removing no input while writing it are only
 tested. So is whether the check notices a change.
+
+**Proved** of the step that gives a finished file the output's name (`Draft.publish`)
+- It only renames the file if its latest check of the output's permissions has passed.
+
+Whether that check notices a change, and that no other code replaces an output, are only tested.
 
 **Checked on every run**
 - A restored piece is only written out if it's whole, and each of its blocks matches a checksum of
