@@ -79,6 +79,34 @@ test "the first version's format, worked by hand" with scenarios {
   })
 }
 
+test "a first-version file is read from a pipe, and refused if it's joined or changed"
+    with scenarios {
+  header = concat(["BPS", [1], [0, 14, 0, 14, 0], [1], "QCB"])
+  file = concat([header, "probe 4: 21.5\n"])
+  with_tool(() => {
+    write_file("old.bps", file)
+    write_file("joined.bps", concat([file, file]))
+    extra = "planes: there's more data after the last block, at byte 27\n"
+    expect run_command("restore --remove joined.bps old.bps")
+      == CommandResult { exit_code: 1, stderr: extra }
+    expect run_command("restore old.bps -") == CommandResult { stdout: "probe 4: 21.5\n" }
+
+    chart = """
+      14 bytes are kept in 27 (192.9%)
+
+      kept as        original  shrunk  share
+      stored blocks        14      14  51.9%  ████████████▌
+      headers               0      13  48.1%  ███████████▌
+
+      """
+    expect run_command("chart -", input: file) == CommandResult { stdout: chart }
+
+    mismatch = "planes: the block at byte 4 doesn't match its checksum\n"
+    expect run_command("restore - -", input: concat([header, "probe 4: 21.6\n"]))
+      == CommandResult { exit_code: 1, stderr: mismatch }
+  })
+}
+
 test "a file whose version is damaged is refused" with scenarios {
   with_tool(() => {
     file = shrunk("123456789")
@@ -444,6 +472,36 @@ test "a log of records is shrunk, charted and restored" with scenarios {
       """
     expect run_command("chart dump.bps") == CommandResult { stdout: expected }
     expect restored(file) == log
+  })
+}
+
+test "the last list of fields counts, and a refused --remove leaves its file" with scenarios {
+  records = List.filled_by(60, i => [u8('#' + i), '!', '!', "aabbba"[i % 6]])
+  with_tool(() => {
+    write_file("log", concat([records.flat_map(record => copy record[..]), "ok"]))
+    expect run_command("shrink --fields 2 --fields=03,1 log log.bps") == CommandResult {}
+    expect run_command("restore --remove log.bps ./log.bps")
+      == refused("the output would overwrite the input")
+    expect run_command("restore --remove log.bps /dev/null") == refused(output_not_plain)
+    expected = """
+      242 bytes are kept in 60 (24.8%)
+
+      kept as          original  shrunk  share
+      raw bit planes         15      18  30.0%  ███████▎
+      constant planes       221      18  30.0%  ███████▎
+      trailing bytes          6       6  10.0%  ██▍
+      headers                 0      18  30.0%  ███████▎
+
+      element  blocks
+      records       1  ████████████████████████
+
+      Inside the 4-byte records
+      field  bytes  steps  shrunk   kept
+          1      3      1       6   3.4%  ▉
+          2      1      0      30  50.8%  ████████████▎
+
+      """
+    expect run_command("chart log.bps") == CommandResult { stdout: expected }
   })
 }
 
