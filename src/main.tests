@@ -22,6 +22,11 @@ fn with_tool(scene: fn()) {
   scenarios.run(main, autostart: false, settings: ["STET_CORES=3"], scene)
 }
 
+// Looks at the machine's files or changes them, as another program would.
+fn on_machine<R: Owned>(action: fn() -> R fails io.Error) -> R {
+  main_host().run_function(() => action() catch e { panic("{e}") })
+}
+
 fn contents(name: Str) -> List<u8> { read_file_bytes(name) else panic("{name} is missing") }
 
 fn shrunk(original: [u8]) -> List<u8> {
@@ -669,17 +674,13 @@ test "that holds for shrinking a pipe, and for restoring a file" with scenarios 
   })
 }
 
-fn names_in(folder: Path) -> List<Text> {
-  main_host().run_function(() => io.list_names(folder) catch e { panic("{e}") })
-}
+fn names_in(folder: Path) -> List<Text> { on_machine(() => io.list_names(folder)) }
 
 fn file_names() -> List<Text> { names_in(".") }
 
 const written_note = "(written, but a power loss could undo that)"
 
-fn make_link(target: Path, at: Path) {
-  main_host().run_function(() => file_details.make_symlink(target, at) catch e { panic("{e}") })
-}
+fn make_link(target: Path, at: Path) { on_machine(() => file_details.make_symlink(target, at)) }
 
 // Makes links to the file "out", and returns one of the ways to name it.
 fn each_name_for_out() -> Text {
@@ -773,12 +774,10 @@ test "a failure just after a linked file is replaced says that it was written" w
   })
 }
 
-fn set_mode(path: Path, mode: Int) {
-  main_host().run_function(() => file_details.chmod(path, mode) catch e { panic("{e}") })
-}
+fn set_mode(path: Path, mode: Int) { on_machine(() => file_details.chmod(path, mode)) }
 
 fn mode_of(path: Path) -> Int {
-  found = main_host().run_function(() => file_details.metadata(path, true) catch e { panic("{e}") })
+  found = on_machine(() => file_details.metadata(path, true))
   found?.mode else panic("{path} is missing")
 }
 
@@ -824,9 +823,7 @@ test "whatever the modes, a new output lets in nobody whom the input shuts out" 
   with_tool(() => {
     write_file("in", if is_restore { shrunk("123456789") } else { copy "123456789".bytes })
     set_mode("in", input)
-    if is_other_group {
-      main_host().run_function(() => file_details.chown("in", 7, 7) catch e { panic("{e}") })
-    }
+    if is_other_group { on_machine(() => file_details.chown("in", 7, 7)) }
 
     if existing is some(mode) {
       write_file("out", "old")
@@ -976,7 +973,7 @@ fn Job.set_up(self, original: [u8] = "123456789") -> (List<u8>, List<u8>) {
 }
 
 fn make_hard_link(target: Path, at: Path) {
-  main_host().run_function(() => file_details.make_hard_link(target, at) catch e { panic("{e}") })
+  on_machine(() => file_details.make_hard_link(target, at))
 }
 
 test "--remove gives the same output, and takes away just the input's name" (
@@ -1030,7 +1027,7 @@ test "wrong arguments with --remove change nothing" with scenarios {
     make_link("in", "link")
     make_link("nothing", "dangling")
     make_hard_link("in", "hard")
-    main_host().run_function(() => file_details.make_pipe("pipe", 0o600) catch e { panic("{e}") })
+    on_machine(() => file_details.make_pipe("pipe", 0o600))
     (names, command) = (file_names(), "{job.name} --remove")
 
     for name in ["-", "link", "dangling", "pipe", "folder", "/dev/null"] {
@@ -1074,11 +1071,6 @@ test "the help describes --remove" with scenarios {
   })
 }
 
-// Does to the files what another program might.
-fn meddle(change: fn() fails io.Error) {
-  main_host().run_function(() => change() catch e { panic("{e}") })
-}
-
 // What another program may do to the file "in", which starts with another hard link, "hard".
 type Meddling =
   | append
@@ -1095,7 +1087,7 @@ type Meddling =
 
 // Returns the files that it leaves, with their contents.
 fn Meddling.apply(self) -> List<(Text, List<u8>)> {
-  meddle(() => {
+  on_machine(() => {
     was = io.stat("in") else return
     file = file_details.resolve_link("in")
     match self {
@@ -1178,7 +1170,7 @@ test "--remove keeps an input that changes while its number of hard links does" 
     set_disk_fault(:ok)
     if each(true, false) {
       _ = Meddling.rewrite_keeping_time.apply()
-      meddle(() => io.remove("hard"))
+      on_machine(() => io.remove("hard"))
     } else {
       set_mode("in", 0o600)
       make_hard_link("in", "other")
@@ -1362,7 +1354,7 @@ test "an output that's made private during a run stays so" with scenarios {
 type Adjustment = mode(Mode) | owner | group | another_file(Mode)
 
 fn Adjustment.apply(self) {
-  meddle(() => {
+  on_machine(() => {
     if self is :another_file(_) { io.remove("out") }
     if not io.exists("out") { io.save("out", "theirs") }
     match self {
@@ -1375,8 +1367,7 @@ fn Adjustment.apply(self) {
 
 // The mode, owner and group of "out".
 fn out_permissions() -> (Int, Int, Int)? {
-  found =
-    main_host().run_function(() => file_details.metadata("out", true) catch e { panic("{e}") })
+  found = on_machine(() => file_details.metadata("out", true))
   found.map(file => (file.mode, file.user, file.group))
 }
 
@@ -1474,7 +1465,7 @@ test "the output survives a power loss though the link to its folder was switche
     run = start_command("{job.name} --remove in today/out")
     wait(500ms)
     set_disk_fault(:ok)
-    meddle(() => io.remove("today"))
+    on_machine(() => io.remove("today"))
     make_link("tue", "today")
     expect run.wait_for_exit(10s) == 0 and read_file_bytes("in") is none
 
@@ -1487,7 +1478,7 @@ test "the output survives a power loss though the link to its folder was switche
 type Move = switch_link | remove_link | rename_folder | replace_folder | rename_parent
 
 fn Move.apply(self) {
-  meddle(() => {
+  on_machine(() => {
     match self {
       :switch_link | :remove_link => io.remove("today")
       :rename_folder | :replace_folder => io.rename("disk/week/mon", "disk/week/past")
