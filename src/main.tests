@@ -29,6 +29,21 @@ fn on_machine<R: Owned>(action: fn() -> R fails io.Error) -> R {
 
 fn contents(name: Str) -> List<u8> { read_file_bytes(name) else panic("{name} is missing") }
 
+type Job = shrink | restore
+
+// Writes the job's input to the file "in", and returns it with the output that it should give.
+fn Job.set_up(self, original: [u8] = "123456789") -> (List<u8>, List<u8>) {
+  file = plain.file(original)
+  (input, output) = if self is :shrink { (copy original, file) } else { (file, copy original) }
+  write_file("in", input)
+  (input, output)
+}
+
+// The command line that does the job on the file "in".
+fn Job.command(self, output: Str = "out", is_removing: Bool = false) -> Text {
+  "{@name} {if is_removing { "--remove " } else { "" }}in {output}"
+}
+
 fn shrunk(original: [u8]) -> List<u8> {
   write_file("dump", original)
   expect run_command("shrink dump dump.bps") == CommandResult {}
@@ -565,7 +580,7 @@ test "a dash is standard input or output" with scenarios {
 test "wrong arguments change nothing" with scenarios {
   with_tool(() => {
     write_file("dump", "precious")
-    expect run_command("{each("shrink", "restore")} dump ./dump")
+    expect run_command("{each(Job.all).name} dump ./dump")
       == CommandResult { exit_code: 2, stderr: "planes: the output would overwrite the input\n" }
     expect run_command("shrink missing dump")
       == CommandResult { exit_code: 2, stderr: "planes: \"missing\": no such file or folder\n" }
@@ -600,9 +615,10 @@ test "an output is replaced by a run that succeeds, and only by that" with scena
 
 test "whatever fails, the output is the old file or the whole new one" with scenarios {
   with_tool(() => {
-    _ = shrunk(List.filled(100, u8(7)))
+    job = each(Job.all)
+    _ = job.set_up(List.filled(100, u8(7)))
     write_file("out", "old")
-    check_all_or_nothing(each("shrink dump out", "restore dump.bps out"))
+    check_all_or_nothing(job.command())
   })
 }
 
@@ -813,15 +829,15 @@ fn rights(mode: Int, is_in_group: Bool) -> Int {
 fn hidden_names() -> List<Text> { file_names().filter(name => name.starts_with(".")) }
 
 test "whatever the modes, a new output lets in nobody whom the input shuts out" (
+  job: Job,
   input: Mode,
   umask: Mode,
   is_other_group: Bool,
   existing: Mode?,
-  is_restore: Bool,
 ) with scenarios {
   set_time_limit(120s)
   with_tool(() => {
-    write_file("in", if is_restore { shrunk("123456789") } else { copy "123456789".bytes })
+    _ = job.set_up()
     set_mode("in", input)
     if is_other_group { on_machine(() => file_details.chown("in", 7, 7)) }
 
@@ -833,7 +849,7 @@ test "whatever the modes, a new output lets in nobody whom the input shuts out" 
     name = each_name_for_out()
     main_host().edit_disk(disk => { (disk.default_umask, disk.ignores_modes) = (umask, true) })
     set_disk_fault(:slow(1s))
-    run = start_command("{if is_restore { "restore" } else { "shrink" }} in {name}")
+    run = start_command(job.command(name))
     wait(500ms)
     [hidden] = hidden_names() else panic("there's one partial file")
     partial = mode_of("./{hidden}")
@@ -889,30 +905,22 @@ type Feed = file | stalled_pipe | cut_pipe
 type Tenths = Int where 0 <= it <= 25
 
 test "whenever a run is stopped, it leaves the old output or the whole new one, and nothing else" (
+  job: Job,
   stop: Stop,
   after: Tenths,
   feed: Feed,
-  is_restore: Bool,
   has_old: Bool,
 ) with scenarios {
   set_time_limit(120s)
   with_tool(() => {
-    original = List.filled(1000, u8(7))
-    file = shrunk(original)
-    (command, input, whole) = if is_restore {
-      ("restore", file, original)
-    } else {
-      ("shrink", original, file)
-    }
-
-    write_file("in", input)
+    (input, whole) = job.set_up(List.filled(1000, u8(7)))
     name = each_name_for_out()
     if has_old { write_file("out", "old") }
     (before, names) = (read_file_bytes("out"), other_names())
 
     // The file's sync takes the first second, and the folder's takes the next.
     set_disk_fault(:slow(1s), optional: true)
-    run = start_command("{command} {if feed is :file { "in" } else { "-" }} {name}")
+    run = start_command("{job.name} {if feed is :file { "in" } else { "-" }} {name}")
     if feed is not :file { run.type_bytes(input[..input.size / 2]) }
     wait(100ms * after + 50ms)
     (is_running, at_signal) = (run.exit_code() is none, read_file_bytes("out"))
@@ -962,16 +970,6 @@ test "a log is shrunk and restored with --remove, which leaves one file each tim
   })
 }
 
-type Job = shrink | restore
-
-// Writes the job's input to the file "in", and returns it with the output that it should give.
-fn Job.set_up(self, original: [u8] = "123456789") -> (List<u8>, List<u8>) {
-  file = plain.file(original)
-  (input, output) = if self is :shrink { (copy original, file) } else { (file, copy original) }
-  write_file("in", input)
-  (input, output)
-}
-
 fn make_hard_link(target: Path, at: Path) {
   on_machine(() => file_details.make_hard_link(target, at))
 }
@@ -991,14 +989,14 @@ test "--remove gives the same output, and takes away just the input's name" (
     make_link("out", "link")
     output = if is_linked { "link" } else { "out" }
     var modes = List<Int>()
-    for option in ["", "--remove"] {
+    for is_removing in [false, true] {
       expect contents("in") == input
       if existing is some(old_mode) {
         write_file("out", "old")
         set_mode("out", old_mode | 0o600)
       }
 
-      expect run_command("{job.name} {option} in {output}") == CommandResult {}
+      expect run_command(job.command(output, is_removing)) == CommandResult {}
       expect contents("out") == whole
       modes.push(mode_of("out"))
       remove_file("out")
@@ -1124,7 +1122,7 @@ fn expect_input_kept(job: Job, meddlings: [Meddling], is_late: Bool) {
 
   // The file's sync takes the first second, and the folder's takes the next.
   set_disk_fault(:slow(1s))
-  run = start_command("{job.name} --remove in out")
+  run = start_command(job.command(is_removing: true))
   wait(if is_late { 1500ms } else { 500ms })
   set_disk_fault(:ok)
   var files = List<(Text, List<u8>)>()
@@ -1165,7 +1163,7 @@ test "--remove keeps an input that changes while its number of hard links does" 
     _ = job.set_up()
     make_hard_link("in", "hard")
     set_disk_fault(:slow(1s))
-    run = start_command("{job.name} --remove in out")
+    run = start_command(job.command(is_removing: true))
     wait(500ms)
     set_disk_fault(:ok)
     if each(true, false) {
@@ -1255,7 +1253,7 @@ test "whatever fails with --remove, the input or the whole output is left" with 
     // The output is on another disk, so the removal could be saved without it.
     write_file("other/out", "old")
     main_host().edit_disk(disk => disk.mount("other"))
-    outcome = simulate(() => run_command("{job.name} --remove in other/out"))
+    outcome = simulate(() => run_command(job.command("other/out", is_removing: true)))
     is_removed = read_file_bytes("in") is none
     if outcome.exit_code == 0 { expect contents("other/out") == whole }
 
@@ -1278,7 +1276,7 @@ test "whichever call fails with --remove, the input stays, and the message says 
       (input, whole) = job.set_up()
       write_file("out", "old")
       main_host().edit_disk(disk => { disk.failing_calls = [calls] })
-      outcome = run_command("{job.name} --remove in {output}")
+      outcome = run_command(job.command(output, is_removing: true))
       has_failed = main_host().edit_disk(disk => replace(edit disk.failing_calls, []).is_empty())
       if outcome.exit_code == 0 {
         expect read_file_bytes("in") is none
@@ -1323,7 +1321,7 @@ test "a signal before the output is durable leaves the input" with scenarios {
     (input, whole) = job.set_up()
     write_file("out", "old")
     set_disk_fault(:slow(1s))
-    run = start_command("{job.name} --remove in out")
+    run = start_command(job.command(is_removing: true))
     wait(if is_late { 1500ms } else { 500ms })
     run.signal(stop.signal)
 
@@ -1339,7 +1337,7 @@ test "an output that's made private during a run stays so" with scenarios {
     (input, _) = job.set_up()
     write_file("out", "old")
     set_disk_fault(:slow(1s))
-    run = start_command("{job.name} {each("", "--remove")} in out")
+    run = start_command(job.command(is_removing: each(false, true)))
     wait(500ms)
     set_mode("out", 0o600)
 
@@ -1387,7 +1385,7 @@ test "whatever is done to the output's permissions during a run, they stay that 
     usual = out_permissions() else (0o644, 0, 0)
     name = each_name_for_out()
     set_disk_fault(:slow(1s))
-    run = start_command("{job.name} {if is_removing { "--remove" } else { "" }} in {name}")
+    run = start_command(job.command(name, is_removing))
     wait(500ms)
     set_disk_fault(:ok)
     for adjustment in adjustments { adjustment.apply() }
@@ -1462,7 +1460,7 @@ test "the output survives a power loss though the link to its folder was switche
     main_host().edit_disk(disk => disk.mount("mon"))
     make_link("mon", "today")
     set_disk_fault(:slow(1s))
-    run = start_command("{job.name} --remove in today/out")
+    run = start_command(job.command("today/out", is_removing: true))
     wait(500ms)
     set_disk_fault(:ok)
     on_machine(() => io.remove("today"))
@@ -1520,7 +1518,7 @@ test "wherever the output's folder goes during a run, a success survives a power
     (outcome, had_begun) = sim.pause_at_file_operation(
       operation,
       1m,
-      () => run_command("{job.name} {if is_removing { "--remove" } else { "" }} in today/out"),
+      () => run_command(job.command("today/out", is_removing)),
       _ => {
         has_begun = names_in("today") != ["out"] or contents("disk/week/mon/out") == whole
         move.apply()
