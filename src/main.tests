@@ -712,25 +712,36 @@ fn set_out(contents: Str?) {
 
 fn other_names() -> List<Text> { file_names().filter(name => name != "out") }
 
-// Runs the command with each of its calls to the disk failing in turn, until it makes no more. Each
-// time, "out" starts with the contents `before`.
-fn fail_each_call(command: Str, expected: [u8], before: Str? = "old") {
+// Runs the job with each of its calls to the disk failing in turn, until it makes no more. Each
+// time, "in" starts as it is now, and "out" with the contents `before`. `output` leads to "out".
+fn fail_each_call(
+  job: Job,
+  whole: [u8],
+  output: Str = "out",
+  before: Str? = "old",
+  is_removing: Bool = false,
+) {
+  (input, mode, names) = (contents("in"), mode_of("in"), other_names())
   var calls = 0
   loop {
     set_out(before)
-    names = other_names()
     main_host().edit_disk(disk => { disk.failing_calls = [calls] })
-    outcome = run_command(command)
+    outcome = run_command(job.command(output, is_removing))
     has_failed = main_host().edit_disk(disk => replace(edit disk.failing_calls, []).is_empty())
-    expect other_names() == names
     expect outcome.exit_code == 0 or (has_failed and outcome.exit_code == 2)
     if outcome.exit_code == 0 or outcome.stderr.contains(written_note) {
-      expect contents("out") == expected
-      if before is none { expect mode_of("out") == mode_of("dump") }
+      expect contents("out") == whole
+      if before is none { expect mode_of("out") == mode }
     } else {
       expect read_file_bytes("out") == before.map(text => copy text.bytes)
     }
 
+    if is_removing and outcome.exit_code == 0 {
+      expect read_file_bytes("in") is none
+      write_file("in", input)
+    }
+
+    expect contents("in") == input and other_names() == names
     if not has_failed { return }
     calls += 1
   }
@@ -740,12 +751,10 @@ test "however the output is named, a failure says that it was written exactly wh
     with scenarios {
   set_time_limit(120s)
   with_tool(() => {
-    file = shrunk("123456789")
-    set_mode("dump", 0o640)
-    set_mode("dump.bps", 0o640)
-    (output, before) = (each_name_for_out(), each(some("old"), none))
-    fail_each_call("shrink dump {output}", file, before)
-    fail_each_call("restore dump.bps {output}", "123456789", before)
+    job = each(Job.all)
+    (_, whole) = job.set_up()
+    set_mode("in", 0o640)
+    fail_each_call(job, whole, each_name_for_out(), each(some("old"), none))
   })
 }
 
@@ -754,8 +763,10 @@ test "a failed read or write on any core leaves the old output, and no other fil
   original = List.filled(4 * piece_size + 10, u8(7))
   with_tool(() => {
     file = shrunk(original)
-    fail_each_call("shrink dump out", file)
-    fail_each_call("restore dump.bps out", original)
+    write_file("in", original)
+    fail_each_call(:shrink, file)
+    write_file("in", file)
+    fail_each_call(:restore, original)
   })
 }
 
@@ -1270,26 +1281,9 @@ test "whichever call fails with --remove, the input stays, and the message says 
     with scenarios {
   set_time_limit(120s)
   with_tool(() => {
-    (job, output) = (each(Job.all), each_name_for_out())
-    var calls = 0
-    loop {
-      (input, whole) = job.set_up()
-      write_file("out", "old")
-      main_host().edit_disk(disk => { disk.failing_calls = [calls] })
-      outcome = run_command(job.command(output, is_removing: true))
-      has_failed = main_host().edit_disk(disk => replace(edit disk.failing_calls, []).is_empty())
-      if outcome.exit_code == 0 {
-        expect read_file_bytes("in") is none
-      } else {
-        expect has_failed and outcome.exit_code == 2 and contents("in") == input
-      }
-
-      is_written = outcome.exit_code == 0 or outcome.stderr.contains(written_note)
-      expect contents("out") == if is_written { whole[..] } else { "old".bytes }
-      expect hidden_names() == []
-      if not has_failed { return }
-      calls += 1
-    }
+    job = each(Job.all)
+    (_, whole) = job.set_up()
+    fail_each_call(job, whole, each_name_for_out(), is_removing: true)
   })
 }
 
