@@ -3,8 +3,8 @@ import codec
 import crc
 import file_details
 import server/scenarios {
-  CommandResult, check_all_or_nothing, main_host, read_file, read_file_bytes, remove_file,
-  run_command, set_disk_fault, start_command, wait, write_file,
+  CommandResult, HostProcess, check_all_or_nothing, main_host, read_file, read_file_bytes,
+  remove_file, run_command, set_disk_fault, start_command, wait, write_file,
 }
 import sha256
 import sim
@@ -42,6 +42,39 @@ fn Job.set_up(self, original: [u8] = "123456789") -> (List<u8>, List<u8>) {
 // The command line that does the job on the file "in".
 fn Job.command(self, output: Str = "out", is_removing: Bool = false) -> Text {
   "{@name} {if is_removing { "--remove " } else { "" }}in {output}"
+}
+
+// On a slow disk each sync takes this long, and nothing else takes any time.
+const sync_time = 1s
+
+// A short run syncs its hidden file, gives that the output's name, and then syncs the folder. Each
+// stage is the middle of one of those syncs.
+table Stage     | time: Duration {
+  before_rename | sync_time / 2
+  after_rename  | sync_time * 3 / 2
+}
+
+// Starts the command on a slow disk, which stays slow, and waits until it has reached the stage.
+fn start_until(stage: Stage, command: Str) -> HostProcess {
+  set_disk_fault(:slow(sync_time))
+  run = start_command(command)
+  wait(stage.time)
+  run
+}
+
+// Waits for far longer than the run's syncs can take.
+fn outcome_of(run: HostProcess) -> CommandResult {
+  exit_code = run.wait_for_exit(10 * sync_time) else panic("the run hasn't ended")
+  CommandResult { exit_code, stdout: run.stdout(), stderr: run.stderr() }
+}
+
+// Runs the command, and calls `meanwhile` when it's at that stage. The disk is quick again by then,
+// so that the run can't move on while `meanwhile` waits for syncs of its own.
+fn run_pausing(stage: Stage, command: Str, meanwhile: fn()) -> CommandResult {
+  run = start_until(stage, command)
+  set_disk_fault(:ok)
+  meanwhile()
+  outcome_of(run)
 }
 
 fn shrunk(original: [u8]) -> List<u8> {
@@ -859,12 +892,10 @@ test "whatever the modes, a new output lets in nobody whom the input shuts out" 
 
     name = each_name_for_out()
     main_host().edit_disk(disk => { (disk.default_umask, disk.ignores_modes) = (umask, true) })
-    set_disk_fault(:slow(1s))
-    run = start_command(job.command(name))
-    wait(500ms)
+    run = start_until(:before_rename, job.command(name))
     [hidden] = hidden_names() else panic("there's one partial file")
     partial = mode_of("./{hidden}")
-    expect run.wait_for_exit(10s) == 0
+    expect outcome_of(run).exit_code == 0
 
     output = mode_of("out")
     expect partial & ~output & 0o077 == 0
@@ -894,7 +925,7 @@ test "Ctrl-C on a stalled pipe leaves the old output, and no hidden file" with s
     write_file("out", "old")
     run = start_command("shrink - out")
     run.type_bytes(noise(piece_size + 10))
-    wait(1s)
+    wait(1s)  // By then it has written one piece, and is waiting for the rest of the next.
     expect hidden_names().size == 1
 
     run.signal(:int)
@@ -929,11 +960,12 @@ test "whenever a run is stopped, it leaves the old output or the whole new one, 
     if has_old { write_file("out", "old") }
     (before, names) = (read_file_bytes("out"), other_names())
 
-    // The file's sync takes the first second, and the folder's takes the next.
-    set_disk_fault(:slow(1s), optional: true)
+    // The signal comes in either sync or after both, and never just as one ends. A pipe that stalls
+    // leads to no sync at all.
+    set_disk_fault(:slow(sync_time), optional: true)
     run = start_command("{job.name} {if feed is :file { "in" } else { "-" }} {name}")
     if feed is not :file { run.type_bytes(input[..input.size / 2]) }
-    wait(100ms * after + 50ms)
+    wait(sync_time / 10 * after + sync_time / 20)
     (is_running, at_signal) = (run.exit_code() is none, read_file_bytes("out"))
     run.signal(stop.signal)
     if feed is :cut_pipe { run.close_input() }
@@ -1126,35 +1158,33 @@ fn Meddling.apply(self) -> List<(Text, List<u8>)> {
   ["in", "moved"].filter_map(name => read_file_bytes(name).map(bytes => ("{name}", copy bytes)))
 }
 
-fn expect_input_kept(job: Job, meddlings: [Meddling], is_late: Bool) {
+fn expect_input_kept(job: Job, meddlings: [Meddling], stage: Stage) {
   (_, whole) = job.set_up()
   make_hard_link("in", "hard")
   write_file("out", "old")
-
-  // The file's sync takes the first second, and the folder's takes the next.
-  set_disk_fault(:slow(1s))
-  run = start_command(job.command(is_removing: true))
-  wait(if is_late { 1500ms } else { 500ms })
-  set_disk_fault(:ok)
   var files = List<(Text, List<u8>)>()
-  for meddling in meddlings { files = meddling.apply() }
+  outcome = run_pausing(stage, job.command(is_removing: true), () => {
+    for meddling in meddlings { files = meddling.apply() }
+  })
 
-  expect run.wait_for_exit(10s) == 2
   for (name, bytes) in files { expect contents(name) == bytes }
   expect hidden_names() == []
   cause = io.error("in", :changed)
-  if is_late {
-    expect run.stderr() == "planes: out {written_note}: --remove failed: {cause}\n"
-    expect contents("out") == whole
-  } else {
-    expect run.stderr() == "planes: --remove failed, so nothing was written: {cause}\n"
-    expect read_file("out") == "old"
+  match stage {
+    :before_rename => {
+      expect outcome == refused("--remove failed, so nothing was written: {cause}")
+      expect read_file("out") == "old"
+    }
+    :after_rename => {
+      expect outcome == refused("out {written_note}: --remove failed: {cause}")
+      expect contents("out") == whole
+    }
   }
 }
 
 test "an input that changes during a run with --remove is kept" with scenarios {
   set_time_limit(120s)
-  with_tool(() => expect_input_kept(each(Job.all), [each(Meddling.all)], each(false, true)))
+  with_tool(() => expect_input_kept(each(Job.all), [each(Meddling.all)], each(Stage.all)))
 }
 
 type Meddlings = List<Meddling> where 1 <= it.size <= 5
@@ -1162,10 +1192,10 @@ type Meddlings = List<Meddling> where 1 <= it.size <= 5
 test "no change to the input hides another from --remove" (
   job: Job,
   meddlings: Meddlings,
-  is_late: Bool,
+  stage: Stage,
 ) with scenarios {
   set_time_limit(120s)
-  with_tool(() => expect_input_kept(job, meddlings, is_late))
+  with_tool(() => expect_input_kept(job, meddlings, stage))
 }
 
 test "--remove keeps an input that changes while its number of hard links does" with scenarios {
@@ -1173,20 +1203,20 @@ test "--remove keeps an input that changes while its number of hard links does" 
     job = each(Job.all)
     _ = job.set_up()
     make_hard_link("in", "hard")
-    set_disk_fault(:slow(1s))
-    run = start_command(job.command(is_removing: true))
-    wait(500ms)
-    set_disk_fault(:ok)
-    if each(true, false) {
-      _ = Meddling.rewrite_keeping_time.apply()
-      on_machine(() => io.remove("hard"))
-    } else {
-      set_mode("in", 0o600)
-      make_hard_link("in", "other")
-    }
+    var changed = List<u8>()
+    outcome = run_pausing(:before_rename, job.command(is_removing: true), () => {
+      if each(true, false) {
+        _ = Meddling.rewrite_keeping_time.apply()
+        on_machine(() => io.remove("hard"))
+      } else {
+        set_mode("in", 0o600)
+        make_hard_link("in", "other")
+      }
 
-    changed = contents("in")
-    expect run.wait_for_exit(10s) == 2
+      changed = contents("in")
+    })
+
+    expect outcome.exit_code == 2
     expect contents("in") == changed and read_file("out") is none
   })
 }
@@ -1197,13 +1227,13 @@ test "of two runs with --remove on two hard links of one file, the later one kee
   with_tool(() => {
     write_file("in", "123456789")
     make_hard_link("in", "hard")
-    set_disk_fault(:slow(1s))
-    first = start_command("shrink --remove in first")
-    wait(500ms)
+
+    // The first removes its link while the second is syncing its folder.
+    first = start_until(:before_rename, "shrink --remove in first")
     second = start_command("shrink --remove hard second")
-    expect first.wait_for_exit(10s) == 0 and second.wait_for_exit(10s) == 2
+    expect outcome_of(first).exit_code == 0
     cause = io.error("hard", :changed)
-    expect second.stderr() == "planes: second {written_note}: --remove failed: {cause}\n"
+    expect outcome_of(second) == refused("second {written_note}: --remove failed: {cause}")
     expect own_names() == ["first", "hard", "second"] and read_file("hard") == "123456789"
     expect contents(each("first", "second")) == plain.file("123456789")
   })
@@ -1241,11 +1271,7 @@ test "an input that can't be removed leaves the old output, though a read-only o
     denied = refused("--remove failed, so nothing was written: \"sub/in\": access is denied")
 
     // The folder is closed during the first run, and before the second.
-    set_disk_fault(:slow(1s))
-    run = start_command(command)
-    wait(500ms)
-    set_mode("sub", 0o555)
-    expect run.wait_for_exit(10s) == 2 and run.stderr() == denied.stderr
+    expect run_pausing(:before_rename, command, () => set_mode("sub", 0o555)) == denied
     expect run_command(command) == denied
     expect contents("sub/in") == input and read_file("out") == "old" and hidden_names() == []
 
@@ -1311,17 +1337,15 @@ test "whenever another file takes the input's name, --remove leaves it" with sce
 test "a signal before the output is durable leaves the input" with scenarios {
   set_time_limit(120s)
   with_tool(() => {
-    (job, stop, is_late) = (each(Job.all), each(Stop.all), each(false, true))
+    (job, stop, stage) = (each(Job.all), each(Stop.all), each(Stage.all))
     (input, whole) = job.set_up()
     write_file("out", "old")
-    set_disk_fault(:slow(1s))
-    run = start_command(job.command(is_removing: true))
-    wait(if is_late { 1500ms } else { 500ms })
+    run = start_until(stage, job.command(is_removing: true))
     run.signal(stop.signal)
 
     expect run.wait_for_exit(100ms) == stop.exit_code and run.stderr() == ""
     expect own_names() == ["in", "out"] and contents("in") == input
-    expect contents("out") == if is_late { whole[..] } else { "old".bytes }
+    expect contents("out") == if stage is :after_rename { whole[..] } else { "old".bytes }
   })
 }
 
@@ -1330,13 +1354,9 @@ test "an output that's made private during a run stays so" with scenarios {
     job = each(Job.all)
     (input, _) = job.set_up()
     write_file("out", "old")
-    set_disk_fault(:slow(1s))
-    run = start_command(job.command(is_removing: each(false, true)))
-    wait(500ms)
-    set_mode("out", 0o600)
-
-    expect run.wait_for_exit(10s) == 2
-    expect run.stderr() == "planes: out: its permissions, owner or group changed during the run\n"
+    command = job.command(is_removing: each(false, true))
+    expect run_pausing(:before_rename, command, () => set_mode("out", 0o600))
+      == refused("out: its permissions, owner or group changed during the run")
     expect mode_of("out") == 0o600 and read_file("out") == "old" and contents("in") == input
     expect hidden_names() == []
   })
@@ -1378,19 +1398,17 @@ test "whatever is done to the output's permissions during a run, they stay that 
     if existing is some(mode) { Adjustment.mode(mode).apply() }
     usual = out_permissions() else (0o644, 0, 0)
     name = each_name_for_out()
-    set_disk_fault(:slow(1s))
-    run = start_command(job.command(name, is_removing))
-    wait(500ms)
-    set_disk_fault(:ok)
-    for adjustment in adjustments { adjustment.apply() }
-    (wanted, theirs) = (out_permissions() else usual, read_file_bytes("out"))
+    var wanted = usual, theirs: List<u8>? = none
+    outcome = run_pausing(:before_rename, job.command(name, is_removing), () => {
+      for adjustment in adjustments { adjustment.apply() }
+      (wanted, theirs) = (out_permissions() else usual, read_file_bytes("out"))
+    })
 
-    exit_code = run.wait_for_exit(10s)
     expect out_permissions() == wanted and hidden_names() == []
     if wanted == usual {
-      expect exit_code == 0 and contents("out") == whole
+      expect outcome.exit_code == 0 and contents("out") == whole
     } else {
-      expect exit_code == 2 and run.stderr().contains("out: its permissions")
+      expect outcome.exit_code == 2 and outcome.stderr.contains("out: its permissions")
       expect read_file_bytes("out") == theirs and contents("in") == input
     }
   })
@@ -1433,14 +1451,16 @@ test "runs that would give one output the same permissions all succeed at once" 
     }
 
     if read_file("out") is not none and each(false, true) { set_mode("out", 0o4666) }
-    set_disk_fault(:slow(1s))
-    var runs = List<scenarios.HostProcess>()
+
+    // The first run's rename comes after three have started, and before the fourth.
+    set_disk_fault(:slow(sync_time))
+    var runs = List<HostProcess>()
     for _ in 0..4 {
       runs.push(start_command("shrink in out"))
-      wait(400ms)
+      wait(sync_time * 2 / 5)
     }
 
-    for run in runs { expect run.wait_for_exit(10s) == 0 }
+    for run in runs { expect outcome_of(run).exit_code == 0 }
     expect contents("out") == whole and hidden_names() == []
   })
 }
@@ -1453,13 +1473,12 @@ test "the output survives a power loss though the link to its folder was switche
     write_file("tue/other", "")
     main_host().edit_disk(disk => disk.mount("mon"))
     make_link("mon", "today")
-    set_disk_fault(:slow(1s))
-    run = start_command(job.command("today/out", is_removing: true))
-    wait(500ms)
-    set_disk_fault(:ok)
-    on_machine(() => io.remove("today"))
-    make_link("tue", "today")
-    expect run.wait_for_exit(10s) == 0 and read_file_bytes("in") is none
+    outcome = run_pausing(:before_rename, job.command("today/out", is_removing: true), () => {
+      on_machine(() => io.remove("today"))
+      make_link("tue", "today")
+    })
+
+    expect outcome.exit_code == 0 and read_file_bytes("in") is none
 
     scenarios.power_loss()
     expect contents("mon/out") == whole
@@ -1536,14 +1555,12 @@ test "an output that's made private stays so, wherever its folder has gone" with
     move = each(Move.all)
     (input, _) = Job.shrink.set_up()
     set_up_folders()
-    set_disk_fault(:slow(1s))
-    run = start_command("shrink --remove in today/out")
-    wait(500ms)
-    set_disk_fault(:ok)
-    set_mode("today/out", 0o600)
-    move.apply()
+    outcome = run_pausing(:before_rename, "shrink --remove in today/out", () => {
+      set_mode("today/out", 0o600)
+      move.apply()
+    })
 
-    expect run.wait_for_exit(10s) == 2 and contents("in") == input
+    expect outcome.exit_code == 2 and contents("in") == input
     expect read_file("{move.folder()}/out") == "old" and names_in(move.folder()) == ["out"]
   })
 }
