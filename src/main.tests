@@ -77,6 +77,25 @@ fn run_pausing(stage: Stage, command: Str, meanwhile: fn()) -> CommandResult {
   outcome_of(run)
 }
 
+// No short run makes this many file operations, as `run_pausing_at` checks. So the numbers up to it
+// cover every moment of one.
+const operation_limit = 70
+
+type Operation = Int where 1 <= it <= operation_limit
+
+// Runs the command, and calls `meanwhile` just before that file operation. The second result is
+// none if the run ended first.
+fn run_pausing_at<R: Owned>(
+  operation: Operation,
+  command: Str,
+  meanwhile: concurrent fn() -> R,
+) -> (CommandResult, R?) {
+  (outcome, answer) =
+    sim.pause_at_file_operation(operation, 1m, () => run_command(command), _ => meanwhile())
+  if operation == operation_limit { expect answer is none }
+  (outcome, answer)
+}
+
 fn shrunk(original: [u8]) -> List<u8> {
   write_file("dump", original)
   expect run_command("shrink dump dump.bps") == CommandResult {}
@@ -1245,15 +1264,10 @@ test "two runs with --remove that undo each other leave a copy" with scenarios {
   with_tool(() => {
     (original, file) = Job.shrink.set_up()
     write_file("out", file)
-    operation = each(1..=70)
-    (_, second) = sim.pause_at_file_operation(
-      operation,
-      1m,
-      () => run_command("shrink --remove in out"),
-      _ => run_command("restore --remove out in"),
-    )
+    _ = run_pausing_at(each(1..=operation_limit), "shrink --remove in out", () => {
+      run_command("restore --remove out in")
+    })
 
-    if operation == 70 { expect second is none }  // So no operation was left out.
     expect read_file_bytes("in") == original or read_file_bytes("out") == file
   })
 }
@@ -1317,15 +1331,10 @@ test "whenever another file takes the input's name, --remove leaves it" with sce
   set_time_limit(120s)
   with_tool(() => {
     _ = Job.shrink.set_up()
-    operation = each(1..=70)
-    (_, saved) = sim.pause_at_file_operation(
-      operation,
-      1m,
-      () => run_command("shrink --remove in out"),
-      _ => run_command("restore - in", input: plain.file("another")),
-    )
+    (_, saved) = run_pausing_at(each(1..=operation_limit), "shrink --remove in out", () => {
+      run_command("restore - in", input: plain.file("another"))
+    })
 
-    if operation == 70 { expect saved is none }  // So no operation was left out.
     if saved is none { return }
 
     // If it came before the input was opened, it's the input.
@@ -1423,12 +1432,9 @@ test "a chmod is only undone if it comes just as the output is replaced" with sc
       (_, whole) = Job.shrink.set_up()
       remove_file("out")
       set_out(before)
-      (outcome, adjusted) = sim.pause_at_file_operation(
-        operation,
-        1m,
-        () => run_command("shrink --remove in out"),
-        _ => Adjustment.mode(0o600).apply(),
-      )
+      (outcome, adjusted) = run_pausing_at(operation, "shrink --remove in out", () => {
+        Adjustment.mode(0o600).apply()
+      })
 
       if adjusted is none { break }
       expect (outcome.exit_code == 0) == (contents("out") == whole)
@@ -1516,8 +1522,6 @@ fn set_up_folders() {
   make_link("disk/week/mon", "today")
 }
 
-type Operation = Int where 1 <= it <= 70
-
 test "wherever the output's folder goes during a run, a success survives a power loss" (
   job: Job,
   is_removing: Bool,
@@ -1528,16 +1532,11 @@ test "wherever the output's folder goes during a run, a success survives a power
   with_tool(() => {
     (input, whole) = job.set_up()
     set_up_folders()
-    (outcome, had_begun) = sim.pause_at_file_operation(
-      operation,
-      1m,
-      () => run_command(job.command("today/out", is_removing)),
-      _ => {
-        has_begun = names_in("today") != ["out"] or contents("disk/week/mon/out") == whole
-        move.apply()
-        has_begun
-      },
-    )
+    (outcome, had_begun) = run_pausing_at(operation, job.command("today/out", is_removing), () => {
+      has_begun = names_in("today") != ["out"] or contents("disk/week/mon/out") == whole
+      move.apply()
+      has_begun
+    })
 
     if had_begun == true { expect outcome == CommandResult {} }
     if outcome.exit_code != 0 { expect contents("in") == input }
