@@ -1475,19 +1475,13 @@ test "the output survives a power loss though the link to its folder was switche
   with_tool(() => {
     job = each(Job.all)
     (_, whole) = job.set_up()
-    write_file("mon/out", "old")
-    write_file("tue/other", "")
-    main_host().edit_disk(disk => disk.mount("mon"))
-    make_link("mon", "today")
-    outcome = run_pausing(:before_rename, job.command("today/out", is_removing: true), () => {
-      on_machine(() => io.remove("today"))
-      make_link("tue", "today")
-    })
-
+    set_up_folders()
+    command = job.command("today/out", is_removing: true)
+    outcome = run_pausing(:before_rename, command, () => Move.switch_link.apply())
     expect outcome.exit_code == 0 and read_file_bytes("in") is none
 
     scenarios.power_loss()
-    expect contents("mon/out") == whole
+    expect contents("disk/week/mon/out") == whole
   })
 }
 
