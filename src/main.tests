@@ -116,7 +116,7 @@ fn restored(file: [u8]) -> List<u8> {
 
 // Expects both commands to refuse the file, with the old output left alone, and returns the
 // message.
-fn refusal(file: [u8]) -> Text {
+fn why_refused(file: [u8]) -> Text {
   write_file("in.bps", file)
   write_file("out", "precious")
   outcome = run_command("restore in.bps out")
@@ -183,19 +183,19 @@ test "a file whose version is damaged is refused" with scenarios {
   with_tool(() => {
     file = shrunk("123456789")
     for version in [u8(0), 4] {
-      expect refusal(concat(["BPS", [version], file[4..]]))
+      expect why_refused(concat(["BPS", [version], file[4..]]))
         == "planes: this isn't a file that planes shrank\n"
     }
 
     mismatch = "planes: the block at byte 4 doesn't match its checksum\n"
-    expect refusal(concat(["BPS", [1], file[4..]])) == mismatch
-    expect refusal(concat(["BPS", [2], version1[4..]])) == mismatch
-    expect refusal(concat(["BPS", [3], file[4..]])) == mismatch
+    expect why_refused(concat(["BPS", [1], file[4..]])) == mismatch
+    expect why_refused(concat(["BPS", [2], version1[4..]])) == mismatch
+    expect why_refused(concat(["BPS", [3], file[4..]])) == mismatch
     older = concat(["BPS", [each(u8(1), 2)]])
-    expect refusal(concat([older, shrunk_with("4,3x2", "123456789")[4..]])) == mismatch
+    expect why_refused(concat([older, shrunk_with("4,3x2", "123456789")[4..]])) == mismatch
 
     // These digits count up, so they're kept as records.
-    expect refusal(concat([older, shrunk_with("1", "123456789")[4..]]))
+    expect why_refused(concat([older, shrunk_with("1", "123456789")[4..]]))
       == "planes: the block at byte 4 has an impossible header\n"
   })
 }
@@ -249,7 +249,8 @@ test "the saved file of records is restored" with scenarios {
   })
 }
 
-test "the first two files have every width and every kind of plane" with scenarios {
+test "the saved files of the first two versions have every width and every kind of plane"
+    with scenarios {
   with_tool(() => {
     write_file("in.bps", each(version1, version2))
     lines = run_command("chart in.bps").stdout.lines().map(line => "{line.trim()}")
@@ -357,7 +358,7 @@ test "a file that's cut at the edge of any header is refused, from a file or a p
   with_tool(() => {
     message = "planes: the file is cut short, in the block at byte {offset}\n"
     for extra in [0, 1, header_size - 1, header_size, header_size + 1] {
-      expect refusal(file[..offset + extra]) == message
+      expect why_refused(file[..offset + extra]) == message
       expect run_command("restore - out", input: file[..offset + extra])
         == CommandResult { exit_code: 1, stderr: message }
     }
@@ -371,13 +372,13 @@ test "a file of records is refused if it's cut, or any bit of a description is f
   body = offset + header_size
   first_field = body + 2 + version3[body] + version3[body + 1]
   with_tool(() => {
-    expect refusal(version3[..first_field])
+    expect why_refused(version3[..first_field])
       == "planes: the file is cut short, in the block at byte {offset}\n"
     for at in [body, body + 1, first_field] {
       for bit in 0..8 {
         var file = copy version3
         file[at] ^= u8(1) << bit
-        expect refusal(file).starts_with("planes: the block at byte {offset} ")
+        expect why_refused(file).starts_with("planes: the block at byte {offset} ")
       }
     }
   })
@@ -387,7 +388,7 @@ test "the first of two problems is the one that's reported" with scenarios {
   with_tool(() => {
     var file = shrunk(noise(block_size + 10))
     file[100] ^= 1
-    expect refusal(file[..file.size - 1])
+    expect why_refused(file[..file.size - 1])
       == "planes: the block at byte 4 doesn't match its checksum\n"
   })
 }
@@ -395,13 +396,13 @@ test "the first of two problems is the one that's reported" with scenarios {
 test "a refusal says what's wrong and where" with scenarios {
   with_tool(() => {
     file = shrunk("123456789")
-    expect refusal("123456789") == "planes: this isn't a file that planes shrank\n"
-    expect refusal(file[..15]) == "planes: the file is cut short, in the block at byte 4\n"
-    expect refusal(concat([file, "x"]))
+    expect why_refused("123456789") == "planes: this isn't a file that planes shrank\n"
+    expect why_refused(file[..15]) == "planes: the file is cut short, in the block at byte 4\n"
+    expect why_refused(concat([file, "x"]))
       == "planes: there's more data after the last block, at byte 22\n"
-    expect refusal(concat([file[..21], "x"]))
+    expect why_refused(concat([file[..21], "x"]))
       == "planes: the block at byte 4 doesn't match its checksum\n"
-    expect refusal(concat([file[..4], [5], file[5..]]))
+    expect why_refused(concat([file[..4], [5], file[5..]]))
       == "planes: the block at byte 4 has an impossible header\n"
   })
 }
@@ -412,10 +413,10 @@ test "blocks that are missing, repeated or swapped are refused" with scenarios {
     size = header_size + block_size
     (start, end) = (file[..4], file[4 + 2 * size..])
     (first, second) = (file[4..4 + size], file[4 + size..4 + 2 * size])
-    expect refusal(concat([start, first, second])).contains("cut short")
-    expect refusal(concat([start, first, end])).contains("checksum")
-    expect refusal(concat([start, first, first, second, end])).contains("checksum")
-    expect refusal(concat([start, second, first, end])).contains("checksum")
+    expect why_refused(concat([start, first, second])).contains("cut short")
+    expect why_refused(concat([start, first, end])).contains("checksum")
+    expect why_refused(concat([start, first, first, second, end])).contains("checksum")
+    expect why_refused(concat([start, second, first, end])).contains("checksum")
   })
 }
 
@@ -424,7 +425,7 @@ test "a dump of -1 and then zeros isn't restored to another size" with scenarios
   with_tool(() => {
     var file = shrunk(concat([[0xff; 4], List.filled(996, u8(0))]))
     file[4 + 1] ^= 1
-    expect refusal(file) == "planes: the block at byte 4 doesn't match its checksum\n"
+    expect why_refused(file) == "planes: the block at byte 4 doesn't match its checksum\n"
   })
 }
 
@@ -553,8 +554,8 @@ test "the last list of fields counts, and a refused --remove leaves its file" wi
     write_file("log", concat([records.flat_map(record => copy record[..]), "ok"]))
     expect run_command("shrink --fields 2 --fields=03,1 log log.bps") == CommandResult {}
     expect run_command("restore --remove log.bps ./log.bps")
-      == refused("the output would overwrite the input")
-    expect run_command("restore --remove log.bps /dev/null") == refused(output_not_plain)
+      == failed_with("the output would overwrite the input")
+    expect run_command("restore --remove log.bps /dev/null") == failed_with(output_not_plain)
     expected = """
       242 bytes are kept in 60 (24.8%)
 
@@ -633,15 +634,14 @@ test "wrong arguments change nothing" with scenarios {
   with_tool(() => {
     write_file("dump", "precious")
     expect run_command("{each(Job.all).name} dump ./dump")
-      == CommandResult { exit_code: 2, stderr: "planes: the output would overwrite the input\n" }
-    expect run_command("shrink missing dump")
-      == CommandResult { exit_code: 2, stderr: "planes: \"missing\": no such file or folder\n" }
+      == failed_with("the output would overwrite the input")
+    expect run_command("shrink missing dump") == failed_with("\"missing\": no such file or folder")
     expect run_command("shrink dump").exit_code == 2
     expect run_command("shrink dump new/").exit_code == 2 and read_file("new") is none
 
     // An output that can't be written is reported before any damage in the input.
     expect run_command("restore dump nowhere/out")
-      == CommandResult { exit_code: 2, stderr: "planes: \"nowhere/out\": no such file or folder\n" }
+      == failed_with("\"nowhere/out\": no such file or folder")
     expect read_file("dump") == "precious"
   })
 }
@@ -714,12 +714,11 @@ test "of problems in several pieces, the first is the one that's reported" with 
 
     file[4 + 2 * archive.piece_blocks * size] = 5
     offset = 4 + (archive.piece_blocks - 1) * size
-    expect refusal(file) == "planes: the block at byte {offset} doesn't match its checksum\n"
+    expect why_refused(file) == "planes: the block at byte {offset} doesn't match its checksum\n"
   })
 }
 
-test "whatever fails on several cores, the output is the old file or the whole new one"
-    with scenarios {
+test "whatever fails as several cores restore a pipe, the output is old or whole" with scenarios {
   set_time_limit(120s)
   with_tool(() => {
     file = shrunk(List.filled(piece_size + 10, u8(7)))
@@ -728,16 +727,16 @@ test "whatever fails on several cores, the output is the old file or the whole n
   })
 }
 
-test "that holds for shrinking a pipe, and for restoring a file" with scenarios {
+test "whatever fails as several cores shrink a pipe or restore a file, the output is old or whole"
+    with scenarios {
   set_time_limit(120s)
   original = List.filled(piece_size + 10, u8(7))
   with_tool(() => {
     _ = shrunk(original)
     write_file("out", "old")
-    if each(true, false) {
-      check_all_or_nothing("shrink - out", input: original)
-    } else {
-      check_all_or_nothing("restore dump.bps out")
+    match each(Job.all) {
+      :shrink => check_all_or_nothing("shrink - out", input: original)
+      :restore => check_all_or_nothing("restore dump.bps out")
     }
   })
 }
@@ -832,7 +831,7 @@ test "a sync that fails while a long file is being written fails the run" with s
     names = file_names()
     main_host().edit_disk(disk => { disk.failing_syncs = 1 })
     expect run_command("restore dump.bps out")
-      == CommandResult { exit_code: 2, stderr: "planes: \"out\": the system reported an error\n" }
+      == failed_with("\"out\": the system reported an error")
     expect read_file("out") == "old" and file_names() == names
 
     expect run_command("restore dump.bps out") == CommandResult {}
@@ -999,7 +998,8 @@ test "whenever a run is stopped, it leaves the old output or the whole new one, 
 // The simulated machine starts with a folder called data.
 fn own_names() -> List<Text> { file_names().filter(name => name != "data") }
 
-fn refused(message: Str) -> CommandResult {
+// How a run ends if its arguments are wrong, or a file can't be read, written or removed.
+fn failed_with(message: Str) -> CommandResult {
   CommandResult { exit_code: 2, stderr: "planes: {message}\n" }
 }
 
@@ -1018,14 +1018,14 @@ test "a log is shrunk and restored with --remove, which leaves one file each tim
     expect run_command("shrink {options} log log.bps") == CommandResult {}
     expect own_names() == ["log.bps"]
 
-    expect run_command("shrink log again.bps") == refused("\"log\": no such file or folder")
-    expect run_command("restore --remove log.bps -") == refused(output_not_plain)
+    expect run_command("shrink log again.bps") == failed_with("\"log\": no such file or folder")
+    expect run_command("restore --remove log.bps -") == failed_with(output_not_plain)
     expect run_command("restore log.bps -") == CommandResult { stdout: log }
     expect own_names() == ["log.bps"]
 
     expect run_command("restore --remove log.bps back") == CommandResult {}
-    expect run_command("chart log.bps") == refused("\"log.bps\": no such file or folder")
-    expect run_command("shrink --remove - back", input: "abc\n") == refused(input_not_plain)
+    expect run_command("chart log.bps") == failed_with("\"log.bps\": no such file or folder")
+    expect run_command("shrink --remove - back", input: "abc\n") == failed_with(input_not_plain)
     expect run_command("chart back")
       == CommandResult { exit_code: 1, stderr: "planes: this isn't a file that planes shrank\n" }
     expect own_names() == ["back"] and read_file("back") == log
@@ -1091,15 +1091,16 @@ test "wrong arguments with --remove change nothing" with scenarios {
     (names, command) = (file_names(), "{job.name} --remove")
 
     for name in ["-", "link", "dangling", "pipe", "folder", "/dev/null"] {
-      expect run_command("{command} {name} out") == refused(input_not_plain)
+      expect run_command("{command} {name} out") == failed_with(input_not_plain)
     }
 
     for name in ["-", "pipe", "folder", "/dev/null"] {
-      expect run_command("{command} in {name}") == refused(output_not_plain)
+      expect run_command("{command} in {name}") == failed_with(output_not_plain)
     }
 
     for name in ["in", "link", "hard"] {
-      expect run_command("{command} in {name}") == refused("the output would overwrite the input")
+      expect run_command("{command} in {name}")
+        == failed_with("the output would overwrite the input")
     }
 
     for operands in ["missing out", "in/missing out", "in nowhere/out"] {
@@ -1191,11 +1192,11 @@ fn expect_input_kept(job: Job, meddlings: [Meddling], stage: Stage) {
   cause = io.error("in", :changed)
   match stage {
     :before_rename => {
-      expect outcome == refused("--remove failed, so nothing was written: {cause}")
+      expect outcome == failed_with("--remove failed, so nothing was written: {cause}")
       expect read_file("out") == "old"
     }
     :after_rename => {
-      expect outcome == refused("out {written_note}: --remove failed: {cause}")
+      expect outcome == failed_with("out {written_note}: --remove failed: {cause}")
       expect contents("out") == whole
     }
   }
@@ -1252,7 +1253,7 @@ test "of two runs with --remove on two hard links of one file, the later one kee
     second = start_command("shrink --remove hard second")
     expect outcome_of(first).exit_code == 0
     cause = io.error("hard", :changed)
-    expect outcome_of(second) == refused("second {written_note}: --remove failed: {cause}")
+    expect outcome_of(second) == failed_with("second {written_note}: --remove failed: {cause}")
     expect own_names() == ["first", "hard", "second"] and read_file("hard") == "123456789"
     expect contents(each("first", "second")) == plain.file("123456789")
   })
@@ -1282,7 +1283,7 @@ test "an input that can't be removed leaves the old output, though a read-only o
     set_mode("sub/in", 0o444)
     write_file("out", "old")
     command = "{job.name} --remove sub/in out"
-    denied = refused("--remove failed, so nothing was written: \"sub/in\": access is denied")
+    denied = failed_with("--remove failed, so nothing was written: \"sub/in\": access is denied")
 
     // The folder is closed during the first run, and before the second.
     expect run_pausing(:before_rename, command, () => set_mode("sub", 0o555)) == denied
@@ -1365,7 +1366,7 @@ test "an output that's made private during a run stays so" with scenarios {
     write_file("out", "old")
     command = job.command(is_removing: each(false, true))
     expect run_pausing(:before_rename, command, () => set_mode("out", 0o600))
-      == refused("out: its permissions, owner or group changed during the run")
+      == failed_with("out: its permissions, owner or group changed during the run")
     expect mode_of("out") == 0o600 and read_file("out") == "old" and contents("in") == input
     expect hidden_names() == []
   })
