@@ -2,32 +2,30 @@
 import codec
 import crc
 import file_details
+import sha256
+import sim
+import unix
 import server/scenarios {
   CommandResult, HostProcess, check_all_or_nothing, main_host, read_file, read_file_bytes,
   remove_file, run_command, set_disk_fault, start_command, wait, write_file,
 }
-import sha256
-import sim
-import unix
 import ./block { block_size, header_size }
 import ./plain
 import ./regroup
 import ./samples { dump, noise, readings }
-import ./sink
 import ./usage
-
-const piece_size = archive.piece_blocks * block_size
+import ./scenes/machine {
+  Mode, contents, each_name_for_out, file_names, hidden_names, make_hard_link, make_link, mode_of,
+  names_in, on_machine, other_names, own_names, set_mode, set_out,
+}
+import ./scenes/shrunk_files {
+  block_offsets, piece_size, restored, shrunk, shrunk_with, version1, version2, version3,
+  why_refused,
+}
 
 fn with_tool(scene: fn()) {
   scenarios.run(main, autostart: false, settings: ["STET_CORES=3"], scene)
 }
-
-// Looks at the machine's files or changes them, as another program would.
-fn on_machine<R: Owned>(action: fn() -> R fails io.Error) -> R {
-  main_host().run_function(() => action() catch e { panic("{e}") })
-}
-
-fn contents(name: Str) -> List<u8> { read_file_bytes(name) else panic("{name} is missing") }
 
 type Job = shrink | restore
 
@@ -94,36 +92,6 @@ fn run_pausing_at<R: Owned>(
     sim.pause_at_file_operation(operation, 1m, () => run_command(command), _ => meanwhile())
   if operation == operation_limit { expect answer is none }
   (outcome, answer)
-}
-
-fn shrunk(original: [u8]) -> List<u8> {
-  write_file("dump", original)
-  expect run_command("shrink dump dump.bps") == CommandResult {}
-  contents("dump.bps")
-}
-
-fn shrunk_with(fields: Str, original: [u8]) -> List<u8> {
-  write_file("dump", original)
-  expect run_command("shrink --fields {fields} dump dump.bps") == CommandResult {}
-  contents("dump.bps")
-}
-
-fn restored(file: [u8]) -> List<u8> {
-  write_file("in.bps", file)
-  expect run_command("restore in.bps out") == CommandResult {}
-  contents("out")
-}
-
-// Expects both commands to refuse the file, with the old output left alone, and returns the
-// message.
-fn why_refused(file: [u8]) -> Text {
-  write_file("in.bps", file)
-  write_file("out", "precious")
-  outcome = run_command("restore in.bps out")
-  expect outcome.exit_code == 1 and outcome.stdout == ""
-  expect read_file("out") == "precious"
-  expect run_command("chart in.bps") == outcome
-  outcome.stderr
 }
 
 // Each checksum is the input's CRC-32C, and then that of its length.
@@ -231,10 +199,6 @@ test "a wrong list of fields is refused before anything is written" with scenari
   })
 }
 
-const version1: [u8] = embed "../saved/version1.bps"
-const version2: [u8] = embed "../saved/version2.bps"
-const version3: [u8] = embed "../saved/version3.bps"
-
 test "the file that each version saved is restored" with scenarios {
   with_tool(() => {
     expect codec.hex(sha256.sha256(restored(each(version1, version2))))
@@ -337,17 +301,6 @@ test "files come back at the edges of a piece" with scenarios {
   size = each(1, 8) * piece_size + each(-1, 0, 1)
   original = List.filled_by(size, at => u8.wrap(at / 10_000))
   with_tool(() => { expect restored(shrunk(original)) == original })
-}
-
-// Where each block of a shrunk file starts.
-fn block_offsets(file: [u8]) -> List<Int> {
-  var offsets = List<Int>(), at = 4
-  while at < file.size {
-    offsets.push(at)
-    at += header_size + file.load_le16(at + 3)
-  }
-
-  offsets
 }
 
 test "a file that's cut at the edge of any header is refused, from a file or a pipe"
@@ -741,27 +694,7 @@ test "whatever fails as several cores shrink a pipe or restore a file, the outpu
   })
 }
 
-fn names_in(folder: Path) -> List<Text> { on_machine(() => io.list_names(folder)) }
-
-fn file_names() -> List<Text> { names_in(".") }
-
 const written_note = "(written, but a power loss could undo that)"
-
-fn make_link(target: Path, at: Path) { on_machine(() => file_details.make_symlink(target, at)) }
-
-// Makes links to the file "out", and returns one of the ways to name it.
-fn each_name_for_out() -> Text {
-  write_file("sub/other", "")
-  make_link("out", "link")
-  make_link("../link", "sub/chain")
-  each("out", "sub/../out", "link", "sub/chain")
-}
-
-fn set_out(contents: Str?) {
-  if contents is some(text) { write_file("out", text) } else { remove_file("out") }
-}
-
-fn other_names() -> List<Text> { file_names().filter(name => name != "out") }
 
 // Runs the job with each of its calls to the disk failing in turn, until it makes no more. Each
 // time, "in" starts as it is now, and "out" with the contents `before`. `output` leads to "out".
@@ -852,13 +785,6 @@ test "a failure just after a linked file is replaced says that it was written" w
   })
 }
 
-fn set_mode(path: Path, mode: Int) { on_machine(() => file_details.chmod(path, mode)) }
-
-fn mode_of(path: Path) -> Int {
-  found = on_machine(() => file_details.metadata(path, true))
-  found?.mode else panic("{path} is missing")
-}
-
 test "a new output is as private as its input" with scenarios {
   (umask, input, output) = each(
     (0o022, 0o600, 0o600),
@@ -881,14 +807,10 @@ test "a new output is as private as its input" with scenarios {
   })
 }
 
-type Mode = Int where 0 <= it <= 0o777
-
 // What someone who doesn't own a file may do with it.
 fn rights(mode: Int, is_in_group: Bool) -> Int {
   (if is_in_group { mode >> 3 } else { mode }) & 7
 }
-
-fn hidden_names() -> List<Text> { file_names().filter(name => name.starts_with(".")) }
 
 test "whatever the modes, a new output lets in nobody whom the input shuts out" (
   job: Job,
@@ -995,9 +917,6 @@ test "whenever a run is stopped, it leaves the old output or the whole new one, 
   })
 }
 
-// The simulated machine starts with a folder called data.
-fn own_names() -> List<Text> { file_names().filter(name => name != "data") }
-
 // How a run ends if its arguments are wrong, or a file can't be read, written or removed.
 fn failed_with(message: Str) -> CommandResult {
   CommandResult { exit_code: 2, stderr: "planes: {message}\n" }
@@ -1030,10 +949,6 @@ test "a log is shrunk and restored with --remove, which leaves one file each tim
       == CommandResult { exit_code: 1, stderr: "planes: this isn't a file that planes shrank\n" }
     expect own_names() == ["back"] and read_file("back") == log
   })
-}
-
-fn make_hard_link(target: Path, at: Path) {
-  on_machine(() => file_details.make_hard_link(target, at))
 }
 
 test "--remove gives the same output, and takes away just the input's name" (
