@@ -3,8 +3,6 @@ import codec
 import crc
 import file_details
 import sha256
-import sim
-import unix
 import server/scenarios {
   CommandResult, HostProcess, check_all_or_nothing, main_host, read_file, read_file_bytes,
   remove_file, run_command, set_disk_fault, start_command, wait, write_file,
@@ -18,6 +16,10 @@ import ./scenes/machine {
   Mode, contents, each_name_for_out, file_names, hidden_names, make_hard_link, make_link, mode_of,
   names_in, on_machine, other_names, own_names, set_mode, set_out,
 }
+import ./scenes/runs {
+  Job, Operation, Stage, Stop, fail_each_call, failed_with, input_not_plain, operation_limit,
+  outcome_of, output_not_plain, run_pausing, run_pausing_at, start_until, sync_time, written_note,
+}
 import ./scenes/shrunk_files {
   block_offsets, piece_size, restored, shrunk, shrunk_with, version1, version2, version3,
   why_refused,
@@ -25,73 +27,6 @@ import ./scenes/shrunk_files {
 
 fn with_tool(scene: fn()) {
   scenarios.run(main, autostart: false, settings: ["STET_CORES=3"], scene)
-}
-
-type Job = shrink | restore
-
-// Writes the job's input to the file "in", and returns it with the output that it should give.
-fn Job.set_up(self, original: [u8] = "123456789") -> (List<u8>, List<u8>) {
-  file = plain.file(original)
-  (input, output) = if self is :shrink { (copy original, file) } else { (file, copy original) }
-  write_file("in", input)
-  (input, output)
-}
-
-// The command line that does the job on the file "in".
-fn Job.command(self, output: Str = "out", is_removing: Bool = false) -> Text {
-  "{@name} {if is_removing { "--remove " } else { "" }}in {output}"
-}
-
-// On a slow disk each sync takes this long, and nothing else takes any time.
-const sync_time = 1s
-
-// A short run syncs its hidden file, gives that the output's name, and then syncs the folder. Each
-// stage is the middle of one of those syncs.
-table Stage     | time: Duration {
-  before_rename | sync_time / 2
-  after_rename  | sync_time * 3 / 2
-}
-
-// Starts the command on a slow disk, which stays slow, and waits until it has reached the stage.
-fn start_until(stage: Stage, command: Str) -> HostProcess {
-  set_disk_fault(:slow(sync_time))
-  run = start_command(command)
-  wait(stage.time)
-  run
-}
-
-// Waits for far longer than the run's syncs can take.
-fn outcome_of(run: HostProcess) -> CommandResult {
-  exit_code = run.wait_for_exit(10 * sync_time) else panic("the run hasn't ended")
-  CommandResult { exit_code, stdout: run.stdout(), stderr: run.stderr() }
-}
-
-// Runs the command, and calls `meanwhile` when it's at that stage. The disk is quick again by then,
-// so that the run can't move on while `meanwhile` waits for syncs of its own.
-fn run_pausing(stage: Stage, command: Str, meanwhile: fn()) -> CommandResult {
-  run = start_until(stage, command)
-  set_disk_fault(:ok)
-  meanwhile()
-  outcome_of(run)
-}
-
-// No short run makes this many file operations, as `run_pausing_at` checks. So the numbers up to it
-// cover every moment of one.
-const operation_limit = 70
-
-type Operation = Int where 1 <= it <= operation_limit
-
-// Runs the command, and calls `meanwhile` just before that file operation. The second result is
-// none if the run ended first.
-fn run_pausing_at<R: Owned>(
-  operation: Operation,
-  command: Str,
-  meanwhile: concurrent fn() -> R,
-) -> (CommandResult, R?) {
-  (outcome, answer) =
-    sim.pause_at_file_operation(operation, 1m, () => run_command(command), _ => meanwhile())
-  if operation == operation_limit { expect answer is none }
-  (outcome, answer)
 }
 
 // Each checksum is the input's CRC-32C, and then that of its length.
@@ -694,43 +629,6 @@ test "whatever fails as several cores shrink a pipe or restore a file, the outpu
   })
 }
 
-const written_note = "(written, but a power loss could undo that)"
-
-// Runs the job with each of its calls to the disk failing in turn, until it makes no more. Each
-// time, "in" starts as it is now, and "out" with the contents `before`. `output` leads to "out".
-fn fail_each_call(
-  job: Job,
-  whole: [u8],
-  output: Str = "out",
-  before: Str? = "old",
-  is_removing: Bool = false,
-) {
-  (input, mode, names) = (contents("in"), mode_of("in"), other_names())
-  var calls = 0
-  loop {
-    set_out(before)
-    main_host().edit_disk(disk => { disk.failing_calls = [calls] })
-    outcome = run_command(job.command(output, is_removing))
-    has_failed = main_host().edit_disk(disk => replace(edit disk.failing_calls, []).is_empty())
-    expect outcome.exit_code == 0 or (has_failed and outcome.exit_code == 2)
-    if outcome.exit_code == 0 or outcome.stderr.contains(written_note) {
-      expect contents("out") == whole
-      if before is none { expect mode_of("out") == mode }
-    } else {
-      expect read_file_bytes("out") == before.map(text => copy text.bytes)
-    }
-
-    if is_removing and outcome.exit_code == 0 {
-      expect read_file_bytes("in") is none
-      write_file("in", input)
-    }
-
-    expect contents("in") == input and other_names() == names
-    if not has_failed { return }
-    calls += 1
-  }
-}
-
 test "however the output is named, a failure says that it was written exactly when it was"
     with scenarios {
   set_time_limit(120s)
@@ -875,12 +773,6 @@ test "Ctrl-C on a stalled pipe leaves the old output, and no hidden file" with s
   })
 }
 
-table Stop  | signal: unix.SignalKind | exit_code: Int {
-  interrupt | :int                    | 130
-  terminate | :term                   | 143
-  hang_up   | :hup                    | 129
-}
-
 // A pipe that's `cut` ends early because the same signal stops its writer.
 type Feed = file | stalled_pipe | cut_pipe
 
@@ -916,14 +808,6 @@ test "whenever a run is stopped, it leaves the old output or the whole new one, 
     expect at_signal == before or at_signal == whole
   })
 }
-
-// How a run ends if its arguments are wrong, or a file can't be read, written or removed.
-fn failed_with(message: Str) -> CommandResult {
-  CommandResult { exit_code: 2, stderr: "planes: {message}\n" }
-}
-
-const input_not_plain = "--remove needs an INPUT that names a plain file itself"
-const output_not_plain = "--remove needs an OUTPUT that's a plain file"
 
 test "a log is shrunk and restored with --remove, which leaves one file each time" with scenarios {
   log = "0OAzb;\n1PAyb;\n2PAxb;\n3OAwb;\n4PAvb;\n5PAub;\n6OAtb;\n7PAsb;\n8PArb;\n9OAqb;\n"
