@@ -1,17 +1,13 @@
 // These tests run the real main on a simulated machine.
-import codec
 import crc
 import file_details
-import sha256
 import server/scenarios {
   CommandResult, HostProcess, check_all_or_nothing, main_host, read_file, read_file_bytes,
   remove_file, run_command, set_disk_fault, start_command, wait, write_file,
 }
 import ./block { block_size, header_size }
 import ./plain
-import ./regroup
-import ./samples { dump, noise, readings }
-import ./usage
+import ./samples { dump, noise }
 import ./scenes/machine {
   Mode, contents, each_name_for_out, file_names, hidden_names, make_hard_link, make_link, mode_of,
   names_in, on_machine, other_names, own_names, set_mode, set_out,
@@ -25,61 +21,8 @@ import ./scenes/shrunk_files {
   why_refused,
 }
 
-fn with_tool(scene: fn()) {
+pub fn with_tool(scene: fn()) {
   scenarios.run(main, autostart: false, settings: ["STET_CORES=3"], scene)
-}
-
-// Each checksum is the input's CRC-32C, and then that of its length.
-test "the file's format, worked by hand" with scenarios {
-  with_tool(() => {
-    expect shrunk([]) == concat(["BPS", [2], [0, 0, 0, 0, 0], u32(0x8c28_b28a).le_bytes()])
-
-    // 0xe3069283 is the published CRC-32C of these digits.
-    digits = u32(0xe306_9283 ^ 0x872f_cb77).le_bytes()
-    expect shrunk("123456789") == concat(["BPS", [2], [0, 9, 0, 9, 0], digits, "123456789"])
-
-    // 0x8a9136aa is the published CRC-32C of 32 zeros, which are one constant plane.
-    zeros = u32(0x8a91_36aa ^ 0x8128_d713).le_bytes()
-    expect shrunk(List.filled(32, u8(0))) == concat(["BPS", [2], [1, 32, 0, 2, 0], zeros, [1, 0]])
-  })
-}
-
-test "the first version's format, worked by hand" with scenarios {
-  with_tool(() => {
-    expect restored(concat(["BPS", [1], [0, 0, 0, 0, 0, 0, 0, 0, 0]])) == []
-    expect restored(concat(["BPS", [1], [0, 9, 0, 9, 0, 0x83, 0x92, 0x06, 0xe3], "123456789"]))
-      == "123456789".bytes
-    expect restored(concat(["BPS", [1], [1, 32, 0, 2, 0, 0xaa, 0x36, 0x91, 0x8a], [1, 0]]))
-      == List.filled(32, u8(0))
-  })
-}
-
-test "a first-version file is read from a pipe, and refused if it's joined or changed"
-    with scenarios {
-  header = concat(["BPS", [1], [0, 14, 0, 14, 0], [1], "QCB"])
-  file = concat([header, "probe 4: 21.5\n"])
-  with_tool(() => {
-    write_file("old.bps", file)
-    write_file("joined.bps", concat([file, file]))
-    extra = "planes: there's more data after the last block, at byte 27\n"
-    expect run_command("restore --remove joined.bps old.bps")
-      == CommandResult { exit_code: 1, stderr: extra }
-    expect run_command("restore old.bps -") == CommandResult { stdout: "probe 4: 21.5\n" }
-
-    chart = """
-      14 bytes are kept in 27 (192.9%)
-
-      kept as        original  shrunk  share
-      stored blocks        14      14  51.9%  ████████████▌
-      headers               0      13  48.1%  ███████████▌
-
-      """
-    expect run_command("chart -", input: file) == CommandResult { stdout: chart }
-
-    mismatch = "planes: the block at byte 4 doesn't match its checksum\n"
-    expect run_command("restore - -", input: concat([header, "probe 4: 21.6\n"]))
-      == CommandResult { exit_code: 1, stderr: mismatch }
-  })
 }
 
 test "a file whose version is damaged is refused" with scenarios {
@@ -103,15 +46,6 @@ test "a file whose version is damaged is refused" with scenarios {
   })
 }
 
-test "naming fields gives the third version, whose length check is inverted" with scenarios {
-  with_tool(() => {
-    digits = (~u32(0xe306_9283 ^ 0x872f_cb77)).le_bytes()
-    file = concat(["BPS", [3], [0, 9, 0, 9, 0], digits, "123456789"])
-    expect shrunk_with("4,3x2", "123456789") == file
-    expect restored(file) == "123456789".bytes
-  })
-}
-
 test "a wrong list of fields is refused before anything is written" with scenarios {
   with_tool(() => {
     write_file("log", "123456789")
@@ -132,110 +66,6 @@ test "a wrong list of fields is refused before anything is written" with scenari
 
     expect read_file("log.bps") == "precious" and file_names() == names
   })
-}
-
-test "the file that each version saved is restored" with scenarios {
-  with_tool(() => {
-    expect codec.hex(sha256.sha256(restored(each(version1, version2))))
-      == "0dadbb363ffcad09159e13d205381e4d9365e6e33940902c4c639e52b23dd556"
-  })
-}
-
-test "the saved file of records is restored" with scenarios {
-  with_tool(() => {
-    expect codec.hex(sha256.sha256(restored(version3)))
-      == "672938a1d1e379b9b040ec4a3980bed348abdef278873ce232143365b28b6238"
-  })
-}
-
-test "the saved files of the first two versions have every width and every kind of plane"
-    with scenarios {
-  with_tool(() => {
-    write_file("in.bps", each(version1, version2))
-    lines = run_command("chart in.bps").stdout.lines().map(line => "{line.trim()}")
-    expect lines[0] == "499,525 bytes are kept in 57,018 (11.4%)"
-    for kind in usage.Kind.all { expect lines.any(line => line.starts_with(kind.label)) }
-    for width in regroup.Width.all {
-      expect lines.any(line => line.starts_with("{width.bytes} byte"))
-    }
-  })
-}
-
-test "any file comes back exactly" (original: List<u8>) with scenarios {
-  with_tool(() => {
-    file = shrunk(original)
-    expect file == plain.file(original)
-    expect restored(file) == original
-  })
-}
-
-test "noise costs only its headers, at the edges of a block" with scenarios {
-  original = noise(each(block_size - 1, block_size, block_size + 1))
-  with_tool(() => {
-    file = shrunk(original)
-    expect file.size == 4 + original.size + header_size * (original.size / block_size + 1)
-    expect restored(file) == original
-  })
-}
-
-test "each block gets its own arrangement" with scenarios {
-  original = concat([
-    dump([:noise, :low_noise, :steps, :constant], block_size),
-    noise(block_size),
-    dump([:counter, :spikes, :flags], 1001),
-  ])
-
-  with_tool(() => {
-    file = shrunk(original)
-    second = 4 + header_size + Int(file.load_le16(4 + 3))
-    third = second + header_size + block_size
-    expect (file[4], file[second], file[third]) == (4, 0, 3)
-    expect restored(file) == original
-  })
-}
-
-test "a file of two pieces is the plain version's, byte for byte" with scenarios {
-  set_time_limit(120s)
-  original = concat([
-    dump([:flags, :noise, :steps], 2 * block_size),
-    noise(block_size),
-    dump([:spikes], 2 * block_size + 1700),
-  ])
-
-  expected = plain.file(original)
-  with_tool(() => {
-    expect shrunk(original) == expected
-    expect run_command("shrink - piped.bps", input: original) == CommandResult {}
-    expect contents("piped.bps") == expected
-  })
-}
-
-// Each block after the first begins at another place inside a record. A width suits the second
-// block, and nothing suits the third.
-test "with fields, a file of two pieces is the plain version's, from a file or a pipe"
-    with scenarios {
-  set_time_limit(120s)
-  var original = readings(
-    [(8, :rising), (2, :round_zero), (3, :zero), (5, :falling), (7, :flickering)],
-    5 * block_size + 1700,
-  )
-  original[block_size..2 * block_size].fill(7)
-  original[2 * block_size..3 * block_size].copy_from(noise(block_size))
-  expected = plain.file(original, [8, 2, 3, 5, 7])
-  expect block_offsets(expected).map(at => expected[at]) == [255, 1, 0, 255, 255, 255]
-  with_tool(() => {
-    expect shrunk_with("8,2,3,5,7", original) == expected
-    expect run_command("shrink --fields 8,2,3,5,7 - piped.bps", input: original) == CommandResult {}
-    expect contents("piped.bps") == expected
-    expect restored(expected) == original
-  })
-}
-
-test "files come back at the edges of a piece" with scenarios {
-  set_time_limit(120s)
-  size = each(1, 8) * piece_size + each(-1, 0, 1)
-  original = List.filled_by(size, at => u8.wrap(at / 10_000))
-  with_tool(() => { expect restored(shrunk(original)) == original })
 }
 
 test "a file that's cut at the edge of any header is refused, from a file or a pipe"
@@ -559,35 +389,6 @@ test "whatever fails, the output is the old file or the whole new one" with scen
     _ = job.set_up(List.filled(100, u8(7)))
     write_file("out", "old")
     check_all_or_nothing(job.command())
-  })
-}
-
-// Its pieces alternate between slow and quick ones, so that cores finish them out of order.
-fn uneven_dump(pieces: Int) -> List<u8> {
-  (slow, quick) = (noise(block_size), List.filled(block_size, u8(7)))
-  blocks = List.filled_by(pieces * archive.piece_blocks, i => i / archive.piece_blocks % 2)
-  concat([blocks.flat_map(kind => copy if kind == 0 { slow } else { quick }), "end"])
-}
-
-test "several cores give the same file, from a file or a pipe and to any output" with scenarios {
-  set_time_limit(120s)
-  original = uneven_dump(5)
-  with_tool(() => {
-    file = shrunk(original)
-    length_check = crc.crc32c(0, u64(original.size).le_bytes())
-    expect file.load_le32(file.size - 3 - 4) == crc.crc32c(0, original) ^ length_check
-    expect restored(file) == original
-
-    make_link("linked", "link")
-    expect run_command("shrink - link", input: original) == CommandResult {}
-    expect contents("linked") == file
-    expect run_command("restore - link", input: file) == CommandResult {}
-    expect contents("linked") == original
-    expect run_command("chart -", input: file) == run_command("chart dump.bps")
-
-    // A file that's damaged at its very end still leaves the output alone.
-    expect run_command("restore - link", input: concat([file, "x"])).exit_code == 1
-    expect contents("linked") == original
   })
 }
 
