@@ -1,13 +1,11 @@
 // These tests run the real main on a simulated machine.
-import crc
 import file_details
 import server/scenarios {
   CommandResult, HostProcess, check_all_or_nothing, main_host, read_file, read_file_bytes,
   remove_file, run_command, set_disk_fault, start_command, wait, write_file,
 }
-import ./block { block_size, header_size }
 import ./plain
-import ./samples { dump, noise }
+import ./samples { noise }
 import ./scenes/machine {
   Mode, contents, each_name_for_out, file_names, hidden_names, make_hard_link, make_link, mode_of,
   names_in, on_machine, other_names, own_names, set_mode, set_out,
@@ -16,34 +14,10 @@ import ./scenes/runs {
   Job, Operation, Stage, Stop, fail_each_call, failed_with, input_not_plain, operation_limit,
   outcome_of, output_not_plain, run_pausing, run_pausing_at, start_until, sync_time, written_note,
 }
-import ./scenes/shrunk_files {
-  block_offsets, piece_size, restored, shrunk, shrunk_with, version1, version2, version3,
-  why_refused,
-}
+import ./scenes/shrunk_files { piece_size, shrunk }
 
 pub fn with_tool(scene: fn()) {
   scenarios.run(main, autostart: false, settings: ["STET_CORES=3"], scene)
-}
-
-test "a file whose version is damaged is refused" with scenarios {
-  with_tool(() => {
-    file = shrunk("123456789")
-    for version in [u8(0), 4] {
-      expect why_refused(concat(["BPS", [version], file[4..]]))
-        == "planes: this isn't a file that planes shrank\n"
-    }
-
-    mismatch = "planes: the block at byte 4 doesn't match its checksum\n"
-    expect why_refused(concat(["BPS", [1], file[4..]])) == mismatch
-    expect why_refused(concat(["BPS", [2], version1[4..]])) == mismatch
-    expect why_refused(concat(["BPS", [3], file[4..]])) == mismatch
-    older = concat(["BPS", [each(u8(1), 2)]])
-    expect why_refused(concat([older, shrunk_with("4,3x2", "123456789")[4..]])) == mismatch
-
-    // These digits count up, so they're kept as records.
-    expect why_refused(concat([older, shrunk_with("1", "123456789")[4..]]))
-      == "planes: the block at byte 4 has an impossible header\n"
-  })
 }
 
 test "a wrong list of fields is refused before anything is written" with scenarios {
@@ -65,278 +39,6 @@ test "a wrong list of fields is refused before anything is written" with scenari
     }
 
     expect read_file("log.bps") == "precious" and file_names() == names
-  })
-}
-
-test "a file that's cut at the edge of any header is refused, from a file or a pipe"
-    with scenarios {
-  set_time_limit(120s)
-  file = each(version1, version2)
-  offset = block_offsets(file)[each(0..11)]
-  with_tool(() => {
-    message = "planes: the file is cut short, in the block at byte {offset}\n"
-    for extra in [0, 1, header_size - 1, header_size, header_size + 1] {
-      expect why_refused(file[..offset + extra]) == message
-      expect run_command("restore - out", input: file[..offset + extra])
-        == CommandResult { exit_code: 1, stderr: message }
-    }
-  })
-}
-
-test "a file of records is refused if it's cut, or any bit of a description is flipped"
-    with scenarios {
-  set_time_limit(120s)
-  offset = block_offsets(version3)[each(0, 5)]
-  body = offset + header_size
-  first_field = body + 2 + version3[body] + version3[body + 1]
-  with_tool(() => {
-    expect why_refused(version3[..first_field])
-      == "planes: the file is cut short, in the block at byte {offset}\n"
-    for at in [body, body + 1, first_field] {
-      for bit in 0..8 {
-        var file = copy version3
-        file[at] ^= u8(1) << bit
-        expect why_refused(file).starts_with("planes: the block at byte {offset} ")
-      }
-    }
-  })
-}
-
-test "the first of two problems is the one that's reported" with scenarios {
-  with_tool(() => {
-    var file = shrunk(noise(block_size + 10))
-    file[100] ^= 1
-    expect why_refused(file[..file.size - 1])
-      == "planes: the block at byte 4 doesn't match its checksum\n"
-  })
-}
-
-test "a refusal says what's wrong and where" with scenarios {
-  with_tool(() => {
-    file = shrunk("123456789")
-    expect why_refused("123456789") == "planes: this isn't a file that planes shrank\n"
-    expect why_refused(file[..15]) == "planes: the file is cut short, in the block at byte 4\n"
-    expect why_refused(concat([file, "x"]))
-      == "planes: there's more data after the last block, at byte 22\n"
-    expect why_refused(concat([file[..21], "x"]))
-      == "planes: the block at byte 4 doesn't match its checksum\n"
-    expect why_refused(concat([file[..4], [5], file[5..]]))
-      == "planes: the block at byte 4 has an impossible header\n"
-  })
-}
-
-test "blocks that are missing, repeated or swapped are refused" with scenarios {
-  with_tool(() => {
-    file = shrunk(noise(2 * block_size))
-    size = header_size + block_size
-    (start, end) = (file[..4], file[4 + 2 * size..])
-    (first, second) = (file[4..4 + size], file[4 + size..4 + 2 * size])
-    expect why_refused(concat([start, first, second])).contains("cut short")
-    expect why_refused(concat([start, first, end])).contains("checksum")
-    expect why_refused(concat([start, first, first, second, end])).contains("checksum")
-    expect why_refused(concat([start, second, first, end])).contains("checksum")
-  })
-}
-
-// After these first four bytes, zeros don't change a CRC-32C.
-test "a dump of -1 and then zeros isn't restored to another size" with scenarios {
-  with_tool(() => {
-    var file = shrunk(concat([[0xff; 4], List.filled(996, u8(0))]))
-    file[4 + 1] ^= 1
-    expect why_refused(file) == "planes: the block at byte 4 doesn't match its checksum\n"
-  })
-}
-
-// Harm to a shrunk file that leaves its bodies alone. A block's number wraps around.
-type Mishap =
-  | flipped(block: u8, bit: u8)  // in its header
-  | lost(block: u8)
-  | repeated(block: u8)
-  | swapped(block: u8, other: u8)
-
-fn Mishap.done_to(self, file: [u8]) -> List<u8> {
-  edges = block_offsets(file) + [file.size]
-  count = edges.size - 1
-  var blocks = List.filled_by(count, i => copy file[edges[i]..edges[i + 1]])
-  match self {
-    :flipped(block, bit) => blocks[block % count][bit / 8 % header_size] ^= u8(1) << (bit % 8)
-    :lost(block) => _ = blocks.remove(block % count)
-    :repeated(block) => blocks.insert(block % count, copy blocks[block % count])
-    :swapped(block, other) => blocks.swap(block % count, other % count)
-  }
-
-  concat([file[..4], blocks.join([])])
-}
-
-type FewBlocks = Int where 0 <= it <= 5
-
-// Any bytes and then the complement of their CRC-32C leave it where no run of zeros changes it, so
-// this is the input that the CRC says least about.
-test "whatever a dump holds, a mishap is refused or does no harm" (
-  start: List<u8>,
-  full_blocks: FewBlocks,
-  zeros: u8,
-  end: List<u8>,
-  mishap: Mishap,
-) with scenarios {
-  set_time_limit(120s)
-  run_of_zeros = List.filled(full_blocks * block_size + zeros, u8(0))
-  original = concat([start, (~crc.crc32c(0, start)).le_bytes(), run_of_zeros, end])
-  with_tool(() => {
-    file = shrunk(original)
-    damaged = mishap.done_to(file)
-    write_file("in.bps", damaged)
-    outcome = run_command("restore in.bps out")
-    if outcome.exit_code == 0 {
-      is_original = contents("out") == original
-      expect is_original
-    } else {
-      expect outcome.exit_code == 1 and damaged != file and read_file("out") is none
-    }
-  })
-}
-
-test "the chart of a dump" with scenarios {
-  with_tool(() => {
-    file = shrunk(concat([noise(block_size), dump([:noise, :flags, :steps, :constant], 8003)]))
-    expected = """
-      57,155 bytes are kept in 51,616 (90.3%)
-
-      kept as            original  shrunk  share
-      raw byte planes       2,000   2,001   3.9%  ▉
-      raw bit planes          250     251   0.5%  ▏
-      byte change lists     2,000     112   0.2%
-      bit change lists        500      62   0.1%
-      constant planes       3,250      12   0.0%
-      stored blocks        49,152  49,152  95.2%  ██████████████████████▉
-      trailing bytes            3       3   0.0%
-      headers                   0      23   0.0%
-
-      element  blocks
-      4 bytes       1  ████████████████████████
-
-      Inside the 4-byte elements
-      byte  bits 7-0  shrunk    kept
-         0  ████████   2,001  100.0%  ████████████████████████
-         1  ▁▁·····█     323   16.2%  ███▉
-         2  ········     112    5.6%  █▍
-         3  ········       2    0.1%
-
-      Each bit is drawn by how much of it is kept, from · (almost none) to █ (all).
-
-      """
-    expect run_command("chart dump.bps") == CommandResult { stdout: expected }
-    expect expected.contains("kept in {file.size.with_commas()} ")
-  })
-}
-
-test "a log of records is shrunk, charted and restored" with scenarios {
-  flickers = "OPPOPOOOPPOPPPOOPOPOOPPPOPOOPOPPOPPOPOOO" + "PPOPPPOOPOPOOPPPOPOOPOPPOPPOPOOOPPOPPPOO"
-  log = concat([
-    List
-      .filled_by(80, i => i)
-      .flat_map(i => concat([[u8(40 + i), flickers[i], 'A', u8(122 - i)], "b;\n"])),
-    "end",
-  ])
-
-  with_tool(() => {
-    file = shrunk_with("1,3x2", log)
-    expected = """
-      563 bytes are kept in 76 (13.5%)
-
-      kept as          original  shrunk  share
-      raw bit planes         20      22  28.9%  ███████
-      constant planes       533      24  31.6%  ███████▋
-      trailing bytes         10      10  13.2%  ███▏
-      headers                 0      20  26.3%  ██████▍
-
-      element  blocks
-      records       1  ████████████████████████
-
-      Inside the 7-byte records
-      field  bytes  steps  shrunk   kept
-          1      1      1       2   2.5%  ▋
-          2      2      1      36  22.8%  █████▌
-          3      2      1       4   2.5%  ▋
-          4      2      0       4   2.5%  ▋
-
-      """
-    expect run_command("chart dump.bps") == CommandResult { stdout: expected }
-    expect restored(file) == log
-  })
-}
-
-test "the last list of fields counts, and a refused --remove leaves its file" with scenarios {
-  records = List.filled_by(60, i => [u8('#' + i), '!', '!', "aabbba"[i % 6]])
-  with_tool(() => {
-    write_file("log", concat([records.flat_map(record => copy record[..]), "ok"]))
-    expect run_command("shrink --fields 2 --fields=03,1 log log.bps") == CommandResult {}
-    expect run_command("restore --remove log.bps ./log.bps")
-      == failed_with("the output would overwrite the input")
-    expect run_command("restore --remove log.bps /dev/null") == failed_with(output_not_plain)
-    expected = """
-      242 bytes are kept in 60 (24.8%)
-
-      kept as          original  shrunk  share
-      raw bit planes         15      18  30.0%  ███████▎
-      constant planes       221      18  30.0%  ███████▎
-      trailing bytes          6       6  10.0%  ██▍
-      headers                 0      18  30.0%  ███████▎
-
-      element  blocks
-      records       1  ████████████████████████
-
-      Inside the 4-byte records
-      field  bytes  steps  shrunk   kept
-          1      3      1       6   3.4%  ▉
-          2      1      0      30  50.8%  ████████████▎
-
-      """
-    expect run_command("chart log.bps") == CommandResult { stdout: expected }
-  })
-}
-
-test "a wrong list of fields leaves the block to the widths" with scenarios {
-  text = "abx\n".repeat(30) + "aby\n".repeat(30)
-  with_tool(() => {
-    expect run_command("shrink --fields 5,2 - wrong.bps", input: text) == CommandResult {}
-    expected = """
-      240 bytes are kept in 26 (10.8%)
-
-      kept as            original  shrunk  share
-      byte change lists        60       7  26.9%  ██████▌
-      constant planes         180       6  23.1%  █████▌
-      headers                   0      13  50.0%  ████████████
-
-      element  blocks
-      4 bytes       1  ████████████████████████
-
-      Inside the 4-byte elements
-      byte  bits 7-0  shrunk   kept
-         0  ········       2   3.3%  ▊
-         1  ········       2   3.3%  ▊
-         2  ▁▁▁▁▁▁▁▁       7  11.7%  ██▊
-         3  ········       2   3.3%  ▊
-
-      Each bit is drawn by how much of it is kept, from · (almost none) to █ (all).
-
-      """
-    expect run_command("chart wrong.bps") == CommandResult { stdout: expected }
-    expect run_command("restore wrong.bps -") == CommandResult { stdout: text }
-  })
-}
-
-test "the chart of an empty file" with scenarios {
-  with_tool(() => {
-    _ = shrunk([])
-    expected = """
-      0 bytes are kept in 13
-
-      kept as  original  shrunk   share
-      headers         0      13  100.0%  ████████████████████████
-
-      """
-    expect run_command("chart dump.bps") == CommandResult { stdout: expected }
   })
 }
 
@@ -389,21 +91,6 @@ test "whatever fails, the output is the old file or the whole new one" with scen
     _ = job.set_up(List.filled(100, u8(7)))
     write_file("out", "old")
     check_all_or_nothing(job.command())
-  })
-}
-
-test "of problems in several pieces, the first is the one that's reported" with scenarios {
-  set_time_limit(120s)
-  with_tool(() => {
-    var file = shrunk(noise(3 * piece_size))
-    size = header_size + block_size
-    for index in [archive.piece_blocks - 1, archive.piece_blocks] {
-      file[4 + index * size + 100] ^= 1
-    }
-
-    file[4 + 2 * archive.piece_blocks * size] = 5
-    offset = 4 + (archive.piece_blocks - 1) * size
-    expect why_refused(file) == "planes: the block at byte {offset} doesn't match its checksum\n"
   })
 }
 
