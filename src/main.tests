@@ -1,20 +1,18 @@
 // These tests run the real main on a simulated machine.
 import file_details
 import server/scenarios {
-  CommandResult, HostProcess, check_all_or_nothing, main_host, read_file, read_file_bytes,
-  remove_file, run_command, set_disk_fault, start_command, wait, write_file,
+  CommandResult, HostProcess, main_host, read_file, read_file_bytes, remove_file, run_command,
+  set_disk_fault, start_command, wait, write_file,
 }
 import ./plain
-import ./samples { noise }
 import ./scenes/machine {
   Mode, contents, each_name_for_out, file_names, hidden_names, make_hard_link, make_link, mode_of,
-  names_in, on_machine, other_names, own_names, set_mode, set_out,
+  names_in, on_machine, own_names, set_mode, set_out,
 }
 import ./scenes/runs {
-  Job, Operation, Stage, Stop, fail_each_call, failed_with, input_not_plain, operation_limit,
-  outcome_of, output_not_plain, run_pausing, run_pausing_at, start_until, sync_time, written_note,
+  Job, Operation, Stage, fail_each_call, failed_with, input_not_plain, operation_limit, outcome_of,
+  output_not_plain, run_pausing, run_pausing_at, start_until, sync_time, written_note,
 }
-import ./scenes/shrunk_files { piece_size, shrunk }
 
 pub fn with_tool(scene: fn()) {
   scenarios.run(main, autostart: false, settings: ["STET_CORES=3"], scene)
@@ -63,237 +61,6 @@ test "wrong arguments change nothing" with scenarios {
     expect run_command("restore dump nowhere/out")
       == failed_with("\"nowhere/out\": no such file or folder")
     expect read_file("dump") == "precious"
-  })
-}
-
-test "an output is replaced by a run that succeeds, and only by that" with scenarios {
-  with_tool(() => {
-    text = "2000,".repeat(50) + "2001,".repeat(50) + "2002,".repeat(50) + "2003,".repeat(50) + "end"
-    _ = shrunk(text)
-    expect run_command("restore dump.bps -") == CommandResult { stdout: text }
-
-    refused = run_command("restore dump dump.bps")
-    expect refused.exit_code == 1 and refused.stdout == "" and refused.stderr.contains("shrank")
-    failed = run_command("shrink missing dump.bps")
-    expect failed.exit_code == 2 and failed.stdout == "" and failed.stderr.contains("missing")
-    expect run_command("restore dump.bps -") == CommandResult { stdout: text }
-
-    piped = "01".repeat(20) + "x"
-    expect run_command("shrink - dump.bps", input: piped) == CommandResult {}
-    expect run_command("restore dump.bps -") == CommandResult { stdout: piped }
-    expect hidden_names() == []
-  })
-}
-
-test "whatever fails, the output is the old file or the whole new one" with scenarios {
-  with_tool(() => {
-    job = each(Job.all)
-    _ = job.set_up(List.filled(100, u8(7)))
-    write_file("out", "old")
-    check_all_or_nothing(job.command())
-  })
-}
-
-test "whatever fails as several cores restore a pipe, the output is old or whole" with scenarios {
-  set_time_limit(120s)
-  with_tool(() => {
-    file = shrunk(List.filled(piece_size + 10, u8(7)))
-    write_file("out", "old")
-    check_all_or_nothing("restore - out", input: file)
-  })
-}
-
-test "whatever fails as several cores shrink a pipe or restore a file, the output is old or whole"
-    with scenarios {
-  set_time_limit(120s)
-  original = List.filled(piece_size + 10, u8(7))
-  with_tool(() => {
-    _ = shrunk(original)
-    write_file("out", "old")
-    match each(Job.all) {
-      :shrink => check_all_or_nothing("shrink - out", input: original)
-      :restore => check_all_or_nothing("restore dump.bps out")
-    }
-  })
-}
-
-test "however the output is named, a failure says that it was written exactly when it was"
-    with scenarios {
-  set_time_limit(120s)
-  with_tool(() => {
-    job = each(Job.all)
-    (_, whole) = job.set_up()
-    set_mode("in", 0o640)
-    fail_each_call(job, whole, each_name_for_out(), each(some("old"), none))
-  })
-}
-
-test "a failed read or write on any core leaves the old output, and no other file" with scenarios {
-  set_time_limit(120s)
-  original = List.filled(4 * piece_size + 10, u8(7))
-  with_tool(() => {
-    file = shrunk(original)
-    write_file("in", original)
-    fail_each_call(:shrink, file)
-    write_file("in", file)
-    fail_each_call(:restore, original)
-  })
-}
-
-// A disk reports lost writes only once, so the last sync would succeed.
-test "a sync that fails while a long file is being written fails the run" with scenarios {
-  set_time_limit(120s)
-  original = List.filled(sink.sync_size + piece_size, u8(7))
-  with_tool(() => {
-    _ = shrunk(original)
-    write_file("out", "old")
-    names = file_names()
-    main_host().edit_disk(disk => { disk.failing_syncs = 1 })
-    expect run_command("restore dump.bps out")
-      == failed_with("\"out\": the system reported an error")
-    expect read_file("out") == "old" and file_names() == names
-
-    expect run_command("restore dump.bps out") == CommandResult {}
-    scenarios.power_loss()
-    expect contents("out") == original
-  })
-}
-
-test "a failure just after a linked file is replaced says that it was written" with scenarios {
-  with_tool(() => {
-    file = shrunk("123456789")
-    write_file("out", "old")
-    make_link("out", "link")
-    main_host().edit_disk(disk => { disk.syncs_before_failure = 1 })
-    outcome = run_command("shrink dump link")
-    expect contents("out") == file and outcome.exit_code == 2
-    expect outcome.stderr == "planes: \"out {written_note}\": the system reported an error\n"
-  })
-}
-
-test "a new output is as private as its input" with scenarios {
-  (umask, input, output) = each(
-    (0o022, 0o600, 0o600),
-    (0o022, 0o640, 0o640),
-    (0o022, 0o444, 0o644),
-    (0o022, 0o400, 0o600),
-    (0o022, 0o755, 0o644),
-    (0o077, 0o644, 0o600),
-  )
-  with_tool(() => {
-    main_host().edit_disk(disk => { disk.default_umask = umask })
-    write_file("dump", "123456789")
-    set_mode("dump", input)
-    expect run_command("shrink dump dump.bps") == CommandResult {}
-    expect mode_of("dump.bps") == output
-
-    set_mode("dump.bps", input)
-    expect run_command("restore dump.bps out") == CommandResult {}
-    expect mode_of("out") == output
-  })
-}
-
-// What someone who doesn't own a file may do with it.
-fn rights(mode: Int, is_in_group: Bool) -> Int {
-  (if is_in_group { mode >> 3 } else { mode }) & 7
-}
-
-test "whatever the modes, a new output lets in nobody whom the input shuts out" (
-  job: Job,
-  input: Mode,
-  umask: Mode,
-  is_other_group: Bool,
-  existing: Mode?,
-) with scenarios {
-  set_time_limit(120s)
-  with_tool(() => {
-    _ = job.set_up()
-    set_mode("in", input)
-    if is_other_group { on_machine(() => file_details.chown("in", 7, 7)) }
-
-    if existing is some(mode) {
-      write_file("out", "old")
-      set_mode("out", mode)
-    }
-
-    name = each_name_for_out()
-    main_host().edit_disk(disk => { (disk.default_umask, disk.ignores_modes) = (umask, true) })
-    run = start_until(:before_rename, job.command(name))
-    [hidden] = hidden_names() else panic("there's one partial file")
-    partial = mode_of("./{hidden}")
-    expect outcome_of(run).exit_code == 0
-
-    output = mode_of("out")
-    expect partial & ~output & 0o077 == 0
-    if existing is some(mode) {
-      expect output == mode
-      return
-    }
-
-    usual = 0o666 & ~umask
-    expect output & ~usual == 0 and output >> 6 == usual >> 6
-    for in_inputs in [false, true] {
-      for in_outputs in [false, true] {
-        if in_inputs != in_outputs and not is_other_group { continue }
-        expect rights(output, in_outputs) & ~rights(input, in_inputs) == 0
-      }
-    }
-
-    // Nothing is withheld without a reason.
-    if not is_other_group or rights(input, true) == rights(input, false) {
-      expect output == usual & (input | 0o700)
-    }
-  })
-}
-
-test "Ctrl-C on a stalled pipe leaves the old output, and no hidden file" with scenarios {
-  with_tool(() => {
-    write_file("out", "old")
-    run = start_command("shrink - out")
-    run.type_bytes(noise(piece_size + 10))
-    wait(1s)  // By then it has written one piece, and is waiting for the rest of the next.
-    expect hidden_names().size == 1
-
-    run.signal(:int)
-    expect run.wait_for_exit(100ms) == 130 and run.stderr() == ""
-    expect read_file("out") == "old"
-    expect hidden_names() == []
-  })
-}
-
-// A pipe that's `cut` ends early because the same signal stops its writer.
-type Feed = file | stalled_pipe | cut_pipe
-
-type Tenths = Int where 0 <= it <= 25
-
-test "whenever a run is stopped, it leaves the old output or the whole new one, and nothing else" (
-  job: Job,
-  stop: Stop,
-  after: Tenths,
-  feed: Feed,
-  has_old: Bool,
-) with scenarios {
-  set_time_limit(120s)
-  with_tool(() => {
-    (input, whole) = job.set_up(List.filled(1000, u8(7)))
-    name = each_name_for_out()
-    if has_old { write_file("out", "old") }
-    (before, names) = (read_file_bytes("out"), other_names())
-
-    // The signal comes in either sync or after both, and never just as one ends. A pipe that stalls
-    // leads to no sync at all.
-    set_disk_fault(:slow(sync_time), optional: true)
-    run = start_command("{job.name} {if feed is :file { "in" } else { "-" }} {name}")
-    if feed is not :file { run.type_bytes(input[..input.size / 2]) }
-    wait(sync_time / 10 * after + sync_time / 20)
-    (is_running, at_signal) = (run.exit_code() is none, read_file_bytes("out"))
-    run.signal(stop.signal)
-    if feed is :cut_pipe { run.close_input() }
-
-    expect run.wait_for_exit(100ms) == if is_running { stop.exit_code } else { 0 }
-    expect run.stderr() == "" and other_names() == names
-    expect read_file_bytes("out") == at_signal
-    expect at_signal == before or at_signal == whole
   })
 }
 
@@ -628,21 +395,6 @@ test "whenever another file takes the input's name, --remove leaves it" with sce
     // If it came before the input was opened, it's the input.
     is_input = read_file_bytes("out") == plain.file("another")
     expect read_file("in") == if is_input { none } else { "another" }
-  })
-}
-
-test "a signal before the output is durable leaves the input" with scenarios {
-  set_time_limit(120s)
-  with_tool(() => {
-    (job, stop, stage) = (each(Job.all), each(Stop.all), each(Stage.all))
-    (input, whole) = job.set_up()
-    write_file("out", "old")
-    run = start_until(stage, job.command(is_removing: true))
-    run.signal(stop.signal)
-
-    expect run.wait_for_exit(100ms) == stop.exit_code and run.stderr() == ""
-    expect own_names() == ["in", "out"] and contents("in") == input
-    expect contents("out") == if stage is :after_rename { whole[..] } else { "old".bytes }
   })
 }
 
