@@ -7,6 +7,7 @@ import sockets { Signals }
 import system
 import ./archive
 import ./chart
+import ./destination
 import ./layout { Layout }
 import ./removal { Removal }
 import ./sink
@@ -68,8 +69,14 @@ fn run(command: Command) {
 
   claim if succeeds and asks_for_removal(command) { Removal.finish returned _ }
 
-  // Besides that, sink removes its drafts, and the check makes a dry run.
-  claim never uses Fs.remove except [sink.fill, sink.plain_file_at, Removal.check, Removal.finish]
+  // Besides that, a run removes its drafts, as does a save that's only tried for its message, and
+  // the check makes a dry run.
+  claim never uses Fs.remove except [
+    sink.fill,
+    destination.plain_file_at,
+    Removal.check,
+    Removal.finish,
+  ]
 
   match command {
     :shrink(input, output, options) => {

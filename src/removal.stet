@@ -5,7 +5,7 @@ import file_details
 import io
 import system { Disk, OpenFile }
 import unix { FileControl, FileInfo, Metadata }
-import ./sink
+import ./destination
 
 pub type Failure =
   | input_not_plain
@@ -19,7 +19,7 @@ Failure is Shown {
       :input_not_plain => "--remove needs an INPUT that names a plain file itself"
       :output_not_plain => "--remove needs an OUTPUT that's a plain file"
       :before_written(cause) => "--remove failed, so nothing was written: {cause}"
-      :once_written(output, cause) => "{output} ({sink.written_note}): --remove failed: {cause}"
+      :once_written(output, cause) => "{destination.as_written(output)}: --remove failed: {cause}"
     }
   }
 }
@@ -42,10 +42,9 @@ pub fn prepare(from: Path?, to: Path?) -> Removal {
   }
 
   // Nothing shows that a pipe or a device has kept what it was given.
-  output = to else fail Failure.output_not_plain
-  if sink.plain_file_at(output) is none { fail Failure.output_not_plain }
+  :plain_file(target) = destination.of(to) else fail Failure.output_not_plain
 
-  planned = Removal { input, at_start: file_details.metadata_of(file), file, output }
+  planned = Removal { input, at_start: file_details.metadata_of(file), file, output: target.named }
   planned.check()
   planned
 }

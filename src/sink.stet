@@ -6,7 +6,6 @@
 // every plain file is written here, and it only gets pipes, devices and descriptors.
 
 import cores
-import file_details
 import io
 import queue
 import sockets
@@ -14,6 +13,7 @@ import system { Disk, FileId, OpenFile }
 import tasks
 import unix { FileInfo }
 import ./access { Access }
+import ./destination { PlainFile }
 import ./permissions { Permissions }
 import ./removal { Removal }
 import ./turns { Stopped }
@@ -65,24 +65,36 @@ pub fn fill<E: Copy>(
   work: concurrent fn(Sink) fails E | io.Error,
 ) {
   count = turns.core_count(is_small)
-  some(named) = path else return cores.each(count, _ => work(:printed))
-  if named.display() == "/dev/null" { return cores.each(count, _ => work(:discarded)) }
-
-  some(file) = plain_file_at(named) else {
-    with Opening = turns.order() {
-      cores.each(count + 1, core => {
-        if core == 0 { return forward_to(named) }
-        turns.wait_for_earlier(Opening, 1)
-        work(:forwarded)
-      })
-    }
-
-    return
+  match destination.of(path) {
+    :printed => cores.each(count, _ => work(:printed))
+    :discarded => cores.each(count, _ => work(:discarded))
+    :in_place(named) => fill_in_place(named, count, work)
+    :plain_file(output) => fill_file(output, input, planned, is_small, work)
   }
+}
+
+fn fill_in_place<E: Copy>(path: Path, count: Int, work: concurrent fn(Sink) fails E | io.Error) {
+  with Opening = turns.order() {
+    cores.each(count + 1, core => {
+      if core == 0 { return forward_to(path) }
+      turns.wait_for_earlier(Opening, 1)
+      work(:forwarded)
+    })
+  }
+}
+
+fn fill_file<E: Copy>(
+  output: PlainFile,
+  input: Access?,
+  planned: Removal?,
+  is_small: Bool,
+  work: concurrent fn(Sink) fails E | io.Error,
+) {
+  (count, file) = (turns.core_count(is_small), output.path)
 
   // Signals are only caught while there's a draft to remove. Otherwise they end the run at once.
   (published, received) = sockets.until_signal([:int, :term, :hup], cleanup_time, () => {
-    draft = open_draft(file, input) catch error { refuse(named, error) }
+    draft = open_draft(file, input) catch error { destination.refuse(output.named, error) }
     id = draft.file.id()
     {
       cores.each(count + Int(not is_small), core => {
@@ -133,24 +145,6 @@ pub fn Sink.end(self) {
   queue.close(helper)
 }
 
-// Follows any links to the plain file that's to be replaced or made. Returns none for any other
-// output, which `io.save_or_print` writes in place or refuses.
-pub fn plain_file_at(path: Path) -> Path? {
-  // A link to a standard stream is one that this doesn't follow.
-  file = file_details.resolve_link(path) catch error {
-    if error.reason is not :denied or io.stat(path) is none { refuse(path, error) }
-    return none
-  }
-
-  // Nothing is made in /dev itself, even under a name that's free.
-  text = file.display()
-  if text.starts_with("/dev/") and not text.contains("/shm/") and not text.contains("/../") {
-    return none
-  }
-
-  if io.stat_no_follow(file) is some(old_file) and old_file.kind is not :file { none } else { file }
-}
-
 fn open_draft(file: Path, input: Access?) -> Draft {
   name = file.name() else fail io.error(file, :invalid)
   if file.display().ends_with("/") { fail io.error(file, :invalid) }
@@ -184,12 +178,6 @@ fn new_draft(folder: OpenFile, file: Path, name: system.FileName, mode: Int?) ->
     :ok(draft) => draft
     :failed(reason) => fail io.error(file, reason)
   }
-}
-
-// Fails with the library's fuller reason why the path can't be saved, or else with `error`.
-fn refuse(path: Path, error: io.Error) -> never {
-  io.save_with(path, _ => fail error)
-  fail error
 }
 
 // This runs on the core that hears signals, and never blocks it. So the draft goes at once, even if
@@ -234,7 +222,7 @@ fn Draft.publish(self, planned: Removal?) {
       fail match FileInfo.stat(:in_parent(@folder.id(), @path), false) {
         :ok(found) if found.is_same_file(written) => once_written(error)
         :ok(_) | :failed(:missing) => error
-        :failed(_) => noting(error, "it may have been replaced")
+        :failed(_) => io.Error { ..error, path: "{error.path} (it may have been replaced)" }
       }
     }
   }
@@ -256,13 +244,8 @@ fn Draft.sync_folder(self) {
   }
 }
 
-pub const written_note = "written, but a power loss could undo that"
-
-// The old file is gone by then, so the failure mustn't look like one that changed nothing.
-fn once_written(error: io.Error) -> io.Error { noting(error, written_note) }
-
-fn noting(error: io.Error, note: Str) -> io.Error {
-  io.Error { ..error, path: "{error.path} ({note})" }
+fn once_written(error: io.Error) -> io.Error {
+  io.Error { ..error, path: destination.as_written(error.path) }
 }
 
 fn forward_to(path: Path) {
