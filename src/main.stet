@@ -8,6 +8,7 @@ import system
 import ./archive
 import ./chart
 import ./destination
+import ./draft
 import ./layout { Layout }
 import ./removal { Removal }
 import ./sink
@@ -107,11 +108,11 @@ fn main() -> u8 {
       removal.Failure(problem) => io.report(2, "planes: {system.unquoted_line(problem.text())}")
       io.Error(error) => io.report(2, "planes: {error}")
       turns.Stopped(_) => io.report(2, "planes: the work was interrupted")
-      sink.PermissionsChanged(changed) => io.report(
+      draft.PermissionsChanged(changed) => io.report(
         2,
         "planes: {changed.output}: its permissions, owner or group changed during the run",
       )
-      sink.Signaled(stop) => {
+      draft.Signaled(stop) => {
         Signals.exit_with_signal(stop.signal)
         stop.signal.exit_code()
       }

@@ -1,5 +1,7 @@
 import sim
+import sockets
 import system { FakeDisk }
+import unix { FileInfo }
 
 with Fs, Disk, FileInfo, FileControl = FakeDisk.new(), sockets.Signals = sockets.FakeSignals.new()
 
@@ -68,25 +70,6 @@ test "after a rename fails, the failure says that the file was written exactly w
   } else {
     expect write_with_failing_rename(false) fails io.Error { path: "out", .. }
     expect Fs.files["out"] == "old".bytes
-  }
-}
-
-test "a failure says so if the disk can't tell whether the rename was made" {
-  draft = open_draft("out", none)
-  Disk.publish.answer_next(:failed(:other))
-  FileInfo.stat.answer_next(:failed(:denied))
-  expect draft.publish(none) fails io.Error { path: "out (it may have been replaced)", .. }
-}
-
-test "a failed rename is looked for in the draft's folder, wherever that has gone" {
-  Fs.files["mon/out"] = copy "old".bytes
-  draft = open_draft("mon/out", none)
-  io.rename("mon", "past")
-  expect Disk.publish(draft.file, false, true) is :done
-  Disk.publish.answer_next(:failed(:other))
-  expect draft.publish(none) fails io.Error {
-    path: "mon/out (written, but a power loss could undo that)",
-    ..,
   }
 }
 

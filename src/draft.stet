@@ -1,0 +1,155 @@
+// Replaces a plain file whole and durably, or not at all. The new bytes go to a *draft*, which is a
+// hidden file beside it that takes its name once it's complete. A failure or a signal removes that.
+
+import io
+import sockets
+import system { Disk, FileId, OpenFile }
+import tasks
+import unix { FileInfo }
+import ./access { Access }
+import ./destination { PlainFile }
+import ./permissions { Permissions }
+import ./removal { Removal }
+import ./turns { Stopped }
+
+// After a signal, the program is killed if it hasn't ended in this time.
+const cleanup_time = 5s
+
+// A signal stopped the run, and the draft is gone.
+pub data Signaled { signal: unix.SignalKind }
+
+// Replacing the output would have undone that change.
+pub data PermissionsChanged { output: Path }
+
+// `file` is to take the last name of `path` in `folder`. By then the path may lead elsewhere, so
+// each step goes through `folder`. `inherited` is what the old output had while the draft was made,
+// and is none if there wasn't one or it was changing.
+type Draft { file: OpenFile, folder: OpenFile, path: Path, inherited: Permissions? }
+
+// Passes a new draft to `write`, and then makes it the output. A new output is as private as
+// `input`. If the input's removal is `planned`, the output is only replaced if that can go ahead.
+pub fn save<E: Copy>(
+  output: PlainFile,
+  input: Access?,
+  planned: Removal?,
+  write: fn(FileId) fails E | io.Error,
+) {
+  // Signals are only caught while there's a draft to remove. Otherwise they end the run at once.
+  (published, received) = sockets.until_signal([:int, :term, :hup], cleanup_time, () => {
+    draft = open(output.path, input) catch error { destination.refuse(output.named, error) }
+    {
+      write(draft.file.id())
+      draft.publish(planned)
+    } catch failure {
+      draft.abandon()
+
+      // After a signal, a failure is only its effect, such as an input that was cut short.
+      if not tasks.is_canceled() { fail failure }
+      return none
+    }
+
+    some(draft)
+  })
+
+  if received is some(signal) { fail Signaled { signal } }
+  some(draft) = take published else fail Stopped {}
+  draft.sync_folder() catch error { fail once_written(error) }
+}
+
+fn open(file: Path, input: Access?) -> Draft {
+  name = file.name() else fail io.error(file, :invalid)
+  if file.display().ends_with("/") { fail io.error(file, :invalid) }
+
+  folder = match Disk.open_to_change(:path(file)) {
+    :ok(folder) => folder
+    :failed(reason) => fail io.error(file, reason)
+  }
+
+  // This only counts for a new file, since a draft inherits an old one's permissions.
+  var mode = input.map(allowed => allowed.new_mode(none))
+  if input is some(allowed) and mode != allowed.new_mode(allowed.group) {
+    // The disk chooses a new file's group, so an empty draft is made to find out.
+    trial = new_draft(folder, file, name, mode)
+    details = FileInfo.stat_of(trial)
+    _ = Disk.unlink(trial)
+    match details {
+      :ok(found) => mode = allowed.new_mode(found.group)
+      :failed(reason) => fail io.error(file, reason)
+    }
+  }
+
+  before = permissions.in_folder(folder, file)
+  draft = new_draft(folder, file, name, mode)
+  inherited = if permissions.in_folder(folder, file) == before { before } else { none }
+  Draft { file: draft, folder, path: file, inherited }
+}
+
+fn new_draft(folder: OpenFile, file: Path, name: system.FileName, mode: Int?) -> OpenFile {
+  match Disk.draft(folder, name.bytes, :writable, mode) {
+    :ok(draft) => draft
+    :failed(reason) => fail io.error(file, reason)
+  }
+}
+
+pub fn sync(draft: FileId, is_whole: Bool, path: Path) {
+  match Disk.sync_yielding(draft, is_whole) {
+    :done => {}
+    :failed(reason) => fail io.error(path, reason)
+    else => fail io.error(path, :canceled)
+  }
+}
+
+pub fn discard(draft: FileId) { _ = as_cleanup(() => Disk.unlink(draft)) }
+
+fn Draft.abandon(self) {
+  discard(@file.id())
+
+  // If it were only dropped after a failed sync, the runtime would print a warning of its own.
+  _ = Disk.close(@file.id())
+}
+
+fn Draft.publish(self, planned: Removal?) {
+  claim before Disk.publish { last Draft.keeps_permissions returned true }
+
+  sync(@file.id(), true, @path)
+  written = match FileInfo.stat_of(@file) {
+    :ok(found) => found
+    :failed(reason) => fail io.error(@path, reason)
+  }
+
+  if planned is some(ready) { ready.check() }
+  if not @keeps_permissions() { fail PermissionsChanged { output: @path } }
+  match Disk.publish(@file, false, false) {
+    :done => {}
+    :failed(reason) if reason is not :other => fail io.error(@path, reason)
+    else => {
+      // The rename may have been made all the same.
+      error = io.error(@path, :other)
+      fail match FileInfo.stat(:in_parent(@folder.id(), @path), false) {
+        :ok(found) if found.is_same_file(written) => once_written(error)
+        :ok(_) | :failed(:missing) => error
+        :failed(_) => io.Error { ..error, path: "{error.path} (it may have been replaced)" }
+      }
+    }
+  }
+}
+
+// A draft can't always inherit an owner or a set-ID bit. So the output may have what it had, or
+// what another run like this one has given it.
+fn Draft.keeps_permissions(self) -> Bool {
+  now = permissions.in_folder(@folder, @path) else return true
+  now == @inherited or now == permissions.of(@file, @path)
+}
+
+// Makes the new name durable, unless that can't be asked of this disk or of an unreadable folder.
+fn Draft.sync_folder(self) {
+  sync(@folder.id(), true, @path) catch error {
+    // This is for the same warning as a draft's.
+    _ = Disk.close(@folder)
+    if error.reason is not :invalid | :unsupported { fail error }
+  }
+}
+
+fn once_written(error: io.Error) -> io.Error {
+  io.Error { ..error, path: destination.as_written(error.path) }
+}
