@@ -66,22 +66,29 @@ fn open(file: Path, input: Access?) -> Draft {
   }
 
   // This only counts for a new file, since a draft inherits an old one's permissions.
-  var mode = input.map(allowed => allowed.new_mode(none))
-  if input is some(allowed) and mode != allowed.new_mode(allowed.group) {
-    // The disk chooses a new file's group, so an empty draft is made to find out.
-    trial = new_draft(folder, file, name, mode)
-    details = FileInfo.stat_of(trial)
-    _ = Disk.unlink(trial)
-    match details {
-      :ok(found) => mode = allowed.new_mode(found.group)
-      :failed(reason) => fail io.error(file, reason)
-    }
-  }
+  mode = input.map(allowed => choose_mode(allowed, folder, file, name))
 
+  // The disk copies those at some moment between these two looks. If the looks differ, there's no
+  // telling which the draft got.
   before = permissions.in_folder(folder, file)
   draft = new_draft(folder, file, name, mode)
   inherited = if permissions.in_folder(folder, file) == before { before } else { none }
   Draft { file: draft, folder, path: file, inherited }
+}
+
+// The mode for a new output. It may depend on that file's group, which the disk chooses. In that
+// case an empty draft is made to find out, with a mode that's safe in any group.
+fn choose_mode(input: Access, folder: OpenFile, file: Path, name: system.FileName) -> Int {
+  in_any_group = input.new_mode(none)
+  if in_any_group == input.new_mode(input.group) { return in_any_group }
+
+  trial = new_draft(folder, file, name, in_any_group)
+  details = FileInfo.stat_of(trial)
+  _ = Disk.unlink(trial)
+  match details {
+    :ok(found) => input.new_mode(found.group)
+    :failed(reason) => fail io.error(file, reason)
+  }
 }
 
 fn new_draft(folder: OpenFile, file: Path, name: system.FileName, mode: Int?) -> OpenFile {
