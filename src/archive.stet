@@ -12,8 +12,7 @@ import ./block { Block, Damage, Header, Room, Shrinker, Version, block_size, hea
 import ./checksum { Shift }
 import ./layout { Layout }
 import ./positions { overrun }
-import ./removal { Removal }
-import ./sink { Sink }
+import ./sink { Output, Sink }
 import ./source { Source }
 import ./turns
 import ./usage { Usage }
@@ -56,13 +55,13 @@ locked port NextOutput = turns.Baton<Boundary>
 
 const over_block = Shift.over(block_size)
 
-pub fn shrink(input: Source, output: Path?, fields: Layout?, planned: Removal?) {
+pub fn shrink(input: Source, output: Output, fields: Layout?) {
   is_small = input.size is some(size) and size < 4 * piece_size
   with NextOriginal = turns.baton<Size>(0),
       NextOutput = turns.baton(Boundary {}),
       Finished = turns.order(),
       sink.Helper = sink.new_helper() {
-    sink.fill(output, input.access(), planned, is_small, out => shrink_pieces(input, out, fields))
+    sink.fill(output, is_small, out => shrink_pieces(input, out, fields))
   }
 }
 
@@ -210,17 +209,11 @@ fn Piece.is_last(self) -> Bool {
   @problem is not none or @headers.any(header => header.is_last())
 }
 
-pub fn restore(input: Source, output: Path?, planned: Removal?) {
+pub fn restore(input: Source, output: Output) {
   with NextShrunk = turns.baton(Ahead {}),
       Finished = turns.order(),
       sink.Helper = sink.new_helper() {
-    sink.fill(
-      output,
-      input.access(),
-      planned,
-      is_one_block(input),
-      out => restore_pieces(input, out),
-    )
+    sink.fill(output, is_one_block(input), out => restore_pieces(input, out))
   }
 }
 

@@ -11,7 +11,7 @@ import ./destination
 import ./draft
 import ./layout { Layout }
 import ./removal { Removal }
-import ./sink
+import ./sink { Output }
 import ./source { Source }
 import ./turns
 
@@ -50,8 +50,18 @@ fn open_input(input: cli.FileOrDash, output: Path?) -> Source {
   opened
 }
 
-fn plan_removal(is_asked: Bool, input: cli.FileOrDash, output: cli.FileOrDash) -> Removal? {
-  if is_asked { removal.prepare(input.path(), output.path()) } else { none }
+type Job = shrink(fields: Layout?) | restore
+
+fn convert(job: Job, from: cli.FileOrDash, to: cli.FileOrDash, is_removing: Bool) {
+  planned = if is_removing { some(removal.prepare(from.path(), to.path())) } else { none }
+  input = open_input(from, to.path())
+  output = Output { path: to.path(), input_access: input.access(), removal: planned }
+  match job {
+    :shrink(fields) => archive.shrink(input, output, fields)
+    :restore => archive.restore(input, output)
+  }
+
+  if output.removal is some(ready) { ready.finish() }
 }
 
 spec fn asks_for_removal(command: Command) -> Bool {
@@ -80,21 +90,9 @@ fn run(command: Command) {
   ]
 
   match command {
-    :shrink(input, output, options) => {
-      planned = plan_removal(options.remove, input, output)
-      archive.shrink(
-        open_input(input, output.path()),
-        output.path(),
-        options.fields.last(),
-        planned,
-      )
-      if planned is some(ready) { ready.finish() }
-    }
-    :restore(input, output, options) => {
-      planned = plan_removal(options.remove, input, output)
-      archive.restore(open_input(input, output.path()), output.path(), planned)
-      if planned is some(ready) { ready.finish() }
-    }
+    :shrink(input, output, options) =>
+      convert(:shrink(options.fields.last()), input, output, options.remove)
+    :restore(input, output, options) => convert(:restore, input, output, options.remove)
     :chart(input) => io.write_stdout(chart.draw(archive.measure(open_input(input, none))))
   }
 }

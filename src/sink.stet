@@ -11,13 +11,17 @@ import queue
 import system { Disk, FileId }
 import tasks
 import ./access { Access }
-import ./destination { PlainFile }
+import ./destination
 import ./draft
 import ./removal { Removal }
 import ./turns { Stopped }
 
 // The disk is set to work each time that this much has been written.
 pub const sync_size = 8 << 20
+
+// What a command writes. It's printed if there's no `path`. A new file is as private as the input,
+// and if the input is to be removed, an old file is only replaced if that can go ahead.
+pub data Output { path: Path?, input_access: Access? = none, removal: Removal? = none }
 
 // A `draft` is the hidden file that `draft.save` makes. What's `forwarded` goes to
 // `io.save_or_print`, on a core of its own.
@@ -39,21 +43,16 @@ fn helper(take request: queue.Request<Message>) -> queue.Response<Message> {
 }
 
 // Calls `work` on every core, or on one if the job `is_small`. If they all succeed, what they wrote
-// becomes the file, or has been printed if there's no path. A new file is as private as `input`.
-// If the input's removal is `planned`, the file is only replaced if that can go ahead.
-pub fn fill<E: Copy>(
-  path: Path?,
-  input: Access?,
-  planned: Removal?,
-  is_small: Bool,
-  work: concurrent fn(Sink) fails E | io.Error,
-) {
+// becomes the output.
+pub fn fill<E: Copy>(output: Output, is_small: Bool, work: concurrent fn(Sink) fails E | io.Error) {
   count = turns.core_count(is_small)
-  match destination.of(path) {
+  match destination.of(output.path) {
     :printed => cores.each(count, _ => work(:printed))
     :discarded => cores.each(count, _ => work(:discarded))
     :in_place(named) => fill_in_place(named, count, work)
-    :plain_file(output) => fill_file(output, input, planned, is_small, work)
+    :plain_file(target) => draft.save(target, output.input_access, output.removal, file => {
+      fill_draft(file, target.path, is_small, work)
+    })
   }
 }
 
@@ -67,18 +66,15 @@ fn fill_in_place<E: Copy>(path: Path, count: Int, work: concurrent fn(Sink) fail
   }
 }
 
-fn fill_file<E: Copy>(
-  output: PlainFile,
-  input: Access?,
-  planned: Removal?,
+// Unless the job is small, one more core syncs the draft as it grows.
+fn fill_draft<E: Copy>(
+  file: FileId,
+  path: Path,
   is_small: Bool,
   work: concurrent fn(Sink) fails E | io.Error,
 ) {
-  (count, path) = (turns.core_count(is_small), output.path)
-  draft.save(output, input, planned, file => {
-    cores.each(count + Int(not is_small), core => {
-      if core == 0 and not is_small { keep_syncing(file, path) } else { work(:draft(file, path)) }
-    })
+  cores.each(turns.core_count(is_small) + Int(not is_small), core => {
+    if core == 0 and not is_small { keep_syncing(file, path) } else { work(:draft(file, path)) }
   })
 }
 

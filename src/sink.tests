@@ -14,7 +14,7 @@ locked port Written = turns.Order
 
 fn write_chunks() {
   with NextChunk = turns.baton<Size>(0), Written = turns.order(), Helper = new_helper() {
-    fill("out", none, none, false, out => {
+    fill(Output { path: "out" }, false, out => {
       while turns.take_baton(NextChunk) is some(chunk) {
         if chunk + 1 == chunks { NextChunk.retire() } else { NextChunk.give_back(chunk + 1) }
         if out.is_ordered() { turns.wait_for_earlier(Written, chunk) }
@@ -49,7 +49,7 @@ test "whatever fails while a file is synced as it grows, it's the old one or the
 // A network disk can make a rename and still report that it failed.
 fn write_with_failing_rename(is_renamed: Bool) {
   with Helper = new_helper() {
-    fill("out", none, none, true, out => {
+    fill(Output { path: "out" }, true, out => {
       out.write(0, "new")
       if is_renamed and out is :draft(file, _) { expect Disk.publish(file, false, true) is :done }
       Disk.publish.answer_next(each(:failed(:other), :timed_out))
