@@ -3,10 +3,10 @@
 
 import io
 import sockets
-import system { Disk, FileId, OpenFile }
+import system { At, Disk, FileId, OpenFile }
 import tasks
 import unix { FileInfo }
-import ./access { Access }
+import ./input_access { Access }
 import ./destination { PlainFile }
 import ./permissions { Permissions }
 import ./removal { Removal }
@@ -70,9 +70,9 @@ fn open(file: Path, input: Access?) -> Draft {
 
   // The disk copies those at some moment between these two looks. If the looks differ, there's no
   // telling which the draft got.
-  before = permissions.in_folder(folder, file)
+  before = output_permissions(folder, file)
   draft = new_draft(folder, file, name, mode)
-  inherited = if permissions.in_folder(folder, file) == before { before } else { none }
+  inherited = if output_permissions(folder, file) == before { before } else { none }
   Draft { file: draft, folder, path: file, inherited }
 }
 
@@ -144,8 +144,27 @@ fn Draft.publish(self, planned: Removal?) {
 // A draft can't always inherit an owner or a set-ID bit. So the output may have what it had, or
 // what another run like this one has given it.
 fn Draft.keeps_permissions(self) -> Bool {
-  now = permissions.in_folder(@folder, @path) else return true
-  now == @inherited or now == permissions.of(@file, @path)
+  now = output_permissions(@folder, @path) else return true
+  now == @inherited or now == permissions_of(@file, @path)
+}
+
+// Those of the file that has the path's last name in `folder`, or none if that name is free.
+fn output_permissions(folder: OpenFile, path: Path) -> Permissions? {
+  at = At.in_parent(folder.id(), path)
+  var opened = Disk.open(at, :read, :default)
+
+  // An output may be one that this user can only write.
+  if opened is :failed(:denied) { opened = Disk.open(at, :write, :default) }
+  match opened {
+    :ok(file) => permissions_of(file, path)
+    :failed(:missing) => none
+    :failed(reason) => fail io.error(path, reason)
+  }
+}
+
+// `path` is only for a failure's message.
+fn permissions_of(file: OpenFile, path: Path) -> Permissions {
+  permissions.of(file) catch reason { fail io.error(path, reason) }
 }
 
 // Makes the new name durable, unless that can't be asked of this disk or of an unreadable folder.

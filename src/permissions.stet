@@ -1,17 +1,19 @@
-// Reads all that says who may use a file, so that a run can tell if that has changed.
+// Reads all that says who may use a file. input_access.stet reads the input's, to choose a mode for
+// a new output, and draft.stet reads the output's, to tell if they've changed.
 
-import io
-import system { At, Disk, OpenFile }
+import system { OpenFile }
 import unix { FileInfo }
 
-pub data Permissions { mode: Int, user: Int, group: Int, access_list: List<u8>? }
+pub type Mode = Int where 0 <= it <= 0o7777
 
-// `path` is only for a failure's message.
-pub fn of(file: OpenFile, path: Path) -> Permissions {
+pub data Permissions { mode: Mode, user: Int, group: Int, access_list: List<u8>? }
+
+// Fails with the system's reason, for the caller to say which file that's about.
+pub fn of(file: OpenFile) -> Permissions {
   access_list = match FileInfo.get_attribute(file, "system.posix_acl_access") {
     :ok(list) => some(list)
     :failed(:missing | :unsupported) => none
-    :failed(reason) => fail io.error(path, reason)
+    :failed(reason) => fail reason
   }
 
   match FileInfo.stat_of(file) {
@@ -21,20 +23,6 @@ pub fn of(file: OpenFile, path: Path) -> Permissions {
       group: found.group,
       access_list,
     }
-    :failed(reason) => fail io.error(path, reason)
-  }
-}
-
-// Those of the file that has the path's last name in `folder`, or none if that name is free.
-pub fn in_folder(folder: OpenFile, path: Path) -> Permissions? {
-  at = At.in_parent(folder.id(), path)
-  var opened = Disk.open(at, :read, :default)
-
-  // An output may be one that this user can only write.
-  if opened is :failed(:denied) { opened = Disk.open(at, :write, :default) }
-  match opened {
-    :ok(file) => of(file, path)
-    :failed(:missing) => none
-    :failed(reason) => fail io.error(path, reason)
+    :failed(reason) => fail reason
   }
 }

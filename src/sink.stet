@@ -10,7 +10,7 @@ import io
 import queue
 import system { Disk, FileId }
 import tasks
-import ./access { Access }
+import ./input_access { Access }
 import ./destination
 import ./draft
 import ./removal { Removal }

@@ -3,7 +3,7 @@
 import file_trees
 import io
 import system { Disk, Stdin }
-import ./access { Access }
+import ./input_access { Access }
 import ./descriptors
 
 // `file` is none for standard input, unless that's redirected from a file. `size` is what a regular
@@ -64,10 +64,10 @@ pub fn Source.is_stored_at(self, path: Path) -> Bool {
 // Who may use the input, if it's a plain file.
 pub fn Source.access(self) -> Access? {
   if (try @stat()).kind is not :file { return none }
-  if @is_named and @file is some(file) { return access.of(file) }
+  if @is_named and @file is some(file) { return input_access.of(file) }
 
   // The limits only let a file's access list be read if it was opened by a name.
-  access.of(io.open("/dev/stdin")) catch _ { access.unknown }
+  input_access.of(io.open("/dev/stdin")) catch _ { input_access.unknown }
 }
 
 // Standard input may be a plain file even without `file`, if it's partly read or open for writing.

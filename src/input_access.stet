@@ -1,28 +1,22 @@
-// Chooses the permissions of a new output, so that it lets in nobody whom the input shuts out.
+// Finds who may use the input, and chooses a mode for a new output that lets in nobody else.
 
-import file_details
 import io
+import ./permissions { Mode }
 
-// Who may use a plain file.
+// Who may use an input that's a plain file.
 pub data Access { mode: Mode, group: Int }
-
-type Mode = Int where 0 <= it <= 0o7777
 
 // This stands for a file whose mode doesn't tell who's shut out.
 pub const unknown = Access { mode: 0, group: 0 }
 
-pub fn of(file: io.File) -> Access {
-  // An access list can shut out the group, or one user, whatever the mode shows.
-  attributes = file_details.attributes(file) catch error {
-    if error.reason is :denied { return unknown }
-    if error.reason is not :unsupported { fail error }
-    []
+pub fn of(input: io.File) -> Access {
+  found = permissions.of(input.handle) catch reason {
+    if reason is :denied { return unknown }
+    fail input.error(reason)
   }
 
-  if attributes.any(name => name == "system.posix_acl_access".bytes) { return unknown }
-
-  details = file_details.metadata_of(file)
-  Access { mode: details.mode, group: details.group }
+  // An access list can shut out the group, or one user, whatever the mode shows.
+  if found.access_list is none { Access { mode: found.mode, group: found.group } } else { unknown }
 }
 
 // The mode to ask for, which the umask then narrows. `group` is the new file's, if that's known.
