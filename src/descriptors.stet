@@ -8,11 +8,14 @@ import system { Disk }
 import unix
 
 // Linux shows a descriptor as a link, whose mode says whether it's open to read or to write.
-table Stream | path: Str     | usual_right: Int {
-  input      | "/dev/stdin"  | 0o400
-  output     | "/dev/stdout" | 0o200
-  errors     | "/dev/stderr" | 0o200
+table Stream | path: Str     | link: Path  | usual_right: Int {
+  input      | "/dev/stdin"  | "/dev/fd/0" | 0o400
+  output     | "/dev/stdout" | "/dev/fd/1" | 0o200
+  errors     | "/dev/stderr" | "/dev/fd/2" | 0o200
 }
+
+// The major and minor numbers that Linux gives /dev/null, under any name.
+const null_device = (1, 3)
 
 // `file` is what opening the path gave.
 pub fn is_closed_stream(path: Path, file: io.File) -> Bool {
@@ -24,20 +27,14 @@ pub fn is_closed_stream(path: Path, file: io.File) -> Bool {
 }
 
 fn Stream.is_closed(self) -> Bool {
-  path: Path = match self {
-    :input => "/dev/fd/0"
-    :output => "/dev/fd/1"
-    :errors => "/dev/fd/2"
-  }
-
-  link = file_details.metadata(path, false) else return false
+  link = file_details.metadata(@link, false) else return false
   link.mode & @usual_right == 0
-    and file_details.metadata(path, true) is some(file)
+    and file_details.metadata(@link, true) is some(file)
     and is_null(file)
 }
 
 fn is_null(file: unix.Metadata) -> Bool {
-  file.kind is :char_device and (file.major, file.minor) == (1, 3)
+  file.kind is :char_device and (file.major, file.minor) == null_device
 }
 
 // A save would follow any other link.
