@@ -56,7 +56,7 @@ locked port NextOutput = turns.Baton<Boundary>
 const over_block = Shift.over(block_size)
 
 pub fn shrink(input: Source, output: Output, fields: Layout?) {
-  is_small = input.size is some(size) and size < 4 * piece_size
+  is_small = input.is_smaller_than(4 * piece_size)
   with NextOriginal = turns.baton<Size>(0),
       NextOutput = turns.baton(Boundary {}),
       Finished = turns.order(),
@@ -70,11 +70,10 @@ fn shrink_pieces(input: Source, out: Sink, fields: Layout?) {
   var shrinker = Shrinker.new(), headers = List<Header>()
   var original = List.filled(piece_size, u8(0)), shrunk = List.filled(shrunk_piece_size, u8(0))
   while turns.take_baton(NextOriginal) is some(piece) {
-    // A file is read after the turn, so that the cores read it side by side.
     at = piece * piece_size
-    size = input.available(at, piece_size) else input.read(at, edit original)
+    size = input.pass(at, edit original)
     if size < piece_size { NextOriginal.retire() } else { NextOriginal.give_back(piece + 1) }
-    if input.size is not none { _ = input.read(at, edit original) }
+    input.catch_up(at, edit original[..size])
 
     start = if piece == 0 { signature_size } else { 0 }
     shrunk[..start].copy_from(signature(version)[..start])
@@ -219,10 +218,8 @@ pub fn restore(input: Source, output: Output) {
 
 // A shrunk file's size doesn't say how much work it is, but its first header may.
 fn is_one_block(input: Source) -> Bool {
-  if input.size is none { return false }
-
   var bytes = [u8(0); header_size]
-  _ = input.read(signature_size, edit bytes)
+  if input.peek(signature_size, edit bytes) is none { return false }
 
   // The latest version accepts every header that an earlier one does.
   block.decode_header(bytes, 0, :three).is_last() catch _ { true }
@@ -407,7 +404,7 @@ fn read_piece(input: Source, edit bytes: [u8]) -> Piece? {
       }
 
       (start, end) = (size + header_size, size + header_size + header.body_size)
-      found = pass_body(input, offset + start, edit bytes[start..end + header_size])
+      found = input.pass(offset + start, edit bytes[start..end + header_size], header_size)
       if found < header.body_size { fail Refusal.cut_short(offset + size) }
       piece.headers.push(header)
       (size, extra) = (end, found - header.body_size)
@@ -429,15 +426,6 @@ fn read_piece(input: Source, edit bytes: [u8]) -> Piece? {
     })
   }
 
-  if input.size is not none { _ = input.read(offset, edit bytes[..size]) }
+  input.catch_up(offset, edit bytes[..size])
   piece
-}
-
-// Goes past a body and reads the header after it, and returns how many of their bytes there are. In
-// a file the body is left for after the turn, so that the cores read it side by side.
-fn pass_body(input: Source, at: Size, edit body_and_header: [u8]) -> Size {
-  found = input.available(at, body_and_header.size) else return input.read(at, edit body_and_header)
-  body_size = body_and_header.size - header_size
-  _ = input.read(at + body_size, edit body_and_header[body_size..])
-  found
 }

@@ -1,4 +1,8 @@
 // Reads the input straight into its caller's buffer, from any core.
+//
+// The cores take turns to find where their pieces are. A core calls `pass` during its turn and
+// `catch_up` after it. A stream is read by the first, since it has to be read in order. A file is
+// read by the second, so that the cores read it side by side.
 
 import file_trees
 import io
@@ -6,21 +10,35 @@ import system { Disk, Stdin }
 import ./input_access { Access }
 import ./descriptors
 
-// `file` is none for standard input, unless that's redirected from a file. `size` is what a regular
-// file held when it was opened. Any other input has none, and has to be read in order.
-pub type Source { file: io.File?, is_named: Bool, pub readonly size: Size?, draft_lock: io.File? }
+pub type Source { kind: Kind, draft_lock: io.File? }
+
+type Kind =
+  | named(Opened)
+  | redirected(Opened)  // standard input, after `< file`
+  | standard_input      // any other standard input, which is read in order
+
+// `size` is what a regular file held when it was opened. Any other file is a stream.
+type Opened = sized(file: io.File, size: Size) | stream(file: io.File)
 
 // Opens standard input if there's no path.
 pub fn open(path: Path?) -> Source {
   file = if path is some(named) { some(io.open(named)) } else { io.open_stdin() }
   draft_lock = lock_if_draft(path else "/dev/stdin")
-  some(opened) = file else return Source { file: none, is_named: false, size: none, draft_lock }
-  if path is some(named) and descriptors.is_closed_stream(named, opened) {
-    fail opened.error(:closed)
-  }
+  some(opened) = take file else return Source { kind: :standard_input, draft_lock }
+  named = path else return Source { kind: :redirected(Opened.of(opened)), draft_lock }
+  if descriptors.is_closed_stream(named, opened) { fail opened.error(:closed) }
 
-  size = true_size(opened)
-  Source { file, is_named: path is not none, size, draft_lock }
+  Source { kind: :named(Opened.of(opened)), draft_lock }
+}
+
+fn Opened.of(take file: io.File) -> Opened {
+  if true_size(file) is some(size) { :sized(file, size) } else { :stream(file) }
+}
+
+fn Opened.file(self) -> read io.File {
+  match self {
+    :sized(file, _) | :stream(file) => file
+  }
 }
 
 // std holds a lock on this byte of a draft while it's in use.
@@ -64,28 +82,68 @@ pub fn Source.is_stored_at(self, path: Path) -> Bool {
 // Who may use the input, if it's a plain file.
 pub fn Source.access(self) -> Access? {
   if (try @stat()).kind is not :file { return none }
-  if @is_named and @file is some(file) { return input_access.of(file) }
+  if @kind is :named(opened) { return input_access.of(opened.file()) }
 
   // The limits only let a file's access list be read if it was opened by a name.
   input_access.of(io.open("/dev/stdin")) catch _ { input_access.unknown }
 }
 
-// Standard input may be a plain file even without `file`, if it's partly read or open for writing.
+// Standard input may be a plain file without being `redirected`, if it's partly read or is open for
+// writing.
 fn Source.stat(self) -> io.Stat? {
-  if @file is some(file) { file.stat() } else { io.stat("/dev/stdin") }
+  match @kind {
+    :named(opened) | :redirected(opened) => opened.file().stat()
+    :standard_input => io.stat("/dev/stdin")
+  }
 }
+
+// A stream has none.
+fn Source.size(self) -> Size? {
+  if @kind is :named(:sized(_, size)) | :redirected(:sized(_, size)) { size } else { none }
+}
+
+// This is false for a stream, which may be of any length.
+pub fn Source.is_smaller_than(self, limit: Size) -> Bool { @size() is some(size) and size < limit }
 
 // Fills `into` from offset `at`, and returns how many bytes that took. It's fewer only at the end.
 pub fn Source.read(self, at: Size, edit into: [u8]) -> Size {
-  file = @file else return read_standard_input(edit into)
-  wanted = @available(at, into.size) else return read_stream(file, at, edit into)
-  if file.read_at(at, edit into[..wanted]) < wanted { fail file.error(:busy) }
-  wanted
+  match @kind {
+    :named(opened) | :redirected(opened) => match opened {
+      :sized(file, size) => read_sized(file, at, edit into[..available(size, at, into.size)])
+      :stream(file) => read_stream(file, at, edit into)
+    }
+    :standard_input => read_standard_input(edit into)
+  }
 }
 
-// How many of the `wanted` bytes at `at` there are, if that's known without reading them.
-pub fn Source.available(self, at: Size, wanted: Size) -> Size? {
-  ((try @size) - at).clamp(0, wanted)
+// Reads bytes that will be read again. A stream's can't be, so it gives none.
+pub fn Source.peek(self, at: Size, edit into: [u8]) -> Size? {
+  if @size() is none { none } else { @read(at, edit into) }
+}
+
+// Returns what `read` would, but may leave the bytes for `catch_up`, apart from the last few that
+// are `needed_now`.
+pub fn Source.pass(self, at: Size, edit into: [u8], needed_now: Size = 0) -> Size {
+  require needed_now <= into.size
+
+  size = @size() else return @read(at, edit into)
+  skipped = into.size - needed_now
+  if needed_now > 0 { _ = @read(at + skipped, edit into[skipped..]) }
+  available(size, at, into.size)
+}
+
+// Reads any of these bytes that `pass` left.
+pub fn Source.catch_up(self, at: Size, edit into: [u8]) {
+  if @size() is not none { _ = @read(at, edit into) }
+}
+
+// How many of the `wanted` bytes at `at` are in a file of that size.
+fn available(size: Size, at: Size, wanted: Size) -> Size { (size - at).clamp(0, wanted) }
+
+// The file had all of these bytes when it was opened.
+fn read_sized(file: io.File, at: Size, edit into: [u8]) -> Size {
+  if file.read_at(at, edit into) < into.size { fail file.error(:busy) }
+  into.size
 }
 
 // Unlike `read_at`, this is a wait, so a signal ends it even if the pipe has stalled.

@@ -18,3 +18,12 @@ test "a file that gets shorter is a failure, and not an early end" {
   var buffer = [u8(0); 8]
   expect input.read(0, edit buffer) fails io.Error { reason: :busy, .. }
 }
+
+test "passing a file's bytes only reads those that are needed now, until it catches up" {
+  Fs.files["dump"] = copy "abcdef".bytes
+  input = open("dump")
+  var buffer = [u8('.'); 5]
+  expect input.pass(2, edit buffer, needed_now: 2) == 4 and buffer[..] == "...f.".bytes
+  input.catch_up(2, edit buffer[..4])
+  expect buffer[..] == "cdef.".bytes
+}
