@@ -26,7 +26,8 @@ pub const piece_blocks = 4
 const piece_size = piece_blocks * block_size
 
 // This has room for the signature, and for one more header or a writer's overrun.
-const shrunk_piece_size = 4 + piece_size + piece_blocks * header_size + max(header_size, overrun)
+const shrunk_piece_size =
+  signature_size + piece_size + piece_blocks * header_size + max(header_size, overrun)
 
 // Each case's number is the offset of the problem in the shrunk file.
 pub type Refusal = not_shrunk | cut_short(Int) | damaged(Int, Damage) | extra_data(Int)
@@ -190,16 +191,14 @@ fn write_headers(
   sum
 }
 
-// The next piece to restore. Unless it's the first, its first header has been read, or as much of
-// it as there is.
-data Ahead {
-  piece: Size = 0,
-  start: Boundary = Boundary {},
-  header: List<u8> = [],
-  version: Version = :two,
-}
+// A place in the shrunk file that the reading has reached, after that many `blocks`. The `header`
+// that comes next has been read, or as much of it as there is.
+data Ahead { version: Version, place: Boundary, blocks: Size = 0, header: List<u8> }
 
-locked port NextShrunk = turns.Baton<Ahead>
+// The first turn reads the signature too, and each hands on where it stopped.
+type Turn = first | later(Ahead)
+
+locked port NextShrunk = turns.Baton<Turn>
 
 // `problem` is what's wrong with the file after the blocks that have `headers`.
 data Piece { number: Size, start: Boundary, headers: List<Header> = [], problem: Refusal? = none }
@@ -209,7 +208,7 @@ fn Piece.is_last(self) -> Bool {
 }
 
 pub fn restore(input: Source, output: Output) {
-  with NextShrunk = turns.baton(Ahead {}),
+  with NextShrunk = turns.baton(Turn.first),
       Finished = turns.order(),
       sink.Helper = sink.new_helper() {
     sink.fill(output, is_one_block(input), out => restore_pieces(input, out))
@@ -287,7 +286,7 @@ fn restore_blocks(piece: Piece, bytes: [u8], edit room: Room, edit original: [u8
 pub fn measure(input: Source) -> Usage {
   workers = List.filled_by(turns.core_count(is_one_block(input)), core => core)
   var total = Usage.new(signature_size)
-  with NextShrunk = turns.baton(Ahead {}), Finished = turns.order() {
+  with NextShrunk = turns.baton(Turn.first), Finished = turns.order() {
     for part in cores.map(workers, _ => measure_pieces(input)) { total.add_all(part) }
   }
 
@@ -368,10 +367,10 @@ fn refuse(piece: Piece, refusal: Refusal) {
 }
 
 fn read_start(input: Source) -> Ahead {
-  var bytes = [u8(0); 4 + header_size]
+  var bytes = [u8(0); signature_size + header_size]
   size = input.read(0, edit bytes)
   version = version_of(bytes[..size]) else fail Refusal.not_shrunk
-  Ahead { start: Boundary { offset: signature_size }, header: bytes[signature_size..size], version }
+  Ahead { version, place: Boundary { offset: signature_size }, header: bytes[signature_size..size] }
 }
 
 fn version_of(file: [u8]) -> Version? {
@@ -384,48 +383,64 @@ fn read_piece(input: Source, edit bytes: [u8]) -> Piece? {
 
   claim if succeeds and result is some(piece) { piece.is_in(bytes) }
 
-  taken = try turns.take_baton(NextShrunk)
-  ahead = if taken.piece == 0 { read_start(input) } else { taken }
-  offset = ahead.start.offset
-  var piece = Piece { number: ahead.piece, start: ahead.start }
-  bytes[..ahead.header.size].copy_from(ahead.header)
+  turn = try turns.take_baton(NextShrunk)
+  var ahead = match turn {
+    :first => read_start(input)
+    :later(reached) => reached
+  }
 
-  // The blocks so far take `size` bytes, and the `extra` ones after them have been read too.
-  var size = 0, extra = ahead.header.size
+  piece = ahead.pass_piece(input, edit bytes)
+  size = ahead.place.offset - piece.start.offset
+  if piece.is_last() { NextShrunk.retire() } else { NextShrunk.give_back(:later(ahead)) }
+  input.catch_up(piece.start.offset, edit bytes[..size])
+  piece
+}
+
+// Goes past a piece's blocks. A problem ends the piece, and isn't reported until the blocks before
+// it have been checked.
+fn Ahead.pass_piece(edit self, input: Source, edit bytes: [u8]) -> Piece {
+  require bytes.size == shrunk_piece_size
+
+  claim if succeeds { result.is_in(bytes) }
+
+  var piece = Piece { number: @blocks / piece_blocks, start: @place }
   {
     while piece.headers.size < piece_blocks and not piece.is_last() {
       invariant piece.problem is none and are_in_order(piece.headers)
 
-      if extra < header_size { fail Refusal.cut_short(offset + size) }
-      encoded = bytes[size..size + header_size]
-      original_start = piece.number * piece_size + piece.headers.size * block_size
-      header = block.decode_header(encoded, original_start, ahead.version) catch damage {
-        fail Refusal.damaged(offset + size, damage)
-      }
-
-      (start, end) = (size + header_size, size + header_size + header.body_size)
-      found = input.pass(offset + start, edit bytes[start..end + header_size], header_size)
-      if found < header.body_size { fail Refusal.cut_short(offset + size) }
-      piece.headers.push(header)
-      (size, extra) = (end, found - header.body_size)
-      if header.is_last() and extra > 0 { fail Refusal.extra_data(offset + size) }
+      piece.headers.push(@pass_block(input, edit bytes[@place.offset - piece.start.offset..]))
     }
+
+    if piece.is_last() and not @header.is_empty() { fail Refusal.extra_data(@place.offset) }
   } catch Refusal(refusal) {
     piece.problem = refusal
   }
 
-  if piece.is_last() {
-    NextShrunk.retire()
-  } else {
-    next = Boundary { offset: offset + size, checksum: piece.headers[piece_blocks - 1].checksum }
-    NextShrunk.give_back(Ahead {
-      piece: piece.number + 1,
-      start: next,
-      header: bytes[size..size + extra],
-      version: ahead.version,
-    })
+  piece
+}
+
+// Goes past one block, whose place is the start of `bytes`, and returns its header. The next header
+// is read along with the body, so that a stream takes one read for each block.
+fn Ahead.pass_block(edit self, input: Source, edit bytes: [u8]) -> Header {
+  header = @decode_header()
+  edit body_and_next = bytes[header_size..2 * header_size + header.body_size]
+  found = input.pass(@place.offset + header_size, edit body_and_next, needed_now: header_size)
+  if found < header.body_size { fail Refusal.cut_short(@place.offset) }
+
+  @place = Boundary {
+    offset: @place.offset + header_size + header.body_size,
+    checksum: header.checksum,
   }
 
-  input.catch_up(offset, edit bytes[..size])
-  piece
+  @blocks += 1
+  @header.clear()
+  @header.extend(body_and_next[header.body_size..found])
+  header
+}
+
+fn Ahead.decode_header(self) -> Header {
+  if @header.size < header_size { fail Refusal.cut_short(@place.offset) }
+  block.decode_header(@header, @blocks * block_size, @version) catch damage {
+    fail Refusal.damaged(@place.offset, damage)
+  }
 }
