@@ -4,7 +4,7 @@
 // Each core takes the next *piece*, which is a few blocks, and reads it, works on it and writes it
 // while it's still in that core's cache.
 
-part archive/shrinking, proofs/archive
+part archive/shrinking, archive/restoring, archive/measuring, proofs/archive
 
 import cores
 import crc
@@ -64,14 +64,6 @@ fn Piece.is_last(self) -> Bool {
   @problem is not none or @headers.any(header => header.is_last())
 }
 
-pub fn restore(input: Source, output: Output) {
-  with NextShrunk = turns.baton(Turn.first),
-      Finished = turns.order(),
-      sink.Helper = sink.new_helper() {
-    sink.fill(output, is_one_block(input), out => restore_pieces(input, out))
-  }
-}
-
 // A shrunk file's size doesn't say how much work it is, but its first header may.
 fn is_one_block(input: Source) -> Bool {
   var bytes = [u8(0); header_size]
@@ -79,121 +71,6 @@ fn is_one_block(input: Source) -> Bool {
 
   // The latest version accepts every header that an earlier one does.
   block.decode_header(bytes, 0, :three).is_last() catch _ { true }
-}
-
-fn restore_pieces(input: Source, out: Sink) {
-  var room = Room.new()
-  var shrunk = List.filled(shrunk_piece_size, u8(0)), original = List.filled(piece_size, u8(0))
-  while read_piece(input, edit shrunk) is some(piece) {
-    size = restore_blocks(piece, shrunk, edit room, edit original)
-    if out.is_ordered() { turns.wait_for_earlier(Finished, piece.number) }
-    out.write(piece.number * piece_size, original[..size])
-    Finished.finish(piece.number)
-    if piece.is_last() { out.end() }
-  }
-}
-
-// Restores the piece into the start of `original`, and returns its size.
-fn restore_blocks(piece: Piece, bytes: [u8], edit room: Room, edit original: [u8]) -> Size {
-  require original.size == piece_size
-  proved require piece.is_in(bytes)
-
-  // What `shrink` wrote for a piece comes back exactly.
-  claim every input: List<u8> {
-    if piece.problem is none and is_piece(bytes, piece.headers, input, piece.start.checksum) {
-      succeeds and original[..result] == input
-    }
-  }
-
-  // Whatever the file holds, a piece is only accepted whole, and if it has the right checksum.
-  claim if succeeds {
-    piece.problem is none
-      and result <= piece_size
-      and (result < piece_size) == piece.is_last()
-      and crc.crc32c_of(piece.start.checksum, original[..result])
-        == piece.checksum_before(piece.headers.size)
-  }
-
-  claim never panics
-
-  var size = 0
-  spec var done = 0
-  each_block(piece, bytes, (shrunk_block, previous_checksum) => {
-    invariant 0 <= done <= piece.headers.size and size == piece.original_before(done)
-    invariant crc.crc32c_of(piece.start.checksum, original[..size]) == piece.checksum_before(done)
-    invariant every input: List<u8> {
-      if is_piece(bytes, piece.headers, input, piece.start.checksum) {
-        original[..size] == input[..start_of(input, done)]
-      }
-    }
-
-    prove shrunk_block.header == piece.headers[done]
-    prove previous_checksum == piece.checksum_before(done)
-    proof block_is_kept(piece, bytes, done, shrunk_block.body)
-    end = size + shrunk_block.header.original_size
-    shrunk_block.restore(previous_checksum, edit room, edit original[size..end])
-    size = end
-    spec done += 1
-  })
-
-  size
-}
-
-// Refuses the same files as `restore` does.
-pub fn measure(input: Source) -> Usage {
-  workers = List.filled_by(turns.core_count(is_one_block(input)), core => core)
-  var total = Usage.new(signature_size)
-  with NextShrunk = turns.baton(Turn.first), Finished = turns.order() {
-    for part in cores.map(workers, _ => measure_pieces(input)) { total.add_all(part) }
-  }
-
-  total
-}
-
-fn measure_pieces(input: Source) -> Usage {
-  var usage = Usage.new(0), room = Room.new()
-  var shrunk = List.filled(shrunk_piece_size, u8(0)), original = List.filled(block_size, u8(0))
-  while read_piece(input, edit shrunk) is some(piece) {
-    measure_blocks(piece, shrunk, edit room, edit original, edit usage)
-    Finished.finish(piece.number)
-  }
-
-  usage
-}
-
-// `original` is room for one block.
-fn measure_blocks(
-  piece: Piece,
-  bytes: [u8],
-  edit room: Room,
-  edit original: [u8],
-  edit usage: Usage,
-) {
-  proved require piece.is_in(bytes)
-
-  // Every byte of the piece is counted once, as it was and as it is.
-  claim if succeeds {
-    original_size = piece.original_before(piece.headers.size)
-    usage.has_gained(old usage, 8 * original_size, shrunk_size(piece.headers))
-  }
-
-  spec var done = 0
-  each_block(piece, bytes, (shrunk_block, previous_checksum) => {
-    invariant 0 <= done <= piece.headers.size
-    invariant usage.has_gained(
-      old usage,
-      8 * piece.original_before(done),
-      offset_of(piece.headers, done),
-    )
-
-    prove shrunk_block.header == piece.headers[done]
-    size = shrunk_block.header.original_size
-    shrunk_block.restore(previous_checksum, edit room, edit original[..size])
-    usage.add(shrunk_block)
-    spec done += 1
-  })
-
-  prove done == piece.headers.size
 }
 
 // Passes each block to `visit`, with the checksum before it.
