@@ -64,23 +64,6 @@ pub type Slices { groups: Groups = 0, words: List<u16> } where words.size == 8 *
 
 pub fn Slices.new() -> Slices { Slices { words: List.filled(8 * slice_size, u16(0)) } }
 
-// Returns the changes at each byte position, in the plain way, for the tests.
-pub fn count(elements: [u8], width: Width) -> List<Changes> {
-  require elements.size % width.bytes == 0, elements.size <= u16.max_value()
-
-  var changes = List.filled(width.bytes, Changes { whole: 0, bits: [0; 8] })
-  for at in width.bytes..elements.size {
-    (before, after) = (elements[at - width.bytes], elements[at])
-    edit plane = changes[at % width.bytes]
-    if before != after { plane.whole += 1 }
-    for bit in 0..8 {
-      if (before >> bit) & 1 != (after >> bit) & 1 { plane.bits[bit] += 1 }
-    }
-  }
-
-  changes
-}
-
 pub fn Tally.changes(self, width: Width) -> List<Changes> {
   claim result.size == width.bytes
   claim every position in 0..width.bytes {

@@ -1,6 +1,23 @@
 import ./block { block_size }
 import ./samples { noise }
 
+// Returns the changes at each byte position, in the plain way.
+pub fn count(elements: [u8], width: Width) -> List<Changes> {
+  require elements.size % width.bytes == 0, elements.size <= u16.max_value()
+
+  var changes = List.filled(width.bytes, Changes { whole: 0, bits: [0; 8] })
+  for at in width.bytes..elements.size {
+    (before, after) = (elements[at - width.bytes], elements[at])
+    edit plane = changes[at % width.bytes]
+    if before != after { plane.whole += 1 }
+    for bit in 0..8 {
+      if (before >> bit) & 1 != (after >> bit) & 1 { plane.bits[bit] += 1 }
+    }
+  }
+
+  changes
+}
+
 fn staged_count(block: [u8], width: Width) -> List<Changes> {
   // What an earlier block left behind mustn't matter.
   var slices = Slices { words: List.filled(8 * slice_size, u16(0x5a5b)) }, tally = Tally {}

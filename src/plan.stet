@@ -171,18 +171,6 @@ inline fn listed_size(changes: u16, pages: u16, bytes_each: u16) -> u16 {
   if changes == 0 { 2 } else { 4 + count * bytes_each + (count + (pages + 7)) / 8 }
 }
 
-// Prices one width in the plain way, for the tests. Bytes that don't make a
-// whole element follow the planes as they are.
-pub fn arrange(original: [u8], width: Width) -> Arrangement {
-  require original.size <= u16.max_value()
-
-  trailing = original.size % width.bytes
-  elements = u16(original.size / width.bytes)
-  changes = census.count(original[..original.size - trailing], width)
-  size = changes.sum(position => position_size(elements, position)) + trailing
-  Arrangement { width, changes, size }
-}
-
 // Whether a byte position is smaller as eight bit planes than as one byte plane.
 pub fn splits_into_bits(elements: u16, changes: Changes) -> Bool {
   split_size(elements, changes) < smallest_size(:byte, elements, changes.whole)

@@ -1,5 +1,17 @@
 import ./samples { Habit, dump, noise }
 
+// Prices one width in the plain way. Bytes that don't make a whole element follow the planes as
+// they are.
+pub fn arrange(original: [u8], width: Width) -> Arrangement {
+  require original.size <= u16.max_value()
+
+  trailing = original.size % width.bytes
+  elements = u16(original.size / width.bytes)
+  changes = census.count(original[..original.size - trailing], width)
+  size = changes.sum(position => position_size(elements, position)) + trailing
+  Arrangement { width, changes, size }
+}
+
 fn chosen_for(original: [u8]) -> Arrangement? {
   var slices = Slices.new()
   choose(original, edit slices)
