@@ -147,10 +147,10 @@ proof fn check_comes_off(checksum: u32, check: u32) {
 }
 
 // Room to shrink a block, which is made once and used for many.
-pub type Shrinker { slices: census.Slices, work: body.Workspace, records: records.Room }
+pub type Shrinker { slices: census.Slices, elements: body.Room, records: records.Room }
 
 pub fn Shrinker.new() -> Shrinker {
-  Shrinker { slices: census.Slices.new(), work: body.Workspace.new(), records: records.Room.new() }
+  Shrinker { slices: census.Slices.new(), elements: body.Room.new(), records: records.Room.new() }
 }
 
 // Writes the block's body at the start of `out`, and may overwrite the bytes after it. Records are
@@ -210,7 +210,7 @@ pub fn Shrinker.shrink(
   chosen = plan.choose(original, edit @slices)
   original_size = original.size
   if chosen is some(arrangement) and arrangement.size <= (as_records else original_size) {
-    body.write(original, arrangement, edit @work, edit out)
+    body.write(original, arrangement, edit @elements, edit out)
     Header {
       shape: :elements(arrangement.width),
       original_size,
@@ -271,7 +271,7 @@ pub fn Block.contents(self) -> Contents {
     match result {
       :unchanged => @header.shape is :unchanged
       :elements(planes) => planes.original_size() == @header.original_size
-        and planes.positions.sum(each => each.size()) + planes.trailing.size == @body.size
+        and planes.positions.sum(each => each.written_size()) + planes.trailing.size == @body.size
       :records(fields) =>
         fields.original_size() == @header.original_size and fields.written_size() == @body.size
     }

@@ -67,8 +67,17 @@ spec fn plane_fits(plane: Plane, unit: Unit, elements: u16) -> Bool {
 
 // The bytes that it takes in the body, with its tag.
 pub fn Plane.size(self) -> Int {
-  claim result == @exact_size()
+  claim result == @written_size()
 
+  match self {
+    :raw(values) => 1 + values.size
+    :constant(_) => 2
+    :changes(list) => 4 + list.positions.size + list.values.size
+  }
+}
+
+// The same, for claims. It's kept apart from the code that it checks.
+pub spec fn Plane.written_size(self) -> Int {
   match self {
     :raw(values) => 1 + values.size
     :constant(_) => 2
@@ -77,28 +86,20 @@ pub fn Plane.size(self) -> Int {
 }
 
 // The bytes that its planes take in the body, with the tag that says it's split.
-pub spec fn Position.size(self) -> Int {
+pub spec fn Position.written_size(self) -> Int {
   match self {
-    :whole(plane) => plane.exact_size()
-    :split(planes) => 1 + planes.sum(plane => plane.exact_size())
-  }
-}
-
-pub spec fn Plane.exact_size(self) -> Int {
-  match self {
-    :raw(values) => 1 + values.size
-    :constant(_) => 2
-    :changes(list) => 4 + list.positions.size + list.values.size
+    :whole(plane) => plane.written_size()
+    :split(planes) => 1 + planes.sum(plane => plane.written_size())
   }
 }
 
 // Room to work on a block, which is made once and used for many.
-pub type Workspace { planes: Planes, marks: Marks }
+pub type Room { planes: Planes, marks: Marks }
 
-pub fn Workspace.new() -> Workspace { Workspace { planes: Planes.new(), marks: Marks.new() } }
+pub fn Room.new() -> Room { Room { planes: Planes.new(), marks: Marks.new() } }
 
 // Writes the body at the start of `out`, and may overwrite the few bytes after it.
-pub fn write(original: [u8], arrangement: Arrangement, edit work: Workspace, edit out: [u8]) {
+pub fn write(original: [u8], arrangement: Arrangement, edit room: Room, edit out: [u8]) {
   require original.size <= regroup.max_size, out.size >= arrangement.size + overrun
   proved require arrangement.describes(original)
 
@@ -108,15 +109,15 @@ pub fn write(original: [u8], arrangement: Arrangement, edit work: Workspace, edi
 
   width = arrangement.width
   elements = u16(original.size / width.bytes)
-  work.planes.split(original, width)
+  room.planes.split(original, width)
   var at = 0
   for position, changes in arrangement.changes {
     invariant out[..at] + format.from_position(original, width.bytes, position) == expected
 
-    plane = work.planes.plane(width, position, elements)
-    proof regroup.holds_plane(work.planes, original, width, position)
+    plane = room.planes.plane(width, position, elements)
+    proof regroup.holds_plane(room.planes, original, width, position)
     prove plane[..elements] == regroup.plane_of(original, width.bytes, position)
-    at += write_position(plane, elements, changes, edit work.marks, edit out[at..])
+    at += write_position(plane, elements, changes, edit room.marks, edit out[at..])
   }
 
   trailing = original[Int(elements) * width.bytes..]
@@ -319,7 +320,10 @@ pub fn read(bytes: [u8], width: Width, original_size: u16) -> Body {
 
 pub fn read_position(edit input: Cursor, elements: u16) -> Position {
   claim if succeeds { position_fits(result, elements) }
-  claim if succeeds { result.size() + input.rest.size == old input.rest.size }
+  claim if succeeds {
+    result.written_size() + input.rest.size == old input.rest.size
+  }
+
   claim every values: List<u8> {
     written = format.whole_or_split(values)
     if values.size == elements and written.is_prefix_of(old input.rest) {
@@ -352,7 +356,7 @@ pub fn read_position(edit input: Cursor, elements: u16) -> Position {
 fn read_plane(edit input: Cursor, tag: u8, unit: Unit, elements: u16) -> Plane {
   spec start = [tag] + old input.rest
   claim if succeeds { plane_fits(result, unit, elements) }
-  claim if succeeds { result.exact_size() + input.rest.size == start.size }
+  claim if succeeds { result.written_size() + input.rest.size == start.size }
   claim every values: List<u8> {
     written = format.byte_plane(values)
     if unit is :byte and values.size == elements and written.is_prefix_of(start) {

@@ -22,7 +22,7 @@ pub fn draw(usage: Usage) -> Text {
 
   widths = usage.by_width.entry_list().sorted_by(entry => (-entry.value.blocks, entry.key.bytes))
   layouts = usage.by_layout.entry_list().sorted_by(entry => (-entry.value.blocks, entry.key[..]))
-  text.add("\n{widths_table(widths, layouts.sum(entry => entry.value.blocks))}")
+  text.add("\n{blocks_table(widths, layouts.sum(entry => entry.value.blocks))}")
   for entry in layouts { text.add("\n{fields_table(entry.key, entry.value)}") }
   if widths.is_empty() { return text }
 
@@ -51,7 +51,8 @@ fn kinds_table(usage: Usage) -> Text {
   unicode.format_table(rows, [:left, :right, :right, :right])
 }
 
-fn widths_table(widths: [MapEntry<Width, WidthUsage>], record_blocks: Int) -> Text {
+// Has a row for the blocks of each width, and one for those that are kept as records.
+fn blocks_table(widths: [MapEntry<Width, WidthUsage>], record_blocks: Int) -> Text {
   var counts = widths.map(entry => (entry.key.bytes.with_noun("byte", "bytes"), entry.value.blocks))
   if record_blocks > 0 {
     counts.insert(

@@ -2,7 +2,7 @@
 // starts out dirty, and is no larger than it has to be.
 import crc
 import ./block { Block, Header, Shrinker }
-import ./body { Workspace }
+import ./body
 import ./layout { Layout }
 import ./plan
 import ./positions { overrun }
@@ -21,8 +21,8 @@ pub fn shrunk(original: [u8], fields: Layout? = none, start: block.Start = 0) ->
 
 pub fn written(original: [u8], width: Width) -> List<u8> {
   arrangement = plan.arrange(original, width)
-  var work = Workspace.new(), out = List.filled(arrangement.size + overrun, u8(0x5a))
-  body.write(original, arrangement, edit work, edit out)
+  var room = body.Room.new(), out = List.filled(arrangement.size + overrun, u8(0x5a))
+  body.write(original, arrangement, edit room, edit out)
   out[..arrangement.size]
 }
 

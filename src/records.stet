@@ -35,7 +35,7 @@ pub spec fn Field.fits(self, elements: u16) -> Bool {
 }
 
 // The bytes that it takes in the body.
-pub spec fn Field.written_size(self) -> Int { 1 + @positions.sum(each => each.size()) }
+pub spec fn Field.written_size(self) -> Int { 1 + @positions.sum(each => each.written_size()) }
 
 // `leading` ends with the first whole record, and `elements` more of them are in the fields.
 pub type Body {
@@ -279,7 +279,7 @@ fn read_field(edit input: Cursor, first: ProofOnly<List<u8>>, at: Size, elements
   for byte in 0..size {
     invariant found.size == byte
       and every position in found { body.position_fits(position, elements) }
-    invariant 1 + found.sum(each => each.size()) + input.rest.size == start.size
+    invariant 1 + found.sum(each => each.written_size()) + input.rest.size == start.size
     invariant every rest: List<u8> {
       if starts_with_field(start, first, rest, at) and rest.size / first.size == elements {
         hold_planes(found, first, rest, at, size, has_steps)

@@ -113,13 +113,17 @@ fn Usage.add_records(edit self, kept: records.Body) {
 fn Usage.add_positions(edit self, positions: [Position], elements: u16) {
   proved require every position in positions { body.position_fits(position, elements) }
 
-  claim @has_gained(old self, 8 * positions.size * elements, positions.sum(each => each.size()))
+  claim @has_gained(
+    old self,
+    8 * positions.size * elements,
+    positions.sum(each => each.written_size()),
+  )
 
   for index, position in positions {
     invariant @has_gained(
       old self,
       8 * index * elements,
-      positions[..index].sum(each => each.size()),
+      positions[..index].sum(each => each.written_size()),
     )
 
     @add_position(position, elements)
@@ -129,7 +133,7 @@ fn Usage.add_positions(edit self, positions: [Position], elements: u16) {
 fn Usage.add_position(edit self, position: Position, elements: u16) {
   proved require body.position_fits(position, elements)
 
-  claim @has_gained(old self, 8 * elements, position.size())
+  claim @has_gained(old self, 8 * elements, position.written_size())
 
   match position {
     :whole(plane) => @spend(kind_of(:byte, plane), Int(elements) * 8, plane.size())
@@ -139,7 +143,7 @@ fn Usage.add_position(edit self, position: Position, elements: u16) {
         invariant @has_gained(
           old self,
           bit * elements,
-          1 + bits[..bit].sum(each => each.exact_size()),
+          1 + bits[..bit].sum(each => each.written_size()),
         )
 
         @spend(kind_of(:bit, plane), elements, plane.size())
