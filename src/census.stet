@@ -28,8 +28,9 @@ type Row = [u16; lanes]
 
 // Lane p counts the changes at byte position p. Rows 0 to 7 are for those bits, and `whole_row` is
 // for the whole byte. Lanes from the width on mean nothing.
-pub data Tally { rows: [Row; 9] = [[0; lanes]; 9] }
+pub data Tally { rows: [Row; tally_rows] = [[0; lanes]; tally_rows] }
 pub const whole_row = 8
+pub const tally_rows = whole_row + 1
 
 // The bits that a row of the tally is for.
 pub spec fn mask_of(row: Int) -> u8 {
@@ -197,7 +198,7 @@ pub fn Slices.stages(self) -> Int { max(@groups.ceil_div(groups_per_stage), 1) }
 
 // Whether the tally has the changes in the first few stages.
 pub spec fn Tally.has_counted(self, block: [u8], width: Int, stages: Int) -> Bool {
-  0 < width <= 24 and every row in 0..9 {
+  0 < width <= 24 and every row in 0..tally_rows {
     every lane in 0..lanes {
       @rows[row][lane] <= most_after(stages)
         and (lane >= width or @rows[row][lane] == counted(block, width, lane, row, stages))
@@ -209,7 +210,7 @@ pub spec fn Tally.has_counted(self, block: [u8], width: Int, stages: Int) -> Boo
 pub proof fn stages_add_up(tally: Tally, slices: Slices, block: [u8], width: Width, stages: Int) {
   require slices.holds(block), tally.has_counted(block, width.bytes, stages)
 
-  claim every row in 0..9 {
+  claim every row in 0..tally_rows {
     every position in 0..width.bytes {
       exact = changes_in(block, width.bytes, position, row)
       tally.rows[row][position] <= exact
@@ -242,7 +243,7 @@ pub fn Slices.count_stage(edit self, block: [u8], width: Width, stage: Int, edit
     :twenty_four => count_groups<24>(edit self, proof_only(block), first, end, edit tally)
   }
 
-  prove every row in 0..9 {
+  prove every row in 0..tally_rows {
     every position in 0..width.bytes {
       tally.rows[row][position]
         == (old tally).rows[row][position]
@@ -278,10 +279,10 @@ fn count_rest(block: [u8], sliced: Size, width: Width, edit tally: Tally) {
 
 inline fn count_flips(flipped: u8, position: Int, edit tally: Tally) {
   require 0 <= position < lanes
-  proved require every row in 0..9 { tally.rows[row][position] < u16.max_value() }
+  proved require every row in 0..tally_rows { tally.rows[row][position] < u16.max_value() }
 
   claim never panics
-  claim every row in 0..9 {
+  claim every row in 0..tally_rows {
     every lane in 0..lanes {
       tally.rows[row][lane]
         == (old tally).rows[row][lane] + Int(lane == position and flipped & mask_of(row) != 0)
@@ -304,14 +305,14 @@ simd fn count_groups<width>(
   proved require is_at_most(tally.rows, most_after(3))
 
   claim slices.holds(block)
-  claim has_groups(tally, old tally, block, width, first, end, 9)
+  claim has_groups(tally, old tally, block, width, first, end, tally_rows)
   claim never panics
 
   if first == 0 { link_segments<width>(edit slices, block) }
   left = count_third<width>(slices, block, first, end, 0)
   middle = count_third<width>(slices, block, first, end, 1)
   right = count_third<width>(slices, block, first, end, 2)
-  for kind in 0..9 {
+  for kind in 0..tally_rows {
     spec group = left[kind] + middle[kind] + right[kind]
     proof group_has_changes(group, block, width, kind, first, end)
     add_group<width>(left[kind], middle[kind], right[kind], edit tally.rows[kind])
@@ -355,27 +356,27 @@ inline fn count_third<width>(
   first: Groups,
   end: Groups,
   third: Int,
-) -> [Row; 9] {
+) -> [Row; tally_rows] {
   require first <= end <= first + groups_per_stage, 0 <= third < 3
   proved require slices.holds(block) and end <= slices.groups
   proved require first > 0 or is_linked(slices.words, block, width, 8)
 
   spec start = first * group_size + third * lanes
-  claim every row in 0..9 {
+  claim every row in 0..tally_rows {
     has_columns(result[row], block, width, row, start, end - first)
   }
 
-  var counts = [[u16(0); lanes]; 9]
+  var counts = [[u16(0); lanes]; tally_rows]
   for group in first..end {
     // Each lane has its column's changes in the groups so far.
-    invariant every row in 0..9 {
+    invariant every row in 0..tally_rows {
       has_columns(counts[row], block, width, row, start, group - first)
     }
 
     at = lanes + group * group_size + third * lanes
     var any = [u16(0); lanes]
     for bit in 0..8 {
-      invariant every row in 0..9 {
+      invariant every row in 0..tally_rows {
         has_columns(counts[row], block, width, row, start, group - first + Int(row < bit))
       }
 

@@ -2,10 +2,12 @@
 
 part proofs/plan
 
-import ./census { Changes, Slices, Tally, lanes, whole_row }
+import ./census { Changes, Slices, Tally, lanes, tally_rows, whole_row }
 import ./format
 import ./positions
 import ./regroup { Width }
+
+const width_count = Width.all.size
 
 // How much of each element a plane holds.
 pub type Unit = byte | bit
@@ -67,17 +69,17 @@ pub fn choose(original: [u8], edit slices: Slices) -> Arrangement? {
   claim terminates
 
   slices.load(original)
-  var tallies = [Tally {}; 9], trials = [Trial { size: 0 }; 9]
+  var tallies = [Tally {}; width_count], trials = [Trial { size: 0 }; width_count]
   for i, width in Width.all { trials[i].size = width.bytes }
 
-  prove every i in 0..9 {
+  prove every i in 0..width_count {
     trials[i].follows(tallies[i], slices.stages(), original, Width.all[i])
   } by {
     costs_a_tag_each(original, Width.all[i].bytes, Width.all[i].bytes)
   }
 
   loop {
-    invariant every i in 0..9 {
+    invariant every i in 0..width_count {
       trials[i].follows(tallies[i], slices.stages(), original, Width.all[i])
     }
 
@@ -101,31 +103,39 @@ pub fn choose(original: [u8], edit slices: Slices) -> Arrangement? {
   }
 }
 
-inline fn first_smallest(trials: [Trial; 9]) -> Int {
+// A size is multiplied by this to leave room for an index below it. It's the first power of two
+// that's above every index, so that takes just a shift.
+const index_span = 16
+
+// Each size is packed with its index, so one `min` finds both without a branch, and a tie goes to
+// the first.
+inline fn first_smallest(trials: [Trial; width_count]) -> Int {
   proved require every trial in trials { 0 <= trial.size < 1 << 32 }
 
-  claim 0 <= result < 9
-  claim every i in 0..9 { trials[result].size + Int(i < result) <= trials[i].size }
+  claim 0 <= result < width_count
+  claim every i in 0..width_count { trials[result].size + Int(i < result) <= trials[i].size }
   claim never panics
 
   var least = Int.max_value()
-  for index in 0..9 {
+  for index in 0..width_count {
     invariant if index == 0 {
       least == Int.max_value()
     } else {
-      0 <= least and least % 16 < index and least / 16 == trials[least % 16].size
+      0 <= least
+        and least % index_span < index
+        and least / index_span == trials[least % index_span].size
     }
 
-    least = min(least, trials[index].size * 16 + index)
+    least = min(least, trials[index].size * index_span + index)
   }
 
-  least % 16
+  least % index_span
 }
 
 // This is why `choose` may give up on a width before it has counted all of its changes.
 pub proof fn more_changes_never_cost_less(elements: Int, fewer: [Int], more: [Int]) {
-  require elements >= 0, fewer.size == 9, more.size == 9
-  require every row in 0..9 { 0 <= fewer[row] <= more[row] }
+  require elements >= 0, fewer.size == tally_rows, more.size == tally_rows
+  require every row in 0..tally_rows { 0 <= fewer[row] <= more[row] }
 
   claim position_price(elements, fewer) <= position_price(elements, more)
 }

@@ -58,7 +58,8 @@ test "the vector sizes match the plain ones" (counts: List<u16>, size: u16, widt
   elements = Int(size) % (regroup.max_size / width.bytes + 1)
   var tally = Tally {}
   for i, count in counts {
-    tally.rows[i % 9][i / 9 % lanes] = u16((Int(count) >> (i % 5)) % max(elements, 1))
+    tally.rows[i % tally_rows][i / tally_rows % lanes] =
+      u16((Int(count) >> (i % 5)) % max(elements, 1))
   }
 
   expected = tally.changes(width).sum(changes => position_size(u16(elements), changes))
@@ -66,7 +67,7 @@ test "the vector sizes match the plain ones" (counts: List<u16>, size: u16, widt
 }
 
 test "a full block in which everything changes is priced as raw" {
-  tally = Tally { rows: [[regroup.max_size - 1; lanes]; 9] }
+  tally = Tally { rows: [[regroup.max_size - 1; lanes]; tally_rows] }
   expect planes_size(tally, :one, regroup.max_size) == 1 + regroup.max_size
 }
 

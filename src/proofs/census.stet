@@ -52,8 +52,8 @@ spec fn most_after(stages: Int) -> Int {
   if stages <= 0 { 0 } else { stages * most_per_stage + segments * group_size }
 }
 
-spec fn is_at_most(rows: [Row; 9], most: Int) -> Bool {
-  every row in 0..9 {
+spec fn is_at_most(rows: [Row; tally_rows], most: Int) -> Bool {
+  every row in 0..tally_rows {
     every lane in 0..lanes { rows[row][lane] <= most }
   }
 }
@@ -160,7 +160,7 @@ spec fn has_rest(
 ) -> Bool {
   require width > 0
 
-  every row in 0..9 {
+  every row in 0..tally_rows {
     every lane in 0..lanes {
       gained = tally.rows[row][lane] - before.rows[row][lane]
       gained <= segments * group_size
@@ -180,13 +180,13 @@ proof fn rest_grows(block: [u8], width: Width, position: Int, element: Int) {
 
   spec at = element * width.bytes + position
   claim width.bytes <= at < block.size
-  claim every row in 0..9 {
+  claim every row in 0..tally_rows {
     in_rest(block, width.bytes, position, row, element + 1)
       == in_rest(block, width.bytes, position, row, element)
         + Int((block[at] ^ block[at - width.bytes]) & mask_of(row) != 0)
   }
 
-  claim every row in 0..9 {
+  claim every row in 0..tally_rows {
     in_rest(block, width.bytes, position, row, element + 1) <= segments * group_size
   } by {
     sliced = segments * segment_size(block)
@@ -207,7 +207,7 @@ spec fn has_groups(
 ) -> Bool {
   require width > 0
 
-  every row in 0..9 {
+  every row in 0..tally_rows {
     every lane in 0..lanes {
       gained = tally.rows[row][lane] - before.rows[row][lane]
       found = in_groups(block, width, lane, row, end) - in_groups(block, width, lane, row, first)

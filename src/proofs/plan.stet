@@ -17,7 +17,7 @@ pub spec fn split_price(elements: Int, counts: [Int], bits: Int) -> Int {
 }
 
 pub spec fn position_price(elements: Int, counts: [Int]) -> Int {
-  require counts.size == 9
+  require counts.size == tally_rows
 
   min(split_price(elements, counts, 8), plane_price(:byte, elements, counts[whole_row]))
 }
@@ -27,9 +27,10 @@ spec fn in_lane(tally: Tally, lane: Int) -> [Int] {
 
   require 0 <= lane < lanes
 
-  claim result.size == 9 and every row in 0..9 { result[row] == tally.rows[row][lane] }
+  claim result.size == tally_rows
+    and every row in 0..tally_rows { result[row] == tally.rows[row][lane] }
 
-  range_list(0, 9).map(row => Int(tally.rows[row][lane]))
+  range_list(0, tally_rows).map(row => Int(tally.rows[row][lane]))
 }
 
 pub spec fn in_block(block: [u8], width: Int, position: Int) -> [Int] {
@@ -37,12 +38,12 @@ pub spec fn in_block(block: [u8], width: Int, position: Int) -> [Int] {
 
   require 0 <= position < width
 
-  claim result.size == 9
-  claim every row in 0..9 {
+  claim result.size == tally_rows
+  claim every row in 0..tally_rows {
     result[row] == census.changes_in(block, width, position, row)
   }
 
-  range_list(0, 9).map(row => census.changes_in(block, width, position, row))
+  range_list(0, tally_rows).map(row => census.changes_in(block, width, position, row))
 }
 
 // The size of the first few positions, by the changes that have been counted.
@@ -75,8 +76,8 @@ spec fn Trial.follows(self, tally: Tally, stages: Int, block: [u8], width: Width
 }
 
 proof fn split_grows(elements: Int, fewer: [Int], more: [Int], bits: Int) {
-  require elements >= 0, bits <= 8, fewer.size == 9, more.size == 9
-  require every row in 0..9 { 0 <= fewer[row] <= more[row] }
+  require elements >= 0, bits <= 8, fewer.size == tally_rows, more.size == tally_rows
+  require every row in 0..tally_rows { 0 <= fewer[row] <= more[row] }
   decreases bits
 
   claim 1 <= split_price(elements, fewer, bits) <= split_price(elements, more, bits)
@@ -87,7 +88,7 @@ proof fn split_grows(elements: Int, fewer: [Int], more: [Int], bits: Int) {
 // A tally that has missed some changes never prices a block too high.
 proof fn tally_is_a_bound(tally: Tally, block: [u8], width: Int, positions: Int) {
   require positions <= width, 0 < width <= lanes
-  require every row in 0..9 {
+  require every row in 0..tally_rows {
     every at in 0..width {
       tally.rows[row][at] <= census.changes_in(block, width, at, row)
     }
@@ -97,7 +98,7 @@ proof fn tally_is_a_bound(tally: Tally, block: [u8], width: Int, positions: Int)
 
   spec price = tally_price(tally, block.size / width, positions)
   claim price <= block_price(block, width, positions)
-  claim if every row in 0..9 {
+  claim if every row in 0..tally_rows {
     every at in 0..width {
       tally.rows[row][at] == census.changes_in(block, width, at, row)
     }
@@ -136,7 +137,7 @@ pub proof fn changes_are_priced(changes: Changes, block: [u8], width: Int, posit
   claim splits_into_bits(elements, changes)
     == (split_price(elements, counts, 8) < plane_price(:byte, elements, counts[whole_row]))
 
-  prove every bits in 0..9 {
+  prove every bits in 0..=8 {
     1 + changes.bits[..bits].sum(count => smallest_size(:bit, elements, count))
       == split_price(elements, counts, bits)
   }
