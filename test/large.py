@@ -1,21 +1,14 @@
 #!/usr/bin/env python3
 # Runs about 100 MB through the built program, $PROGRAM. The other tests run vector code a lane at a
 # time, so this is what tries the real instructions, at every width and with every kind of plane.
-import os
 import random
-import subprocess
 
-BLOCK_SIZE = 48 * 1024
-HEADER_SIZE = 9
+from common import BLOCK_SIZE, run, tags_and_sizes
+
 WIDTHS = [1, 2, 3, 4, 6, 8, 12, 16, 24]
 BLOCKS_PER_WIDTH = 230
 
 rng = random.Random(1)
-
-
-def run(*arguments, data=b""):
-    command = [os.environ["PROGRAM"], *arguments]
-    return subprocess.run(command, input=data, stdout=subprocess.PIPE, check=True).stdout
 
 
 def masked_noise(size, mask):
@@ -51,20 +44,13 @@ def numeric_block(width, size):
     return bytes(block)
 
 
-def chosen_widths(shrunk):
-    widths, at = [], 4
-    while at < len(shrunk):
-        widths.append(shrunk[at])
-        at += HEADER_SIZE + int.from_bytes(shrunk[at + 3 : at + 5], "little")
-    return widths
-
-
 blocks = [numeric_block(width, BLOCK_SIZE) for width in WIDTHS for _ in range(BLOCKS_PER_WIDTH)]
 original = b"".join(blocks) + rng.randbytes(BLOCK_SIZE) + numeric_block(8, 8005)
 shrunk = run("shrink", "-", "-", data=original)
 assert run("restore", "-", "-", data=shrunk) == original
 assert len(shrunk) < len(original) / 2
-assert chosen_widths(shrunk) == [w for w in WIDTHS for _ in range(BLOCKS_PER_WIDTH)] + [0, 8]
+chosen_widths = [tag for tag, _ in tags_and_sizes(shrunk)]
+assert chosen_widths == [w for w in WIDTHS for _ in range(BLOCKS_PER_WIDTH)] + [0, 8]
 
 # Files are read and written out of order, and pipes in order.
 with open("dump", "wb") as file:

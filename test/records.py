@@ -1,30 +1,16 @@
 #!/usr/bin/env python3
 # Runs records of every size through the built program, $PROGRAM, with its real vector instructions.
 # Each block's size is checked against the rules, which are worked out again here.
-import os
+import functools
 import random
-import subprocess
 
-BLOCK_SIZE = 48 * 1024
-HEADER_SIZE = 9
+import common
+from common import BLOCK_SIZE, tags_and_sizes
+
 RECORDS_TAG = 255
 
 rng = random.Random(1)
-
-
-def run(*arguments, data=b"", cores=3):
-    command = [os.environ["PROGRAM"], *arguments]
-    env = {**os.environ, "STET_CORES": str(cores)}
-    return subprocess.run(command, input=data, env=env, stdout=subprocess.PIPE, check=True).stdout
-
-
-def tags_and_sizes(shrunk):
-    found, at = [], 4
-    while at < len(shrunk):
-        found.append((shrunk[at], int.from_bytes(shrunk[at + 3 : at + 5], "little")))
-        at += HEADER_SIZE + found[-1][1]
-    return found
-
+run = functools.partial(common.run, cores=3)
 
 MOTIONS = [
     lambda value: value,
