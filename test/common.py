@@ -1,6 +1,8 @@
 # What the scripts share. This file isn't run as a test itself.
 import os
 import subprocess
+import time
+from pathlib import Path
 
 PROGRAM = os.environ["PROGRAM"]
 
@@ -23,3 +25,15 @@ def tags_and_sizes(shrunk):
         found.append((shrunk[at], size))
         at += HEADER_SIZE + size
     return found
+
+
+def hidden_files(output):
+    output = Path(output)
+    return list(output.parent.glob(f".{output.name}.*"))
+
+
+# Waits until the running process has made the output's hidden file, or has written to it too.
+def wait_for_hidden_file(process, output, with_bytes=False):
+    while not any(not with_bytes or file.stat().st_size for file in hidden_files(output)):
+        assert process.poll() is None, process.args
+        time.sleep(0.001)

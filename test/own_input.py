@@ -5,8 +5,10 @@ import os
 import pty
 import socket
 import subprocess
-import time
 from pathlib import Path
+
+import common
+from common import PROGRAM, hidden_files, wait_for_hidden_file
 
 # Each is an operand, and what the shell does first. The input has a hard and a symbolic link.
 INPUTS = [
@@ -28,8 +30,7 @@ OUTPUTS = PRINTED + [
     ("/dev/fd/4", "exec 4<> {};"),
 ]
 
-program = os.environ["PROGRAM"]
-shrunk = subprocess.check_output([program, "shrink", "-", "-"], input=b"readings" * 100)
+shrunk = common.run("shrink", "-", "-", data=b"readings" * 100)
 
 
 def make(name, contents):
@@ -105,7 +106,7 @@ for command, source, target in itertools.product(["shrink", "restore"], ends, en
 for output in ["-", "/dev/stdout"]:
     ours, theirs = pty.openpty()
     os.write(ours, b"typed\n\x04")
-    command = [program, "shrink", "-", output]
+    command = [PROGRAM, "shrink", "-", output]
     subprocess.run(command, stdin=theirs, stdout=theirs, timeout=10, check=True)
     shown = b""
     while b"BPS" not in shown:
@@ -115,18 +116,16 @@ for output in ["-", "/dev/stdout"]:
 ours, theirs = socket.socketpair()
 ours.sendall(shrunk)
 ours.shutdown(socket.SHUT_WR)
-subprocess.run([program, "restore", "-", "-"], stdin=theirs, stdout=theirs, check=True)
+subprocess.run([PROGRAM, "restore", "-", "-"], stdin=theirs, stdout=theirs, check=True)
 theirs.close()
 assert ours.makefile("rb").read() == b"readings" * 100
 
 # The hidden file that a killed run left isn't cleared away by a run that's reading it.
-with subprocess.Popen([program, "shrink", "-", "out"], stdin=subprocess.PIPE) as killed:
-    while not (drafts := list(Path().glob(".out.*"))):
-        assert killed.poll() is None
-        time.sleep(0.001)
+with subprocess.Popen([PROGRAM, "shrink", "-", "out"], stdin=subprocess.PIPE) as killed:
+    wait_for_hidden_file(killed, "out")
     killed.kill()
 
-[draft] = drafts
+[draft] = hidden_files("out")
 make(draft, shrunk)
 os.link(draft, f"{draft}.hard")
 for operand, setup in INPUTS:

@@ -6,6 +6,8 @@ import struct
 import subprocess
 from pathlib import Path
 
+from common import PROGRAM, hidden_files
+
 # Each is what the shell does first, and the operand.
 FILES = [
     ("", "in"),
@@ -77,14 +79,14 @@ else:
 
 # Returns the exit code of a run to "out" that waits for its input until `change` has been made.
 def code_after(change):
-    command = [os.environ["PROGRAM"], "shrink", "-", "out"]
+    command = [PROGRAM, "shrink", "-", "out"]
     with subprocess.Popen(command, stdin=subprocess.PIPE, stderr=subprocess.PIPE) as run:
         # This is more than a pipe holds, so the run has begun to read.
         run.stdin.write(bytes(4_000_000))
         change()
         _, message = run.communicate()
     assert message == b"" or message.startswith(b"planes: out: "), message
-    assert not list(Path().glob(".out.*"))
+    assert not hidden_files("out")
     return run.returncode
 
 

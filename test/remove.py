@@ -3,11 +3,11 @@
 import os
 import random
 import subprocess
-import time
 from pathlib import Path
 from signal import SIGCONT, SIGSTOP
 
-program = os.environ["PROGRAM"]
+from common import PROGRAM, wait_for_hidden_file
+
 dump = random.Random(1).randbytes(1_000_000) + bytes(9_000_000)
 out = Path("out")
 os.umask(0o022)
@@ -63,13 +63,11 @@ changes = [
 ]
 os.chdir("folder")
 out.write_text("old")
-command = [program, "shrink", "--remove", "in", "out"]
+command = [PROGRAM, "shrink", "--remove", "in", "out"]
 for change in changes:
     subprocess.run("rm -f in ../hard ../other; truncate -s 4G in; ln in ../hard", shell=True)
     with subprocess.Popen(command, stderr=subprocess.PIPE, env={"STET_CORES": "2"}) as busy:
-        while not any(draft.stat().st_size for draft in Path().glob(".out.*")):
-            assert busy.poll() is None
-            time.sleep(0.001)
+        wait_for_hidden_file(busy, out, with_bytes=True)
         busy.send_signal(SIGSTOP)
         subprocess.run(change, shell=True)
         changed = os.stat("in")

@@ -8,14 +8,16 @@ import time
 from pathlib import Path
 from signal import SIG_DFL, SIG_IGN, SIGHUP, SIGINT, SIGTERM, signal
 
+import common
+from common import PROGRAM, wait_for_hidden_file
+
 SIGNALS = [SIGINT, SIGTERM, SIGHUP]
 
 # The program would be killed after 5 s, so a run that takes this long hasn't stopped by itself.
 PROMPT_SECONDS = 4
 
-program = os.environ["PROGRAM"]
 dump = random.Random(1).randbytes(10_000_000)
-shrunk = subprocess.check_output([program, "shrink", "-", "-"], input=dump)
+shrunk = common.run("shrink", "-", "-", data=dump)
 inputs = {"shrink": dump, "restore": shrunk}
 Path("dump").write_bytes(dump)
 os.mkdir("outputs")
@@ -32,13 +34,7 @@ def start(*arguments, ignoring=None, cores=3, **options):
     out.write_text("old")
     options = {"stdin": subprocess.PIPE, "stderr": subprocess.PIPE, **options}
     env = {**os.environ, "STET_CORES": str(cores)}
-    return subprocess.Popen([program, *arguments], preexec_fn=set_signals, env=env, **options)
-
-
-def wait_for_partial_file(run):
-    while len(os.listdir("outputs")) < 2:
-        assert run.poll() is None, run.args
-        time.sleep(0.001)
+    return subprocess.Popen([PROGRAM, *arguments], preexec_fn=set_signals, env=env, **options)
 
 
 def check_stopped(run, number):
@@ -70,7 +66,7 @@ for source, cores in itertools.product(["fifo", "/dev/zero", "endless"], [1, 3])
     with open("endless", "wb") as file:
         file.truncate(1 << 40)
     run = start("shrink", source, out, cores=cores)
-    wait_for_partial_file(run)
+    wait_for_hidden_file(run, out)
     time.sleep(0.05)
     stop(run, next(signals))
 os.remove("endless")
@@ -85,7 +81,7 @@ for output in ["-", "/dev/stdout", "fifo"]:
 for _ in range(30):
     writer = subprocess.Popen(["sleep", "60"], stdout=subprocess.PIPE, preexec_fn=os.setpgrp)
     run = start("shrink", "-", out, stdin=writer.stdout, process_group=writer.pid)
-    wait_for_partial_file(run)
+    wait_for_hidden_file(run, out)
     os.killpg(writer.pid, SIGTERM)
     check_stopped(run, SIGTERM)
     writer.wait()
@@ -93,7 +89,7 @@ for _ in range(30):
 # A signal that was ignored at the start is still ignored.
 for number in SIGNALS:
     run = start("shrink", "-", out, ignoring=number)
-    wait_for_partial_file(run)
+    wait_for_hidden_file(run, out)
     run.send_signal(number)
     time.sleep(0.1)
     run.communicate(dump)

@@ -6,6 +6,8 @@ import os
 import subprocess
 from pathlib import Path
 
+from common import run
+
 LINKS = {
     "to_stdin": "/dev/stdin",
     "to_0": "/dev/fd/0",
@@ -39,7 +41,7 @@ Path("empty").touch()
 out = Path("out")
 out.touch()
 names = sorted(os.listdir())
-no_dump = subprocess.check_output([os.environ["PROGRAM"], "shrink", "-", "-"], input=b"")
+no_dump = run("shrink", "-", "-")
 
 
 def exit_code(streams, command):
