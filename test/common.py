@@ -2,6 +2,7 @@
 import os
 import subprocess
 import time
+from collections import namedtuple
 from pathlib import Path
 
 PROGRAM = os.environ["PROGRAM"]
@@ -9,6 +10,42 @@ PROGRAM = os.environ["PROGRAM"]
 BLOCK_SIZE = 48 * 1024
 HEADER_SIZE = 9
 SIGNATURE_SIZE = 4
+
+
+# A way to give a file to the program: its operand, and what the shell does first. In both, {}
+# stands for the file's name.
+class Way(namedtuple("Way", ["operand", "setup"], defaults=[""])):
+    def to(self, name):
+        return Way(*(text.replace("{}", str(name)) for text in self))
+
+
+# These need the links that `make_with_links` makes.
+INPUTS = [
+    Way("{}"),
+    Way("{}.hard"),
+    Way("{}.soft"),
+    Way("-", "exec < {};"),
+    Way("-", "exec <> {};"),
+    Way("-", "exec < {}; dd bs=1 count=1 > /dev/null 2>&1;"),
+    Way("/dev/stdin", "exec < {};"),
+    Way("/dev/fd/3", "exec 3< {};"),
+]
+
+
+# Makes a new file, with a hard and a symbolic link to it.
+def make_with_links(name, contents):
+    for path in [name, f"{name}.hard", f"{name}.soft"]:
+        Path(path).unlink(missing_ok=True)
+    Path(name).write_bytes(contents)
+    os.link(name, f"{name}.hard")
+    os.symlink(name, f"{name}.soft")
+
+
+# The line for a shell that runs the command with its files given in those ways.
+def shell_line(command, *ways):
+    setup = " ".join(way.setup for way in ways)
+    operands = " ".join(way.operand for way in ways)
+    return f'{setup} "$PROGRAM" {command} {operands}'
 
 
 # Returns what the program prints, and fails unless it succeeds.

@@ -8,65 +8,51 @@ import subprocess
 from pathlib import Path
 
 import common
-from common import PROGRAM, hidden_files, wait_for_hidden_file
+from common import (
+    INPUTS, PROGRAM, Way, hidden_files, make_with_links, shell_line, wait_for_hidden_file
+)
 
-# Each is an operand, and what the shell does first. The input has a hard and a symbolic link.
-INPUTS = [
-    ("{}", ""),
-    ("{}.hard", ""),
-    ("{}.soft", ""),
-    ("-", "exec < {};"),
-    ("-", "exec <> {};"),
-    ("-", "exec < {}; dd bs=1 count=1 > /dev/null 2>&1;"),
-    ("/dev/stdin", "exec < {};"),
-    ("/dev/fd/3", "exec 3< {};"),
-]
-PRINTED = [("-", "exec >> {};"), ("-", "exec 1<> {};")]
+PRINTED = [Way("-", "exec >> {};"), Way("-", "exec 1<> {};")]
 OUTPUTS = PRINTED + [
-    ("{}", ""),
-    ("{}.hard", ""),
-    ("{}.soft", ""),
-    ("/dev/stdout", "exec >> {};"),
-    ("/dev/fd/4", "exec 4<> {};"),
+    Way("{}"),
+    Way("{}.hard"),
+    Way("{}.soft"),
+    Way("/dev/stdout", "exec >> {};"),
+    Way("/dev/fd/4", "exec 4<> {};"),
+]
+
+# `chart` always prints, so it has no operand for that.
+COMMANDS = [
+    ("shrink", OUTPUTS),
+    ("restore", OUTPUTS),
+    ("chart", [Way("", way.setup) for way in PRINTED]),
+]
+
+# Each of these has the file "mine" on both sides.
+OWN_LINES = [
+    shell_line(command, source.to("mine"), target.to("mine"))
+    for command, targets in COMMANDS
+    for source, target in itertools.product(INPUTS, targets)
 ]
 
 shrunk = common.run("shrink", "-", "-", data=b"readings" * 100)
 
 
-def make(name, contents):
-    for path in [name, f"{name}.hard", f"{name}.soft"]:
-        Path(path).unlink(missing_ok=True)
-    Path(name).write_bytes(contents)
-    os.symlink(name, f"{name}.soft")
-
-
-def shell_line(command, source, target, target_file):
-    operands = source[0].format("mine")
-    if command != "chart":
-        operands += " " + target[0].format(target_file)
-    setup = source[1].format("mine") + target[1].format(target_file)
-    return f'{setup} "$PROGRAM" {command} {operands}'
-
-
 def run(line):
-    make("mine", shrunk)
-    os.link("mine", "mine.hard")
-    make("other", b"")
+    make_with_links("mine", shrunk)
+    make_with_links("other", b"")
+    os.remove("other.hard")  # So one of the outputs is a new file.
     outcome = subprocess.run(line, shell=True, stderr=subprocess.PIPE, text=True)
     is_kept = all(Path(path).read_bytes() == shrunk for path in ["mine", "mine.hard"])
     return outcome.returncode, outcome.stderr, is_kept
 
 
-wrong = []
-for command, targets in [("shrink", OUTPUTS), ("restore", OUTPUTS), ("chart", PRINTED)]:
-    for source, target in itertools.product(INPUTS, targets):
-        line = shell_line(command, source, target, "mine")
-        if run(line) != (2, "planes: the output would overwrite the input\n", True):
-            wrong.append(line)
+refused = (2, "planes: the output would overwrite the input\n", True)
+wrong = [line for line in OWN_LINES if run(line) != refused]
 
 # Another file is accepted in all the same ways.
 for source, target in itertools.product(INPUTS, OUTPUTS):
-    line = shell_line("shrink", source, target, "other")
+    line = shell_line("shrink", source.to("mine"), target.to("other"))
     if run(line) != (0, "", True):
         wrong.append(line)
 
@@ -89,9 +75,8 @@ for path in ["mine", "mine.hard"]:
 os.mkfifo("mine")
 os.link("mine", "mine.hard")
 held = os.open("mine", os.O_RDWR)
-for command, targets in [("shrink", OUTPUTS), ("restore", OUTPUTS), ("chart", PRINTED)]:
-    for source, target in itertools.product(INPUTS, targets):
-        check_pipe_is_refused(shell_line(command, source, target, "mine"), held)
+for line in OWN_LINES:
+    check_pipe_is_refused(line, held)
 
 # So is a pipe that has no name.
 reader, writer = os.pipe()
@@ -126,12 +111,11 @@ with subprocess.Popen([PROGRAM, "shrink", "-", "out"], stdin=subprocess.PIPE) as
     killed.kill()
 
 [draft] = hidden_files("out")
-make(draft, shrunk)
-os.link(draft, f"{draft}.hard")
-for operand, setup in INPUTS:
+make_with_links(draft, shrunk)
+for way in INPUTS:
     # By another hard link, the name that was given stays whatever happens to the hidden one.
-    given = Path(f"{draft}.hard") if operand == "{}.hard" else draft
+    given = Path(f"{draft}.hard") if way.operand == "{}.hard" else draft
     draft.write_bytes(shrunk)
-    line = f'{setup.format(draft)} "$PROGRAM" shrink {operand.format(draft)} out'
+    line = shell_line("shrink", way.to(draft), Way("out"))
     subprocess.run(line, shell=True, check=True)
     assert given.exists() and given.read_bytes() == shrunk, line

@@ -6,27 +6,20 @@ import struct
 import subprocess
 from pathlib import Path
 
-from common import PROGRAM, hidden_files
+from common import INPUTS, PROGRAM, Way, hidden_files, make_with_links, shell_line
 
-# Each is what the shell does first, and the operand.
-FILES = [
-    ("", "in"),
-    ("", "in.soft"),
-    ("exec < in;", "-"),
-    ("exec <> in;", "-"),
-    ("exec < in; dd bs=1 count=1 > /dev/null 2>&1;", "-"),
-    ("exec < in; rm in;", "-"),
-    ("exec < in;", "/dev/stdin"),
-    ("exec 3< in;", "/dev/fd/3"),
-    ("exec 3< in; rm in;", "/dev/fd/3"),
-    (": > in;", "in"),
-    (": > in; exec < in;", "-"),
+# The input may also have lost its name, or be empty.
+FILES = INPUTS + [
+    Way("-", "exec < {}; rm {} {}.hard;"),
+    Way("/dev/fd/3", "exec 3< {}; rm {} {}.hard;"),
+    Way("{}", ": > {};"),
+    Way("-", ": > {}; exec < {};"),
 ]
 STREAMS = [
-    ("cat in |", "-"),
-    ("cat in |", "/dev/stdin"),
-    ("cat in > fifo &", "fifo"),
-    ("", "/dev/null"),
+    Way("-", "cat {} |"),
+    Way("/dev/stdin", "cat {} |"),
+    Way("fifo", "cat {} > fifo &"),
+    Way("/dev/null"),
 ]
 
 # Each is an operand, and the file that it leads to.
@@ -38,21 +31,20 @@ OUTPUTS = [
 ]
 
 os.umask(0o022)
-os.symlink("in", "in.soft")
 os.symlink("out", "dangling")
 os.mkfifo("fifo", 0o600)
 
 
 def mode_after(source, target, mode, access_list=None):
-    for path in ["in", target[1]]:
-        Path(path).unlink(missing_ok=True)
-    Path("in").write_bytes(b"readings")
+    operand, output = target
+    Path(output).unlink(missing_ok=True)
+    make_with_links("in", b"readings")
     os.chmod("in", mode)
     if access_list:
         os.setxattr("in", "system.posix_acl_access", access_list)
-    line = f'{source[0]} "$PROGRAM" shrink {source[1]} "{target[0]}"'
+    line = shell_line("shrink", source.to("in"), Way(f'"{operand}"'))
     subprocess.run(line, shell=True, check=True)
-    return os.stat(target[1]).st_mode & 0o7777
+    return os.stat(output).st_mode & 0o7777
 
 
 for source, target in itertools.product(FILES, OUTPUTS):
