@@ -35,6 +35,8 @@ OWN_LINES = [
     for source, target in itertools.product(INPUTS, targets)
 ]
 
+MESSAGE = b"planes: the output would overwrite the input\n"
+
 shrunk = common.run("shrink", "-", "-", data=b"readings" * 100)
 
 
@@ -42,18 +44,17 @@ def run(line):
     make_with_links("mine", shrunk)
     make_with_links("other", b"")
     os.remove("other.hard")  # So one of the outputs is a new file.
-    outcome = subprocess.run(line, shell=True, stderr=subprocess.PIPE, text=True)
+    outcome = subprocess.run(line, shell=True, stderr=subprocess.PIPE)
     is_kept = all(Path(path).read_bytes() == shrunk for path in ["mine", "mine.hard"])
     return outcome.returncode, outcome.stderr, is_kept
 
 
-refused = (2, "planes: the output would overwrite the input\n", True)
-wrong = [line for line in OWN_LINES if run(line) != refused]
+wrong = [line for line in OWN_LINES if run(line) != (2, MESSAGE, True)]
 
 # Another file is accepted in all the same ways.
 for source, target in itertools.product(INPUTS, OUTPUTS):
     line = shell_line("shrink", source.to("mine"), target.to("other"))
-    if run(line) != (0, "", True):
+    if run(line) != (0, b"", True):
         wrong.append(line)
 
 assert not wrong, f"{len(wrong)} went wrong, such as: {wrong[0]}"
@@ -64,8 +65,7 @@ def check_pipe_is_refused(line, held, **streams):
     os.write(held, shrunk)
     command = line.replace('"$PROGRAM"', 'exec "$PROGRAM"')
     outcome = subprocess.run(command, shell=True, stderr=subprocess.PIPE, timeout=10, **streams)
-    assert outcome.returncode == 2, line
-    assert outcome.stderr == b"planes: the output would overwrite the input\n", line
+    assert (outcome.returncode, outcome.stderr) == (2, MESSAGE), line
     assert os.read(held, 1 << 16) == (shrunk[1:] if "dd " in line else shrunk), line
 
 
@@ -86,6 +86,13 @@ ends = ["-", "/dev/stdin", "/dev/fd/0", "to_stdin", "/dev/stdout"]
 for command, source, target in itertools.product(["shrink", "restore"], ends, ends):
     line = f'"$PROGRAM" {command} {source} {target}'
     check_pipe_is_refused(line, held, stdin=reader, stdout=writer)
+
+# It's refused when standard output is something else too, and nothing is printed.
+for line in ['"$PROGRAM" shrink - /dev/stdin', '"$PROGRAM" restore - /dev/fd/0']:
+    piped = f"echo hi | timeout 10 {line} > printed"
+    outcome = subprocess.run(piped, shell=True, stderr=subprocess.PIPE)
+    assert (outcome.returncode, outcome.stderr) == (2, MESSAGE), line
+    assert Path("printed").read_bytes() == b"", line
 
 # A terminal may be both input and output, since what's written to it isn't what's read.
 for output in ["-", "/dev/stdout"]:

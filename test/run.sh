@@ -20,19 +20,8 @@ grep -q 'cut short' message
 test ! -e partial
 test -z "$(ls -A | grep partial)"
 
-# The input isn't replaced, even when it comes as standard input.
-code=0
-"$PROGRAM" shrink - noise < noise 2> message || code=$?
-test "$code" -eq 2
-grep -q 'would overwrite the input' message
-cmp noise restored
+# Standard input may be a file too. noise.bps is restored further down.
 "$PROGRAM" shrink - noise.bps < noise
-
-# Nor is it written over as standard output.
-code=0
-"$PROGRAM" shrink noise - 1<> noise 2> message || code=$?
-cmp noise restored
-test "$code" -eq 2
 
 # A long file is synced as it's written, on any number of cores, however small it shrank.
 head -c 40000000 /dev/zero > zeros
@@ -96,21 +85,3 @@ test "$(cat kept)" = precious
 
 # That run has also removed the hidden file that the kill left.
 test "$(ls -A | grep kept)" = kept
-
-# A closed standard input isn't an empty dump, even by name.
-code=0
-"$PROGRAM" shrink /dev/stdin kept <&- 2> message || code=$?
-test "$code" -eq 2
-test "$(cat kept)" = precious
-
-# One pipe on both sides is refused, and isn't waited on.
-refuses_own_pipe() {
-  code=0
-  echo hi | timeout 10 "$PROGRAM" "$@" > printed_out 2> message || code=$?
-  test "$code" -eq 2
-  test ! -s printed_out
-  grep -q 'would overwrite the input' message
-}
-
-refuses_own_pipe shrink - /dev/stdin
-refuses_own_pipe restore - /dev/fd/0
