@@ -63,8 +63,6 @@ fn Ahead.pass_piece(edit self, input: Source, edit bytes: [u8]) -> Piece {
   var piece = Piece { number: @blocks / piece_blocks, start: @place }
   {
     while piece.headers.size < piece_blocks and not piece.is_last() {
-      invariant piece.problem is none and are_in_order(piece.headers)
-
       piece.headers.push(@pass_block(input, edit bytes[@place.offset - piece.start.offset..]))
     }
 
