@@ -6,8 +6,8 @@ import sockets
 import system { At, Disk, FileId, OpenFile }
 import tasks
 import unix { FileInfo }
-import ./input_access { Access }
 import ./destination { PlainFile }
+import ./input_access { Access }
 import ./permissions { Permissions }
 import ./removal { Removal }
 import ./turns { Stopped }

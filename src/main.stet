@@ -52,6 +52,7 @@ fn open_input(input: cli.FileOrDash, output: Path?) -> Source {
 
 type Job = shrink(fields: Layout?) | restore
 
+// Writes the output, and then removes the input if that's asked for.
 fn convert(job: Job, from: cli.FileOrDash, to: cli.FileOrDash, is_removing: Bool) {
   planned = if is_removing { some(removal.prepare(from.path(), to.path())) } else { none }
   input = open_input(from, to.path())
@@ -80,8 +81,8 @@ fn run(command: Command) {
 
   claim if succeeds and asks_for_removal(command) { Removal.finish returned _ }
 
-  // Besides that, a run removes its drafts, as does a save that's only tried for its message, and
-  // the check makes a dry run.
+  // Besides that, a run only removes its own drafts. `plain_file_at` may make one to get a
+  // failure's message, and the check makes a dry run.
   claim never uses Fs.remove except [
     sink.fill,
     destination.plain_file_at,

@@ -10,9 +10,9 @@ import io
 import queue
 import system { Disk, FileId }
 import tasks
-import ./input_access { Access }
 import ./destination
 import ./draft
+import ./input_access { Access }
 import ./removal { Removal }
 import ./turns { Stopped }
 

@@ -7,8 +7,8 @@
 import file_trees
 import io
 import system { Disk, Stdin }
-import ./input_access { Access }
 import ./descriptors
+import ./input_access { Access }
 
 pub type Source { kind: Kind, draft_lock: io.File? }
 
